@@ -1,0 +1,32 @@
+// Short ways to write records in tests. Times are in hours from the start of 1970.
+import ./matters { Contact, Kind, Matter, Topic }
+
+pub table Subject | family: Str | quiet_hours: Int {
+  lost_card       | "cards"     | 100
+  card_delivery   | "cards"     | 50
+  dispute         | "payments"  | 100
+  mortgage        | "loans"     | 10
+}
+
+pub fn hour(n: Int) -> Moment { Moment.epoch() + n * 1h }
+
+// Unless `id` is given, a contact is named after its hour, so matters in one hour share a call.
+pub fn call(
+  at: Int,
+  subject: Subject,
+  reference: Str? = none,
+  kind: Kind = :inbound,
+  customer: Str = "cara",
+  agent: Str = "amy",
+  id: Str? = none,
+) -> Matter {
+  contact = Contact { id: id else "{at}", at: hour(at), customer, agent, kind }
+  topic = Topic {
+    code: subject.name,
+    name: subject.name,
+    family: subject.family,
+    quiet: subject.quiet_hours * 1h,
+  }
+
+  Matter { contact: Frozen.of(contact), topic: Frozen.of(topic), reference }
+}

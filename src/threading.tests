@@ -1,0 +1,56 @@
+import ./samples { call }
+
+// Returns each problem's contacts, and why they're in it.
+fn courses(matters: [Matter]) -> Text {
+  thread(matters)
+    .map(problem => problem.steps.map(step => "{step.matter.contact.id} {step.link}").join(", "))
+    .join(" | ")
+}
+
+expect courses([]) == ""
+
+test "a related topic joins a problem up to the end of its quiet period" {
+  expect courses([call(0, :lost_card), call(100, :card_delivery)]) == "0 first, 100 related_topic"
+  expect courses([call(0, :lost_card), call(101, :card_delivery)]) == "0 first | 101 first"
+}
+
+test "each contact starts a quiet period, and none shortens an earlier one" {
+  expect courses([call(0, :mortgage), call(10, :mortgage), call(20, :mortgage)])
+    == "0 first, 10 related_topic, 20 related_topic"
+  expect courses([call(0, :lost_card), call(1, :card_delivery), call(99, :lost_card)])
+    == "0 first, 1 related_topic, 99 related_topic"
+}
+
+test "an unrelated topic, another case or another customer is another problem" {
+  expect courses([call(0, :lost_card), call(1, :mortgage)]) == "0 first | 1 first"
+  expect courses([call(0, :dispute, "A"), call(1, :dispute, "B")]) == "0 first | 1 first"
+  expect courses([call(0, :dispute, "A"), call(1, :dispute, "A", customer: "dev")])
+    == "0 first | 1 first"
+}
+
+test "a case reference joins any topic, at any time, and opens the problem again" {
+  expect courses([call(0, :lost_card, "A"), call(900, :dispute, "A"), call(901, :dispute)])
+    == "0 first, 900 same_case, 901 related_topic"
+}
+
+test "a problem takes the first case that's opened for it, and no other" {
+  expect courses([
+    call(0, :dispute),
+    call(1, :dispute, "A"),
+    call(2, :dispute, "B"),
+    call(500, :dispute, "A"),
+  ]) == "0 first, 1 related_topic, 500 same_case | 2 first"
+}
+
+test "one call can be part of several problems" {
+  expect courses([call(0, :lost_card), call(5, :mortgage), call(5, :lost_card), call(9, :mortgage)])
+    == "0 first, 5 related_topic | 5 first, 9 related_topic"
+}
+
+test "related matters in one call are one problem" {
+  expect courses([call(0, :lost_card), call(0, :card_delivery)]) == "0 first, 0 same_call"
+}
+
+test "the input needn't be in the order of time" {
+  expect courses([call(9, :dispute), call(0, :dispute)]) == "0 first, 9 related_topic"
+}
