@@ -12,15 +12,22 @@ fn Lookup.advance_to(edit self, matter: Matter, problems: [Problem]) {
   @open.retain(at => matter.contact.at <= problems[at].quiet_ends)
 }
 
-// Returns the problem that the matter belongs to, or none if it starts a new one.
-fn Lookup.find(self, matter: Matter, problems: [Problem]) -> Size? {
+// Says how strongly a matter points to a problem that it fits by topic.
+fn closeness(problem: Problem, matter: Matter) -> Int {
+  if problem.has_topic(matter.topic) { 1 } else { 0 }
+}
+
+// Returns the problems that the matter fits best, with the latest to be added to last.
+fn Lookup.best_fits(self, matter: Matter, problems: [Problem]) -> List<Size> {
   if matter.reference is some(reference)
       and @by_case.get(reference) is some(at)
       and problems[at].shares_case(matter) {
-    return at
+    return [at]
   }
 
-  try @open.last_where(at => problems[at].fits_by_topic(matter))
+  fits = @open.filter(at => problems[at].fits_by_topic(matter))
+  best = fits.map(at => closeness(problems[at], matter)).max()
+  fits.filter(at => closeness(problems[at], matter) == best)
 }
 
 fn Lookup.record(edit self, at: Size, problem: Problem) {
@@ -48,8 +55,10 @@ pub fn thread(take matters: List<Matter>) -> List<Problem> {
   var problems = List<Problem>(), lookup = Lookup {}
   for matter in take matters {
     lookup.advance_to(matter, problems)
-    if lookup.find(matter, problems) is some(at) {
-      problems[at].add(matter)
+    var fits = lookup.best_fits(matter, problems)
+    if fits.pop() is some(at) {
+      problems[at].add(matter, fits_others: not fits.is_empty())
+      for other in fits { problems[other].note_possible(matter) }
       lookup.record(at, problems[at])
     } else {
       at = problems.size

@@ -1,4 +1,4 @@
-import ./samples { call }
+import ./samples { call, hour }
 
 // Returns each problem's contacts, and why they're in it.
 fn courses(matters: [Matter]) -> Text {
@@ -53,4 +53,29 @@ test "related matters in one call are one problem" {
 
 test "the input needn't be in the order of time" {
   expect courses([call(9, :dispute), call(0, :dispute)]) == "0 first, 9 related_topic"
+}
+
+test "a problem with the very same topic beats a later one that's only related" {
+  expect courses([call(0, :lost_card, "A"), call(1, :card_delivery, "B"), call(2, :lost_card)])
+    == "0 first, 2 related_topic | 1 first"
+}
+
+test "a call that fits two problems is a guess, and starts a quiet period for both" {
+  matters = [call(0, :dispute, "A"), call(1, :dispute, "B"), call(90, :dispute)]
+  expect courses(matters) == "0 first | 1 first, 90 guess"
+  for problem in thread(matters) {
+    expect problem.quiet_ends == hour(190) and problem.last_possible_call == hour(90)
+  }
+}
+
+test "what follows a guess is a guess too, until the case is quoted" {
+  expect courses([
+    call(0, :lost_card, "A"),
+    call(1, :lost_card, "B"),
+    call(1, :dispute, "B"),
+    call(90, :lost_card),
+    call(150, :dispute),  // Only the guess has kept B open until now.
+    call(151, :dispute, "B"),
+    call(152, :dispute),
+  ]) == "0 first | 1 first, 1 same_call, 90 guess, 150 guess, 151 same_case, 152 related_topic"
 }
