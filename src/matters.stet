@@ -4,7 +4,8 @@
 // on this topic before the matter can be called settled.
 pub data Topic { code: Text, name: Text, family: Text, quiet: Duration }
 
-// Contacts at the same instant are taken in this order.
+// Contacts at the same instant are taken in this order, so that the bank's call comes before a
+// promise that it's too early to keep.
 pub table Kind | description: Str {
   outbound     | "bank called"
   unanswered   | "bank called, no answer"
@@ -13,5 +14,13 @@ pub table Kind | description: Str {
 
 pub data Contact { id: Text, at: Moment, customer: Text, agent: Text, kind: Kind }
 
+// A callback after `due` is late, and one after `grace_ends` no longer counts.
+pub data Promise { id: Text, due: Moment, grace_ends: Moment } where due <= grace_ends
+
 // One of the things that a contact was about. `reference` is its case reference.
-pub data Matter { contact: Frozen<Contact>, topic: Frozen<Topic>, reference: Text? }
+pub data Matter {
+  contact: Frozen<Contact>,
+  topic: Frozen<Topic>,
+  reference: Text?,
+  promises: List<Promise> = [],
+}

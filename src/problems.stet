@@ -11,19 +11,34 @@ pub data Step { matter: Matter, link: Link }
 pub type Problem {
   pub readonly steps: List<Step>,
   pub readonly reference: Text?,
-  pub readonly quiet_ends: Moment,
   // The customer's last call that may or may not have been about this problem.
   pub readonly last_possible_call: Moment? = none,
   topics: List<Frozen<Topic>>,
+  // When the last of the contacts' quiet periods ends.
+  contacts_quiet_end: Moment,
+  // The same for the promises that have had no callback, if there are any.
+  promises_quiet_end: Moment?,
   // The problem may only be open because of a guess, so a matter that joins by topic is a guess
   // too.
   is_in_doubt: Bool = false,
 } where steps.size > 0
 
+// A promise's quiet period starts when it's due, and lasts at least as long as its grace.
+fn with_promises(quiet_end: Moment?, matter: Matter) -> Moment? {
+  var latest = quiet_end
+  for promise in matter.promises {
+    end = max(promise.due + matter.topic.quiet, promise.grace_ends)
+    latest = max(latest else end, end)
+  }
+
+  latest
+}
+
 pub fn Problem.new(take matter: Matter) -> Problem {
   Problem {
     reference: matter.reference,
-    quiet_ends: matter.contact.at + matter.topic.quiet,
+    contacts_quiet_end: matter.contact.at + matter.topic.quiet,
+    promises_quiet_end: with_promises(none, matter),
     topics: [matter.topic],
     steps: [Step { matter, link: :first }],
   }
@@ -32,6 +47,12 @@ pub fn Problem.new(take matter: Matter) -> Problem {
 pub fn Problem.first(self) -> read Matter { @steps[0].matter }
 
 pub fn Problem.latest(self) -> read Matter { @steps[@steps.size - 1].matter }
+
+pub fn Problem.quiet_ends(self) -> Moment {
+  max(@contacts_quiet_end, @promises_quiet_end else @contacts_quiet_end)
+}
+
+pub fn Problem.awaits_callback(self) -> Bool { @promises_quiet_end is not none }
 
 // Returns true if the matter quotes this problem's case, however long ago that was last heard of.
 pub fn Problem.shares_case(self, matter: Matter) -> Bool {
@@ -43,7 +64,7 @@ pub fn Problem.shares_case(self, matter: Matter) -> Bool {
 // Returns true if the matter may join this problem without quoting its case.
 pub fn Problem.fits_by_topic(self, matter: Matter) -> Bool {
   (matter.reference is none or @reference is none)
-    and matter.contact.at <= @quiet_ends
+    and matter.contact.at <= @quiet_ends()
     and @topics.any(topic => topic.family == matter.topic.family)
     and matter.contact.customer == @first().contact.customer
 }
@@ -56,7 +77,7 @@ pub fn Problem.has_topic(self, wanted: Topic) -> Bool {
 // of them settled, so both start a new quiet period.
 pub fn Problem.note_possible(edit self, matter: Matter) {
   @is_in_doubt = true
-  @quiet_ends = max(@quiet_ends, matter.contact.at + matter.topic.quiet)
+  @contacts_quiet_end = max(@contacts_quiet_end, matter.contact.at + matter.topic.quiet)
   if matter.contact.kind is :inbound { @last_possible_call = matter.contact.at }
 }
 
@@ -78,6 +99,11 @@ pub fn Problem.add(edit self, take matter: Matter, fits_others: Bool) {
 
   if @shares_case(matter) { @is_in_doubt = false }
   if matter.reference is not none { @reference = matter.reference }
-  @quiet_ends = max(@quiet_ends, matter.contact.at + matter.topic.quiet)
+  if matter.contact.kind is :outbound and matter.contact.at > @latest().contact.at {
+    @promises_quiet_end = none
+  }
+
+  @promises_quiet_end = with_promises(@promises_quiet_end, matter)
+  @contacts_quiet_end = max(@contacts_quiet_end, matter.contact.at + matter.topic.quiet)
   @steps.push(Step { matter, link })
 }

@@ -1,5 +1,5 @@
 // Short ways to write records in tests. Times are in hours from the start of 1970.
-import ./matters { Contact, Kind, Matter, Topic }
+import ./matters { Contact, Kind, Matter, Promise, Topic }
 
 pub table Subject | family: Str | quiet_hours: Int {
   lost_card       | "cards"     | 100
@@ -29,4 +29,11 @@ pub fn call(
   }
 
   Matter { contact: Frozen.of(contact), topic: Frozen.of(topic), reference }
+}
+
+// Adds a promise that has 24 hours of grace.
+pub fn promising(take matter: Matter, due: Int) -> Matter {
+  id = "{matter.contact.id}/{matter.topic.code}/{due}"
+  matter.promises.push(Promise { id, due: hour(due), grace_ends: hour(due + 24) })
+  matter
 }

@@ -9,12 +9,13 @@ type Lookup { customer: Text = "", by_case: Map<Text, Size> = Map(), open: List<
 // Forgets the problems that neither this matter nor a later one can join by topic.
 fn Lookup.advance_to(edit self, matter: Matter, problems: [Problem]) {
   if matter.contact.customer != @customer { self = Lookup { customer: matter.contact.customer } }
-  @open.retain(at => matter.contact.at <= problems[at].quiet_ends)
+  @open.retain(at => matter.contact.at <= problems[at].quiet_ends())
 }
 
 // Says how strongly a matter points to a problem that it fits by topic.
 fn closeness(problem: Problem, matter: Matter) -> Int {
-  if problem.has_topic(matter.topic) { 1 } else { 0 }
+  is_awaited = matter.contact.kind is not :inbound and problem.awaits_callback()
+  (if problem.has_topic(matter.topic) { 2 } else { 0 }) + (if is_awaited { 1 } else { 0 })
 }
 
 // Returns the problems that the matter fits best, with the latest to be added to last.
