@@ -1,0 +1,80 @@
+// Decides where each problem stands, and whether its first answer settled it.
+import ./problems { Problem, Step }
+import ./promises { Marked }
+
+// A dropped problem has gone quiet, but nobody has spoken with the customer since a broken promise
+// was due.
+pub type Status = settled | open | dropped
+
+pub table Verdict | description: Str {
+  held            | "held"
+  came_back       | "came back"
+  dropped         | "dropped"
+  unclear         | "unclear"
+  too_early       | "too early"
+}
+
+// `step` is the customer's first call, and `returns` counts their later calls.
+pub data FirstAnswer { step: Size, returns: Size, verdict: Verdict }
+
+// There's no first answer if only the bank has called.
+pub data Outcome {
+  problem: Problem,
+  marks: List<Marked>,
+  status: Status,
+  first_answer: FirstAnswer?,
+}
+
+// Returns true for a conversation that's known to be about its problem. A call that covered several
+// of the problem's matters is counted by its first.
+fn is_sure_conversation(step: Step) -> Bool {
+  step.matter.contact.kind is not :unanswered and step.link is :first | :same_case | :related_topic
+}
+
+fn is_sure_call(step: Step) -> Bool {
+  step.matter.contact.kind is :inbound and is_sure_conversation(step)
+}
+
+// Returns true if the customer had to call again at this step, after a first answer at this time.
+pub fn is_return(step: Step, answered_at: Moment) -> Bool {
+  is_sure_call(step) and step.matter.contact.at > answered_at
+}
+
+fn status_of(problem: Problem, marks: [Marked], as_of: Moment) -> Status {
+  if as_of < problem.quiet_ends() or marks.any(marked => marked.mark is :pending) { return :open }
+
+  last = problem.steps.last_where(is_sure_conversation)
+  is_dropped = marks.any(marked => {
+    was_followed = last is some(step) and step.matter.contact.at > marked.promise.due
+    marked.mark is :broken and not was_followed
+  })
+
+  if is_dropped { :dropped } else { :settled }
+}
+
+fn first_answer_of(problem: Problem, status: Status) -> FirstAnswer? {
+  first = try problem.steps.find_where(is_sure_call)
+  answered_at = problem.steps[first].matter.contact.at
+  returns = problem.steps.count(step => is_return(step, answered_at))
+  verdict: Verdict = if returns > 0 {
+    :came_back
+  } else if problem.last_possible_call is some(at) and at > answered_at {
+    :unclear
+  } else {
+    match status {
+      :settled => :held
+      :open => :too_early
+      :dropped => :dropped
+    }
+  }
+
+  FirstAnswer { step: first, returns, verdict }
+}
+
+// `as_of` is the time up to which every contact is known.
+pub fn judge(take problem: Problem, as_of: Moment) -> Outcome {
+  marks = promises.mark_all(problem, as_of)
+  status = status_of(problem, marks, as_of)
+  first_answer = first_answer_of(problem, status)
+  Outcome { problem, marks, status, first_answer }
+}

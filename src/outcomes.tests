@@ -1,0 +1,72 @@
+import ./matters { Matter }
+import ./samples { call, hour, promising }
+import ./threading
+
+// Returns each problem's status, and the verdict on its first answer.
+fn judged(matters: [Matter], as_of: Int) -> Text {
+  threading.thread(matters)
+    .map(problem => {
+      outcome = judge(problem, hour(as_of))
+      answer = outcome.first_answer else return "{outcome.status}"
+      "{outcome.status} {problem.steps[answer.step].matter.contact.agent} {answer.verdict}"
+    })
+    .join(" | ")
+}
+
+test "a problem is settled only once its whole quiet period has been observed" {
+  expect judged([call(0, :dispute)], as_of: 99) == "open amy too_early"
+  expect judged([call(0, :dispute)], as_of: 100) == "settled amy held"
+}
+
+test "calling again counts against the first agent, and restarts the quiet period" {
+  matters = [call(0, :lost_card), call(60, :card_delivery, agent: "ben")]
+  expect judged(matters, as_of: 109) == "open amy came_back"
+  expect judged(matters, as_of: 110) == "settled amy came_back"
+}
+
+test "a call about an unrelated matter doesn't count against the earlier agent" {
+  expect judged([call(0, :lost_card), call(1, :dispute, agent: "ben")], as_of: 500)
+    == "settled amy held | settled ben held"
+}
+
+test "each matter in a call is judged by itself" {
+  expect judged([call(0, :lost_card), call(0, :dispute), call(1, :dispute)], as_of: 500)
+    == "settled amy came_back | settled amy held"
+}
+
+test "a second record of the same call or instant isn't a return" {
+  second = each(call(0, :card_delivery), call(0, :lost_card, agent: "ben", id: "transfer"))
+  expect judged([call(0, :lost_card), second], as_of: 500) == "settled amy held"
+}
+
+test "a return that covers two matters of a problem counts once" {
+  problems = threading.thread([call(0, :lost_card), call(1, :lost_card), call(1, :card_delivery)])
+  expect judge(problems[0], hour(500)).first_answer?.returns == 1
+}
+
+test "the bank's own calls are neither first answers nor returns" {
+  bank = call(1, :dispute, kind: each(:outbound, :unanswered), agent: "ben")
+  expect judged([bank], as_of: 500) == "settled"
+  expect judged([call(0, :dispute), bank], as_of: 500) == "settled amy held"
+  expect judged([bank, call(2, :dispute)], as_of: 500) == "settled amy held"
+}
+
+test "a call that fits two problems is held against neither agent" {
+  matters = [call(0, :dispute, "A"), call(1, :dispute, "B", agent: "ben"), call(90, :dispute)]
+  expect judged(matters, as_of: 189) == "open amy unclear | open ben unclear"
+  expect judged(matters, as_of: 190) == "settled amy unclear | settled ben unclear"
+}
+
+test "silence after a broken promise isn't a settlement" {
+  promised = promising(call(0, :dispute), due: 10)
+  expect judged([promised], as_of: 109) == "open amy too_early"
+  expect judged([promised], as_of: 110) == "dropped amy dropped"
+  expect judged([promised, call(20, :dispute, kind: :unanswered)], 500) == "dropped amy dropped"
+  expect judged([promised, call(10, :dispute)], as_of: 500) == "dropped amy came_back"
+  expect judged([promised, call(11, :dispute)], as_of: 500) == "settled amy came_back"
+  expect judged([promised, call(50, :dispute, kind: :outbound)], as_of: 500) == "settled amy held"
+}
+
+test "a promise for the far future keeps its problem open" {
+  expect judged([promising(call(0, :dispute), due: 9_000_000)], 500) == "open amy too_early"
+}
