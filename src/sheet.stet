@@ -1,6 +1,8 @@
 // Reads a CSV file by its column names, and says on which line it's wrong.
 import csv
 import unicode
+import zone { Zone }
+import ./times
 
 pub data Invalid { line: Int, message: Text }
 
@@ -18,6 +20,11 @@ pub fn Row.optional(self, column: Str) -> Str? {
 
 pub fn Row.required(self, column: Str) -> Str {
   @optional(column) else fail @invalid("{column} is blank")
+}
+
+pub fn Row.time(self, column: Str, local: Zone) -> Moment {
+  text = @required(column)
+  times.parse(text, local) catch e { fail @invalid("{column} \"{text}\" {e.message}") }
 }
 
 // The file must have these columns, and may have others. Rows with nothing in them are skipped.
