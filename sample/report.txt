@@ -1,5 +1,27 @@
 Calling about it again, as of 2026-03-31 18:00 BST
 
+Last contact:   2026-03-30 17:35
+Problems:       7 (4 settled, 2 open, 1 dropped)
+Promises:       5 (1 kept, 1 late, 2 broken, 1 pending)
+First answers:  7 (3 held, 2 came back, 1 dropped, 0 unclear, 1 too early)
+Counting any second call as a failure would have failed 2 of those that held.
+
+Topics that bring people back
+-----------------------------
+topic                            first answers  held  came back  dropped  unclear  too early  % back  repeat calls
+Lost or stolen card (CARD_LOST)              1     0          1        0        0          0    100%             1
+Disputed payment (DISPUTE)                   2     1          1        0        0          0     50%             2
+Can't sign in to the app (APP)               1     1          0        0        0          0      0%             0
+Card hasn't arrived (CARD_POST)              1     0          0        0        0          1      0%             0
+Mortgage statement (MORTGAGE)                2     1          0        1        0          0      0%             0
+
+First answers by agent
+----------------------
+agent  first answers  held  came back  dropped  unclear  too early  % back  repeat calls
+amy                4     2          1        0        0          1     25%             1
+ben                2     1          1        0        0          0     50%             2
+chen               1     0          0        1        0          0      0%             0
+
 Each problem's course
 ---------------------
 1. C100, Disputed payment, case CS-501: settled on 2026-03-17 15:30
@@ -11,7 +33,7 @@ Each problem's course
 2. C100, Lost or stolen card: settled on 2026-03-16 12:00
    2026-03-02 09:10  K01  amy  customer called  CARD_LOST  first contact
    2026-03-09 12:00  K08  ben  customer called  CARD_POST  related topic
-   First answer by amy: came back 1 time
+   First answer by amy: came back once
 
 3. C200, Can't sign in to the app: settled on 2026-03-05 11:45
    2026-03-02 11:45  K02  ben  customer called  APP  first contact

@@ -2,10 +2,11 @@
 import printf
 import unicode
 import zone { Zone }
-import ./outcomes { Outcome }
+import ./outcomes { Outcome, Status, Verdict }
 import ./problems { Link }
-import ./promises { Marked }
+import ./promises { Mark, Marked }
 import ./review { Review }
+import ./tallies { Entry }
 import ./times
 
 type Page { local: Zone, text: Text = "" }
@@ -45,7 +46,7 @@ fn Page.describe_status(self, outcome: Outcome) -> Text {
 fn Page.describe_first_answer(self, outcome: Outcome) -> Text {
   answer = outcome.first_answer else return "No first answer to judge"
   detail = match answer.verdict {
-    :came_back => " {answer.returns.with_noun("time", "times")}"
+    :came_back => if answer.returns == 1 { " once" } else { " {answer.returns} times" }
     :unclear => {
       at = outcome.problem.last_possible_call else panic("a call made the verdict unclear")
       ", as the call at {@time(at)} may have been about another problem"
@@ -106,9 +107,62 @@ fn Page.title(edit self, review: Review) {
   }
 }
 
+// Returns a total and its parts, as in "3 (2 kept, 1 late)".
+fn breakdown(parts: [(Int, Str)]) -> Text {
+  shown = parts.map(((count, name)) => "{count} {name}")
+  "{parts.sum(((count, _)) => count)} ({shown.join(", ")})"
+}
+
+fn Page.summary(edit self, review: Review) {
+  judged = review.outcomes
+  total = tallies.total(judged)
+  statuses = Status.all.map(status => (judged.count(each => each.status == status), status.name))
+  verdicts = Verdict.all.map(verdict => (total.with_verdict(verdict), verdict.description))
+  marks = Mark.all.map(mark => {
+    (judged.sum(outcome => outcome.marks.count(marked => marked.mark == mark)), mark.name)
+  })
+
+  @line()
+
+  // This shows up a log that stops well short of the time that it's said to cover.
+  if judged.map(outcome => outcome.problem.latest().contact.at).max() is some(last) {
+    @line("Last contact:   {@time(last)}")
+  }
+
+  @line("Problems:       {breakdown(statuses)}")
+  @line("Promises:       {breakdown(marks)}")
+  @line("First answers:  {breakdown(verdicts)}")
+  spared = tallies.held_despite_other_calls(judged)
+  @line("Counting any second call as a failure would have failed {spared} of those that held.")
+}
+
+fn Page.tallies(edit self, title: Str, subject: Str, entries: [Entry]) {
+  @heading(title)
+  if entries.is_empty() { return @line("None.") }
+
+  var header: List<Text> = [subject, "first answers"]
+  for verdict in Verdict.all { header.push(verdict.description) }
+  header.append(["% back", "repeat calls"])
+
+  var rows: List<List<Text>> = [header]
+  for entry in entries {
+    tally = entry.tally
+    percent = tally.with_verdict(:came_back).mul_div(100, tally.answers, :half_up)
+      else panic("an entry has an answer")
+    var row: List<Text> = [entry.label, "{tally.answers}"]
+    for verdict in Verdict.all { row.push("{tally.with_verdict(verdict)}") }
+    rows.push(row + ["{percent}%", "{tally.returns}"])
+  }
+
+  @columns(rows, List.filled_by(header.size, at => if at == 0 { :left } else { :right }))
+}
+
 pub fn write(review: Review, local: Zone) -> Text {
   var page = Page { local }
   page.title(review)
+  page.summary(review)
+  page.tallies("Topics that bring people back", "topic", tallies.by_topic(review.outcomes))
+  page.tallies("First answers by agent", "agent", tallies.by_agent(review.outcomes))
   page.courses(review)
   page.text
 }
