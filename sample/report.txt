@@ -22,6 +22,12 @@ amy                4     2          1        0        0          1     25%      
 ben                2     1          1        0        0          0     50%             2
 chen               1     0          0        1        0          0      0%             0
 
+Broken promises
+---------------
+promise  due               made by  customer  topic     problem  called back
+P2       2026-03-06 17:00  ben      C300      DISPUTE   5        2026-03-12 10:15
+P3       2026-03-06 17:00  chen     C400      MORTGAGE  6        not yet
+
 Each problem's course
 ---------------------
 1. C100, Disputed payment, case CS-501: settled on 2026-03-17 15:30

@@ -23,6 +23,7 @@ data Options {
   as_of: Text,         // the time up to which the log is complete, such as "2026-03-31 18:00"
   zone: Text = "UTC",  // the zone of the report, and of times that have no offset
   grace: Grace = 24h,  // how long after it's due a callback is late and not broken
+  brief: Bool,         // leave out each problem's course
 }
 
 Options is cli.Cli { as_of as "--as-of TIME" }
@@ -54,7 +55,7 @@ fn run(options: Options) {
   var log = load(options.contacts, text => contacts_file.parse(text, topics, local))
   load(options.promises, text => promises_file.attach(text, edit log, local, options.grace))
 
-  output = report.write(Review(take log.matters, as_of), local)
+  output = report.write(Review(take log.matters, as_of), local, options.brief)
   io.with_stdout(add => add(output)) catch e {
     fail Failure.write_failed("the report is incomplete: {e}")
   }

@@ -35,6 +35,32 @@ test "the sample's report" with scenarios {
   })
 }
 
+test "--brief stops before the courses" with scenarios {
+  with_sample(() => {
+    (summary, _) = sample_report.utf8_lossy().cut_text("\nEach problem's course")
+    expect again("--as-of '2026-03-31 18:00' --zone Europe/London --brief").stdout == summary
+  })
+}
+
+test "files with only their headers make an empty report" with scenarios {
+  with_sample(() => {
+    write_file("contacts", contacts.cut('\n').0)
+    write_file("promises", promised.cut('\n').0)
+    text = again().stdout
+    expect text.contains("0 (0 settled, 0 open, 0 dropped)") and text.count("\nNone.\n") == 4
+  })
+}
+
+test "an unclear first answer names the call that's in doubt" with scenarios {
+  with_sample(() => {
+    add_row("contacts", "K20,2026-03-04 10:00,C100,ben,inbound,DISPUTE,CS-600")
+    add_row("contacts", "K21,2026-03-05 10:00,C100,ben,inbound,DISPUTE,")
+    text = again().stdout
+    expect text.contains("K21  ben  customer called  DISPUTE  best guess\n")
+    expect text.count("unclear, as the call at 2026-03-05 10:00 may have been about another") == 2
+  })
+}
+
 test "what happened after --as-of is left out, and counted" with scenarios {
   with_sample(() => {
     text = again("--as-of '2026-03-02 09:10'").stdout

@@ -157,12 +157,45 @@ fn Page.tallies(edit self, title: Str, subject: Str, entries: [Entry]) {
   @columns(rows, List.filled_by(header.size, at => if at == 0 { :left } else { :right }))
 }
 
-pub fn write(review: Review, local: Zone) -> Text {
+// The oldest is first. Each names the agent who made it, and its problem's number in the report.
+fn Page.broken_promises(edit self, review: Review) {
+  var broken = List<(Moment, List<Text>)>()
+  for at, outcome in review.outcomes {
+    for marked in outcome.marks.filter(each => each.mark is :broken) {
+      matter = outcome.problem.steps[marked.step].matter
+      callback = if marked.callback is some(time) { @time(time) } else { "not yet" }
+      broken.push(
+        (
+          marked.promise.due,
+          [
+            marked.promise.id,
+            @time(marked.promise.due),
+            matter.contact.agent,
+            matter.contact.customer,
+            matter.topic.code,
+            "{at + 1}",
+            callback,
+          ],
+        )
+      )
+    }
+  }
+
+  @heading("Broken promises")
+  if broken.is_empty() { return @line("None.") }
+
+  broken.sort_by(((due, _)) => due)
+  header: List<Text> = ["promise", "due", "made by", "customer", "topic", "problem", "called back"]
+  @columns([header] + broken.map(((_, row)) => row))
+}
+
+pub fn write(review: Review, local: Zone, is_brief: Bool) -> Text {
   var page = Page { local }
   page.title(review)
   page.summary(review)
   page.tallies("Topics that bring people back", "topic", tallies.by_topic(review.outcomes))
   page.tallies("First answers by agent", "agent", tallies.by_agent(review.outcomes))
-  page.courses(review)
+  page.broken_promises(review)
+  if not is_brief { page.courses(review) }
   page.text
 }
