@@ -1,0 +1,237 @@
+// Tries the rules on generated logs, which are small and crowded so that their calls interact.
+import random
+import zone { Zone }
+import ./matters { Kind, Promise }
+import ./report
+import ./samples { Subject, call, hour, promising }
+
+type Gap = Int where 0 <= it <= 11
+type Case = no_case | a | b | c
+
+// `gap` is the time since the row before, and `due_in` the time until a callback, in tens of hours.
+data Row { gap: Gap, kind: Kind, is_dev: Bool, subject: Subject, case: Case, due_in: Gap? }
+
+fn log_of(rows: [Row]) -> List<Matter> {
+  var log = List<Matter>(), now = 0
+  for row in rows {
+    now += row.gap * 10
+    customer = if row.is_dev { "dev" } else { "cara" }
+    id = "{now}-{customer}-{row.kind}"
+    reference = if row.case is :no_case { none } else { some(row.case.name) }
+    var matter = call(now, row.subject, reference, row.kind, customer, agent: id, id: id)
+    if row.due_in is some(gap) { matter = promising(matter, due: now + gap * 10) }
+
+    // The contacts file refuses a repeated row.
+    is_repeat = log.any(other => {
+      other.contact.id == id and other.topic == matter.topic and other.reference == reference
+    })
+
+    if not is_repeat { log.push(matter) }
+  }
+
+  log
+}
+
+fn end_of(log: [Matter], wait: Gap) -> Moment { (log.last()?.contact.at else hour(0)) + wait * 10h }
+
+// ## A slow model, which works everything out again from a problem's matters each time
+
+// `sure` matters are known to be about this problem. `possible` ones may be, and were placed here
+// or in a rival. `is_in_doubt` says that there's been one of those since the case was last quoted.
+data Thread {
+  matters: List<Matter> = [],
+  sure: List<Matter> = [],
+  possible: List<Matter> = [],
+  topics: List<Text> = [],
+  is_in_doubt: Bool = false,
+}
+
+fn Thread.case(self) -> Text? { try @matters.filter_map(matter => matter.reference).first() }
+
+fn Thread.is_called_back(self, made: Matter, by: Moment) -> Bool {
+  @matters.any(
+    other => other.contact.kind is :outbound and made.contact.at < other.contact.at <= by
+  )
+}
+
+fn Thread.waiting(self) -> List<Matter> {
+  @matters.filter(made => made.promises.size > 0 and not @is_called_back(made, hour(1_000_000)))
+}
+
+fn Thread.quiet_ends(self) -> Moment {
+  var ends = (@matters + @possible).map(matter => matter.contact.at + matter.topic.quiet)
+  for made in @waiting() {
+    for promise in made.promises {
+      ends.append([promise.due + made.topic.quiet, promise.grace_ends])
+    }
+  }
+
+  ends.max() else panic("a thread has a matter")
+}
+
+// Returns how well the matter fits, where 0 is not at all.
+fn Thread.fit(self, matter: Matter) -> Int {
+  if @matters[0].contact.customer != matter.contact.customer { return 0 }
+  if matter.reference is not none and @case() is not none {
+    return if matter.reference == @case() { 9 } else { 0 }
+  }
+
+  if matter.contact.at > @quiet_ends() { return 0 }
+  if @matters.all(other => other.topic.family != matter.topic.family) { return 0 }
+  is_awaited = matter.contact.kind is not :inbound and @waiting().size > 0
+  match (@topics.has(matter.topic.code), is_awaited) {
+    (true, true) => 4
+    (true, false) => 3
+    (false, true) => 2
+    (false, false) => 1
+  }
+}
+
+fn model_threads(log: [Matter]) -> List<Thread> {
+  in_order = log.sorted_by(m => {
+    (m.contact.at, Int(m.contact.kind), m.reference is none, m.topic.code[..], m.reference else "")
+  })
+
+  var threads = List<Thread>()  // The one that was last added to is last.
+  for matter in in_order {
+    fits = threads.map(thread => thread.fit(matter))
+    best = max(fits.max() else 0, 1)
+    chosen = fits.find_last_where(fit => fit == best)
+    var thread = if chosen is some(at) { threads[at] } else { Thread {} }
+    for at, fit in fits {
+      if fit == best and at != chosen {
+        threads[at].possible.push(matter)
+        threads[at].is_in_doubt = true
+      }
+    }
+
+    if best == 9 { thread.is_in_doubt = false }
+    is_same_call = thread.matters.any(other => other.contact.id == matter.contact.id)
+    if not is_same_call and (thread.is_in_doubt or fits.count(fit => fit == best) > 1) {
+      thread.possible.push(matter)
+      thread.is_in_doubt = true
+    } else {
+      thread.topics.push(matter.topic.code)
+      if not is_same_call { thread.sure.push(matter) }
+    }
+
+    thread.matters.push(matter)
+    if chosen is some(at) { _ = threads.remove(at) }
+    threads.push(thread)
+  }
+
+  threads
+}
+
+fn Thread.mark(self, made: Matter, promise: Promise, as_of: Moment) -> Str {
+  if @is_called_back(made, by: promise.due) { return "kept" }
+  if @is_called_back(made, by: promise.grace_ends) { return "late" }
+  if as_of >= promise.grace_ends { "broken" } else { "pending" }
+}
+
+fn name_of(matter: Matter) -> Text {
+  "{matter.contact.id}/{matter.topic.code}/{matter.reference else ""}"
+}
+
+fn Thread.describe(self, as_of: Moment) -> Text {
+  var marks = List<Text>(), status = "settled"
+  for made in @matters {
+    for promise in made.promises {
+      mark = @mark(made, promise, as_of)
+      marks.push(mark)
+      spoke = @sure.any(m => m.contact.kind is not :unanswered and m.contact.at > promise.due)
+      if mark == "broken" and not spoke { status = "dropped" }
+    }
+  }
+
+  if as_of < @quiet_ends() { status = "open" }
+
+  var answer = ""
+  if @sure.filter(m => m.contact.kind is :inbound) is [first, ..] {
+    returns = @sure.count(m => m.contact.kind is :inbound and m.contact.at > first.contact.at)
+    may_be_back = @possible.any(m => m.contact.kind is :inbound and m.contact.at > first.contact.at)
+    verdict = match (returns > 0, may_be_back, status[..]) {
+      (true, _, _) => "came_back"
+      (_, true, _) => "unclear"
+      (_, _, "open") => "too_early"
+      (_, _, "dropped") => "dropped"
+      else => "held"
+    }
+
+    answer = "{first.contact.agent} {verdict} {returns}"
+  }
+
+  "{@matters.map(name_of)} {marks.join(" ")} {status} {@quiet_ends()} {answer}"
+}
+
+fn describe(outcome: Outcome) -> Text {
+  steps = outcome.problem.steps
+  names = steps.map(step => name_of(step.matter))
+  marks = outcome.marks.map(marked => marked.mark.name).join(" ")
+  answer = outcome.first_answer.map(first => {
+    "{steps[first.step].matter.contact.agent} {first.verdict} {first.returns}"
+  })
+
+  "{names} {marks} {outcome.status} {outcome.problem.quiet_ends()} {answer else ""}"
+}
+
+fn expect_model_agrees(log: [Matter], as_of: Moment) {
+  expect Review(log, as_of).outcomes.map(describe).sorted()
+    == model_threads(log).map(thread => thread.describe(as_of)).sorted()
+}
+
+test "the review agrees with a slow model" (rows: List<Row>, wait: Gap) {
+  log = log_of(rows)
+  expect_model_agrees(log, end_of(log, wait))
+}
+
+// Generated lists are mostly short, and guesses need several problems to be open at once.
+test "the review agrees with the model on long, busy logs" {
+  var rng = random.new(each(0..200))
+  rows = List.filled_by(30, _ => Row {
+    gap: if rng.below(4) == 0 { rng.below(12) } else { rng.below(2) },
+    kind: Kind.all[rng.below(3)],
+    is_dev: rng.below(8) == 0,
+    subject: Subject.all[rng.below(4)],
+    case: if rng.below(2) == 0 { :no_case } else { Case.all[rng.below(4)] },
+    due_in: if rng.below(4) == 0 { rng.below(12) } else { none },
+  })
+
+  log = log_of(rows)
+  expect_model_agrees(log, end_of(log, wait: rng.below(12)))
+}
+
+// ## Harms
+
+test "the order of the rows doesn't change the report" (rows: List<Row>, wait: Gap, seed: u32) {
+  log = log_of(rows)
+  var shuffled = copy log, rng = random.new(seed)
+  rng.shuffle(edit shuffled)
+
+  as_of = end_of(log, wait)
+  expect report.write(Review(shuffled, as_of), Zone.new_utc(), is_brief: false)
+    == report.write(Review(log, as_of), Zone.new_utc(), is_brief: false)
+}
+
+test "adding a call about something else changes no other problem" (rows: List<Row>, at: u8) {
+  log = log_of(rows.filter(row => row.subject is not :mortgage))
+  as_of = end_of(log, wait: 11)
+  others = Review(log + [call(at, :mortgage)], as_of).outcomes
+    .filter(outcome => outcome.problem.first().topic.code != "mortgage")
+  expect others.map(describe) == Review(log, as_of).outcomes.map(describe)
+}
+
+test "a later report changes only the marks that were pending" (rows: List<Row>, early: u8) {
+  log = log_of(rows)
+  later = Review(log, as_of: hour(1_000_000)).outcomes
+  expect later.sum(outcome => outcome.marks.size) == log.sum(matter => matter.promises.size)
+
+  for outcome in Review(log, as_of: hour(early)).outcomes {
+    same = later.first_where(other => other.problem.first() == outcome.problem.first())
+      else panic("a problem keeps its first matter")
+    for at, marked in outcome.marks {
+      expect same.marks[at].promise == marked.promise and same.marks[at].mark is not :pending
+      expect marked.mark is :pending or marked.mark == same.marks[at].mark
+    }
+  }
+}
