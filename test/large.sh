@@ -1,0 +1,46 @@
+#!/bin/sh
+# Runs the built program, $PROGRAM, on large logs whose answers are known. Set ROWS for another size,
+# which has to be a multiple of 1,000.
+set -e
+rows=${ROWS:-300000}
+
+printf 'code,family,quiet_days\nLOST,cards,7\nPOST,cards,7\nLOAN,loans,7\n' > topics.csv
+
+# Writes a log by running the given awk statements for each i below the count, and reports on it.
+# call() adds a row at a number of seconds into January, and promise() is due on the 25th.
+report_on() {
+  awk -v count="$1" '
+    function call(id, s, customer, topic, reference) {
+      printf "%s,2026-01-%02d %02d:%02d:%02d,%s,a%d,inbound,%s,%s\n", id, 1 + s / 86400,
+        s / 3600 % 24, s / 60 % 60, s % 60, customer, s % 200, topic, reference > "contacts.csv"
+    }
+    function promise(id) { print "p" id "," id ",2026-01-25 12:00" > "promises.csv" }
+    BEGIN {
+      print "contact,time,customer,agent,kind,topic,case" > "contacts.csv"
+      print "promise,contact,due" > "promises.csv"
+      for (i = 0; i < count; i++) { '"$2"' }
+    }'
+  "$PROGRAM" --contacts contacts.csv --topics topics.csv --promises promises.csv \
+    --as-of '2026-03-01 00:00' > report
+}
+
+expect_text() {
+  grep -qF -- "$1" report || { echo "expected '$1', but got:"; head -8 report; exit 1; }
+}
+
+# Many customers. Each comes back about a card, and is promised a call about a loan.
+n=$((rows / 3))
+report_on $n 'call("x" i, i, "c" i, "LOST", ""); call("y" i, i + 900, "c" i, "POST", "")
+  call("z" i, i + 60, "c" i, "LOAN", "R" i); promise("z" i)'
+expect_text "$((2 * n)) (0 held, $n came back, $n dropped, 0 unclear, 0 too early)"
+expect_text "$n (0 kept, 0 late, $n broken, 0 pending)"
+
+# One problem with every call and promise in it.
+report_on "$rows" 'call("x" i, i, "c", "LOST", ""); promise("x" i)'
+expect_text "came back $((rows - 1)) times"
+expect_text "$rows (0 kept, 0 late, $rows broken, 0 pending)"
+
+# One customer with many cases open at once, and as many calls that could be about any of them.
+n=$((rows / 100))
+report_on $n 'call("x" i, i, "c", "LOST", "R" i); call("y" i, count + i, "c", "LOST", "")'
+expect_text "$n (0 held, 0 came back, 0 dropped, $n unclear, 0 too early)"
