@@ -1,5 +1,6 @@
 // Decides where each problem stands, and whether its first answer settled it.
-import ./problems { Problem, Step }
+import ./matters { Matter }
+import ./problems { Problem, Step, is_under_case }
 import ./promises { Marked }
 
 // A dropped problem has gone quiet, but nobody has spoken with the customer since a broken promise
@@ -71,8 +72,41 @@ fn first_answer_of(problem: Problem, status: Status) -> FirstAnswer? {
   FirstAnswer { step: first, returns, verdict }
 }
 
+// Says that the customer who got the first answer called later about a related matter: its topic is
+// in the same family, or both families were logged under the problem's one case.
+spec fn called_about_it_again(steps: [Step], first: Matter) -> Bool {
+  any later in steps {
+    later.matter.contact.kind is :inbound
+      and later.matter.contact.at > first.contact.at
+      and later.matter.contact.customer == first.contact.customer
+      and (later.matter.topic.family == first.topic.family
+        or (is_under_case(steps, first.topic.family)
+          and is_under_case(steps, later.matter.topic.family)))
+  }
+}
+
+pub spec fn blames_fairly(outcome: Outcome) -> Bool {
+  answer = outcome.first_answer else return true
+  steps = outcome.problem.steps
+  answer.step < steps.size
+    and (answer.verdict is :came_back) == (answer.returns > 0)
+    and if answer.returns > 0 { called_about_it_again(steps, steps[answer.step].matter) }
+}
+
+pub spec fn waits_out_quiet(outcome: Outcome, as_of: Moment) -> Bool {
+  if outcome.status is :settled or outcome.first_answer?.verdict == :held {
+    every step in outcome.problem.steps {
+      step.matter.contact.at + step.matter.topic.quiet <= as_of
+    }
+  }
+}
+
 // `as_of` is the time up to which every contact is known.
 pub fn judge(take problem: Problem, as_of: Moment) -> Outcome {
+  claim result.problem == old problem
+  claim blames_fairly(result)
+  claim waits_out_quiet(result, as_of)
+
   marks = promises.mark_all(problem, as_of)
   status = status_of(problem, marks, as_of)
   first_answer = first_answer_of(problem, status)

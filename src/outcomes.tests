@@ -1,4 +1,3 @@
-import ./matters { Matter }
 import ./samples { call, hour, promising }
 import ./threading
 

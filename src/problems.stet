@@ -22,6 +22,31 @@ pub type Problem {
   // too.
   is_in_doubt: Bool = false,
 } where steps.size > 0
+  // A problem has one customer, and at most one case.
+  claim every step in @steps {
+    step.matter.contact.customer == @steps[0].matter.contact.customer
+  }
+  claim every step in @steps {
+    step.matter.reference is none or step.matter.reference == @reference
+  }
+  // Only a case can bring different families of topics together.
+  claim every step in @steps { admits(@steps, @reference, step.matter.topic.family) }
+  claim every topic in @topics { admits(@steps, @reference, topic.family) }
+  claim every step in @steps {
+    step.matter.contact.at + step.matter.topic.quiet <= @contacts_quiet_end
+  }
+
+// Says that an agent has logged a topic of this family with a case reference.
+pub spec fn is_under_case(steps: [Step], family: Str) -> Bool {
+  any step in steps {
+    step.matter.reference is not none and step.matter.topic.family == family
+  }
+}
+
+spec fn admits(steps: [Step], reference: Text?, family: Str) -> Bool {
+  if reference is not none { return is_under_case(steps, family) }
+  steps.size > 0 and steps[0].matter.topic.family == family
+}
 
 // A promise's quiet period starts when it's due, and lasts at least as long as its grace.
 fn with_promises(quiet_end: Moment?, matter: Matter) -> Moment? {
@@ -91,18 +116,14 @@ pub fn Problem.add(edit self, take matter: Matter, fits_others: Bool) {
   proved require @shares_case(matter) or @fits_by_topic(matter)
 
   link = @link_for(matter, fits_others)
-  if link is :guess {
-    @note_possible(matter)
-  } else if not @has_topic(matter.topic) {
-    @topics.push(matter.topic)
-  }
-
+  if link is :guess { @note_possible(matter) }
   if @shares_case(matter) { @is_in_doubt = false }
-  if matter.reference is not none { @reference = matter.reference }
   if matter.contact.kind is :outbound and matter.contact.at > @latest().contact.at {
     @promises_quiet_end = none
   }
 
+  if link is not :guess and not @has_topic(matter.topic) { @topics.push(matter.topic) }
+  if matter.reference is not none { @reference = matter.reference }
   @promises_quiet_end = with_promises(@promises_quiet_end, matter)
   @contacts_quiet_end = max(@contacts_quiet_end, matter.contact.at + matter.topic.quiet)
   @steps.push(Step { matter, link })
