@@ -22,6 +22,11 @@ pub type Problem {
   // too.
   is_in_doubt: Bool = false,
 } where steps.size > 0
+  claim every later in 0..@steps.size {
+    every earlier in 0..later {
+      @steps[earlier].matter.contact.at <= @steps[later].matter.contact.at
+    }
+  }
   // A problem has one customer, and at most one case.
   claim every step in @steps {
     step.matter.contact.customer == @steps[0].matter.contact.customer
@@ -114,6 +119,7 @@ fn Problem.link_for(self, matter: Matter, fits_others: Bool) -> Link {
 
 pub fn Problem.add(edit self, take matter: Matter, fits_others: Bool) {
   proved require @shares_case(matter) or @fits_by_topic(matter)
+  require matter.contact.at >= @latest().contact.at
 
   link = @link_for(matter, fits_others)
   if link is :guess { @note_possible(matter) }

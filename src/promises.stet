@@ -21,14 +21,48 @@ fn is_callback(step: Step, promised_at: Moment) -> Bool {
   step.matter.contact.kind is :outbound and step.matter.contact.at > promised_at
 }
 
+spec fn was_called_back(steps: [Step], promised_at: Moment, limit: Moment) -> Bool {
+  any step in steps {
+    step.matter.contact.kind == :outbound and promised_at < step.matter.contact.at <= limit
+  }
+}
+
+pub spec fn is_marked_rightly(marked: Marked, steps: [Step], as_of: Moment) -> Bool {
+  made = steps.get(marked.step) else return false
+  in_time = was_called_back(steps, made.matter.contact.at, marked.promise.due)
+  in_grace = was_called_back(steps, made.matter.contact.at, marked.promise.grace_ends)
+  made.matter.promises.has(marked.promise) and match marked.mark {
+    :kept => in_time
+    :late => in_grace and not in_time
+    :broken => not in_grace and marked.promise.grace_ends <= as_of
+    :pending => not in_grace and as_of < marked.promise.grace_ends
+  }
+}
+
 // Returns the problem's promises in the order that they were made.
 pub fn mark_all(problem: Problem, as_of: Moment) -> List<Marked> {
+  claim result.map(marked => marked.promise) == problem.steps.flat_map(step => step.matter.promises)
+  claim every marked in result { is_marked_rightly(marked, problem.steps, as_of) }
+
   steps = problem.steps
 
   // A later promise never has an earlier callback, so one search serves them all.
   var marks = List<Marked>(), next = 0
   for at, step in steps {
-    while next < steps.size and not is_callback(steps[next], step.matter.contact.at) { next += 1 }
+    invariant marks.map(marked => marked.promise)
+      == steps[..at].flat_map(each => each.matter.promises)
+    invariant every marked in marks { is_marked_rightly(marked, steps, as_of) }
+    invariant 0 <= next <= steps.size
+    invariant if at < steps.size {
+      every passed in 0..next { not is_callback(steps[passed], steps[at].matter.contact.at) }
+    }
+
+    while next < steps.size and not is_callback(steps[next], step.matter.contact.at) {
+      invariant every passed in 0..next { not is_callback(steps[passed], step.matter.contact.at) }
+
+      next += 1
+    }
+
     callback = steps.get(next)?.matter.contact.at
     marks.append(step.matter.promises.map(promise => Marked {
       promise,
