@@ -1,6 +1,6 @@
 // Decides where each problem stands, and whether its first answer settled it.
-import ./matters { Matter }
-import ./problems { Problem, Step, is_under_case }
+import ./matters { Matter, Promise }
+import ./problems { Problem, Step, is_under_case, times_promised }
 import ./promises { Marked }
 
 // A dropped problem has gone quiet, but nobody has spoken with the customer since a broken promise
@@ -101,11 +101,36 @@ pub spec fn waits_out_quiet(outcome: Outcome, as_of: Moment) -> Bool {
   }
 }
 
+// Says that a settled problem has no pending promise, and that someone has spoken with the customer
+// since each broken one was due.
+pub spec fn leaves_nobody_waiting(outcome: Outcome) -> Bool {
+  if outcome.status is :settled or outcome.first_answer?.verdict == :held {
+    every marked in outcome.marks {
+      marked.mark is not :pending
+        and if marked.mark is :broken {
+          any step in outcome.problem.steps {
+            step.matter.contact.kind is not :unanswered
+              and step.matter.contact.at > marked.promise.due
+          }
+        }
+    }
+  }
+}
+
 // `as_of` is the time up to which every contact is known.
 pub fn judge(take problem: Problem, as_of: Moment) -> Outcome {
   claim result.problem == old problem
   claim blames_fairly(result)
   claim waits_out_quiet(result, as_of)
+  claim leaves_nobody_waiting(result)
+  claim every marked in result.marks {
+    promises.is_marked_rightly(marked, result.problem.steps, as_of)
+  }
+
+  claim every promise: Promise {
+    result.marks.count(marked => marked.promise == promise)
+      == times_promised(result.problem, promise)
+  }
 
   marks = promises.mark_all(problem, as_of)
   status = status_of(problem, marks, as_of)

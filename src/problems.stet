@@ -1,5 +1,5 @@
 // A problem, and the rules for which matters may be part of it.
-import ./matters { Matter, Topic }
+import ./matters { Matter, Promise, Topic }
 
 // Why a matter is in its problem. A guess could as well have been about another problem.
 pub type Link = first | same_call | same_case | related_topic | guess
@@ -133,4 +133,18 @@ pub fn Problem.add(edit self, take matter: Matter, fits_others: Bool) {
   @promises_quiet_end = with_promises(@promises_quiet_end, matter)
   @contacts_quiet_end = max(@contacts_quiet_end, matter.contact.at + matter.topic.quiet)
   @steps.push(Step { matter, link })
+}
+
+// These count how often a matter or a promise appears, for the claims that none is lost or
+// repeated.
+pub spec fn times_covered(problem: Problem, matter: Matter) -> Int {
+  problem.steps.count(step => step.matter == matter)
+}
+
+pub spec fn times_promised(problem: Problem, promise: Promise) -> Int {
+  problem.steps.sum(step => times_made(step.matter, promise))
+}
+
+pub spec fn times_made(matter: Matter, promise: Promise) -> Int {
+  matter.promises.count(each => each == promise)
 }

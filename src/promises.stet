@@ -1,6 +1,6 @@
 // Marks each callback promise.
 import ./matters { Promise }
-import ./problems { Problem, Step }
+import ./problems { Problem, Step, times_made, times_promised }
 
 pub type Mark = kept | late | broken | pending
 
@@ -41,7 +41,10 @@ pub spec fn is_marked_rightly(marked: Marked, steps: [Step], as_of: Moment) -> B
 
 // Returns the problem's promises in the order that they were made.
 pub fn mark_all(problem: Problem, as_of: Moment) -> List<Marked> {
-  claim result.map(marked => marked.promise) == problem.steps.flat_map(step => step.matter.promises)
+  claim every promise: Promise {
+    result.count(marked => marked.promise == promise) == times_promised(problem, promise)
+  }
+
   claim every marked in result { is_marked_rightly(marked, problem.steps, as_of) }
 
   steps = problem.steps
@@ -49,8 +52,11 @@ pub fn mark_all(problem: Problem, as_of: Moment) -> List<Marked> {
   // A later promise never has an earlier callback, so one search serves them all.
   var marks = List<Marked>(), next = 0
   for at, step in steps {
-    invariant marks.map(marked => marked.promise)
-      == steps[..at].flat_map(each => each.matter.promises)
+    invariant every promise: Promise {
+      marks.count(marked => marked.promise == promise)
+        == steps[..at].sum(each => times_made(each.matter, promise))
+    }
+
     invariant every marked in marks { is_marked_rightly(marked, steps, as_of) }
     invariant 0 <= next <= steps.size
     invariant if at < steps.size {

@@ -1,6 +1,8 @@
 // Applies all of the rules to a log, as it stood at one time.
-import ./matters { Matter }
+import ./matters { Matter, Promise }
 import ./outcomes { Outcome }
+import ./problems { times_covered, times_made }
+import ./promises
 import ./threading
 
 // The `later_` fields count what was left out because it happened after `as_of`.
@@ -12,6 +14,29 @@ pub fn Review.new(take matters: List<Matter>, as_of: Moment) -> Review {
 
   // A problem isn't called settled until its whole quiet period has been observed.
   claim every outcome in result.outcomes { outcomes.waits_out_quiet(outcome, as_of) }
+
+  // Every promise that had been made is marked exactly once, and rightly.
+  claim every promise: Promise {
+    result.outcomes.sum(outcome => outcome.marks.count(marked => marked.promise == promise))
+      == (old matters)
+        .filter(matter => matter.contact.at <= as_of)
+        .sum(matter => times_made(matter, promise))
+  }
+
+  claim every outcome in result.outcomes {
+    every marked in outcome.marks {
+      promises.is_marked_rightly(marked, outcome.problem.steps, as_of)
+    }
+  }
+
+  // Every matter that had happened is in exactly one problem.
+  claim every matter: Matter {
+    result.outcomes.sum(outcome => times_covered(outcome.problem, matter))
+      == if matter.contact.at <= as_of { (old matters).count(each => each == matter) } else { 0 }
+  }
+
+  // A customer who was left waiting for a callback is never counted as settled.
+  claim every outcome in result.outcomes { outcomes.leaves_nobody_waiting(outcome) }
 
   later = matters.filter(matter => matter.contact.at > as_of)
   matters.retain(matter => matter.contact.at <= as_of)

@@ -1,6 +1,6 @@
 // Sorts matters into problems.
-import ./matters { Matter }
-import ./problems { Problem }
+import ./matters { Matter, Promise }
+import ./problems { Problem, times_covered, times_made, times_promised }
 
 // Where to look for the current customer's problems, as positions in the list of all problems.
 // `open` has those whose quiet period may still be running, with the latest to be added to last.
@@ -39,6 +39,17 @@ fn Lookup.record(edit self, at: Size, problem: Problem) {
 
 // Returns the problems by customer, and then in the order that they began.
 pub fn thread(take matters: List<Matter>) -> List<Problem> {
+  // No matter or promise is lost, repeated or made up.
+  claim every matter: Matter {
+    result.sum(problem => times_covered(problem, matter))
+      == (old matters).count(each => each == matter)
+  }
+
+  claim every promise: Promise {
+    result.sum(problem => times_promised(problem, promise))
+      == (old matters).sum(matter => times_made(matter, promise))
+  }
+
   // The key leaves no ties, so the order of the input can't matter. Within a call, matters with a
   // reference go first, since they're the ones that can be placed for sure.
   matters.sort_by(
@@ -54,7 +65,17 @@ pub fn thread(take matters: List<Matter>) -> List<Problem> {
   )
 
   var problems = List<Problem>(), lookup = Lookup {}
-  for matter in take matters {
+  for done, matter in matters {
+    invariant every wanted: Matter {
+      problems.sum(problem => times_covered(problem, wanted))
+        == matters[..done].count(each => each == wanted)
+    }
+
+    invariant every promise: Promise {
+      problems.sum(problem => times_promised(problem, promise))
+        == matters[..done].sum(each => times_made(each, promise))
+    }
+
     lookup.advance_to(matter, problems)
     var fits = lookup.best_fits(matter, problems)
     if fits.pop() is some(at) {
