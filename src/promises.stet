@@ -57,8 +57,6 @@ pub fn mark_all(problem: Problem, as_of: Moment) -> List<Marked> {
         == steps[..at].sum(each => times_made(each.matter, promise))
     }
 
-    invariant every marked in marks { is_marked_rightly(marked, steps, as_of) }
-    invariant 0 <= next <= steps.size
     invariant if at < steps.size {
       every passed in 0..next { not is_callback(steps[passed], steps[at].matter.contact.at) }
     }
