@@ -8,6 +8,7 @@ SPEC.md is a short brief. These choices change how agents are judged, so the own
 - **Is a first answer that needed a callback a failure?** No. It fails only if the customer has to call again, or is left with a broken promise.
 - **When does late become broken?** 24 hours after the promised time, unless `--grace` says otherwise.
 - **Who is blamed when a call fits two open problems equally well?** Nobody, and neither agent is credited.
+- **Does a callback that quotes one problem's case keep a promise in a related problem?** No, a callback answers one problem. If the two are really the same, adding the case to the promising call's row joins them.
 - **Do two customers who quote one case, such as joint account holders, share a problem?** No. A mistyped reference would then count a stranger's call against an agent.
 
 ## Rules that must always hold
@@ -17,3 +18,20 @@ SPEC.md is a short brief. These choices change how agents are judged, so the own
 4. Every matter that a call covered is in exactly one problem.
 5. A customer who was left waiting for a callback is never counted as settled.
 6. The order of the rows in the files never changes the report.
+
+## Other rules that a user would notice
+- A problem that began before the log does is judged from its first call in the log.
+- Every limit includes its last instant: a call just as the quiet period ends is a return, and a callback just as it's due is kept.
+- A contact at the same instant as a first answer or a promise is neither a return nor a callback.
+- One callback answers all of its problem's earlier promises. A customer's own call answers none.
+- A promise that has had no callback holds its problem open for at least its grace.
+- An unanswered call starts a quiet period, as any contact does.
+- A guess goes to the tied problem that was last added to, and starts a quiet period for all of them. Later matters that join those by topic are guesses too, until the case is quoted. A guess is never a first answer.
+- A problem with no case takes the first one that's quoted on a related matter in its quiet period.
+- A first call that covered several topics of one problem counts under each in the table of topics, and once for its agent.
+- Topics are ranked by how many first answers came back, and then by the share.
+- A broken promise is listed under the agent who made it.
+- Cells are trimmed. Case references, families, kinds and column names ignore ASCII capitals. Other ids and codes are exact.
+- A case of `-`, `--`, `?`, `0`, `n/a`, `na`, `none`, `null`, `tbc` or `unknown` is read as blank.
+- A day is 24 hours, and `quiet_days` is a whole number from 0 to 36,500.
+- The first wrong record stops the run, even if it's after `--as-of`. That includes a repeated row or id, an unknown topic or contact, a call whose rows disagree, a promise that's due before it was made, a date with no time, and a local time that a clock change skips or repeats.
