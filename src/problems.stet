@@ -40,6 +40,20 @@ pub type Problem {
   claim every step in @steps {
     step.matter.contact.at + step.matter.topic.quiet <= @contacts_quiet_end
   }
+  // Sharing a catch-all topic is never enough to put a customer's call in an earlier problem.
+  claim every later in 1..@steps.size {
+    if @steps[later].matter.contact.kind is :inbound {
+      any earlier in 0..later { follows_from(@steps[later].matter, @steps[earlier].matter) }
+    }
+  }
+
+// Says that a matter is part of the same call as an earlier one, or quotes its case, or is related
+// to it by a topic that has quiet days.
+spec fn follows_from(matter: Matter, earlier: Matter) -> Bool {
+  matter.contact.id == earlier.contact.id
+    or (matter.reference is not none and matter.reference == earlier.reference)
+    or (matter.topic.family == earlier.topic.family and earlier.topic.quiet > 0s)
+}
 
 // Says that an agent has logged a topic of this family with a case reference.
 pub spec fn is_under_case(steps: [Step], family: Str) -> Bool {

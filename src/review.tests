@@ -38,11 +38,12 @@ fn end_of(log: [Matter], wait: Gap) -> Moment { (log.last()?.contact.at else hou
 
 // `sure` matters are known to be about this problem. `possible` ones may be, and were placed here
 // or in a rival. `is_in_doubt` says that there's been one of those since the case was last quoted.
+// `unguessed` has every matter here that isn't a guess.
 data Thread {
   matters: List<Matter> = [],
   sure: List<Matter> = [],
   possible: List<Matter> = [],
-  topics: List<Text> = [],
+  unguessed: List<Matter> = [],
   is_in_doubt: Bool = false,
 }
 
@@ -77,9 +78,21 @@ fn Thread.fit(self, matter: Matter) -> Int {
   }
 
   if matter.contact.at > @quiet_ends() { return 0 }
-  if @matters.all(other => other.topic.family != matter.topic.family) { return 0 }
+
+  // A matter with 0 quiet days says nothing about another of the customer's calls.
+  ignored = @matters.filter(other => {
+    other.topic.quiet == 0s
+      and matter.contact.kind is :inbound
+      and other.contact.id != matter.contact.id
+  })
+
+  if @matters.all(other => ignored.has(other) or other.topic.family != matter.topic.family) {
+    return 0
+  }
+
+  is_same_topic = @unguessed.any(other => other.topic == matter.topic and not ignored.has(other))
   is_awaited = matter.contact.kind is not :inbound and @waiting().size > 0
-  match (@topics.has(matter.topic.code), is_awaited) {
+  match (is_same_topic, is_awaited) {
     (true, true) => 4
     (true, false) => 3
     (false, true) => 2
@@ -111,7 +124,7 @@ fn model_threads(log: [Matter]) -> List<Thread> {
       thread.possible.push(matter)
       thread.is_in_doubt = true
     } else {
-      thread.topics.push(matter.topic.code)
+      thread.unguessed.push(matter)
       if not is_same_call { thread.sure.push(matter) }
     }
 
@@ -186,18 +199,25 @@ test "the review agrees with a slow model" (rows: List<Row>, wait: Gap) {
 }
 
 // Generated lists are mostly short, and guesses need several problems to be open at once.
-test "the review agrees with the model on long, busy logs" {
-  var rng = random.new(each(0..200))
-  rows = List.filled_by(30, _ => Row {
+fn busy_rows(edit rng: random.Rng, subjects: [Subject]) -> List<Row> {
+  List.filled_by(30, _ => Row {
     gap: if rng.below(4) == 0 { rng.below(12) } else { rng.below(2) },
     kind: Kind.all[rng.below(3)],
     is_dev: rng.below(8) == 0,
-    subject: Subject.all[rng.below(4)],
+    subject: subjects[rng.below(subjects.size)],
     case: if rng.below(2) == 0 { :no_case } else { Case.all[rng.below(4)] },
     due_in: if rng.below(4) == 0 { rng.below(12) } else { none },
   })
+}
 
-  log = log_of(rows)
+test "the review agrees with the model on long, busy logs" {
+  subjects = each(
+    Subject.all.filter(subject => subject.quiet_hours > 0),
+    Subject.all.filter(subject => subject.family == "cards"),
+    Subject.all.filter(subject => subject.family != "loans"),
+  )
+  var rng = random.new(each(0..200))
+  log = log_of(busy_rows(edit rng, subjects))
   expect_model_agrees(log, end_of(log, wait: rng.below(12)))
 }
 
@@ -219,6 +239,36 @@ test "adding a call about something else changes no other problem" (rows: List<R
   others = Review(log + [call(at, :mortgage)], as_of).outcomes
     .filter(outcome => outcome.problem.first().topic.code != "mortgage")
   expect others.map(describe) == Review(log, as_of).outcomes.map(describe)
+}
+
+test "adding a general enquiry with no case changes no other problem" {
+  var rng = random.new(each(0..200))
+  log = log_of(busy_rows(edit rng, Subject.all))
+  as_of = end_of(log, wait: 11)
+  enquiry = call(10 * rng.below(50), :general, id: "enquiry")
+  others = Review(log + [enquiry], as_of).outcomes
+    .filter(outcome => outcome.problem.steps.any(step => step.matter != enquiry))
+  expect others.map(describe) == Review(log, as_of).outcomes.map(describe)
+}
+
+test "calling again and quoting the case is a return, under any topic" {
+  var rng = random.new(each(0..200))
+  log = log_of(busy_rows(edit rng, Subject.all))
+  for outcome in Review(log, as_of: end_of(log, wait: 11)).outcomes {
+    answer = outcome.first_answer else continue
+    steps = outcome.problem.steps
+    first = steps[answer.step].matter.contact
+    quoted = steps.first_where(step => step.matter.reference is not none) else continue
+    again = log.filter(matter => {
+      matter.contact.kind is :inbound
+        and matter.contact.customer == first.customer
+        and matter.reference == quoted.matter.reference
+        and matter.contact.at > max(first.at, quoted.matter.contact.at)
+    })
+
+    expect answer.returns >= Set.of(again.map(matter => matter.contact.id)).size
+    if not again.is_empty() { expect answer.verdict is :came_back }
+  }
 }
 
 test "a later report changes only the marks that were pending" (rows: List<Row>, early: u8) {

@@ -6,6 +6,9 @@ pub table Subject | family: Str | quiet_hours: Int {
   card_delivery   | "cards"     | 50
   dispute         | "payments"  | 100
   mortgage        | "loans"     | 10
+  card_limit      | "cards"     | 0
+  general         | "general"   | 0
+  other           | "general"   | 0
 }
 
 pub fn hour(n: Int) -> Moment { Moment.epoch() + n * 1h }
