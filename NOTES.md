@@ -18,6 +18,8 @@ SPEC.md is a short brief. These choices change how agents are judged, so the own
 4. Every matter that a call covered is in exactly one problem.
 5. A customer who was left waiting for a callback is never counted as settled.
 6. The order of the rows in the files never changes the report.
+7. Sharing a catch-all topic is never enough for a customer's call to count against an earlier agent.
+8. A customer who calls again and quotes the case counts as coming back.
 
 ## Other rules that a user would notice
 - A problem that began before the log does is judged from its first call in the log.
@@ -27,6 +29,8 @@ SPEC.md is a short brief. These choices change how agents are judged, so the own
 - A promise that has had no callback holds its problem open for at least its grace.
 - An unanswered call starts a quiet period, as any contact does.
 - A guess goes to the tied problem that was last added to, and starts a quiet period for all of them. Later matters that join those by topic are guesses too, until the case is quoted. A guess is never a first answer.
+- A guess under a topic with quiet days can draw a customer's later call into the problem that it went to, but not into the other tied problems. A guess never counts as the very same topic.
+- A promise made under a topic with 0 quiet days holds its problem open for the problem's other topics too.
 - A problem with no case takes the first one that's quoted on a related matter in its quiet period.
 - A first call that covered several topics of one problem counts under each in the table of topics, and once for its agent.
 - Topics are ranked by how many first answers came back, and then by the share.

@@ -30,6 +30,10 @@ They're UTF-8 CSV with a header. Columns and rows can be in any order, and other
 2. Otherwise it joins a problem that has a related topic and is still in its quiet period, unless they have different cases. Among several, it prefers the very same topic, and then, for the bank's calls, one that awaits a callback. If there's still a tie, it's shown as a *best guess*.
 3. Otherwise it starts a problem.
 
+**A topic with 0 quiet days**, such as a catch-all, says nothing about what another call is about. So in step 2, a matter that was logged under one is ignored for the customer's other calls, even while its problem awaits a callback. It still draws the bank's calls, and the related matters of its own call. A call under such a topic can still join a problem through a related topic that has quiet days.
+
+The log can't show whether a general enquiry was chasing something, so it counts as coming back only if it quotes the case.
+
 **A problem** is *open* until every contact's quiet period has passed. A promise that has had no callback has a quiet period too, from when it's due. After that the problem is *settled*, or *dropped* if nobody has spoken with the customer since a broken promise was due.
 
 **A promise** is *kept* if the bank reached the customer about that problem by the due time, and *late* if it did within the grace. Otherwise it's *pending* until the grace ends, and then *broken*.
@@ -49,6 +53,7 @@ They're UTF-8 CSV with a header. Columns and rows can be in any order, and other
 ## What's proved and what's tested
 These are proved for any records, from when they've been read until the report is tallied and written:
 - A first answer is only marked "came back" if the same customer called later, about a topic in the same family, or with both families logged under the problem's case. A problem never has two customers or two cases.
+- A customer's call is only put in an earlier problem if it quotes that problem's case, or the problem has a related topic with quiet days. So sharing a catch-all topic is never enough to make it a return.
 - A problem is only settled, and a first answer only held, once the quiet period of each of its contacts has ended by `--as-of`.
 - Nor is it settled or held while a promise is pending, or if nobody has spoken with the customer about it since a broken promise was due.
 - Every promise made by `--as-of` is marked exactly once, and its mark agrees with the calls in its problem.
@@ -56,6 +61,6 @@ These are proved for any records, from when they've been read until the report i
 
 That each course is in the order of time is checked at run time, and the proof of the marks relies on it.
 
-The rest is only tested. Which problem a matter joins, guesses, the quiet period of a promise, and that a return or a settlement is never missed are compared with a slow model on generated logs. Those logs also test that the order of rows doesn't matter, and that a later report changes only pending marks. Reading the files, the tallies and the report's text are tested by examples.
+The rest is only tested. Which problem a matter joins, guesses, the quiet period of a promise, and that a return or a settlement is never missed are compared with a slow model on generated logs. Those logs also test that the order of rows doesn't matter, that a later report changes only pending marks, that calling again and quoting the case is a return, and that a general enquiry with no case doesn't make another problem unclear or keep it open. Reading the files, the tallies and the report's text are tested by examples.
 
-A million rows take about 3 seconds and up to 1.1 GB of memory. The time grows with the square of the cases that one customer has open at once, and 10,000 take 3 seconds.
+A million rows take about 3 seconds and up to 1.1 GB of memory. The time grows with the square of the problems that one customer has open at once, and 10,000 take 3 seconds.

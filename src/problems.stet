@@ -1,10 +1,19 @@
 // A problem, and the rules for which matters may be part of it.
-import ./matters { Matter, Promise, Topic }
+import ./matters { Contact, Matter, Promise, Topic }
 
 // Why a matter is in its problem. A guess could as well have been about another problem.
 pub type Link = first | same_call | same_case | related_topic | guess
 
 pub data Step { matter: Matter, link: Link }
+
+// A topic in a problem, and the last contact to be logged under it. Guesses are listed separately.
+data Mention { topic: Frozen<Topic>, contact: Frozen<Contact>, is_guess: Bool }
+
+// Returns true if this mention says anything about the matter. A topic with 0 quiet days says
+// nothing about another of the customer's calls.
+fn Mention.bears_on(self, matter: Matter) -> Bool {
+  @topic.quiet > 0s or matter.contact.kind is not :inbound or matter.contact.id == @contact.id
+}
 
 // `steps` is the problem's course, in the order of time. The other fields sum it up, so that a long
 // course isn't read again for each new matter.
@@ -13,7 +22,7 @@ pub type Problem {
   pub readonly reference: Text?,
   // The customer's last call that may or may not have been about this problem.
   pub readonly last_possible_call: Moment? = none,
-  topics: List<Frozen<Topic>>,
+  mentions: List<Mention>,
   // When the last of the contacts' quiet periods ends.
   contacts_quiet_end: Moment,
   // The same for the promises that have had no callback, if there are any.
@@ -36,7 +45,11 @@ pub type Problem {
   }
   // Only a case can bring different families of topics together.
   claim every step in @steps { admits(@steps, @reference, step.matter.topic.family) }
-  claim every topic in @topics { admits(@steps, @reference, topic.family) }
+  claim every mention in @mentions {
+    any step in @steps {
+      step.matter.topic == mention.topic and step.matter.contact == mention.contact
+    }
+  }
   claim every step in @steps {
     step.matter.contact.at + step.matter.topic.quiet <= @contacts_quiet_end
   }
@@ -83,7 +96,7 @@ pub fn Problem.new(take matter: Matter) -> Problem {
     reference: matter.reference,
     contacts_quiet_end: matter.contact.at + matter.topic.quiet,
     promises_quiet_end: with_promises(none, matter),
-    topics: [matter.topic],
+    mentions: [Mention { topic: matter.topic, contact: matter.contact, is_guess: false }],
     steps: [Step { matter, link: :first }],
   }
 }
@@ -109,12 +122,15 @@ pub fn Problem.shares_case(self, matter: Matter) -> Bool {
 pub fn Problem.fits_by_topic(self, matter: Matter) -> Bool {
   (matter.reference is none or @reference is none)
     and matter.contact.at <= @quiet_ends()
-    and @topics.any(topic => topic.family == matter.topic.family)
+    and @mentions.any(each => each.topic.family == matter.topic.family and each.bears_on(matter))
     and matter.contact.customer == @first().contact.customer
 }
 
-pub fn Problem.has_topic(self, wanted: Topic) -> Bool {
-  @topics.any(topic => topic.code == wanted.code)
+// Returns true if the matter's very own topic points to this problem.
+pub fn Problem.shares_topic(self, matter: Matter) -> Bool {
+  @mentions.any(each => {
+    each.topic.code == matter.topic.code and not each.is_guess and each.bears_on(matter)
+  })
 }
 
 // Records a matter that fits this problem and another equally well. It isn't safe to call either
@@ -142,7 +158,10 @@ pub fn Problem.add(edit self, take matter: Matter, fits_others: Bool) {
     @promises_quiet_end = none
   }
 
-  if link is not :guess and not @has_topic(matter.topic) { @topics.push(matter.topic) }
+  is_guess = link is :guess
+  @mentions.retain(each => each.topic.code != matter.topic.code or each.is_guess != is_guess)
+  @mentions.push(Mention { topic: matter.topic, contact: matter.contact, is_guess })
+
   if matter.reference is not none { @reference = matter.reference }
   @promises_quiet_end = with_promises(@promises_quiet_end, matter)
   @contacts_quiet_end = max(@contacts_quiet_end, matter.contact.at + matter.topic.quiet)

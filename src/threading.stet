@@ -15,7 +15,7 @@ fn Lookup.advance_to(edit self, matter: Matter, problems: [Problem]) {
 // Says how strongly a matter points to a problem that it fits by topic.
 fn closeness(problem: Problem, matter: Matter) -> Int {
   is_awaited = matter.contact.kind is not :inbound and problem.awaits_callback()
-  (if problem.has_topic(matter.topic) { 2 } else { 0 }) + (if is_awaited { 1 } else { 0 })
+  (if problem.shares_topic(matter) { 2 } else { 0 }) + (if is_awaited { 1 } else { 0 })
 }
 
 // Returns the problems that the matter fits best, with the latest to be added to last.

@@ -1,4 +1,4 @@
-import ./samples { call, hour }
+import ./samples { call, hour, promising }
 
 // Returns each problem's contacts, and why they're in it.
 fn courses(matters: [Matter]) -> Text {
@@ -78,4 +78,43 @@ test "what follows a guess is a guess too, until the case is quoted" {
     call(151, :dispute, "B"),
     call(152, :dispute),
   ]) == "0 first | 1 first, 1 same_call, 90 guess, 150 guess, 151 same_case, 152 related_topic"
+}
+
+test "a topic with 0 quiet days doesn't break a tie for another of the customer's calls" {
+  earlier = [call(0, :lost_card, "A"), call(1, :card_limit, "A"), call(2, :lost_card, "B")]
+  expect courses(earlier + [call(3, :card_limit)]) == "0 first, 1 same_case | 2 first, 3 guess"
+  expect courses(earlier + [call(3, :card_limit, kind: :outbound)])
+    == "0 first, 1 same_case, 3 related_topic | 2 first"
+}
+
+test "a topic with 0 quiet days draws the related matters of its own call, and no others" {
+  earlier = [call(0, :dispute, "A"), call(1, :general, "A")]
+  expect courses(earlier + [call(2, :general, "A"), call(2, :other)])
+    == "0 first, 1 same_case, 2 same_case, 2 same_call"
+  expect courses(earlier + [call(2, :dispute, "A"), call(2, :general)])
+    == "0 first, 1 same_case, 2 same_case | 2 first"
+  expect courses(earlier + [call(1, :general, id: "transfer")])
+    == "0 first, 1 same_case | transfer first"
+}
+
+test "a topic with 0 quiet days doesn't draw a related one that has some" {
+  expect courses([call(0, :dispute, "A"), call(1, :card_limit, "A"), call(2, :lost_card)])
+    == "0 first, 1 same_case | 2 first"
+}
+
+test "a promise under a catch-all holds its problem open for the problem's other topics" {
+  earlier = [call(0, :dispute, "A"), promising(call(1, :general, "A"), due: 300)]
+  expect courses(earlier + [call(200, :general), call(201, :dispute)])
+    == "0 first, 1 same_case, 201 related_topic | 200 first"
+}
+
+test "a guess under a topic with quiet days draws a later call, as another guess" {
+  expect courses([
+    call(0, :dispute, "A"),
+    call(1, :card_limit, "A"),
+    call(2, :dispute, "B"),
+    call(3, :card_limit, "B"),
+    call(4, :lost_card, kind: :outbound),
+    call(5, :lost_card),
+  ]) == "0 first, 1 same_case | 2 first, 3 same_case, 4 guess, 5 guess"
 }

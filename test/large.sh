@@ -4,7 +4,7 @@
 set -e
 rows=${ROWS:-300000}
 
-printf 'code,family,quiet_days\nLOST,cards,7\nPOST,cards,7\nLOAN,loans,7\n' > topics.csv
+printf 'code,family,quiet_days\nLOST,cards,7\nPOST,cards,7\nLOAN,loans,7\nASK,general,0\n' > topics.csv
 
 # Writes a log by running the given awk statements for each i below the count, and reports on it.
 # call() adds a row at a number of seconds into January, and promise() is due on the 25th.
@@ -44,3 +44,15 @@ expect_text "$rows (0 kept, 0 late, $rows broken, 0 pending)"
 n=$((rows / 100))
 report_on $n 'call("x" i, i, "c", "LOST", "R" i); call("y" i, count + i, "c", "LOST", "")'
 expect_text "$n (0 held, 0 came back, 0 dropped, $n unclear, 0 too early)"
+
+# One customer whose case is often logged under the catch-all, with a general enquiry after each.
+n=$((rows / 2))
+report_on $n 'call("x" i, 2 * i, "c", i ? "ASK" : "LOST", "R")
+  call("y" i, 2 * i + 1, "c", "ASK", "")'
+expect_text "$((n + 1)) ($n held, 1 came back, 0 dropped, 0 unclear, 0 too early)"
+expect_text "came back $((n - 1)) times"
+
+# One customer with many general enquiries that all await a callback.
+n=$((rows / 100))
+report_on $n 'call("x" i, i, "c", "ASK", ""); promise("x" i)'
+expect_text "$n (0 held, 0 came back, $n dropped, 0 unclear, 0 too early)"
