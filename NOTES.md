@@ -1,15 +1,7 @@
 # Notes
 
 ## Open questions about the spec
-SPEC.md is a short brief. These choices change how agents are judged, so the owner should confirm them.
-
-- **Does a call that quotes the case, long after the quiet period, count against the first answer?** It does. The reference shows that it's the same problem, so a problem that one report calls settled can be open again in a later one.
-- **Does an unanswered callback keep a promise?** No, since one ring would then be enough. If the customer rings back, that counts as calling again.
-- **Is a first answer that needed a callback a failure?** No. It fails only if the customer has to call again, or is left with a broken promise.
-- **When does late become broken?** 24 hours after the promised time, unless `--grace` says otherwise.
-- **Who is blamed when a call fits two open problems equally well?** Nobody, and neither agent is credited.
-- **Does a callback that quotes one problem's case keep a promise in a related problem?** No, a callback answers one problem. If the two are really the same, adding the case to the promising call's row joins them.
-- **Do two customers who quote one case, such as joint account holders, share a problem?** No. A mistyped reference would then count a stranger's call against an agent.
+None.
 
 ## Rules that must always hold
 1. A call about an unrelated matter never counts against the earlier agent.
@@ -20,6 +12,16 @@ SPEC.md is a short brief. These choices change how agents are judged, so the own
 6. The order of the rows in the files never changes the report.
 7. Sharing a catch-all topic is never enough for a customer's call to count against an earlier agent.
 8. A customer who calls again and quotes the case counts as coming back.
+
+The owner has also confirmed these, which SPEC.md leaves open:
+
+9. A call that quotes the case counts against the first answer, even long after the quiet period. So a problem that one report calls settled can be open again in a later one.
+10. An unanswered callback doesn't keep a promise. If the customer rings back, that counts as calling again.
+11. A first answer that needed a callback isn't a failure. It fails only if the customer has to call again, or is left with a broken promise.
+12. Late becomes broken 24 hours after the promised time, unless `--grace` says otherwise.
+13. When a call fits two open problems equally well, nobody is blamed, and neither agent is credited.
+14. A callback answers one problem, so one that quotes a problem's case keeps no promise in a related problem. If the two are really the same, adding the case to the promising call's row joins them.
+15. Two customers who quote one case, such as joint account holders, don't share a problem.
 
 ## Other rules that a user would notice
 - A problem that began before the log does is judged from its first call in the log.
