@@ -36,7 +36,8 @@ The owner has also confirmed these, which SPEC.md leaves open:
 - A problem with no case takes the first one that's quoted on a related matter in its quiet period.
 - A first call that covered several topics of one problem counts under each in the table of topics, and once for its agent.
 - Topics are ranked by how many first answers came back, and then by the share.
-- A broken promise is listed under the agent who made it.
+- A course lists its promises in the order that they were made, and those on one matter by when they're due and then by id.
+- A broken promise is listed under the agent who made it. The one that was due first is first, and those that were due together are in the order of the courses.
 - Cells are trimmed. Case references, families, kinds and column names ignore ASCII capitals. Other ids and codes are exact.
 - A case of `-`, `--`, `?`, `0`, `n/a`, `na`, `none`, `null`, `tbc` or `unknown` is read as blank.
 - A day is 24 hours, and `quiet_days` is a whole number from 0 to 36,500.

@@ -1,6 +1,10 @@
 // These tests run the real main on a simulated machine.
+import random
 import tasks
 import server/scenarios { CommandResult, read_file, run_command, write_file }
+import ./logs { busy_rows, end_of, log_of }
+import ./matters { Matter }
+import ./samples { Subject }
 
 const contacts: [u8] = embed "../sample/contacts.csv"
 const topics: [u8] = embed "../sample/topics.csv"
@@ -126,6 +130,77 @@ test "a damaged file gets a report or a message" (file: FileNumber, position: u1
       expect result.stdout == "" and result.stderr.contains(", line ")
     } else {
       expect result.exit_code == 0 and result.stderr == ""
+    }
+  })
+}
+
+// ## The order of the rows
+
+test "a matter's promises are listed by when they're due, and then by id" with scenarios {
+  rows = ["B,K02,2026-03-04 12:00", "A,K02,2026-03-04 12:00", "C,K02,2026-03-03 12:00"]
+  listed = each(rows.join("\n"), rows.reversed().join("\n"))
+  with_sample(() => {
+    write_file("promises", "promise,contact,due\n{listed}")
+    lines = again().stdout.lines()
+    in_course = lines.filter_map(line => (try line.strip_prefix("   Promise ")).words().first())
+    broken =
+      lines.filter(line => line.ends_with("not yet")).filter_map(line => line.words().first())
+    expect in_course.join(" ") == "C A B" and broken.join(" ") == "C A B"
+  })
+}
+
+// Writes a CSV file with its rows and its columns in a random order.
+fn write_shuffled(path: Str, header: [Str], take rows: List<List<Text>>, edit rng: random.Rng) {
+  var columns = List.filled_by(header.size, at => at)
+  rng.shuffle(edit columns)
+  rng.shuffle(edit rows)
+
+  var text = columns.map(at => header[at]).join(",")
+  for row in rows { text.add("\n{columns.map(at => row[at]).join(",")}") }
+  write_file(path, text)
+}
+
+fn write_log(log: [Matter], edit rng: random.Rng) {
+  var subjects = List<List<Text>>(), calls = List<List<Text>>(), callbacks = List<List<Text>>()
+  for matter in log {
+    (contact, topic, case) = (matter.contact, matter.topic, matter.reference else "")
+    subjects.push_unique([topic.code, topic.family, "{topic.quiet.seconds() / 86_400}"])
+    calls.push([
+      contact.id,
+      "{contact.at}",
+      contact.customer,
+      contact.agent,
+      "{contact.kind}",
+      topic.code,
+      case,
+    ])
+    for promise in matter.promises {
+      callbacks.push([promise.id, contact.id, "{promise.due}", topic.code, case])
+    }
+  }
+
+  columns = ["contact", "time", "customer", "agent", "kind", "topic", "case"]
+  write_shuffled("topics", ["code", "family", "quiet_days"], subjects, edit rng)
+  write_shuffled("contacts", columns, calls, edit rng)
+  write_shuffled("promises", ["promise", "contact", "due", "topic", "case"], callbacks, edit rng)
+}
+
+// Returns the matter as the files give it, with whole quiet days and its case in capitals.
+fn as_filed(take matter: Matter) -> Matter {
+  matter.topic.edit_value(topic => { topic.quiet = topic.quiet.seconds().ceil_div(86_400) * 24h })
+  matter.reference = matter.reference.map(case => case.upper_ascii())
+  matter
+}
+
+test "files with their rows and columns in any order give their log's report" with scenarios {
+  var rng = random.new(each(0..40))
+  log = log_of(busy_rows(edit rng, Subject.all)).map(matter => as_filed(matter))
+  as_of = end_of(log, wait: rng.below(12))
+  expected = report.write(Review(log, as_of), Zone.new_utc(), is_brief: false)
+  with_sample(() => {
+    for _ in 0..2 {
+      write_log(log, edit rng)
+      expect again("--as-of {as_of}") == CommandResult { stdout: expected }
     }
   })
 }

@@ -39,7 +39,8 @@ pub spec fn is_marked_rightly(marked: Marked, steps: [Step], as_of: Moment) -> B
   }
 }
 
-// Returns the problem's promises in the order that they were made.
+// Returns the problem's promises in the order that they were made. Those on one matter are in the
+// order that they're due, and then by id, so that the order of their rows can't matter.
 pub fn mark_all(problem: Problem, as_of: Moment) -> List<Marked> {
   claim every promise: Promise {
     result.count(marked => marked.promise == promise) == times_promised(problem, promise)
@@ -68,7 +69,8 @@ pub fn mark_all(problem: Problem, as_of: Moment) -> List<Marked> {
     }
 
     callback = steps.get(next)?.matter.contact.at
-    marks.append(step.matter.promises.map(promise => Marked {
+    made = step.matter.promises.sorted_by(promise => (promise.due, promise.id[..]))
+    marks.append(made.map(promise => Marked {
       promise,
       step: at,
       callback,

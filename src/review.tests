@@ -1,38 +1,10 @@
-// Tries the rules on generated logs, which are small and crowded so that their calls interact.
+// Tries the rules on generated logs.
 import random
 import zone { Zone }
-import ./matters { Kind, Promise }
+import ./logs { Gap, Row, busy_rows, end_of, log_of }
+import ./matters { Promise }
 import ./report
-import ./samples { Subject, call, hour, promising }
-
-type Gap = Int where 0 <= it <= 11
-type Case = no_case | a | b | c
-
-// `gap` is the time since the row before, and `due_in` the time until a callback, in tens of hours.
-data Row { gap: Gap, kind: Kind, is_dev: Bool, subject: Subject, case: Case, due_in: Gap? }
-
-fn log_of(rows: [Row]) -> List<Matter> {
-  var log = List<Matter>(), now = 0
-  for row in rows {
-    now += row.gap * 10
-    customer = if row.is_dev { "dev" } else { "cara" }
-    id = "{now}-{customer}-{row.kind}"
-    reference = if row.case is :no_case { none } else { some(row.case.name) }
-    var matter = call(now, row.subject, reference, row.kind, customer, agent: id, id: id)
-    if row.due_in is some(gap) { matter = promising(matter, due: now + gap * 10) }
-
-    // The contacts file refuses a repeated row.
-    is_repeat = log.any(other => {
-      other.contact.id == id and other.topic == matter.topic and other.reference == reference
-    })
-
-    if not is_repeat { log.push(matter) }
-  }
-
-  log
-}
-
-fn end_of(log: [Matter], wait: Gap) -> Moment { (log.last()?.contact.at else hour(0)) + wait * 10h }
+import ./samples { Subject, call, hour }
 
 // ## A slow model, which works everything out again from a problem's matters each time
 
@@ -149,9 +121,9 @@ fn name_of(matter: Matter) -> Text {
 fn Thread.describe(self, as_of: Moment) -> Text {
   var marks = List<Text>(), status = "settled"
   for made in @matters {
-    for promise in made.promises {
+    for promise in made.promises.sorted_by(each => (each.due, each.id[..])) {
       mark = @mark(made, promise, as_of)
-      marks.push(mark)
+      marks.push("{promise.id} {mark}")
       spoke = @sure.any(m => m.contact.kind is not :unanswered and m.contact.at > promise.due)
       if mark == "broken" and not spoke { status = "dropped" }
     }
@@ -180,7 +152,7 @@ fn Thread.describe(self, as_of: Moment) -> Text {
 fn describe(outcome: Outcome) -> Text {
   steps = outcome.problem.steps
   names = steps.map(step => name_of(step.matter))
-  marks = outcome.marks.map(marked => marked.mark.name).join(" ")
+  marks = outcome.marks.map(marked => "{marked.promise.id} {marked.mark}").join(" ")
   answer = outcome.first_answer.map(first => {
     "{steps[first.step].matter.contact.agent} {first.verdict} {first.returns}"
   })
@@ -196,18 +168,6 @@ fn expect_model_agrees(log: [Matter], as_of: Moment) {
 test "the review agrees with a slow model" (rows: List<Row>, wait: Gap) {
   log = log_of(rows)
   expect_model_agrees(log, end_of(log, wait))
-}
-
-// Generated lists are mostly short, and guesses need several problems to be open at once.
-fn busy_rows(edit rng: random.Rng, subjects: [Subject]) -> List<Row> {
-  List.filled_by(30, _ => Row {
-    gap: if rng.below(4) == 0 { rng.below(12) } else { rng.below(2) },
-    kind: Kind.all[rng.below(3)],
-    is_dev: rng.below(8) == 0,
-    subject: subjects[rng.below(subjects.size)],
-    case: if rng.below(2) == 0 { :no_case } else { Case.all[rng.below(4)] },
-    due_in: if rng.below(4) == 0 { rng.below(12) } else { none },
-  })
 }
 
 test "the review agrees with the model on long, busy logs" {
@@ -227,6 +187,7 @@ test "the order of the rows doesn't change the report" (rows: List<Row>, wait: G
   log = log_of(rows)
   var shuffled = copy log, rng = random.new(seed)
   rng.shuffle(edit shuffled)
+  for edit matter in shuffled { rng.shuffle(edit matter.promises) }
 
   as_of = end_of(log, wait)
   expect report.write(Review(shuffled, as_of), Zone.new_utc(), is_brief: false)

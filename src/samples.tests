@@ -35,8 +35,8 @@ pub fn call(
 }
 
 // Adds a promise that has 24 hours of grace.
-pub fn promising(take matter: Matter, due: Int) -> Matter {
-  id = "{matter.contact.id}/{matter.topic.code}/{due}"
-  matter.promises.push(Promise { id, due: hour(due), grace_ends: hour(due + 24) })
+pub fn promising(take matter: Matter, due: Int, id: Str? = none) -> Matter {
+  name = id else "{matter.contact.id}/{matter.topic.code}/{due}"
+  matter.promises.push(Promise { id: name, due: hour(due), grace_ends: hour(due + 24) })
   matter
 }
