@@ -36,6 +36,12 @@ fn is_sure_call(step: Step) -> Bool {
   step.matter.contact.kind is :inbound and is_sure_conversation(step)
 }
 
+// A guess that opened the problem's case is surely about that case. If it couldn't be the first
+// answer, the customer's next call that quotes the case would be taken for their first.
+fn can_be_first_answer(step: Step) -> Bool {
+  is_sure_call(step) or (step.matter.contact.kind is :inbound and step.matter.reference is not none)
+}
+
 // Returns true if the customer had to call again at this step, after a first answer at this time.
 pub fn is_return(step: Step, answered_at: Moment) -> Bool {
   is_sure_call(step) and step.matter.contact.at > answered_at
@@ -54,7 +60,7 @@ fn status_of(problem: Problem, marks: [Marked], as_of: Moment) -> Status {
 }
 
 fn first_answer_of(problem: Problem, status: Status) -> FirstAnswer? {
-  first = try problem.steps.find_where(is_sure_call)
+  first = try problem.steps.find_where(can_be_first_answer)
   answered_at = problem.steps[first].matter.contact.at
   returns = problem.steps.count(step => is_return(step, answered_at))
   verdict: Verdict = if returns > 0 {

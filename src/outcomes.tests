@@ -56,6 +56,21 @@ test "a call that fits two problems is held against neither agent" {
   expect judged(matters, as_of: 190) == "settled amy unclear | settled ben unclear"
 }
 
+test "a guess that opens a case can be its first answer, so that quoting the case is a return" {
+  // The last of these fits both problems, which leaves them in doubt.
+  earlier = [
+    call(0, :dispute, "A"),
+    call(1, :lost_card, kind: :outbound),
+    call(2, :lost_card, "A", kind: :outbound),
+    call(3, :lost_card, kind: :outbound),
+  ]
+  opening = call(4, :lost_card, "B", agent: "ben")
+  again = call(5, :lost_card, "B", agent: "chen")
+  expect judged(earlier + [opening], as_of: 500) == "settled amy held | settled ben held"
+  expect judged(earlier + [opening, again], 500) == "settled amy held | settled ben came_back"
+  expect judged(earlier + [call(4, :lost_card)], as_of: 500) == "settled amy unclear | settled"
+}
+
 test "silence after a broken promise isn't a settlement" {
   promised = promising(call(0, :dispute), due: 10)
   expect judged([promised], as_of: 109) == "open amy too_early"

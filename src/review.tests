@@ -132,7 +132,8 @@ fn Thread.describe(self, as_of: Moment) -> Text {
   if as_of < @quiet_ends() { status = "open" }
 
   var answer = ""
-  if @sure.filter(m => m.contact.kind is :inbound) is [first, ..] {
+  known = @matters.filter(m => @sure.has(m) or m.reference is not none)
+  if known.filter(m => m.contact.kind is :inbound) is [first, ..] {
     returns = @sure.count(m => m.contact.kind is :inbound and m.contact.at > first.contact.at)
     may_be_back = @possible.any(m => m.contact.kind is :inbound and m.contact.at > first.contact.at)
     verdict = match (returns > 0, may_be_back, status[..]) {
