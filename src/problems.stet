@@ -60,6 +60,19 @@ pub type Problem {
     }
   }
 
+// Says that two matters are in the order that threading needs. One customer's go by time, with
+// the bank's calls first in an instant, and the matters that have a case first in a call.
+pub spec fn may_follow(matter: Matter, earlier: Matter) -> Bool {
+  if earlier.contact.customer != matter.contact.customer { return true }
+  if earlier.contact.at != matter.contact.at { return earlier.contact.at < matter.contact.at }
+  (matter.contact.kind is not :outbound or earlier.contact.kind is :outbound)
+    and (earlier.contact != matter.contact
+      or matter.reference is none
+      or earlier.reference is not none)
+}
+
+pub spec fn Problem.is_ready_for(self, matter: Matter) -> Bool { may_follow(matter, @latest()) }
+
 // Says that a matter is part of the same call as an earlier one, or quotes its case, or is related
 // to it by a topic that has quiet days.
 spec fn follows_from(matter: Matter, earlier: Matter) -> Bool {
@@ -149,7 +162,7 @@ fn Problem.link_for(self, matter: Matter, fits_others: Bool) -> Link {
 
 pub fn Problem.add(edit self, take matter: Matter, fits_others: Bool) {
   proved require @shares_case(matter) or @fits_by_topic(matter)
-  require matter.contact.at >= @latest().contact.at
+  proved require @is_ready_for(matter)
 
   link = @link_for(matter, fits_others)
   if link is :guess { @note_possible(matter) }

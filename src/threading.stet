@@ -1,6 +1,6 @@
 // Sorts matters into problems.
 import ./matters { Matter, Promise }
-import ./problems { Problem, times_covered, times_made, times_promised }
+import ./problems { Problem, may_follow, times_covered, times_made, times_promised }
 
 // Where to look for the current customer's problems, as positions in the list of all problems.
 // `open` has those whose quiet period may still be running, with the latest to be added to last.
@@ -37,6 +37,62 @@ fn Lookup.record(edit self, at: Size, problem: Problem) {
   @open.push(at)
 }
 
+// Adds the matter to the problem that it fits best, or starts a problem with it.
+fn Lookup.place(edit self, matter: Matter, edit problems: List<Problem>) {
+  proved require every problem in problems { problem.is_ready_for(matter) }
+
+  claim every wanted: Matter {
+    problems.sum(problem => times_covered(problem, wanted))
+      == (old problems).sum(problem => times_covered(problem, wanted))
+        + if wanted == matter { 1 } else { 0 }
+  }
+
+  claim every promise: Promise {
+    problems.sum(problem => times_promised(problem, promise))
+      == (old problems).sum(problem => times_promised(problem, promise))
+        + times_made(matter, promise)
+  }
+
+  claim every next: Matter {
+    if may_follow(next, matter) and every problem in old problems { problem.is_ready_for(next) } {
+      every problem in problems { problem.is_ready_for(next) }
+    }
+  }
+
+  @advance_to(matter, problems)
+  var fits = @best_fits(matter, problems)
+  if fits.pop() is some(at) {
+    problems[at].add(matter, fits_others: not fits.is_empty())
+    for other in fits { problems[other].note_possible(matter) }
+    @record(at, problems[at])
+  } else {
+    at = problems.size
+    problems.push(Problem.new(matter))
+    @record(at, problems[at])
+  }
+}
+
+// The key leaves no ties, so the order of the input can't matter. Within a call, matters with a
+// reference go first, since they're the ones that can be placed for sure.
+fn put_in_order(edit matters: List<Matter>) {
+  claim is_permutation(matters, old matters)
+  claim every later in 0..matters.size {
+    every earlier in 0..later { may_follow(matters[later], matters[earlier]) }
+  }
+
+  matters.sort_by(
+    matter => (
+      matter.contact.customer[..],
+      matter.contact.at,
+      Int(matter.contact.kind),
+      matter.contact.id[..],
+      matter.reference is none,
+      matter.topic.code[..],
+      matter.reference else "",
+    )
+  )
+}
+
 // Returns the problems by customer, and then in the order that they began.
 pub fn thread(take matters: List<Matter>) -> List<Problem> {
   // No matter or promise is lost, repeated or made up.
@@ -50,19 +106,7 @@ pub fn thread(take matters: List<Matter>) -> List<Problem> {
       == (old matters).sum(matter => times_made(matter, promise))
   }
 
-  // The key leaves no ties, so the order of the input can't matter. Within a call, matters with a
-  // reference go first, since they're the ones that can be placed for sure.
-  matters.sort_by(
-    matter => (
-      matter.contact.customer[..],
-      matter.contact.at,
-      Int(matter.contact.kind),
-      matter.contact.id[..],
-      matter.reference is none,
-      matter.topic.code[..],
-      matter.reference else "",
-    )
-  )
+  put_in_order(edit matters)
 
   var problems = List<Problem>(), lookup = Lookup {}
   for done, matter in matters {
@@ -76,17 +120,11 @@ pub fn thread(take matters: List<Matter>) -> List<Problem> {
         == matters[..done].sum(each => times_made(each, promise))
     }
 
-    lookup.advance_to(matter, problems)
-    var fits = lookup.best_fits(matter, problems)
-    if fits.pop() is some(at) {
-      problems[at].add(matter, fits_others: not fits.is_empty())
-      for other in fits { problems[other].note_possible(matter) }
-      lookup.record(at, problems[at])
-    } else {
-      at = problems.size
-      problems.push(Problem.new(matter))
-      lookup.record(at, problems[at])
+    invariant every later in done..matters.size {
+      every problem in problems { problem.is_ready_for(matters[later]) }
     }
+
+    lookup.place(matter, edit problems)
   }
 
   problems
