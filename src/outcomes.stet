@@ -1,6 +1,6 @@
 // Decides where each problem stands, and whether its first answer settled it.
 import ./matters { Matter, Promise }
-import ./problems { Problem, Step, is_under_case, times_promised }
+import ./problems { Problem, Step, has_no_callback, is_under_case, quiet_end_of, times_promised }
 import ./promises { Marked }
 
 // A dropped problem has gone quiet, but nobody has spoken with the customer since a broken promise
@@ -99,10 +99,16 @@ pub spec fn blames_fairly(outcome: Outcome) -> Bool {
     and if answer.returns > 0 { called_about_it_again(steps, steps[answer.step].matter) }
 }
 
+// Says that a problem is only settled or dropped once each contact's quiet period has passed, and
+// that of each promise that has had no callback.
 pub spec fn waits_out_quiet(outcome: Outcome, as_of: Moment) -> Bool {
-  if outcome.status is :settled or outcome.first_answer?.verdict == :held {
-    every step in outcome.problem.steps {
+  steps = outcome.problem.steps
+  if outcome.status is not :open or outcome.first_answer?.verdict is some(:held | :dropped) {
+    every step in steps {
       step.matter.contact.at + step.matter.topic.quiet <= as_of
+        and if has_no_callback(step.matter, steps) {
+          every promise in step.matter.promises { quiet_end_of(promise, step.matter) <= as_of }
+        }
     }
   }
 }

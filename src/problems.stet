@@ -53,6 +53,13 @@ pub type Problem {
   claim every step in @steps {
     step.matter.contact.at + step.matter.topic.quiet <= @contacts_quiet_end
   }
+  claim every step in @steps {
+    if has_no_callback(step.matter, @steps) {
+      every promise in step.matter.promises {
+        @promises_quiet_end is some(end) and quiet_end_of(promise, step.matter) <= end
+      }
+    }
+  }
   // Sharing a catch-all topic is never enough to put a customer's call in an earlier problem.
   claim every later in 1..@steps.size {
     if @steps[later].matter.contact.kind is :inbound {
@@ -81,6 +88,17 @@ spec fn follows_from(matter: Matter, earlier: Matter) -> Bool {
     or (matter.topic.family == earlier.topic.family and earlier.topic.quiet > 0s)
 }
 
+// Says that the bank hasn't reached the customer in these steps since the matter.
+pub spec fn has_no_callback(matter: Matter, steps: [Step]) -> Bool {
+  every step in steps {
+    step.matter.contact.kind is not :outbound or step.matter.contact.at <= matter.contact.at
+  }
+}
+
+pub spec fn quiet_end_of(promise: Promise, made_in: Matter) -> Moment {
+  max(promise.due + made_in.topic.quiet, promise.grace_ends)
+}
+
 // Says that an agent has logged a topic of this family with a case reference.
 pub spec fn is_under_case(steps: [Step], family: Str) -> Bool {
   any step in steps {
@@ -95,6 +113,11 @@ spec fn admits(steps: [Step], reference: Text?, family: Str) -> Bool {
 
 // A promise's quiet period starts when it's due, and lasts at least as long as its grace.
 fn with_promises(quiet_end: Moment?, matter: Matter) -> Moment? {
+  claim if quiet_end is some(before) { result is some(end) and before <= end }
+  claim every promise in matter.promises {
+    result is some(end) and quiet_end_of(promise, matter) <= end
+  }
+
   var latest = quiet_end
   for promise in matter.promises {
     end = max(promise.due + matter.topic.quiet, promise.grace_ends)
