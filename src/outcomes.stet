@@ -1,6 +1,9 @@
 // Decides where each problem stands, and whether its first answer settled it.
 import ./matters { Matter, Promise }
-import ./problems { Problem, Step, has_no_callback, is_under_case, quiet_end_of, times_promised }
+import ./problems {
+  Problem, Step, has_no_callback, is_in_quiet_period, is_under_case, quiet_end_of, quotes_case,
+  times_promised,
+}
 import ./promises { Marked }
 
 // A dropped problem has gone quiet, but nobody has spoken with the customer since a broken promise
@@ -78,25 +81,36 @@ fn first_answer_of(problem: Problem, status: Status) -> FirstAnswer? {
   FirstAnswer { step: first, returns, verdict }
 }
 
-// Says that the customer who got the first answer called later about a related matter: its topic is
-// in the same family, or both families were logged under the problem's one case.
-spec fn called_about_it_again(steps: [Step], first: Matter) -> Bool {
-  any later in steps {
-    later.matter.contact.kind is :inbound
-      and later.matter.contact.at > first.contact.at
-      and later.matter.contact.customer == first.contact.customer
-      and (later.matter.topic.family == first.topic.family
-        or (is_under_case(steps, first.topic.family)
-          and is_under_case(steps, later.matter.topic.family)))
-  }
+// Says that this step is about the same thing as the first answer: its topic is in the same family,
+// or both families were logged under the problem's one case. It also has to be the same customer's,
+// and to quote the case or come before the problem had gone quiet.
+spec fn follows_up(problem: Problem, later: Int, first: Matter) -> Bool {
+  steps = problem.steps
+  matter = steps.get(later)?.matter else return false
+  matter.contact.customer == first.contact.customer
+    and (matter.topic.family == first.topic.family
+      or (is_under_case(steps, first.topic.family) and is_under_case(steps, matter.topic.family)))
+    and (quotes_case(matter, steps[..later])
+      or is_in_quiet_period(matter.contact.at, steps[..later], problem.placed_elsewhere))
 }
 
+spec fn is_later_call(step: Step, first: Matter) -> Bool {
+  step.matter.contact.kind is :inbound and step.matter.contact.at > first.contact.at
+}
+
+// Says that only the customer's later calls are held against a first answer, that none of those is
+// a guess, and that they all follow it up.
 pub spec fn blames_fairly(outcome: Outcome) -> Bool {
   answer = outcome.first_answer else return true
   steps = outcome.problem.steps
-  answer.step < steps.size
+  first = steps.get(answer.step)?.matter else return false
+  first.contact.kind is :inbound
     and (answer.verdict is :came_back) == (answer.returns > 0)
-    and if answer.returns > 0 { called_about_it_again(steps, steps[answer.step].matter) }
+    and answer.returns
+      <= steps.count(step => is_later_call(step, first) and step.link is not :guess)
+    and every later, step in steps {
+      if is_later_call(step, first) { follows_up(outcome.problem, later, first) }
+    }
 }
 
 // Says that a problem is only settled or dropped once each contact's quiet period has passed, and
@@ -110,6 +124,9 @@ pub spec fn waits_out_quiet(outcome: Outcome, as_of: Moment) -> Bool {
           every promise in step.matter.promises { quiet_end_of(promise, step.matter) <= as_of }
         }
     }
+      and every matter in outcome.problem.placed_elsewhere {
+        matter.contact.at + matter.topic.quiet <= as_of
+      }
   }
 }
 

@@ -22,6 +22,8 @@ pub type Problem {
   pub readonly reference: Text?,
   // The customer's last call that may or may not have been about this problem.
   pub readonly last_possible_call: Moment? = none,
+  // The matters that fitted this problem as well as the one that they went to.
+  pub readonly placed_elsewhere: ProofOnly<List<Matter>> = proof_only([]),
   mentions: List<Mention>,
   // When the last of the contacts' quiet periods ends.
   contacts_quiet_end: Moment,
@@ -60,6 +62,28 @@ pub type Problem {
       }
     }
   }
+  claim every matter in @placed_elsewhere {
+    matter.contact.customer == @steps[0].matter.contact.customer
+      and matter.contact.at + matter.topic.quiet <= @contacts_quiet_end
+  }
+  // Nothing else holds a problem open.
+  claim any step in @steps {
+    step.matter.contact.at + step.matter.topic.quiet == @contacts_quiet_end
+  }
+    or any matter in @placed_elsewhere {
+      matter.contact.at + matter.topic.quiet == @contacts_quiet_end
+    }
+  claim if @promises_quiet_end is some(end) {
+    any step in @steps {
+      has_no_callback(step.matter, @steps)
+        and any promise in step.matter.promises { quiet_end_of(promise, step.matter) == end }
+    }
+  }
+  // Only quoting the case can put a matter in a problem that has gone quiet.
+  claim every later in 1..@steps.size {
+    quotes_case(@steps[later].matter, @steps[..later])
+      or is_in_quiet_period(@steps[later].matter.contact.at, @steps[..later], @placed_elsewhere)
+  }
   // Sharing a catch-all topic is never enough to put a customer's call in an earlier problem.
   claim every later in 1..@steps.size {
     if @steps[later].matter.contact.kind is :inbound {
@@ -78,7 +102,10 @@ pub spec fn may_follow(matter: Matter, earlier: Matter) -> Bool {
       or earlier.reference is not none)
 }
 
-pub spec fn Problem.is_ready_for(self, matter: Matter) -> Bool { may_follow(matter, @latest()) }
+pub spec fn Problem.is_ready_for(self, matter: Matter) -> Bool {
+  may_follow(matter, @latest())
+    and every earlier in @placed_elsewhere { may_follow(matter, earlier) }
+}
 
 // Says that a matter is part of the same call as an earlier one, or quotes its case, or is related
 // to it by a topic that has quiet days.
@@ -99,6 +126,23 @@ pub spec fn quiet_end_of(promise: Promise, made_in: Matter) -> Moment {
   max(promise.due + made_in.topic.quiet, promise.grace_ends)
 }
 
+pub spec fn quotes_case(matter: Matter, earlier: [Step]) -> Bool {
+  matter.reference is not none and any step in earlier { step.matter.reference == matter.reference }
+}
+
+// Says that a time is in the quiet period of an earlier step, of a promise that still awaits its
+// callback, or of a matter that could as well have been one of those steps.
+pub spec fn is_in_quiet_period(at: Moment, earlier: [Step], placed_elsewhere: [Matter]) -> Bool {
+  any step in earlier { at <= step.matter.contact.at + step.matter.topic.quiet }
+    or any step in earlier {
+      has_no_callback(step.matter, earlier)
+        and any promise in step.matter.promises { at <= quiet_end_of(promise, step.matter) }
+    }
+    or any matter in placed_elsewhere {
+      matter.contact.at <= at <= matter.contact.at + matter.topic.quiet
+    }
+}
+
 // Says that an agent has logged a topic of this family with a case reference.
 pub spec fn is_under_case(steps: [Step], family: Str) -> Bool {
   any step in steps {
@@ -117,6 +161,9 @@ fn with_promises(quiet_end: Moment?, matter: Matter) -> Moment? {
   claim every promise in matter.promises {
     result is some(end) and quiet_end_of(promise, matter) <= end
   }
+
+  claim result == quiet_end
+    or any promise in matter.promises { result == quiet_end_of(promise, matter) }
 
   var latest = quiet_end
   for promise in matter.promises {
@@ -169,9 +216,17 @@ pub fn Problem.shares_topic(self, matter: Matter) -> Bool {
   })
 }
 
-// Records a matter that fits this problem and another equally well. It isn't safe to call either
-// of them settled, so both start a new quiet period.
+// Records a matter that fits this problem as well as the one that it goes to. It isn't safe to call
+// either of them settled, so both start a new quiet period.
 pub fn Problem.note_possible(edit self, matter: Matter) {
+  proved require @fits_by_topic(matter)
+  proved require @is_ready_for(matter)
+
+  claim @steps == old @steps and @reference == old @reference
+  claim @placed_elsewhere == old @placed_elsewhere + [matter]
+  claim @fits_by_topic(matter)
+
+  @placed_elsewhere = proof_only(@placed_elsewhere + [matter])
   @is_in_doubt = true
   @contacts_quiet_end = max(@contacts_quiet_end, matter.contact.at + matter.topic.quiet)
   if matter.contact.kind is :inbound { @last_possible_call = matter.contact.at }
@@ -188,13 +243,14 @@ pub fn Problem.add(edit self, take matter: Matter, fits_others: Bool) {
   proved require @is_ready_for(matter)
 
   link = @link_for(matter, fits_others)
-  if link is :guess { @note_possible(matter) }
+  is_guess = link is :guess
+  if is_guess { @is_in_doubt = true }
+  if is_guess and matter.contact.kind is :inbound { @last_possible_call = matter.contact.at }
   if @shares_case(matter) { @is_in_doubt = false }
   if matter.contact.kind is :outbound and matter.contact.at > @latest().contact.at {
     @promises_quiet_end = none
   }
 
-  is_guess = link is :guess
   @mentions.retain(each => each.topic.code != matter.topic.code or each.is_guess != is_guess)
   @mentions.push(Mention { topic: matter.topic, contact: matter.contact, is_guess })
 

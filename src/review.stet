@@ -15,6 +15,11 @@ pub fn Review.new(take matters: List<Matter>, as_of: Moment) -> Review {
   // A problem isn't called settled until its whole quiet period has been observed.
   claim every outcome in result.outcomes { outcomes.waits_out_quiet(outcome, as_of) }
 
+  // Those two claims count the quiet periods of ties that went to another problem, which are real.
+  claim every outcome in result.outcomes {
+    every matter in outcome.problem.placed_elsewhere { (old matters).has(matter) }
+  }
+
   // Every promise that had been made is marked exactly once, and rightly.
   claim every promise: Promise {
     result.outcomes.sum(outcome => outcome.marks.count(marked => marked.promise == promise))

@@ -37,6 +37,31 @@ fn Lookup.record(edit self, at: Size, problem: Problem) {
   @open.push(at)
 }
 
+// Says that a problem is as it was, except that it may have noted the matter as possibly its own.
+spec fn has_only_noted(problem: Problem, before: Problem, matter: Matter) -> Bool {
+  problem.steps == before.steps
+    and problem.reference == before.reference
+    and if before.fits_by_topic(matter) { problem.fits_by_topic(matter) }
+    and every other in problem.placed_elsewhere {
+      other == matter or before.placed_elsewhere.has(other)
+    }
+}
+
+fn note_rivals(edit problems: List<Problem>, rivals: [Size], matter: Matter) {
+  proved require every at in rivals { at < problems.size and problems[at].fits_by_topic(matter) }
+  proved require every problem in problems { problem.is_ready_for(matter) }
+
+  claim problems.size == old problems.size
+  claim every at, problem in problems { has_only_noted(problem, (old problems)[at], matter) }
+
+  for rival in rivals {
+    invariant problems.size == old problems.size
+    invariant every at, problem in problems { has_only_noted(problem, (old problems)[at], matter) }
+
+    problems[rival].note_possible(matter)
+  }
+}
+
 // Adds the matter to the problem that it fits best, or starts a problem with it.
 fn Lookup.place(edit self, matter: Matter, edit problems: List<Problem>) {
   proved require every problem in problems { problem.is_ready_for(matter) }
@@ -53,6 +78,12 @@ fn Lookup.place(edit self, matter: Matter, edit problems: List<Problem>) {
         + times_made(matter, promise)
   }
 
+  claim every problem in problems {
+    every other in problem.placed_elsewhere {
+      other == matter or any before in old problems { before.placed_elsewhere.has(other) }
+    }
+  }
+
   claim every next: Matter {
     if may_follow(next, matter) and every problem in old problems { problem.is_ready_for(next) } {
       every problem in problems { problem.is_ready_for(next) }
@@ -62,8 +93,8 @@ fn Lookup.place(edit self, matter: Matter, edit problems: List<Problem>) {
   @advance_to(matter, problems)
   var fits = @best_fits(matter, problems)
   if fits.pop() is some(at) {
+    note_rivals(edit problems, fits, matter)
     problems[at].add(matter, fits_others: not fits.is_empty())
-    for other in fits { problems[other].note_possible(matter) }
     @record(at, problems[at])
   } else {
     at = problems.size
@@ -104,6 +135,10 @@ pub fn thread(take matters: List<Matter>) -> List<Problem> {
   claim every promise: Promise {
     result.sum(problem => times_promised(problem, promise))
       == (old matters).sum(matter => times_made(matter, promise))
+  }
+
+  claim every problem in result {
+    every matter in problem.placed_elsewhere { (old matters).has(matter) }
   }
 
   put_in_order(edit matters)

@@ -80,6 +80,19 @@ test "what follows a guess is a guess too, until the case is quoted" {
   ]) == "0 first | 1 first, 1 same_call, 90 guess, 150 guess, 151 same_case, 152 related_topic"
 }
 
+test "a guess that went to another problem holds this one open, and no longer than its own period" {
+  earlier = [
+    call(0, :lost_card, "A"),
+    call(1, :lost_card, "B"),
+    call(90, :lost_card),
+    call(91, :mortgage, "A"),
+  ]
+  expect courses(earlier + [call(190, :mortgage)])
+    == "0 first, 91 same_case, 190 related_topic | 1 first, 90 guess"
+  expect courses(earlier + [call(191, :mortgage)])
+    == "0 first, 91 same_case | 1 first, 90 guess | 191 first"
+}
+
 test "a topic with 0 quiet days doesn't break a tie for another of the customer's calls" {
   earlier = [call(0, :lost_card, "A"), call(1, :card_limit, "A"), call(2, :lost_card, "B")]
   expect courses(earlier + [call(3, :card_limit)]) == "0 first, 1 same_case | 2 first, 3 guess"
