@@ -63,6 +63,12 @@ fn status_of(problem: Problem, marks: [Marked], as_of: Moment) -> Status {
 }
 
 fn first_answer_of(problem: Problem, status: Status) -> FirstAnswer? {
+  claim if result is some(answer) and answer.verdict is :held {
+    answer.step < problem.steps.size and every step in problem.steps {
+      not is_later_call(step.matter, problem.steps[answer.step].matter)
+    }
+  }
+
   first = try problem.steps.find_where(can_be_first_answer)
   answered_at = problem.steps[first].matter.contact.at
   returns = problem.steps.count(step => is_return(step, answered_at))
@@ -76,6 +82,10 @@ fn first_answer_of(problem: Problem, status: Status) -> FirstAnswer? {
       :open => :too_early
       :dropped => :dropped
     }
+  }
+
+  prove if verdict is :held {
+    every step in problem.steps { not is_return(step, answered_at) }
   }
 
   FirstAnswer { step: first, returns, verdict }
@@ -94,8 +104,8 @@ spec fn follows_up(problem: Problem, later: Int, first: Matter) -> Bool {
       or is_in_quiet_period(matter.contact.at, steps[..later], problem.placed_elsewhere))
 }
 
-spec fn is_later_call(step: Step, first: Matter) -> Bool {
-  step.matter.contact.kind is :inbound and step.matter.contact.at > first.contact.at
+spec fn is_later_call(matter: Matter, first: Matter) -> Bool {
+  matter.contact.kind is :inbound and matter.contact.at > first.contact.at
 }
 
 // Says that only the customer's later calls are held against a first answer, that none of those is
@@ -107,10 +117,23 @@ pub spec fn blames_fairly(outcome: Outcome) -> Bool {
   first.contact.kind is :inbound
     and (answer.verdict is :came_back) == (answer.returns > 0)
     and answer.returns
-      <= steps.count(step => is_later_call(step, first) and step.link is not :guess)
+      <= steps.count(step => is_later_call(step.matter, first) and step.link is not :guess)
     and every later, step in steps {
-      if is_later_call(step, first) { follows_up(outcome.problem, later, first) }
+      if is_later_call(step.matter, first) { follows_up(outcome.problem, later, first) }
     }
+}
+
+// Says that a first answer only holds if the customer made no later call that may have been about
+// its problem.
+pub spec fn credits_fairly(outcome: Outcome) -> Bool {
+  answer = outcome.first_answer else return true
+  problem = outcome.problem
+  first = problem.steps.get(answer.step)?.matter else return false
+  if answer.verdict is :held {
+    outcome.status is :settled
+      and every step in problem.steps { not is_later_call(step.matter, first) }
+      and every matter in problem.placed_elsewhere { not is_later_call(matter, first) }
+  }
 }
 
 // Says that a problem is only settled or dropped once each contact's quiet period has passed, and
@@ -131,7 +154,7 @@ pub spec fn waits_out_quiet(outcome: Outcome, as_of: Moment) -> Bool {
 }
 
 // Says that a settled problem has no pending promise, and that someone has spoken with the customer
-// since each broken one was due.
+// since each broken one was due, in a call that isn't a guess.
 pub spec fn leaves_nobody_waiting(outcome: Outcome) -> Bool {
   if outcome.status is :settled or outcome.first_answer?.verdict == :held {
     every marked in outcome.marks {
@@ -139,6 +162,7 @@ pub spec fn leaves_nobody_waiting(outcome: Outcome) -> Bool {
         and if marked.mark is :broken {
           any step in outcome.problem.steps {
             step.matter.contact.kind is not :unanswered
+              and step.link is :first | :same_case | :related_topic
               and step.matter.contact.at > marked.promise.due
           }
         }
@@ -150,6 +174,7 @@ pub spec fn leaves_nobody_waiting(outcome: Outcome) -> Bool {
 pub fn judge(take problem: Problem, as_of: Moment) -> Outcome {
   claim result.problem == old problem
   claim blames_fairly(result)
+  claim credits_fairly(result)
   claim waits_out_quiet(result, as_of)
   claim leaves_nobody_waiting(result)
   claim every marked in result.marks {

@@ -84,6 +84,16 @@ pub type Problem {
     quotes_case(@steps[later].matter, @steps[..later])
       or is_in_quiet_period(@steps[later].matter.contact.at, @steps[..later], @placed_elsewhere)
   }
+  // Each call has a step that says why it's here, and none that's a customer's guess is forgotten.
+  claim every step in @steps {
+    any lead in @steps {
+      lead.matter.contact == step.matter.contact and lead.link is not :same_call
+    }
+  }
+  claim every step in @steps {
+    if step.link is :guess { is_noted(step.matter, @last_possible_call) }
+  }
+  claim every matter in @placed_elsewhere { is_noted(matter, @last_possible_call) }
   // Sharing a catch-all topic is never enough to put a customer's call in an earlier problem.
   claim every later in 1..@steps.size {
     if @steps[later].matter.contact.kind is :inbound {
@@ -141,6 +151,10 @@ pub spec fn is_in_quiet_period(at: Moment, earlier: [Step], placed_elsewhere: [M
     or any matter in placed_elsewhere {
       matter.contact.at <= at <= matter.contact.at + matter.topic.quiet
     }
+}
+
+spec fn is_noted(matter: Matter, last_possible_call: Moment?) -> Bool {
+  if matter.contact.kind is :inbound { last_possible_call is some(at) and matter.contact.at <= at }
 }
 
 // Says that an agent has logged a topic of this family with a case reference.
@@ -233,7 +247,7 @@ pub fn Problem.note_possible(edit self, matter: Matter) {
 }
 
 fn Problem.link_for(self, matter: Matter, fits_others: Bool) -> Link {
-  if matter.contact.id == @latest().contact.id { return :same_call }
+  if matter.contact == @latest().contact { return :same_call }
   if @shares_case(matter) { return :same_case }
   if fits_others or @is_in_doubt { :guess } else { :related_topic }
 }

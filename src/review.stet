@@ -12,10 +12,13 @@ pub fn Review.new(take matters: List<Matter>, as_of: Moment) -> Review {
   // A call about an unrelated matter never counts against the earlier agent.
   claim every outcome in result.outcomes { outcomes.blames_fairly(outcome) }
 
+  // No agent is credited if the customer may have called about it again.
+  claim every outcome in result.outcomes { outcomes.credits_fairly(outcome) }
+
   // A problem isn't called settled until its whole quiet period has been observed.
   claim every outcome in result.outcomes { outcomes.waits_out_quiet(outcome, as_of) }
 
-  // Those two claims count the quiet periods of ties that went to another problem, which are real.
+  // Those claims count the quiet periods of ties that went to another problem, which are real.
   claim every outcome in result.outcomes {
     every matter in outcome.problem.placed_elsewhere { (old matters).has(matter) }
   }
