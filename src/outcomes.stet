@@ -1,8 +1,8 @@
 // Decides where each problem stands, and whether its first answer settled it.
 import ./matters { Matter, Promise }
 import ./problems {
-  Problem, Step, has_no_callback, is_in_quiet_period, is_under_case, quiet_end_of, quotes_case,
-  times_promised,
+  Problem, Step, has_no_callback, is_in_quiet_period, is_under_case, quiet_end_of, quotes_again,
+  quotes_case, times_promised,
 }
 import ./promises { Marked }
 
@@ -68,6 +68,8 @@ fn first_answer_of(problem: Problem, status: Status) -> FirstAnswer? {
       not is_later_call(step.matter, problem.steps[answer.step].matter)
     }
   }
+
+  claim counts_quoted_case(problem.steps, result)
 
   first = try problem.steps.find_where(can_be_first_answer)
   answered_at = problem.steps[first].matter.contact.at
@@ -136,6 +138,23 @@ pub spec fn credits_fairly(outcome: Outcome) -> Bool {
   }
 }
 
+// Says that a customer came back if they quoted the problem's case, either for the second time or
+// after their first answer.
+pub spec fn counts_quoted_case(steps: [Step], answer: FirstAnswer?) -> Bool {
+  every earlier in steps {
+    every later in steps {
+      if later.matter.contact.kind is :inbound and quotes_again(later.matter, earlier.matter) {
+        answer is some(first)
+          and first.step < steps.size
+          and if earlier.matter.contact.kind is :inbound
+              or is_later_call(later.matter, steps[first.step].matter) {
+                first.verdict is :came_back
+              }
+      }
+    }
+  }
+}
+
 // Says that a problem is only settled or dropped once each contact's quiet period has passed, and
 // that of each promise that has had no callback.
 pub spec fn waits_out_quiet(outcome: Outcome, as_of: Moment) -> Bool {
@@ -175,6 +194,7 @@ pub fn judge(take problem: Problem, as_of: Moment) -> Outcome {
   claim result.problem == old problem
   claim blames_fairly(result)
   claim credits_fairly(result)
+  claim counts_quoted_case(result.problem.steps, result.first_answer)
   claim waits_out_quiet(result, as_of)
   claim leaves_nobody_waiting(result)
   claim every marked in result.marks {

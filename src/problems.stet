@@ -94,6 +94,14 @@ pub type Problem {
     if step.link is :guess { is_noted(step.matter, @last_possible_call) }
   }
   claim every matter in @placed_elsewhere { is_noted(matter, @last_possible_call) }
+  // A call that quotes a case that the problem already had is never a guess.
+  claim every step in @steps {
+    if any earlier in @steps { quotes_again(step.matter, earlier.matter) } {
+      any lead in @steps {
+        lead.matter.contact == step.matter.contact and lead.link is :same_case
+      }
+    }
+  }
   // Sharing a catch-all topic is never enough to put a customer's call in an earlier problem.
   claim every later in 1..@steps.size {
     if @steps[later].matter.contact.kind is :inbound {
@@ -101,10 +109,13 @@ pub type Problem {
     }
   }
 
-// Says that two matters are in the order that threading needs. One customer's go by time, with
+// Says that two matters are in the order that threading needs: by customer and then by time, with
 // the bank's calls first in an instant, and the matters that have a case first in a call.
 pub spec fn may_follow(matter: Matter, earlier: Matter) -> Bool {
-  if earlier.contact.customer != matter.contact.customer { return true }
+  if earlier.contact.customer != matter.contact.customer {
+    return earlier.contact.customer < matter.contact.customer
+  }
+
   if earlier.contact.at != matter.contact.at { return earlier.contact.at < matter.contact.at }
   (matter.contact.kind is not :outbound or earlier.contact.kind is :outbound)
     and (earlier.contact != matter.contact
@@ -134,6 +145,13 @@ pub spec fn has_no_callback(matter: Matter, steps: [Step]) -> Bool {
 
 pub spec fn quiet_end_of(promise: Promise, made_in: Matter) -> Moment {
   max(promise.due + made_in.topic.quiet, promise.grace_ends)
+}
+
+pub spec fn quotes_again(matter: Matter, earlier: Matter) -> Bool {
+  matter.contact.customer == earlier.contact.customer
+    and matter.contact.at > earlier.contact.at
+    and matter.reference is not none
+    and matter.reference == earlier.reference
 }
 
 pub spec fn quotes_case(matter: Matter, earlier: [Step]) -> Bool {
@@ -255,6 +273,13 @@ fn Problem.link_for(self, matter: Matter, fits_others: Bool) -> Link {
 pub fn Problem.add(edit self, take matter: Matter, fits_others: Bool) {
   proved require @shares_case(matter) or @fits_by_topic(matter)
   proved require @is_ready_for(matter)
+
+  claim @steps.size == old @steps.size + 1 and @steps[..old @steps.size] == old @steps
+  claim @latest() == old matter and @placed_elsewhere == old @placed_elsewhere
+  claim every promise: Promise {
+    times_promised(self, promise)
+      == times_promised(old self, promise) + times_made(old matter, promise)
+  }
 
   link = @link_for(matter, fits_others)
   is_guess = link is :guess

@@ -46,6 +46,14 @@ pub fn Review.new(take matters: List<Matter>, as_of: Moment) -> Review {
   // A customer who was left waiting for a callback is never counted as settled.
   claim every outcome in result.outcomes { outcomes.leaves_nobody_waiting(outcome) }
 
+  // A customer who calls again and quotes the case counts as coming back. Both calls are in
+  // one problem, since no case is split.
+  claim every outcome in result.outcomes {
+    outcomes.counts_quoted_case(outcome.problem.steps, outcome.first_answer)
+  }
+
+  claim threading.splits_no_case(result.outcomes.map(outcome => outcome.problem))
+
   later = matters.filter(matter => matter.contact.at > as_of)
   matters.retain(matter => matter.contact.at <= as_of)
 

@@ -6,6 +6,29 @@ import ./problems { Problem, may_follow, times_covered, times_made, times_promis
 // `open` has those whose quiet period may still be running, with the latest to be added to last.
 type Lookup { customer: Text = "", by_case: Map<Text, Size> = Map(), open: List<Size> = [] }
 
+// Says that the lookup has reached every problem's customer, and has all the current one's cases.
+spec fn Lookup.covers(self, problems: [Problem]) -> Bool {
+  every at, problem in problems {
+    problem.first().contact.customer <= @customer
+      and if problem.first().contact.customer == @customer and problem.reference is some(case) {
+        @by_case.get(case) == at
+      }
+  }
+}
+
+// Says that no two of a customer's problems have the same case.
+pub spec fn splits_no_case(problems: [Problem]) -> Bool {
+  every at, one in problems {
+    every other_at, other in problems {
+      if one.first().contact.customer == other.first().contact.customer
+          and one.reference is not none
+          and one.reference == other.reference {
+        at == other_at
+      }
+    }
+  }
+}
+
 // Forgets the problems that neither this matter nor a later one can join by topic.
 fn Lookup.advance_to(edit self, matter: Matter, problems: [Problem]) {
   if matter.contact.customer != @customer { self = Lookup { customer: matter.contact.customer } }
@@ -65,7 +88,11 @@ fn note_rivals(edit problems: List<Problem>, rivals: [Size], matter: Matter) {
 // Adds the matter to the problem that it fits best, or starts a problem with it.
 fn Lookup.place(edit self, matter: Matter, edit problems: List<Problem>) {
   proved require every problem in problems { problem.is_ready_for(matter) }
+  proved require @customer <= matter.contact.customer and @covers(problems)
+  proved require splits_no_case(problems)
 
+  claim @customer == matter.contact.customer and @covers(problems)
+  claim splits_no_case(problems)
   claim every wanted: Matter {
     problems.sum(problem => times_covered(problem, wanted))
       == (old problems).sum(problem => times_covered(problem, wanted))
@@ -141,6 +168,8 @@ pub fn thread(take matters: List<Matter>) -> List<Problem> {
     every matter in problem.placed_elsewhere { (old matters).has(matter) }
   }
 
+  claim splits_no_case(result)
+
   put_in_order(edit matters)
 
   var problems = List<Problem>(), lookup = Lookup {}
@@ -158,6 +187,12 @@ pub fn thread(take matters: List<Matter>) -> List<Problem> {
     invariant every later in done..matters.size {
       every problem in problems { problem.is_ready_for(matters[later]) }
     }
+
+    invariant every later in done..matters.size {
+      lookup.customer <= matters[later].contact.customer
+    }
+
+    invariant lookup.covers(problems) and splits_no_case(problems)
 
     lookup.place(matter, edit problems)
   }
