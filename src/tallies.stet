@@ -1,4 +1,5 @@
 // Adds up the verdicts on first answers: in all, by topic and by agent.
+import ./matters { Topic }
 import ./outcomes { FirstAnswer, Outcome, Verdict }
 
 pub type Tally {
@@ -6,44 +7,163 @@ pub type Tally {
   pub readonly returns: Int = 0,
   by_verdict: Map<Verdict, Int> = Map(),
 }
+  claim every verdict: Verdict { (@by_verdict.get(verdict) else 0) <= @answers }
 
 pub data Entry { label: Text, tally: Tally }
 
+type Grouping = agent | topic
+
 pub fn Tally.with_verdict(self, verdict: Verdict) -> Int { @by_verdict.get(verdict) else 0 }
 
+spec fn has_added(tally: Tally, before: Tally, answer: FirstAnswer) -> Bool {
+  tally.answers == before.answers + 1
+    and tally.returns == before.returns + answer.returns
+    and every verdict: Verdict {
+      tally.with_verdict(verdict)
+        == before.with_verdict(verdict) + if verdict == answer.verdict { 1 } else { 0 }
+    }
+}
+
 fn Tally.add(edit self, answer: FirstAnswer) {
+  claim has_added(self, old self, answer)
+
   @answers += 1
   @returns += answer.returns
   @by_verdict.increment(answer.verdict)
 }
 
+spec fn is_tally_of(tally: Tally, judged: [Outcome]) -> Bool {
+  tally.answers == judged.count(outcome => outcome.first_answer is not none)
+    and tally.returns == judged.sum(outcome => outcome.first_answer?.returns else 0)
+    and every verdict: Verdict {
+      tally.with_verdict(verdict)
+        == judged.count(outcome => outcome.first_answer?.verdict == verdict)
+    }
+}
+
 pub fn total(judged: [Outcome]) -> Tally {
+  claim is_tally_of(result, judged)
+
   var tally = Tally {}
-  for outcome in judged { tally.add(outcome.first_answer else continue) }
+  for done, outcome in judged {
+    invariant is_tally_of(tally, judged[..done])
+
+    tally.add(outcome.first_answer else continue)
+  }
+
   tally
 }
 
-// Counts each first answer under every label that `labels_of` gives it.
-fn tally_by(judged: [Outcome], labels_of: fn(Outcome, FirstAnswer) -> Set<Text>) -> List<Entry> {
+fn label_of(topic: Topic) -> Text { "{topic.name} ({topic.code})" }
+
+// Says that the problem's first answer was given by this agent, or that its call covered this
+// topic.
+spec fn is_under(outcome: Outcome, grouping: Grouping, label: Text) -> Bool {
+  answer = outcome.first_answer else return false
+  first = outcome.problem.steps.get(answer.step)?.matter.contact else return false
+  match grouping {
+    :agent => first.agent == label
+    :topic => any step in outcome.problem.steps {
+      step.matter.contact.id == first.id and label_of(step.matter.topic.value) == label
+    }
+  }
+}
+
+// Says that each line of a table adds up the first answers under its label, and that every label
+// that has any has one line.
+spec fn is_table_of(entries: [Entry], judged: [Outcome], grouping: Grouping) -> Bool {
+  every entry in entries {
+    is_tally_of(entry.tally, judged.filter(outcome => is_under(outcome, grouping, entry.label)))
+  }
+    and entries.all_distinct(entry => entry.label)
+    and every label: Text {
+      entries.any(entry => entry.label == label)
+        == judged.any(outcome => is_under(outcome, grouping, label))
+    }
+}
+
+fn labels_of(outcome: Outcome, answer: FirstAnswer, grouping: Grouping) -> Set<Text> {
+  proved require outcome.first_answer == answer
+
+  claim every label: Text { result.has(label) == is_under(outcome, grouping, label) }
+
+  steps = outcome.problem.steps
+  first = steps[answer.step].matter.contact
+  match grouping {
+    :agent => Set.of([first.agent])
+    :topic => {
+      first_call = steps.filter(step => step.matter.contact.id == first.id)
+      Set.of(first_call.map(step => label_of(step.matter.topic.value)))
+    }
+  }
+}
+
+spec fn tally_under(tallies: Map<Text, Tally>, label: Text) -> Tally {
+  tallies.get(label) else Tally {}
+}
+
+fn add_under(edit tallies: Map<Text, Tally>, labels: Set<Text>, answer: FirstAnswer) {
+  claim every label: Text {
+    if labels.has(label) {
+      tallies.has(label) and has_added(tallies[label], tally_under(old tallies, label), answer)
+    } else {
+      identical(tallies.get(label), (old tallies).get(label))
+    }
+  }
+
+  for each in labels {
+    invariant every label: Text {
+      if labels.has(label) and not _rest.has(label) {
+        tallies.has(label) and has_added(tallies[label], tally_under(old tallies, label), answer)
+      } else {
+        identical(tallies.get(label), (old tallies).get(label))
+      }
+    }
+
+    tallies.get_or_insert(each, Tally {}).add(answer)
+  }
+}
+
+// Counts each first answer under every label that it has.
+fn tally_by(judged: [Outcome], grouping: Grouping) -> List<Entry> {
+  claim is_table_of(result, judged, grouping)
+
   var tallies = Map<Text, Tally>()
-  for outcome in judged {
+  for done, outcome in judged {
+    invariant every label: Text {
+      tallies.has(label) == judged[..done].any(each => is_under(each, grouping, label))
+    }
+
+    invariant every label: Text {
+      is_tally_of(
+        tally_under(tallies, label),
+        judged[..done].filter(each => is_under(each, grouping, label)),
+      )
+    }
+
+    prove every label: Text {
+      identical(
+        judged[..done + 1].filter(each => is_under(each, grouping, label)),
+        judged[..done].filter(each => is_under(each, grouping, label))
+          + if is_under(outcome, grouping, label) { [outcome] } else { [] },
+      )
+    }
+
     answer = outcome.first_answer else continue
-    for label in labels_of(outcome, answer) { tallies.get_or_insert(label, Tally {}).add(answer) }
+    add_under(edit tallies, labels_of(outcome, answer, grouping), answer)
   }
 
   tallies.map((label, tally) => Entry { label, tally })
 }
 
-// Returns the topics that the problem's first call covered.
-fn first_topics(outcome: Outcome, answer: FirstAnswer) -> Set<Text> {
-  steps = outcome.problem.steps
-  first_call = steps.filter(step => step.matter.contact.id == steps[answer.step].matter.contact.id)
-  Set.of(first_call.map(step => "{step.matter.topic.name} ({step.matter.topic.code})"))
-}
-
 // The topic that brought people back most often is first. A tie goes to the higher share.
 pub fn by_topic(judged: [Outcome]) -> List<Entry> {
-  tally_by(judged, first_topics).sorted_by(
+  claim is_table_of(result, judged, :topic)
+  claim every lower in 1..result.size {
+    result[lower - 1].tally.with_verdict(:came_back) >= result[lower].tally.with_verdict(:came_back)
+  }
+
+  tally_by(judged, :topic).sorted_by(
     entry => (
       -entry.tally.with_verdict(:came_back),
       entry.tally.answers,
@@ -54,9 +174,9 @@ pub fn by_topic(judged: [Outcome]) -> List<Entry> {
 }
 
 pub fn by_agent(judged: [Outcome]) -> List<Entry> {
-  tally_by(judged, (outcome, answer) => {
-    Set.of([outcome.problem.steps[answer.step].matter.contact.agent])
-  }).sorted_by(entry => entry.label[..])
+  claim is_table_of(result, judged, :agent)
+
+  tally_by(judged, :agent).sorted_by(entry => entry.label[..])
 }
 
 // Counts the first answers that held although the customer called during the quiet period, about
