@@ -1,6 +1,6 @@
 // Marks each callback promise.
-import ./matters { Promise }
-import ./problems { Problem, Step, times_made, times_promised }
+import ./matters { Matter, Promise }
+import ./problems { Problem, Step, has_no_callback, times_made, times_promised }
 
 pub type Mark = kept | late | broken | pending
 
@@ -27,16 +27,30 @@ spec fn was_called_back(steps: [Step], promised_at: Moment, limit: Moment) -> Bo
   }
 }
 
+spec fn is_first_callback(callback: Moment?, steps: [Step], made_in: Matter) -> Bool {
+  at = callback else return has_no_callback(made_in, steps)
+  at > made_in.contact.at
+    and every step in steps {
+      not (step.matter.contact.kind is :outbound
+        and made_in.contact.at < step.matter.contact.at < at)
+    }
+    and any step in steps {
+      step.matter.contact.kind is :outbound and step.matter.contact.at == at
+    }
+}
+
 pub spec fn is_marked_rightly(marked: Marked, steps: [Step], as_of: Moment) -> Bool {
   made = steps.get(marked.step) else return false
   in_time = was_called_back(steps, made.matter.contact.at, marked.promise.due)
   in_grace = was_called_back(steps, made.matter.contact.at, marked.promise.grace_ends)
-  made.matter.promises.has(marked.promise) and match marked.mark {
-    :kept => in_time
-    :late => in_grace and not in_time
-    :broken => not in_grace and marked.promise.grace_ends <= as_of
-    :pending => not in_grace and as_of < marked.promise.grace_ends
-  }
+  made.matter.promises.has(marked.promise)
+    and is_first_callback(marked.callback, steps, made.matter)
+    and match marked.mark {
+      :kept => in_time
+      :late => in_grace and not in_time
+      :broken => not in_grace and marked.promise.grace_ends <= as_of
+      :pending => not in_grace and as_of < marked.promise.grace_ends
+    }
 }
 
 // Returns the problem's promises in the order that they were made. Those on one matter are in the

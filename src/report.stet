@@ -2,6 +2,7 @@
 import printf
 import unicode
 import zone { Zone }
+import ./broken
 import ./outcomes { Outcome, Status, Verdict }
 import ./problems { Link }
 import ./promises { Mark, Marked }
@@ -157,36 +158,27 @@ fn Page.tallies(edit self, title: Str, subject: Str, entries: [Entry]) {
   @columns(rows, List.filled_by(header.size, at => if at == 0 { :left } else { :right }))
 }
 
-// The oldest is first. Each names the agent who made it, and its problem's number in the report.
+// Each names the agent who made it, and its problem's number in the report.
 fn Page.broken_promises(edit self, review: Review) {
-  var broken = List<(Moment, List<Text>)>()
-  for at, outcome in review.outcomes {
-    for marked in outcome.marks.filter(each => each.mark is :broken) {
-      matter = outcome.problem.steps[marked.step].matter
-      callback = if marked.callback is some(time) { @time(time) } else { "not yet" }
-      broken.push(
-        (
-          marked.promise.due,
-          [
-            marked.promise.id,
-            @time(marked.promise.due),
-            matter.contact.agent,
-            matter.contact.customer,
-            matter.topic.code,
-            "{at + 1}",
-            callback,
-          ],
-        )
-      )
-    }
+  entries = broken.list(review.outcomes)
+  @heading("Broken promises")
+  if entries.is_empty() { return @line("None.") }
+
+  header: List<Text> = ["promise", "due", "made by", "customer", "topic", "problem", "called back"]
+  var rows: List<List<Text>> = [header]
+  for entry in entries {
+    rows.push([
+      entry.marked.promise.id,
+      @time(entry.marked.promise.due),
+      entry.made_in.agent,
+      entry.made_in.customer,
+      entry.topic.code,
+      "{entry.problem + 1}",
+      if entry.marked.callback is some(at) { @time(at) } else { "not yet" },
+    ])
   }
 
-  @heading("Broken promises")
-  if broken.is_empty() { return @line("None.") }
-
-  broken.sort_by(((due, _)) => due)
-  header: List<Text> = ["promise", "due", "made by", "customer", "topic", "problem", "called back"]
-  @columns([header] + broken.map(((_, row)) => row))
+  @columns(rows)
 }
 
 pub fn write(review: Review, local: Zone, is_brief: Bool) -> Text {
