@@ -1,0 +1,147 @@
+// A slow model of the rules, which works everything out again from a problem's matters each time.
+import ./matters { Matter, Promise }
+import ./samples { hour }
+
+// `sure` matters are known to be about this problem. `possible` ones may be, and were placed here
+// or in a rival. `is_in_doubt` says that there's been one of those since the case was last quoted.
+// `unguessed` has every matter here that isn't a guess.
+pub data Thread {
+  matters: List<Matter> = [],
+  sure: List<Matter> = [],
+  possible: List<Matter> = [],
+  unguessed: List<Matter> = [],
+  is_in_doubt: Bool = false,
+}
+
+pub data Mark { made: Matter, promise: Promise, name: Text }
+pub data Answer { first: Matter, returns: Int, verdict: Text }
+
+fn Thread.case(self) -> Text? { try @matters.filter_map(matter => matter.reference).first() }
+
+fn Thread.is_called_back(self, made: Matter, by: Moment) -> Bool {
+  @matters.any(
+    other => other.contact.kind is :outbound and made.contact.at < other.contact.at <= by
+  )
+}
+
+fn Thread.waiting(self) -> List<Matter> {
+  @matters.filter(made => made.promises.size > 0 and not @is_called_back(made, hour(1_000_000)))
+}
+
+pub fn Thread.quiet_ends(self) -> Moment {
+  var ends = (@matters + @possible).map(matter => matter.contact.at + matter.topic.quiet)
+  for made in @waiting() {
+    for promise in made.promises {
+      ends.append([promise.due + made.topic.quiet, promise.grace_ends])
+    }
+  }
+
+  ends.max() else panic("a thread has a matter")
+}
+
+// Returns how well the matter fits, where 0 is not at all.
+fn Thread.fit(self, matter: Matter) -> Int {
+  if @matters[0].contact.customer != matter.contact.customer { return 0 }
+  if matter.reference is not none and @case() is not none {
+    return if matter.reference == @case() { 9 } else { 0 }
+  }
+
+  if matter.contact.at > @quiet_ends() { return 0 }
+
+  // A matter with 0 quiet days says nothing about another of the customer's calls.
+  ignored = @matters.filter(other => {
+    other.topic.quiet == 0s
+      and matter.contact.kind is :inbound
+      and other.contact.id != matter.contact.id
+  })
+
+  if @matters.all(other => ignored.has(other) or other.topic.family != matter.topic.family) {
+    return 0
+  }
+
+  is_same_topic = @unguessed.any(other => other.topic == matter.topic and not ignored.has(other))
+  is_awaited = matter.contact.kind is not :inbound and @waiting().size > 0
+  match (is_same_topic, is_awaited) {
+    (true, true) => 4
+    (true, false) => 3
+    (false, true) => 2
+    (false, false) => 1
+  }
+}
+
+pub fn threads_of(log: [Matter]) -> List<Thread> {
+  in_order = log.sorted_by(m => {
+    (m.contact.at, Int(m.contact.kind), m.reference is none, m.topic.code[..], m.reference else "")
+  })
+
+  var threads = List<Thread>()  // The one that was last added to is last.
+  for matter in in_order {
+    fits = threads.map(thread => thread.fit(matter))
+    best = max(fits.max() else 0, 1)
+    chosen = fits.find_last_where(fit => fit == best)
+    var thread = if chosen is some(at) { threads[at] } else { Thread {} }
+    for at, fit in fits {
+      if fit == best and at != chosen {
+        threads[at].possible.push(matter)
+        threads[at].is_in_doubt = true
+      }
+    }
+
+    if best == 9 { thread.is_in_doubt = false }
+    is_same_call = thread.matters.any(other => other.contact.id == matter.contact.id)
+    if not is_same_call and (thread.is_in_doubt or fits.count(fit => fit == best) > 1) {
+      thread.possible.push(matter)
+      thread.is_in_doubt = true
+    } else {
+      thread.unguessed.push(matter)
+      if not is_same_call { thread.sure.push(matter) }
+    }
+
+    thread.matters.push(matter)
+    if chosen is some(at) { _ = threads.remove(at) }
+    threads.push(thread)
+  }
+
+  threads
+}
+
+fn Thread.mark(self, made: Matter, promise: Promise, as_of: Moment) -> Str {
+  if @is_called_back(made, by: promise.due) { return "kept" }
+  if @is_called_back(made, by: promise.grace_ends) { return "late" }
+  if as_of >= promise.grace_ends { "broken" } else { "pending" }
+}
+
+pub fn Thread.marks(self, as_of: Moment) -> List<Mark> {
+  @matters.flat_map(made => {
+    made.promises
+      .sorted_by(promise => (promise.due, promise.id[..]))
+      .map(promise => Mark { made, promise, name: @mark(made, promise, as_of) })
+  })
+}
+
+pub fn Thread.status(self, as_of: Moment) -> Text {
+  if as_of < @quiet_ends() { return "open" }
+  for mark in @marks(as_of) {
+    spoke = @sure.any(m => m.contact.kind is not :unanswered and m.contact.at > mark.promise.due)
+    if mark.name == "broken" and not spoke { return "dropped" }
+  }
+
+  "settled"
+}
+
+pub fn Thread.answer(self, as_of: Moment) -> Answer? {
+  known = @matters.filter(m => @sure.has(m) or m.reference is not none)
+  first = try known.first_where(m => m.contact.kind is :inbound)
+  returns = @sure.count(m => m.contact.kind is :inbound and m.contact.at > first.contact.at)
+  may_be_back = @possible.any(m => m.contact.kind is :inbound and m.contact.at > first.contact.at)
+  status = @status(as_of)
+  verdict = match (returns > 0, may_be_back, status[..]) {
+    (true, _, _) => "came_back"
+    (_, true, _) => "unclear"
+    (_, _, "open") => "too_early"
+    (_, _, "dropped") => "dropped"
+    else => "held"
+  }
+
+  Answer { first, returns, verdict }
+}
