@@ -1,0 +1,170 @@
+// Works out the summary and the tables from the slow model, and compares them with the report's
+// text.
+import random
+import ./logs { Gap, Row, busy_rows, end_of, log_of }
+import ./matters { Matter }
+import ./model { Answer, Thread }
+import ./samples { Subject, hour }
+
+// The model's problems are in the order of the report, and `log` stops at `as_of`.
+data Expected { log: List<Matter>, threads: List<Thread>, as_of: Moment }
+
+fn Expected.new(whole_log: [Matter], as_of: Moment) -> Expected {
+  log = whole_log.filter(matter => matter.contact.at <= as_of)
+  threads = model.threads_of(log).sorted_by(thread => {
+    m = thread.matters[0]
+    (
+      m.contact.customer[..],
+      m.contact.at,
+      Int(m.contact.kind),
+      m.reference is none,
+      m.topic.code[..],
+      m.reference else "",
+    )
+  })
+
+  Expected { log, threads, as_of }
+}
+
+fn shown(at: Moment) -> Text { "{at}".first_bytes(16).replace("T", " ") }
+
+fn counted(names: [Text], kinds: Str) -> Text {
+  parts = kinds.words().map(kind => "{names.count(name => name == kind)} {kind.replace("_", " ")}")
+  "{names.size} ({parts.join(", ")})"
+}
+
+fn Expected.is_spared(self, thread: Thread) -> Bool {
+  answer = thread.answer(@as_of) else return false
+  answer.verdict == "held" and @log.any(other => {
+    other.contact.kind is :inbound
+      and other.contact.customer == answer.first.contact.customer
+      and answer.first.contact.at < other.contact.at <= thread.quiet_ends()
+  })
+}
+
+fn Expected.summary(self) -> List<Text> {
+  statuses = @threads.map(thread => thread.status(@as_of))
+  marks = @threads.flat_map(thread => thread.marks(@as_of)).map(mark => mark.name)
+  verdicts = @threads.filter_map(thread => thread.answer(@as_of)).map(answer => answer.verdict)
+  spared = @threads.count(thread => @is_spared(thread))
+
+  var lines = List<Text>()
+  if @log.last() is some(last) { lines.push("Last contact: {shown(last.contact.at)}") }
+  lines + [
+    "Problems: {counted(statuses, "settled open dropped")}",
+    "Promises: {counted(marks, "kept late broken pending")}",
+    "First answers: {counted(verdicts, "held came_back dropped unclear too_early")}",
+    "Counting any second call as a failure would have failed {spared} of those that held.",
+  ]
+}
+
+// One line of the table of topics or of agents.
+data Line { label: Text, answers: List<Answer> }
+
+fn Line.with_verdict(self, verdict: Str) -> Int {
+  @answers.count(answer => answer.verdict == verdict)
+}
+
+fn Line.returns(self) -> Int { @answers.sum(answer => answer.returns) }
+
+fn Line.text(self) -> Text {
+  counts = "held came_back dropped unclear too_early".words().map(each => "{@with_verdict(each)}")
+  percent = (200 * @with_verdict("came_back") + @answers.size) / (2 * @answers.size)
+  "{@label} {@answers.size} {counts.join(" ")} {percent}% {@returns()}"
+}
+
+fn table_of(title: Str, header: Str, rows: [Text]) -> List<Text> {
+  var lines: List<Text> = [title, "-".repeat(title.size)]
+  lines.push(if rows.is_empty() { "None." } else { header })
+  lines + rows
+}
+
+const tally_columns = "first answers held came back dropped unclear too early % back repeat calls"
+
+fn Expected.topics(self) -> List<Text> {
+  lines = Subject.all.map(subject => Line {
+    label: "{subject} ({subject})",
+    answers: @threads.filter_map(thread => {
+      answer = try thread.answer(@as_of)
+      is_covered =
+        thread.matters.any(m => m.contact == answer.first.contact and m.topic.code == subject.name)
+      if is_covered { answer } else { none }
+    }),
+  })
+
+  ranked = lines
+    .filter(line => line.answers.size > 0)
+    .sorted_by(
+      line => (-line.with_verdict("came_back"), line.answers.size, -line.returns(), line.label[..])
+    )
+  table_of(
+    "Topics that bring people back",
+    "topic {tally_columns}",
+    ranked.map(line => line.text()),
+  )
+}
+
+fn Expected.agents(self) -> List<Text> {
+  answers = @threads.filter_map(thread => thread.answer(@as_of))
+  rows = agent_names
+    .map(label => Line {
+      label,
+      answers: answers.filter(each => each.first.contact.agent == label),
+    })
+    .filter(line => line.answers.size > 0)
+    .map(line => line.text())
+  table_of("First answers by agent", "agent {tally_columns}", rows)
+}
+
+fn Expected.broken_promises(self) -> List<Text> {
+  var rows = List<(Moment, Text)>()
+  for at, thread in @threads {
+    for mark in thread.marks(@as_of).filter(each => each.name == "broken") {
+      (contact, due) = (mark.made.contact, mark.promise.due)
+      callback = thread.matters
+        .first_where(m => m.contact.kind is :outbound and m.contact.at > contact.at)
+        .map(m => shown(m.contact.at))
+      who = "{contact.agent} {contact.customer} {mark.made.topic.code}"
+      rows.push((due, "{mark.promise.id} {shown(due)} {who} {at + 1} {callback else "not yet"}"))
+    }
+  }
+
+  header = "promise due made by customer topic problem called back"
+  table_of("Broken promises", header, rows.sorted_by(row => row.0).map(row => row.1))
+}
+
+const agent_names: List<Text> = ["amy", "ben", "chen"]
+
+// A generated call has an agent to itself, which would leave nothing to add up.
+fn with_shared_agent(take matter: Matter) -> Matter {
+  name = agent_names[matter.contact.at.seconds() / 3600 % 3]
+  matter.contact.edit_value(contact => { contact.agent = name })
+  matter
+}
+
+fn expect_brief_report(rows: [Row], as_of: Moment) {
+  log = log_of(rows).map(matter => with_shared_agent(matter))
+  var top: List<Text> = ["Calling about it again, as of {shown(as_of)} UTC"]
+  later = log.filter(matter => matter.contact.at > as_of)
+  if later.size > 0 {
+    promised = later.flat_map(matter => matter.promises).size.with_noun("promise", "promises")
+    top.push(
+      "Left out as later than that: {later.size.with_noun("matter", "matters")}, with {promised}"
+    )
+  }
+
+  expected = Expected(log, as_of)
+  text = write(Review(log, as_of), Zone.new_utc(), is_brief: true)
+  expect text.lines().filter(line => not line.is_blank()).map(line => line.words().list().join(" "))
+    == top + expected.summary() + expected.topics() + expected.agents() + expected.broken_promises()
+}
+
+test "the summary and the tables agree with the slow model" (rows: List<Row>, wait: Gap) {
+  expect_brief_report(rows, end_of(log_of(rows), wait))
+}
+
+test "they agree on long, busy logs, also from partway through" {
+  var rng = random.new(each(0..300))
+  rows = busy_rows(edit rng, Subject.all)
+  expect_brief_report(rows, as_of: hour(10 * rng.below(100)))
+}
