@@ -1,7 +1,8 @@
 # Notes
 
 ## Open questions about the spec
-None.
+- **Does rule 13 cover the bank's callbacks too?** Today it covers only the customer's calls. If two problems await a callback and the bank makes one that quotes no case and fits both, it answers one problem, by rule 14. That's the one that was last added to, and the course shows it as a best guess. Its promise is kept and its first answer can hold, while the other's promise is broken and its first answer can be dropped. So a guess does decide between two agents. Both first answers could be called unclear instead, but the promises would still need a mark each.
+- **Should a guess give a problem its case?** Today it does. A later call that quotes the case then counts against that problem's first answer, by rule 8, although only the guess ties the two together. Rule 13 could be read as forbidding that.
 
 ## Rules that must always hold
 1. A call about an unrelated matter never counts against the earlier agent.

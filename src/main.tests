@@ -81,6 +81,14 @@ test "--grace sets when late becomes broken" with scenarios {
   })
 }
 
+test "the grace is 24 hours by default" with scenarios {
+  (time, mark) = each(("17:00:00", "late"), ("17:00:01", "broken"))
+  with_sample(() => {
+    add_row("contacts", "K20,2026-03-07 {time},C400,chen,outbound,MORTGAGE,")
+    expect again().stdout.contains("Promise P3 in K06, due 2026-03-06 17:00: {mark},")
+  })
+}
+
 test "a wrong record stops the report" with scenarios {
   with_sample(() => {
     add_row("promises", "P6,K99,,,2026-04-02 12:00")

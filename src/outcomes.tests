@@ -81,6 +81,25 @@ test "silence after a broken promise isn't a settlement" {
   expect judged([promised, call(50, :dispute, kind: :outbound)], as_of: 500) == "settled amy held"
 }
 
+// NOTES.md asks the owner whether this is right.
+test "a callback that fits two waiting problems answers only the one that was last added to" {
+  matters = [
+    promising(call(0, :dispute, "A"), due: 10),
+    promising(call(1, :dispute, "B", agent: "ben"), due: 10),
+    call(2, :dispute, kind: :outbound),
+  ]
+  expect judged(matters, as_of: 500) == "dropped amy dropped | settled ben held"
+}
+
+test "a guess doesn't count as speaking with a customer who was left waiting" {
+  matters = [
+    call(0, :dispute, "A"),
+    promising(call(1, :dispute, "B", agent: "ben"), due: 10),
+    call(50, :dispute),
+  ]
+  expect judged(matters, as_of: 500) == "settled amy unclear | dropped ben unclear"
+}
+
 test "a promise for the far future keeps its problem open" {
   expect judged([promising(call(0, :dispute), due: 9_000_000)], 500) == "open amy too_early"
 }

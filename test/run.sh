@@ -3,8 +3,20 @@
 set -e
 
 sample=$(dirname "$0")/../sample
-"$PROGRAM" --contacts "$sample/contacts.csv" --topics "$sample/topics.csv" \
-  --promises "$sample/promises.csv" --as-of '2026-03-31 18:00' --zone Europe/London > report
+report_on_sample() {
+  "$PROGRAM" --contacts "$sample/contacts.csv" --topics "$sample/topics.csv" \
+    --promises "$sample/promises.csv" --as-of '2026-03-31 18:00' --zone Europe/London
+}
+
+report_on_sample > report
 diff "$sample/report.txt" report
 
 "$PROGRAM" --help | grep -q -- --as-of
+
+# A report that was cut short mustn't pass for a whole one. Not every system has this device.
+if [ -c /dev/full ]; then
+  status=0
+  report_on_sample > /dev/full 2> message || status=$?
+  [ $status = 3 ]
+  grep -q 'the report is incomplete' message
+fi
