@@ -8,15 +8,23 @@ pub type Case = no_case | a | b | c
 pub type Waits = List<Gap> where it.size <= 3
 
 // `gap` is the time since the row before, and `due_in` the time until each callback that's
-// promised, in tens of hours.
-pub data Row { gap: Gap, kind: Kind, is_dev: Bool, subject: Subject, case: Case, due_in: Waits }
+// promised, in tens of hours. A transfer is a second contact at the same instant.
+pub data Row {
+  gap: Gap,
+  kind: Kind,
+  is_dev: Bool,
+  subject: Subject,
+  case: Case,
+  due_in: Waits,
+  is_transfer: Bool = false,
+}
 
 pub fn log_of(rows: [Row]) -> List<Matter> {
   var log = List<Matter>(), now = 0
   for at, row in rows {
     now += row.gap * 10
     customer = if row.is_dev { "dev" } else { "cara" }
-    id = "{now}-{customer}-{row.kind}"
+    id = "{now}-{customer}-{row.kind}{if row.is_transfer { "-2" } else { "" }}"
     reference = if row.case is :no_case { none } else { some(row.case.name) }
     var matter = call(now, row.subject, reference, row.kind, customer, agent: id, id: id)
     for nth, gap in row.due_in {
@@ -55,6 +63,8 @@ pub fn busy_rows(edit rng: random.Rng, subjects: [Subject]) -> List<Row> {
       row.due_in = [gap, rng.below(12), gap]
     }
   }
+
+  for edit row in rows { row.is_transfer = rng.below(6) == 0 }
 
   rows
 }

@@ -71,7 +71,14 @@ fn Thread.fit(self, matter: Matter) -> Int {
 
 pub fn threads_of(log: [Matter]) -> List<Thread> {
   in_order = log.sorted_by(m => {
-    (m.contact.at, Int(m.contact.kind), m.reference is none, m.topic.code[..], m.reference else "")
+    (
+      m.contact.at,
+      Int(m.contact.kind),
+      m.contact.id[..],
+      m.reference is none,
+      m.topic.code[..],
+      m.reference else "",
+    )
   })
 
   var threads = List<Thread>()  // The one that was last added to is last.

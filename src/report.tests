@@ -17,6 +17,7 @@ fn Expected.new(whole_log: [Matter], as_of: Moment) -> Expected {
       m.contact.customer[..],
       m.contact.at,
       Int(m.contact.kind),
+      m.contact.id[..],
       m.reference is none,
       m.topic.code[..],
       m.reference else "",
