@@ -132,13 +132,13 @@ fn Lookup.place(edit self, matter: Matter, edit problems: List<Problem>) {
 
 // The key leaves no ties, so the order of the input can't matter. Within a call, matters with a
 // reference go first, since they're the ones that can be placed for sure.
-fn put_in_order(edit matters: List<Matter>) {
-  claim is_permutation(matters, old matters)
-  claim every later in 0..matters.size {
-    every earlier in 0..later { may_follow(matters[later], matters[earlier]) }
+fn in_order(take matters: List<Matter>) -> List<Matter> {
+  claim is_permutation(result, old matters)
+  claim every later in 0..result.size {
+    every earlier in 0..later { may_follow(result[later], result[earlier]) }
   }
 
-  matters.sort_by(
+  matters.sorted_by(
     matter => (
       matter.contact.customer[..],
       matter.contact.at,
@@ -149,6 +149,23 @@ fn put_in_order(edit matters: List<Matter>) {
       matter.reference else "",
     )
   )
+}
+
+// Any order of the rows is threaded in the same order. This relies on the contacts file, which
+// refuses a second row with the same contact, topic and case.
+pub proof fn order_of_rows_is_ignored(rows: List<Matter>, shuffled: List<Matter>) {
+  require is_permutation(rows, shuffled)
+  require every one in rows {
+    every other in rows {
+      if one.contact.id == other.contact.id
+          and one.topic.code == other.topic.code
+          and one.reference == other.reference {
+        one == other
+      }
+    }
+  }
+
+  claim in_order(rows) == in_order(shuffled)
 }
 
 // Returns the problems by customer, and then in the order that they began.
@@ -170,7 +187,7 @@ pub fn thread(take matters: List<Matter>) -> List<Problem> {
 
   claim splits_no_case(result)
 
-  put_in_order(edit matters)
+  matters = in_order(matters)
 
   var problems = List<Problem>(), lookup = Lookup {}
   for done, matter in matters {
