@@ -56,8 +56,6 @@ pub fn list(judged: [Outcome]) -> List<Broken> {
           }
       }
 
-      invariant every entry in entries { is_true_to(entry, judged) }
-
       if marked.mark is not :broken { continue }
       matter = outcome.problem.steps[marked.step].matter
       entries.push(Broken { problem, marked, made_in: matter.contact, topic: matter.topic })

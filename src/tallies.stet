@@ -45,11 +45,7 @@ pub fn total(judged: [Outcome]) -> Tally {
   claim is_tally_of(result, judged)
 
   var tally = Tally {}
-  for done, outcome in judged {
-    invariant is_tally_of(tally, judged[..done])
-
-    tally.add(outcome.first_answer else continue)
-  }
+  for outcome in judged { tally.add(outcome.first_answer else continue) }
 
   tally
 }

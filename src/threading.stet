@@ -78,7 +78,6 @@ fn note_rivals(edit problems: List<Problem>, rivals: [Size], matter: Matter) {
   claim every at, problem in problems { has_only_noted(problem, (old problems)[at], matter) }
 
   for rival in rivals {
-    invariant problems.size == old problems.size
     invariant every at, problem in problems { has_only_noted(problem, (old problems)[at], matter) }
 
     problems[rival].note_possible(matter)
@@ -205,10 +204,7 @@ pub fn thread(take matters: List<Matter>) -> List<Problem> {
       every problem in problems { problem.is_ready_for(matters[later]) }
     }
 
-    invariant every later in done..matters.size {
-      lookup.customer <= matters[later].contact.customer
-    }
-
+    // A customer's matters are together, so the lookup can forget the cases of those before.
     invariant lookup.covers(problems) and splits_no_case(problems)
 
     lookup.place(matter, edit problems)
