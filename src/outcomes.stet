@@ -189,6 +189,13 @@ pub spec fn leaves_nobody_waiting(outcome: Outcome) -> Bool {
   }
 }
 
+// Says that needing a callback isn't a failure, and that only a broken promise can drop a problem.
+pub spec fn drops_fairly(outcome: Outcome) -> Bool {
+  if outcome.status is :dropped or outcome.first_answer?.verdict == :dropped {
+    any marked in outcome.marks { marked.mark is :broken }
+  }
+}
+
 // `as_of` is the time up to which every contact is known.
 pub fn judge(take problem: Problem, as_of: Moment) -> Outcome {
   claim result.problem == old problem
@@ -197,6 +204,7 @@ pub fn judge(take problem: Problem, as_of: Moment) -> Outcome {
   claim counts_quoted_case(result.problem.steps, result.first_answer)
   claim waits_out_quiet(result, as_of)
   claim leaves_nobody_waiting(result)
+  claim drops_fairly(result)
   claim every marked in result.marks {
     promises.is_marked_rightly(marked, result.problem.steps, as_of)
   }

@@ -46,6 +46,9 @@ pub fn Review.new(take matters: List<Matter>, as_of: Moment) -> Review {
   // A customer who was left waiting for a callback is never counted as settled.
   claim every outcome in result.outcomes { outcomes.leaves_nobody_waiting(outcome) }
 
+  // A first answer that merely needed a callback isn't a failure.
+  claim every outcome in result.outcomes { outcomes.drops_fairly(outcome) }
+
   // A customer who calls again and quotes the case counts as coming back. Both calls are in
   // one problem, since no case is split.
   claim every outcome in result.outcomes {
