@@ -38,7 +38,7 @@ The log can't show whether a general enquiry was chasing something, so it counts
 
 **A promise** is *kept* if the bank reached the customer about that problem by the due time, and *late* if it did within the grace. Otherwise it's *pending* until the grace ends, and then *broken*.
 
-**A first answer** is the customer's first call in a problem. Its verdict is the first of these that applies:
+**A first answer** is the customer's first call in a problem, leaving out any guess that didn't open its case. Its verdict is the first of these that applies:
 
 | Verdict | When |
 |-|-|
@@ -51,16 +51,32 @@ The log can't show whether a general enquiry was chasing something, so it counts
 `% back` is the share of all first answers that have come back so far, so it can still rise while some are too early.
 
 ## What's proved and what's tested
-These are proved for any records, from when they've been read until the report is tallied and written:
-- A first answer is only marked "came back" if the same customer called later, about a topic in the same family, or with both families logged under the problem's case. A problem never has two customers or two cases.
+The proofs hold for any records. They start once the files have been read, and stop before the report is turned into text. They cover the runs that finish.
+
+**Blame and credit**
+- A first answer is only marked "came back" if the same customer called later, about a topic in the same family, or with both families logged under the problem's case. That call isn't one that's shown as a best guess.
+- That call also has to quote the problem's case, or fall inside a quiet period: that of an earlier contact in the problem, of a promise that still awaited its callback, or of a tie that went to another problem.
 - A customer's call is only put in an earlier problem if it quotes that problem's case, or the problem has a related topic with quiet days. So sharing a catch-all topic is never enough to make it a return.
-- A problem is only settled, and a first answer only held, once the quiet period of each of its contacts has ended by `--as-of`.
-- Nor is it settled or held while a promise is pending, or if nobody has spoken with the customer about it since a broken promise was due.
-- Every promise made by `--as-of` is marked exactly once, and its mark agrees with the calls in its problem.
-- Every matter up to `--as-of` is in exactly one problem.
+- A customer's matters with one case are all in one problem, and a problem never has two customers or two cases. If they quote the case in two calls at different times, its first answer is marked "came back". So it is if they quote a case that the problem already had, after the first answer.
+- A first answer is only held if its problem is settled, and has no later call from the customer, even as a guess or as a tie that went to another problem.
 
-That each course is in the order of time is checked at run time, and the proof of the marks relies on it.
+**Settling**
+- A problem is only settled or dropped, and a first answer only held, once every one of its quiet periods has ended by `--as-of`. That's each contact's, each tie's, and that of each promise that has had no callback, along with its grace.
+- Nor is it settled or held while a promise is pending, or if nobody has spoken with the customer about it since a broken promise was due. A guess doesn't count as that.
+- It's only dropped if it has a broken promise.
 
-The rest is only tested. Which problem a matter joins, guesses, the quiet period of a promise, and that a return or a settlement is never missed are compared with a slow model on generated logs. Those logs also test that the order of rows doesn't matter, that a later report changes only pending marks, that calling again and quoting the case is a return, and that a general enquiry with no case doesn't make another problem unclear or keep it open. Reading the files, the tallies and the report's text are tested by examples.
+**Nothing is lost**
+- Every promise made by `--as-of` is marked exactly once. Its mark, and the time of its callback, agree with the calls in its problem.
+- Every matter up to `--as-of` is in exactly one problem, and each course is in the order of time.
+- The matters are threaded in the same order whatever the order of their rows, given that no row is repeated.
 
-A million rows take about 3 seconds and up to 1.1 GB of memory. The time grows with the square of the problems that one customer has open at once, and 10,000 take 3 seconds.
+**The tables**
+- The summary's counts of first answers, and each line's counts in the tables of agents and of topics, add up exactly the first answers that belong there. Every agent or topic that has one gets one line. Topics are ranked by how many came back.
+- Every broken promise is listed once and no other is, oldest first, with the call that made it.
+
+The rest is only tested:
+- **Against a slow model, on generated logs:** which of the problems that it fits a matter joins, that ties are noticed, which call is the first answer, the exact number of repeat calls, and that a settlement, or a return with no case, is never missed. So is the text of the summary and the three tables, with the counts of problems and promises, the percentages, the order of ties, and the count of answers that a second call would have failed.
+- **On generated logs:** that shuffling the rows and columns of all three files leaves the whole report the same, that a later report changes only pending marks, and that an unrelated call or a general enquiry with no case changes no other problem.
+- **By examples:** what the files may hold and which records are refused, the options, time zones, and the text of the courses.
+
+A million rows take about 3 seconds and up to 0.9 GB of memory. The time grows with the square of the problems that one customer has open at once, and 10,000 take 2 to 3 seconds.

@@ -52,6 +52,7 @@ pub type Problem {
       step.matter.topic == mention.topic and step.matter.contact == mention.contact
     }
   }
+  // Each contact holds the problem open, as does each unanswered promise and each tie.
   claim every step in @steps {
     step.matter.contact.at + step.matter.topic.quiet <= @contacts_quiet_end
   }
@@ -147,6 +148,7 @@ pub spec fn quiet_end_of(promise: Promise, made_in: Matter) -> Moment {
   max(promise.due + made_in.topic.quiet, promise.grace_ends)
 }
 
+// Says that the same customer quoted the same case at a later time.
 pub spec fn quotes_again(matter: Matter, earlier: Matter) -> Bool {
   matter.contact.customer == earlier.contact.customer
     and matter.contact.at > earlier.contact.at
