@@ -1,8 +1,8 @@
 // Decides where each problem stands, and whether its first answer settled it.
 import ./matters { Matter, Promise }
 import ./problems {
-  Problem, Step, has_no_callback, is_in_quiet_period, is_under_case, quiet_end_of, quotes_again,
-  quotes_case, times_promised,
+  Link, Problem, Step, has_no_callback, is_in_quiet_period, is_under_case, quiet_end_of,
+  quotes_again, quotes_case, times_promised,
 }
 import ./promises { Marked }
 
@@ -106,6 +106,9 @@ spec fn follows_up(problem: Problem, later: Int, first: Matter) -> Bool {
       or is_in_quiet_period(matter.contact.at, steps[..later], problem.placed_elsewhere))
 }
 
+// A call's further matters are left out, since its first may have been a guess.
+spec fn is_certain(link: Link) -> Bool { link is not :guess and link is not :same_call }
+
 spec fn is_later_call(matter: Matter, first: Matter) -> Bool {
   matter.contact.kind is :inbound and matter.contact.at > first.contact.at
 }
@@ -119,7 +122,7 @@ pub spec fn blames_fairly(outcome: Outcome) -> Bool {
   first.contact.kind is :inbound
     and (answer.verdict is :came_back) == (answer.returns > 0)
     and answer.returns
-      <= steps.count(step => is_later_call(step.matter, first) and step.link is not :guess)
+      <= steps.count(step => is_later_call(step.matter, first) and is_certain(step.link))
     and every later, step in steps {
       if is_later_call(step.matter, first) { follows_up(outcome.problem, later, first) }
     }
@@ -181,7 +184,7 @@ pub spec fn leaves_nobody_waiting(outcome: Outcome) -> Bool {
         and if marked.mark is :broken {
           any step in outcome.problem.steps {
             step.matter.contact.kind is not :unanswered
-              and step.link is :first | :same_case | :related_topic
+              and is_certain(step.link)
               and step.matter.contact.at > marked.promise.due
           }
         }
