@@ -1,4 +1,4 @@
-import ./samples { call, hour, promising }
+import ./samples { call, hour, promising, recoded }
 import ./threading
 
 // Returns each problem's status, and the verdict on its first answer.
@@ -102,4 +102,26 @@ test "a guess doesn't count as speaking with a customer who was left waiting" {
 
 test "a promise for the far future keeps its problem open" {
   expect judged([promising(call(0, :dispute), due: 9_000_000)], 500) == "open amy too_early"
+}
+
+test "no topic of a guessed call breaks a later tie" {
+  matters = [
+    call(0, :lost_card, "A"),
+    call(1, :lost_card, "B", agent: "ben"),
+    call(2, :card_delivery, kind: :outbound),  // This call fits both problems.
+    recoded(call(2, :card_delivery, kind: :outbound), "new_pin"),
+    call(3, :lost_card, "B", kind: :outbound),
+    recoded(call(4, :card_delivery), each("card_delivery", "new_pin")),
+  ]
+  expect judged(matters, as_of: 500) == "settled amy unclear | settled ben unclear"
+}
+
+test "a guess that opens a case leaves its problem in doubt, however many rows it has" {
+  earlier = [
+    promising(call(0, :card_limit), due: 10),
+    promising(call(1, :card_limit, agent: "ben"), due: 10),
+  ]
+  guess = [call(2, :card_delivery, "A", kind: :outbound), call(2, :lost_card, "A", kind: :outbound)]
+  expect judged(earlier + guess[..each(1, 2)] + [call(3, :card_delivery)], as_of: 500)
+    == "dropped amy dropped | settled ben unclear"
 }

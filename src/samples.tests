@@ -40,3 +40,9 @@ pub fn promising(take matter: Matter, due: Int, id: Str? = none) -> Matter {
   matter.promises.push(Promise { id: name, due: hour(due), grace_ends: hour(due + 24) })
   matter
 }
+
+// Logs the matter under another code, with the same family and quiet period.
+pub fn recoded(take matter: Matter, code: Str) -> Matter {
+  matter.topic.edit_value(topic => { topic.code = code })
+  matter
+}
