@@ -94,9 +94,10 @@ pub fn threads_of(log: [Matter]) -> List<Thread> {
       }
     }
 
-    if best == 9 { thread.is_in_doubt = false }
     is_same_call = thread.matters.any(other => other.contact.id == matter.contact.id)
-    if not is_same_call and (thread.is_in_doubt or fits.count(fit => fit == best) > 1) {
+    if best == 9 and not is_same_call { thread.is_in_doubt = false }
+    is_call_sure = thread.sure.any(other => other.contact.id == matter.contact.id)
+    if not is_call_sure and (thread.is_in_doubt or fits.count(fit => fit == best) > 1) {
       thread.possible.push(matter)
       thread.is_in_doubt = true
     } else {

@@ -49,7 +49,9 @@ pub type Problem {
   claim every step in @steps { admits(@steps, @reference, step.matter.topic.family) }
   claim every mention in @mentions {
     any step in @steps {
-      step.matter.topic == mention.topic and step.matter.contact == mention.contact
+      step.matter.topic == mention.topic
+        and step.matter.contact == mention.contact
+        and (step.link is :guess) == mention.is_guess
     }
   }
   // Each contact holds the problem open, as does each unanswered promise and each tie.
@@ -95,6 +97,14 @@ pub type Problem {
     if step.link is :guess { is_noted(step.matter, @last_possible_call) }
   }
   claim every matter in @placed_elsewhere { is_noted(matter, @last_possible_call) }
+  // Whatever follows a guess is a guess too, until another call quotes the case.
+  claim if @steps[@steps.size - 1].link is :guess { @is_in_doubt }
+  claim every later in 1..@steps.size {
+    if @steps[later - 1].link is :guess and @steps[later].link is not :guess {
+      @steps[later].matter.contact != @steps[later - 1].matter.contact
+        and quotes_case(@steps[later].matter, @steps[..later])
+    }
+  }
   // A call that quotes a case that the problem already had is never a guess.
   claim every step in @steps {
     if any earlier in @steps { quotes_again(step.matter, earlier.matter) } {
@@ -245,6 +255,13 @@ pub fn Problem.fits_by_topic(self, matter: Matter) -> Bool {
 
 // Returns true if the matter's very own topic points to this problem.
 pub fn Problem.shares_topic(self, matter: Matter) -> Bool {
+  // A guess can't break a later tie.
+  claim if result {
+    any step in @steps {
+      step.matter.topic.code == matter.topic.code and step.link is not :guess
+    }
+  }
+
   @mentions.any(each => {
     each.topic.code == matter.topic.code and not each.is_guess and each.bears_on(matter)
   })
