@@ -31,7 +31,8 @@ The owner has also confirmed these, which SPEC.md leaves open:
 - One callback answers all of its problem's earlier promises. A customer's own call answers none.
 - A promise that has had no callback holds its problem open for at least its grace.
 - An unanswered call starts a quiet period, as any contact does.
-- A guess goes to the tied problem that was last added to, and starts a quiet period for all of them. Later matters that join those by topic are guesses too, until the case is quoted.
+- A guess goes to the tied problem that was last added to, and starts a quiet period for all of them. Later matters that join those by topic are guesses too, until another call quotes the case.
+- A call's matters in one problem are all guesses, or none is. So a tied matter isn't a guess in a problem that its call is surely about, though it still leaves the other tied problems in doubt.
 - A guess under a topic with quiet days can draw a customer's later call into the problem that it went to, but not into the other tied problems. A guess never counts as the very same topic.
 - A promise made under a topic with 0 quiet days holds its problem open for the problem's other topics too.
 - A problem with no case takes the first one that's quoted on a related matter in its quiet period.

@@ -86,8 +86,12 @@ fn first_answer_of(problem: Problem, status: Status) -> FirstAnswer? {
     }
   }
 
-  prove if verdict is :held {
+  prove if verdict is not :came_back {
     every step in problem.steps { not is_return(step, answered_at) }
+  }
+
+  prove every step in problem.steps {
+    if can_be_first_answer(step) { answered_at <= step.matter.contact.at }
   }
 
   FirstAnswer { step: first, returns, verdict }
@@ -106,7 +110,7 @@ spec fn follows_up(problem: Problem, later: Int, first: Matter) -> Bool {
       or is_in_quiet_period(matter.contact.at, steps[..later], problem.placed_elsewhere))
 }
 
-// A call's further matters are left out, since its first may have been a guess.
+// A call's further matters are left out, so that the call counts once.
 spec fn is_certain(link: Link) -> Bool { link is not :guess and link is not :same_call }
 
 spec fn is_later_call(matter: Matter, first: Matter) -> Bool {

@@ -284,7 +284,11 @@ pub fn Problem.note_possible(edit self, matter: Matter) {
 }
 
 fn Problem.link_for(self, matter: Matter, fits_others: Bool) -> Link {
-  if matter.contact == @latest().contact { return :same_call }
+  previous = @steps[@steps.size - 1]
+  if matter.contact == previous.matter.contact {
+    return if previous.link is :guess { :guess } else { :same_call }
+  }
+
   if @shares_case(matter) { return :same_case }
   if fits_others or @is_in_doubt { :guess } else { :related_topic }
 }
@@ -302,12 +306,11 @@ pub fn Problem.add(edit self, take matter: Matter, fits_others: Bool) {
 
   link = @link_for(matter, fits_others)
   is_guess = link is :guess
-  if is_guess { @is_in_doubt = true }
+  is_callback = matter.contact.kind is :outbound and matter.contact.at > @latest().contact.at
+
+  if link is not :same_call { @is_in_doubt = is_guess }
   if is_guess and matter.contact.kind is :inbound { @last_possible_call = matter.contact.at }
-  if @shares_case(matter) { @is_in_doubt = false }
-  if matter.contact.kind is :outbound and matter.contact.at > @latest().contact.at {
-    @promises_quiet_end = none
-  }
+  if is_callback { @promises_quiet_end = none }
 
   @mentions.retain(each => each.topic.code != matter.topic.code or each.is_guess != is_guess)
   @mentions.push(Mention { topic: matter.topic, contact: matter.contact, is_guess })
