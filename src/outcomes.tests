@@ -125,3 +125,54 @@ test "a guess that opens a case leaves its problem in doubt, however many rows i
   expect judged(earlier + guess[..each(1, 2)] + [call(3, :card_delivery)], as_of: 500)
     == "dropped amy dropped | settled ben unclear"
 }
+
+// ## Calls that cover several matters
+
+// Gives the matter a code that sorts before the others, and then one that sorts after them.
+fn spelled_either_way(matter: Matter) -> Matter { recoded(matter, each("a", "z")) }
+
+test "coming back counts when the call opens a case that has another matter too" {
+  again = [
+    call(1, :lost_card, "A", agent: "ben"),
+    spelled_either_way(call(1, :dispute, "A", agent: "ben")),
+  ]
+  expect judged([call(0, :lost_card)] + again, as_of: 500) == "settled amy came_back"
+}
+
+test "a callback counts when it opens a case that has another matter too" {
+  callback = [
+    call(1, :lost_card, "A", kind: :outbound),
+    spelled_either_way(call(1, :general, "A", kind: :outbound)),
+  ]
+  expect judged([promising(call(0, :lost_card), due: 10)] + callback, 500) == "settled amy held"
+}
+
+test "a call that's surely about a problem counts, even if its other matter is a tie" {
+  matters = [
+    call(0, :lost_card, "A"),
+    call(1, :card_delivery, "B", agent: "ben"),
+    call(2, :lost_card),
+    spelled_either_way(call(2, :card_limit)),
+  ]
+  expect judged(matters, as_of: 500) == "settled amy came_back | settled ben unclear"
+}
+
+test "of two cases that one call opens, a problem takes the one with its very own topic" {
+  matters = [
+    call(0, :lost_card),
+    call(1, :lost_card, "A", kind: :outbound),
+    spelled_either_way(call(1, :card_delivery, "B", kind: :outbound)),
+    call(2, :card_delivery, "B", agent: "ben"),
+  ]
+  expect judged(matters, as_of: 500) == "settled amy held | settled ben held"
+}
+
+test "a call that opens one case for two problems is held against neither agent" {
+  matters = [
+    call(0, :lost_card),
+    call(1, :dispute, agent: "ben"),
+    recoded(call(2, :lost_card, "A"), "m"),
+    spelled_either_way(call(2, :dispute, "A")),
+  ]
+  expect judged(matters, as_of: 101) == "open amy unclear | open ben unclear"
+}
