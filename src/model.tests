@@ -69,6 +69,62 @@ fn Thread.fit(self, matter: Matter) -> Int {
   }
 }
 
+// Returns the positions of the threads that the matter fits best.
+fn best_of(threads: [Thread], matter: Matter) -> List<Int> {
+  best = max(threads.map(thread => thread.fit(matter)).max() else 0, 1)
+  List.filled_by(threads.size, at => Int(at)).filter(at => threads[at].fit(matter) == best)
+}
+
+// The matters that one call logs under one case go together, so they share their ties.
+fn is_tie(threads: [Thread], matter: Matter, batch: [Matter]) -> Bool {
+  together = batch.filter(other => {
+    other == matter or (matter.reference is not none and other.reference == matter.reference)
+  })
+
+  Set.of(together.flat_map(other => best_of(threads, other))).size > 1
+}
+
+// Known cases go first, then the sure matters, then the ties, and last those that fit nothing.
+fn turn_of(threads: [Thread], matter: Matter, batch: [Matter]) -> (Int, Int, Int) {
+  at = best_of(threads, matter).last() else return (2, 0, 0)
+  fit = threads[at].fit(matter)
+  if is_tie(threads, matter, batch) { (1, -fit, -at) } else { (0, -fit, 0) }
+}
+
+fn place(edit threads: List<Thread>, matter: Matter, batch: [Matter]) {
+  is_tied = is_tie(threads, matter, batch)
+  chosen = best_of(threads, matter).max()
+  var thread = if chosen is some(at) { threads.remove(at) } else { Thread {} }
+  var best = if chosen is none { 1 } else { thread.fit(matter) }
+
+  is_same_call = thread.matters.any(other => other.contact.id == matter.contact.id)
+  is_call_sure = thread.sure.any(other => other.contact.id == matter.contact.id)
+  if best == 9 and not is_same_call { thread.is_in_doubt = false }
+
+  // If this call only guessed where its case belongs, the best of the rest are rivals.
+  if best == 9 and is_same_call and not is_call_sure {
+    best = max(threads.map(rival => rival.fit(matter)).max() else 0, 1)
+  }
+
+  for edit rival in threads {
+    if rival.fit(matter) == best {
+      rival.possible.push(matter)
+      rival.is_in_doubt = true
+    }
+  }
+
+  if not is_call_sure and (thread.is_in_doubt or is_tied) {
+    thread.possible.push(matter)
+    thread.is_in_doubt = true
+  } else {
+    thread.unguessed.push(matter)
+    if not is_same_call { thread.sure.push(matter) }
+  }
+
+  thread.matters.push(matter)
+  threads.push(thread)
+}
+
 pub fn threads_of(log: [Matter]) -> List<Thread> {
   in_order = log.sorted_by(m => {
     (
@@ -82,32 +138,10 @@ pub fn threads_of(log: [Matter]) -> List<Thread> {
   })
 
   var threads = List<Thread>()  // The one that was last added to is last.
-  for matter in in_order {
-    fits = threads.map(thread => thread.fit(matter))
-    best = max(fits.max() else 0, 1)
-    chosen = fits.find_last_where(fit => fit == best)
-    var thread = if chosen is some(at) { threads[at] } else { Thread {} }
-    for at, fit in fits {
-      if fit == best and at != chosen {
-        threads[at].possible.push(matter)
-        threads[at].is_in_doubt = true
-      }
+  for batch in in_order.chunks_by(m => (m.contact.id[..], m.reference is none)) {
+    for matter in batch.sorted_by(m => turn_of(threads, m, batch)) {
+      place(edit threads, matter, batch)
     }
-
-    is_same_call = thread.matters.any(other => other.contact.id == matter.contact.id)
-    if best == 9 and not is_same_call { thread.is_in_doubt = false }
-    is_call_sure = thread.sure.any(other => other.contact.id == matter.contact.id)
-    if not is_call_sure and (thread.is_in_doubt or fits.count(fit => fit == best) > 1) {
-      thread.possible.push(matter)
-      thread.is_in_doubt = true
-    } else {
-      thread.unguessed.push(matter)
-      if not is_same_call { thread.sure.push(matter) }
-    }
-
-    thread.matters.push(matter)
-    if chosen is some(at) { _ = threads.remove(at) }
-    threads.push(thread)
   }
 
   threads

@@ -4,7 +4,7 @@ import zone { Zone }
 import ./logs { Gap, Row, busy_rows, end_of, log_of }
 import ./model { Thread }
 import ./report
-import ./samples { Subject, call, hour }
+import ./samples { Subject, call, hour, recoded }
 
 // ## Against the slow model
 
@@ -115,6 +115,86 @@ test "a later report changes only the marks that were pending" (rows: List<Row>,
     for at, marked in outcome.marks {
       expect same.marks[at].promise == marked.promise and same.marks[at].mark is not :pending
       expect marked.mark is :pending or marked.mark == same.marks[at].mark
+    }
+  }
+}
+
+// ## Calls that cover several matters
+
+// A log whose calls have one matter each, and then a call that has several.
+data Ending { earlier: List<Matter>, last_call: List<Matter> }
+
+fn Ending.new(edit rng: random.Rng) -> Ending {
+  var rows = busy_rows(edit rng, Subject.all)
+  rows.truncate(5 + rng.below(6))
+  start = rows.size - 2 - rng.below(3)
+  kind = if rng.below(2) == 0 { matters.Kind.inbound } else { rows[start].kind }
+  for at, edit row in rows {
+    row = Row { ..row, gap: if at > start { 0 } else { 1 }, is_dev: false, is_transfer: false }
+    if at >= start { row.kind = kind }
+    if at < start and row.case is :c { row.case = :no_case }
+  }
+
+  // The last call opens no case but c. If it opened two that fitted a problem equally well, their
+  // spelling would have to decide, as NOTES.md says.
+  known = rows[..start].map(row => row.case)
+  for edit row in rows[start..] {
+    is_new = row.case is not :no_case and not known.has(row.case)
+    if is_new or rng.below(4) == 0 { row.case = :c }
+  }
+
+  log = log_of(rows)
+  Ending { earlier: log[..start], last_call: log[start..] }
+}
+
+// Returns the outcomes of the earlier problems, long after these matters.
+fn Ending.outcomes_after(self, matters: [Matter]) -> List<Outcome> {
+  Review(@earlier + matters, as_of: hour(1_000_000)).outcomes
+    .filter(outcome => @earlier.has(outcome.problem.first()))
+}
+
+// Says of each earlier problem whether the last call was surely about it, whether its first answer
+// came back, and whether that's unclear.
+fn Ending.effects(self) -> List<(Bool, Bool, Bool)> {
+  @outcomes_after(@last_call).map(outcome => {
+    is_sure =
+      outcome.problem.steps.any(step => @last_call.has(step.matter) and step.link is not :guess)
+    verdict = outcome.first_answer?.verdict
+    (is_sure, verdict == :came_back, verdict == :unclear)
+  })
+}
+
+test "how codes and cases are spelled doesn't change which problems a call counts for" {
+  var rng = random.new(each(0..1000))
+  ending = Ending(edit rng)
+
+  // The same name always gets the same prefix, which puts the names in another order.
+  var prefixes = Map<Text, Int>()
+  log = (ending.earlier + ending.last_call).map(matter => {
+    code = matter.topic.code
+    var respelled = recoded(matter, "{prefixes.get_or_insert(code, rng.below(10))}{code}")
+    if matter.reference is some(case) {
+      respelled.reference = "{prefixes.get_or_insert(case, rng.below(10))}{case}"
+    }
+
+    respelled
+  })
+
+  other = Ending { earlier: log[..ending.earlier.size], last_call: log[ending.earlier.size..] }
+  expect other.effects() == ending.effects()
+}
+
+test "logging more matters under a call's case never makes an earlier answer hold" {
+  var rng = random.new(each(0..1000))
+  ending = Ending(edit rng)
+  for matter in ending.last_call.filter(each => each.reference is not none) {
+    if matter.contact.kind is not :inbound { continue }
+    whole_case = ending.last_call.filter(other => other.reference == matter.reference)
+    together = ending.outcomes_after(whole_case)
+    for at, alone in ending.outcomes_after([matter]) {
+      if alone.first_answer?.verdict is some(:came_back | :unclear) {
+        expect together[at].first_answer?.verdict is some(:came_back | :unclear)
+      }
     }
   }
 }
