@@ -75,13 +75,24 @@ fn best_of(threads: [Thread], matter: Matter) -> List<Int> {
   List.filled_by(threads.size, at => Int(at)).filter(at => threads[at].fit(matter) == best)
 }
 
+fn Thread.has_quiet_days_for(self, matter: Matter) -> Bool {
+  @matters.any(other => other.topic.family == matter.topic.family and other.topic.quiet > 0s)
+}
+
 // The matters that one call logs under one case go together, so they share their ties.
 fn is_tie(threads: [Thread], matter: Matter, batch: [Matter]) -> Bool {
   together = batch.filter(other => {
     other == matter or (matter.reference is not none and other.reference == matter.reference)
   })
 
-  Set.of(together.flat_map(other => best_of(threads, other))).size > 1
+  // A thread that shares a topic with quiet days has no rival in one that shares only a catch-all.
+  own = best_of(threads, matter)
+  is_firm = own.any(at => threads[at].has_quiet_days_for(matter))
+  theirs = together.flat_map(other => {
+    best_of(threads, other).filter(at => not is_firm or threads[at].has_quiet_days_for(other))
+  })
+
+  Set.of(own + theirs).size > 1
 }
 
 // Known cases go first, then the sure matters, then the ties, and last those that fit nothing.

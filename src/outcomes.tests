@@ -176,3 +176,15 @@ test "a call that opens one case for two problems is held against neither agent"
   ]
   expect judged(matters, as_of: 101) == "open amy unclear | open ben unclear"
 }
+
+test "a catch-all doesn't draw a new case away from the problem that has its other topic" {
+  matters = [
+    call(0, :dispute),
+    promising(call(1, :general, agent: "ben"), due: 10),
+    call(2, :general, "A", kind: :outbound),
+    spelled_either_way(call(2, :dispute, "A", kind: :outbound)),
+    call(3, :general, kind: :outbound),
+    call(4, :dispute, each(none, some("A"))),
+  ]
+  expect judged(matters, as_of: 500) == "settled amy came_back | settled ben held"
+}

@@ -253,6 +253,11 @@ pub fn Problem.fits_by_topic(self, matter: Matter) -> Bool {
     and matter.contact.customer == @first().contact.customer
 }
 
+// Returns true if none of this problem's topics that are related to the matter has quiet days.
+pub fn Problem.shares_only_catch_all(self, matter: Matter) -> Bool {
+  @mentions.all(each => each.topic.family != matter.topic.family or each.topic.quiet == 0s)
+}
+
 // Returns true if the matter's very own topic points to this problem.
 pub fn Problem.shares_topic(self, matter: Matter) -> Bool {
   // A guess can't break a later tie.
@@ -283,12 +288,14 @@ pub fn Problem.note_possible(edit self, matter: Matter) {
   if matter.contact.kind is :inbound { @last_possible_call = matter.contact.at }
 }
 
-fn Problem.link_for(self, matter: Matter, fits_others: Bool) -> Link {
-  previous = @steps[@steps.size - 1]
-  if matter.contact == previous.matter.contact {
-    return if previous.link is :guess { :guess } else { :same_call }
-  }
+// Returns true if the matter's call has just been put in this problem by a guess.
+pub fn Problem.has_guessed_call(self, matter: Matter) -> Bool {
+  @steps[@steps.size - 1].link is :guess and matter.contact == @latest().contact
+}
 
+fn Problem.link_for(self, matter: Matter, fits_others: Bool) -> Link {
+  if @has_guessed_call(matter) { return :guess }
+  if matter.contact == @latest().contact { return :same_call }
   if @shares_case(matter) { return :same_case }
   if fits_others or @is_in_doubt { :guess } else { :related_topic }
 }
@@ -299,6 +306,11 @@ pub fn Problem.add(edit self, take matter: Matter, fits_others: Bool) {
 
   claim @steps.size == old @steps.size + 1 and @steps[..old @steps.size] == old @steps
   claim @latest() == old matter and @placed_elsewhere == old @placed_elsewhere
+  claim every wanted: Matter {
+    times_covered(self, wanted)
+      == times_covered(old self, wanted) + if wanted == old matter { 1 } else { 0 }
+  }
+
   claim every promise: Promise {
     times_promised(self, promise)
       == times_promised(old self, promise) + times_made(old matter, promise)

@@ -41,17 +41,73 @@ fn closeness(problem: Problem, matter: Matter) -> Int {
   (if problem.shares_topic(matter) { 2 } else { 0 }) + (if is_awaited { 1 } else { 0 })
 }
 
-// Returns the problems that the matter fits best, with the latest to be added to last.
-fn Lookup.best_fits(self, matter: Matter, problems: [Problem]) -> List<Size> {
-  if matter.reference is some(reference)
-      and @by_case.get(reference) is some(at)
-      and problems[at].shares_case(matter) {
-    return [at]
-  }
+// The one that was last added to is last.
+fn Lookup.closest_by_topic(self, matter: Matter, problems: [Problem]) -> List<Size> {
+  claim every at in result { at < problems.size and problems[at].fits_by_topic(matter) }
 
   fits = @open.filter(at => problems[at].fits_by_topic(matter))
   best = fits.map(at => closeness(problems[at], matter)).max()
   fits.filter(at => closeness(problems[at], matter) == best)
+}
+
+// Returns the problems that the matter fits best. The last is the one that it would join.
+fn Lookup.best_fits(self, matter: Matter, problems: [Problem]) -> List<Size> {
+  if matter.reference is some(reference)
+      and @by_case.get(reference) is some(at)
+      and problems[at].shares_case(matter) {
+    // A case that this very call opened by a guess doesn't rule the other problems out.
+    if problems[at].has_guessed_call(matter) { return @closest_by_topic(matter, problems) + [at] }
+    return [at]
+  }
+
+  @closest_by_topic(matter, problems)
+}
+
+// A case belongs to one problem. Returns true if the matter would open one in the chosen problem,
+// though another of its call's matters with that case points elsewhere. A problem that shares only
+// a catch-all topic is no rival to one that shares more.
+fn Lookup.is_case_contested(
+  self,
+  matter: Matter,
+  chosen: Size,
+  batch: [Matter],
+  problems: [Problem],
+) -> Bool {
+  if matter.reference is none or problems[chosen].reference is not none { return false }
+
+  is_weak = problems[chosen].shares_only_catch_all(matter)
+  batch.any(other => {
+    other.reference == matter.reference and @closest_by_topic(other, problems).any(at => {
+      at != chosen and (is_weak or not problems[at].shares_only_catch_all(other))
+    })
+  })
+}
+
+// How a matter would be placed, in the order that a batch is taken.
+type Placing = by_case | by_topic | by_guess | as_new
+
+// The first of a call's matters to be placed decides where a new case goes, and whether the call is
+// a guess. So the one that says most about an earlier problem has to go first.
+fn Lookup.surest_first(self, batch: [Matter], problems: [Problem]) -> List<Matter> {
+  claim is_permutation(result, batch)
+
+  batch.sorted_by(matter => @rank(matter, batch, problems))
+}
+
+// The lowest rank has the surest placing, then the closest problem, and for a guess then the
+// problem that was last added to.
+fn Lookup.rank(self, matter: Matter, batch: [Matter], problems: [Problem]) -> (Int, Int, Int) {
+  var fits = @best_fits(matter, problems)
+  at = fits.pop() else return (Int(Placing.as_new), 0, 0)
+  if problems[at].shares_case(matter) { return (Int(Placing.by_case), 0, 0) }
+
+  distance = -closeness(problems[at], matter)
+  if fits.is_empty() and not @is_case_contested(matter, at, batch, problems) {
+    return (Int(Placing.by_topic), distance, 0)
+  }
+
+  recency = @open.find(at) else panic("only an open problem fits by topic")
+  (Int(Placing.by_guess), distance, -recency)
 }
 
 fn Lookup.record(edit self, at: Size, problem: Problem) {
@@ -84,49 +140,88 @@ fn note_rivals(edit problems: List<Problem>, rivals: [Size], matter: Matter) {
   }
 }
 
+// Says that the problems have gained just these matters, and are ready for any that may follow
+// them.
+spec fn has_added(problems: [Problem], before: [Problem], added: [Matter]) -> Bool {
+  every matter: Matter {
+    problems.sum(problem => times_covered(problem, matter))
+      == before.sum(problem => times_covered(problem, matter)) + added.count(each => each == matter)
+  }
+    and every promise: Promise {
+      problems.sum(problem => times_promised(problem, promise))
+        == before.sum(problem => times_promised(problem, promise))
+          + added.sum(matter => times_made(matter, promise))
+    }
+    and every problem in problems {
+      every matter in problem.placed_elsewhere {
+        added.has(matter) or any earlier in before { earlier.placed_elsewhere.has(matter) }
+      }
+    }
+    and every next: Matter {
+      if every matter in added { may_follow(next, matter) }
+          and every problem in before { problem.is_ready_for(next) } {
+        every problem in problems { problem.is_ready_for(next) }
+      }
+    }
+}
+
 // Adds the matter to the problem that it fits best, or starts a problem with it.
-fn Lookup.place(edit self, matter: Matter, edit problems: List<Problem>) {
+fn Lookup.place(edit self, matter: Matter, batch: [Matter], edit problems: List<Problem>) {
   proved require every problem in problems { problem.is_ready_for(matter) }
   proved require @customer <= matter.contact.customer and @covers(problems)
   proved require splits_no_case(problems)
 
   claim @customer == matter.contact.customer and @covers(problems)
   claim splits_no_case(problems)
-  claim every wanted: Matter {
-    problems.sum(problem => times_covered(problem, wanted))
-      == (old problems).sum(problem => times_covered(problem, wanted))
-        + if wanted == matter { 1 } else { 0 }
-  }
-
-  claim every promise: Promise {
-    problems.sum(problem => times_promised(problem, promise))
-      == (old problems).sum(problem => times_promised(problem, promise))
-        + times_made(matter, promise)
-  }
-
-  claim every problem in problems {
-    every other in problem.placed_elsewhere {
-      other == matter or any before in old problems { before.placed_elsewhere.has(other) }
-    }
-  }
-
-  claim every next: Matter {
-    if may_follow(next, matter) and every problem in old problems { problem.is_ready_for(next) } {
-      every problem in problems { problem.is_ready_for(next) }
-    }
-  }
+  claim has_added(problems, old problems, [matter])
 
   @advance_to(matter, problems)
   var fits = @best_fits(matter, problems)
   if fits.pop() is some(at) {
+    fits_others = not fits.is_empty() or @is_case_contested(matter, at, batch, problems)
     note_rivals(edit problems, fits, matter)
-    problems[at].add(matter, fits_others: not fits.is_empty())
+    problems[at].add(matter, fits_others)
     @record(at, problems[at])
   } else {
     at = problems.size
     problems.push(Problem.new(matter))
     @record(at, problems[at])
   }
+}
+
+fn Lookup.place_batch(edit self, batch: [Matter], edit problems: List<Problem>) {
+  proved require every one in batch {
+    every other in batch { is_same_batch(one, other) }
+  }
+
+  proved require every matter in batch {
+    @customer <= matter.contact.customer
+      and every problem in problems { problem.is_ready_for(matter) }
+  }
+
+  proved require @covers(problems) and splits_no_case(problems)
+
+  claim every matter in batch { @customer == matter.contact.customer }
+  claim @covers(problems) and splits_no_case(problems)
+  claim has_added(problems, old problems, batch)
+
+  in_turn = @surest_first(batch, problems)
+  for done, matter in in_turn {
+    invariant @covers(problems) and splits_no_case(problems)
+    invariant has_added(problems, old problems, in_turn[..done])
+
+    @place(matter, batch, edit problems)
+  }
+}
+
+// A call's matters are placed in two batches: those that have a case, and then those that don't.
+fn is_same_batch(one: Matter, other: Matter) -> Bool {
+  one.contact == other.contact and (one.reference is none) == (other.reference is none)
+}
+
+fn first_batch(matters: [Matter]) -> [Matter] {
+  end = matters.find_where(matter => not is_same_batch(matter, matters[0])) else matters.size
+  matters[..end]
 }
 
 // The key leaves no ties, so the order of the input can't matter. Within a call, matters with a
@@ -188,8 +283,8 @@ pub fn thread(take matters: List<Matter>) -> List<Problem> {
 
   matters = in_order(matters)
 
-  var problems = List<Problem>(), lookup = Lookup {}
-  for done, matter in matters {
+  var problems = List<Problem>(), lookup = Lookup {}, done = 0
+  while done < matters.size {
     invariant every wanted: Matter {
       problems.sum(problem => times_covered(problem, wanted))
         == matters[..done].count(each => each == wanted)
@@ -207,7 +302,9 @@ pub fn thread(take matters: List<Matter>) -> List<Problem> {
     // A customer's matters are together, so the lookup can forget the cases of those before.
     invariant lookup.covers(problems) and splits_no_case(problems)
 
-    lookup.place(matter, edit problems)
+    batch = first_batch(matters[done..])
+    lookup.place_batch(batch, edit problems)
+    done += batch.size
   }
 
   problems
