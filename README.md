@@ -65,7 +65,7 @@ The proofs hold for any records. They start once the files have been read, and s
 **Settling**
 - A problem is only settled or dropped, and a first answer only held, once every one of its quiet periods has ended by `--as-of`. That's each contact's, each tie's, and that of each promise that has had no callback, along with its grace.
 - Nor is it settled or held while a promise is pending, or if nobody has spoken with the customer about it since a broken promise was due. A guess doesn't count as that.
-- It's only dropped if it has a broken promise.
+- It's only dropped if it has a broken promise, and there's been no such conversation since that was due.
 
 **Nothing is lost**
 - Every promise made by `--as-of` is marked exactly once. Its mark, and the time of its callback, agree with the calls in its problem.

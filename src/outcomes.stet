@@ -179,6 +179,14 @@ pub spec fn waits_out_quiet(outcome: Outcome, as_of: Moment) -> Bool {
   }
 }
 
+spec fn has_spoken_since(steps: [Step], since: Moment) -> Bool {
+  any step in steps {
+    step.matter.contact.kind is not :unanswered
+      and is_certain(step.link)
+      and step.matter.contact.at > since
+  }
+}
+
 // Says that a settled problem has no pending promise, and that someone has spoken with the customer
 // since each broken one was due, in a call that isn't a guess.
 pub spec fn leaves_nobody_waiting(outcome: Outcome) -> Bool {
@@ -186,20 +194,19 @@ pub spec fn leaves_nobody_waiting(outcome: Outcome) -> Bool {
     every marked in outcome.marks {
       marked.mark is not :pending
         and if marked.mark is :broken {
-          any step in outcome.problem.steps {
-            step.matter.contact.kind is not :unanswered
-              and is_certain(step.link)
-              and step.matter.contact.at > marked.promise.due
-          }
+          has_spoken_since(outcome.problem.steps, marked.promise.due)
         }
     }
   }
 }
 
-// Says that needing a callback isn't a failure, and that only a broken promise can drop a problem.
+// Says that needing a callback isn't a failure. A problem is only dropped if a promise was broken,
+// and nobody is known to have spoken with the customer about it since that was due.
 pub spec fn drops_fairly(outcome: Outcome) -> Bool {
   if outcome.status is :dropped or outcome.first_answer?.verdict == :dropped {
-    any marked in outcome.marks { marked.mark is :broken }
+    any marked in outcome.marks {
+      marked.mark is :broken and not has_spoken_since(outcome.problem.steps, marked.promise.due)
+    }
   }
 }
 
