@@ -70,7 +70,7 @@ The proofs hold for any records. They start once the files have been read, and s
 **Nothing is lost**
 - Every promise made by `--as-of` is marked exactly once. Its mark, and the time of its callback, agree with the calls in its problem.
 - Every matter up to `--as-of` is in exactly one problem, and each course is in the order of time.
-- The matters are threaded in the same order whatever the order of their rows, given that no row is repeated.
+- The matters are threaded into the same problems whatever the order of their rows, given that no row is repeated.
 
 **The tables**
 - The summary's counts of first answers, and each line's counts in the tables of agents and of topics, add up exactly the first answers that belong there. Every agent or topic that has one gets one line. Topics are ranked by how many came back.

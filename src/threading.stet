@@ -245,7 +245,7 @@ fn in_order(take matters: List<Matter>) -> List<Matter> {
   )
 }
 
-// Any order of the rows is threaded in the same order. This relies on the contacts file, which
+// Any order of the rows gives the same problems. This relies on the contacts file, which
 // refuses a second row with the same contact, topic and case.
 pub proof fn order_of_rows_is_ignored(rows: List<Matter>, shuffled: List<Matter>) {
   require is_permutation(rows, shuffled)
@@ -260,6 +260,7 @@ pub proof fn order_of_rows_is_ignored(rows: List<Matter>, shuffled: List<Matter>
   }
 
   claim in_order(rows) == in_order(shuffled)
+  claim identical(thread(rows), thread(shuffled))
 }
 
 // Returns the problems by customer, and then in the order that they began.
@@ -281,7 +282,15 @@ pub fn thread(take matters: List<Matter>) -> List<Problem> {
 
   claim splits_no_case(result)
 
-  matters = in_order(matters)
+  thread_sorted(in_order(matters))
+}
+
+fn thread_sorted(matters: [Matter]) -> List<Problem> {
+  proved require every later in 0..matters.size {
+    every earlier in 0..later { may_follow(matters[later], matters[earlier]) }
+  }
+
+  claim has_added(result, [], matters) and splits_no_case(result)
 
   var problems = List<Problem>(), lookup = Lookup {}, done = 0
   while done < matters.size {
