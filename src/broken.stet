@@ -34,6 +34,7 @@ pub fn list(judged: [Outcome]) -> List<Broken> {
 
   var entries = List<Broken>()
   for problem, outcome in judged {
+    // The earlier problems' broken promises are all listed.
     invariant every marked: Marked {
       entries.count(entry => entry.marked == marked)
         == if marked.mark is :broken {

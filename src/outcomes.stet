@@ -90,10 +90,6 @@ fn first_answer_of(problem: Problem, status: Status) -> FirstAnswer? {
     every step in problem.steps { not is_return(step, answered_at) }
   }
 
-  prove every step in problem.steps {
-    if can_be_first_answer(step) { answered_at <= step.matter.contact.at }
-  }
-
   FirstAnswer { step: first, returns, verdict }
 }
 

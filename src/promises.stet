@@ -72,6 +72,7 @@ pub fn mark_all(problem: Problem, as_of: Moment) -> List<Marked> {
         == steps[..at].sum(each => times_made(each.matter, promise))
     }
 
+    // The search hasn't passed this step's callback.
     invariant if at < steps.size {
       every passed in 0..next { not is_callback(steps[passed], steps[at].matter.contact.at) }
     }

@@ -304,6 +304,7 @@ fn thread_sorted(matters: [Matter]) -> List<Problem> {
         == matters[..done].sum(each => times_made(each, promise))
     }
 
+    // Only a batch is reordered, so every matter after it can still be added.
     invariant every later in done..matters.size {
       every problem in problems { problem.is_ready_for(matters[later]) }
     }
