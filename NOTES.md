@@ -1,8 +1,11 @@
 # Notes
 
 ## Open questions about the spec
-- **Does rule 13 cover the bank's callbacks too?** Today it covers only the customer's calls. If two problems await a callback and the bank makes one that quotes no case and fits both, it answers one problem, by rule 14. That's the one that was last added to, and the course shows it as a best guess. Its promise is kept and its first answer can hold, while the other's promise is broken and its first answer can be dropped. So a guess does decide between two agents. Both first answers could be called unclear instead, but the promises would still need a mark each.
+- **Does rule 13 cover the bank's callbacks too?** Today it covers only the customer's calls. If two problems await a callback and the bank makes one that quotes no case and fits both, it answers one problem, by rule 14. That's the one that was last added to, and the course shows it as a best guess. Its promise is kept and its first answer can hold, while the other's promise is broken and its first answer can be dropped. So a guess does decide between two agents, and can break a promise even if both callbacks were made on time. The same goes for a callback that covers both problems under one new case. The guess could go to the promise that's due next, and both first answers could be called unclear, but the promises would still need a mark each.
 - **Should a guess give a problem its case?** Today it does. A later call that quotes the case then counts against that problem's first answer, by rule 8, although only the guess ties the two together. Rule 13 could be read as forbidding that.
+- **Should the bank's catch-all call give a general enquiry its case?** Today it does. Say that Amy promises a callback on a general enquiry, and the bank then rings about a new dispute, answered or not, and logs a matter under the catch-all with the dispute's case. The customer's next call on that case counts against Amy. That follows rule 8, but only the catch-all ties Amy to the dispute, which rule 7 could be read as forbidding. Such a call could start its own problem instead, but then a real callback that opened a case would leave her promise broken.
+- **Which case is a problem's, if one call opens two that fit it equally well?** Today it's the first by topic code and then by case, and it isn't shown as a guess. Later calls on that case count against the first answer, and those on the other don't. They could all make it unclear instead.
+- **Do unidentified callers share a customer id, such as `unknown`?** Today every id is one customer, so strangers' calls would count as returns. Such rows could be refused, or each given a customer of its own.
 
 ## Rules that must always hold
 1. A call about an unrelated matter never counts against the earlier agent.
@@ -28,8 +31,9 @@ The owner has also confirmed these, which SPEC.md leaves open:
 - A problem that began before the log does is judged from its first call in the log.
 - Every limit includes its last instant: a call just as the quiet period ends is a return, and a callback just as it's due is kept.
 - A contact at the same instant as a first answer or a promise is neither a return nor a callback.
+- Contacts at the same instant are taken with the bank's first, and then by id.
 - One callback answers all of its problem's earlier promises. A customer's own call answers none.
-- A promise that has had no callback holds its problem open for at least its grace.
+- A promise that has had no callback holds its problem open for at least its grace. Under a topic with 0 quiet days that's all, so a later callback with no case starts a new problem.
 - An unanswered call starts a quiet period, as any contact does.
 - A guess goes to the tied problem that was last added to, and starts a quiet period for all of them. Later matters that join those by topic are guesses too, until another call quotes the case.
 - A call's matters in one problem are all guesses, or none is. So a tied matter isn't a guess in a problem that its call is surely about, though it still leaves the other tied problems in doubt.
@@ -44,4 +48,4 @@ The owner has also confirmed these, which SPEC.md leaves open:
 - Cells are trimmed. Case references, families, kinds and column names ignore ASCII capitals. Other ids and codes are exact.
 - A case of `-`, `--`, `?`, `0`, `n/a`, `na`, `none`, `null`, `tbc` or `unknown` is read as blank.
 - A day is 24 hours, and `quiet_days` is a whole number from 0 to 36,500.
-- The first wrong record stops the run, even if it's after `--as-of`. That includes a repeated row or id, an unknown topic or contact, a call whose rows disagree, a promise that's due before it was made, a date with no time, and a local time that a clock change skips or repeats.
+- The first wrong record stops the run, even if it's after `--as-of`. That includes a repeated row, id or column name, a line with too few or too many cells, an unknown topic or contact, a call whose rows disagree, a promise that's due before it was made, a date with no time, and a local time that a clock change skips or repeats.

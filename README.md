@@ -13,7 +13,7 @@ That prints [sample/report.txt](sample/report.txt).
 - `--grace 48h` sets how long a callback may be overdue before its promise is broken. It's 24 hours by default.
 - `--brief` leaves out the courses.
 
-It exits with 1 for a wrong record (naming the file and line), 2 for a wrong option or an unreadable file, and 3 if the report couldn't be written.
+It exits with 1 for a wrong record (naming the file and line), 2 for a wrong option or an unreadable file, and 3 if the report couldn't be written. A closed pipe, as with `| head`, ends it quietly with 141.
 
 ## The files
 They're UTF-8 CSV with a header. Columns and rows can be in any order, and other columns are ignored. A time is written as `2026-03-02 09:30`, and may have seconds and an offset.
@@ -58,7 +58,8 @@ The proofs hold for any records. They start once the files have been read, and s
 **Blame and credit**
 - A first answer is only marked "came back" if the same customer called later, about a topic in the same family, or with both families logged under the problem's case. That call isn't one that's shown as a best guess.
 - That call also has to quote the problem's case, or fall inside a quiet period: that of an earlier contact in the problem, of a promise that still awaited its callback, or of a tie that went to another problem.
-- A customer's call is only put in an earlier problem if it quotes that problem's case, or the problem has a related topic with quiet days. So sharing a catch-all topic is never enough to make it a return.
+- A customer's call is only put in an earlier problem if it quotes that problem's case, or the problem has a related topic with quiet days. So sharing a catch-all topic is never enough to make it a return. That doesn't cover how the problem got its case, which can be from the bank's call under a catch-all.
+- Whatever follows a best guess in a course is one too, until another call quotes the case. A guess never counts as the very same topic.
 - A customer's matters with one case are all in one problem, and a problem never has two customers or two cases. If they quote the case in two calls at different times, its first answer is marked "came back". So it is if they quote a case that the problem already had, after the first answer.
 - A first answer is only held if its problem is settled, and has no later call from the customer, even as a guess or as a tie that went to another problem.
 
@@ -77,8 +78,8 @@ The proofs hold for any records. They start once the files have been read, and s
 - Every broken promise is listed once and no other is, oldest first, with the call that made it.
 
 The rest is only tested:
-- **Against a slow model, on generated logs:** which of the problems that it fits a matter joins, that ties are noticed, which call is the first answer, the exact number of repeat calls, and that a settlement, or a return with no case, is never missed. So is the text of the summary and the three tables, with the counts of problems and promises, the percentages, the order of ties, and the count of answers that a second call would have failed.
-- **On generated logs:** that shuffling the rows and columns of all three files leaves the whole report the same, that a later report changes only pending marks, and that an unrelated call or a general enquiry with no case changes no other problem.
+- **Against a slow model, on generated logs:** which of the problems that it fits a matter joins, that ties are noticed, which call is the first answer, that it's only unclear for a reason, the exact number of repeat calls, and that a settlement, or a return with no case, is never missed. So is the text of the summary and the three tables, with the counts of problems and promises, the percentages, the order of ties, and the count of answers that a second call would have failed.
+- **On generated logs:** that shuffling the rows and columns of all three files leaves the whole report the same, that a later report changes only pending marks, and that an unrelated call or a general enquiry with no case changes no other problem. Also that respelling the codes and cases doesn't change which problems a call with several matters counts for, if it opens at most one case, and that logging more matters under its case never makes an earlier answer hold.
 - **By examples:** what the files may hold and which records are refused, the options, time zones, and the text of the courses.
 
-A million rows take about 3 seconds and up to 0.9 GB of memory. The time grows with the square of the problems that one customer has open at once, and 10,000 take 2 to 3 seconds.
+A million rows take about 3 seconds and up to 0.9 GB of memory. The time grows with the square of the problems that one customer has open at once, and 10,000 take about 3 seconds. So it does with the matters in one call, where 20,000 take about 5.
