@@ -188,3 +188,15 @@ test "a catch-all doesn't draw a new case away from the problem that has its oth
   ]
   expect judged(matters, as_of: 500) == "settled amy came_back | settled ben held"
 }
+
+test "a catch-all doesn't take a new case that two other problems tie for" {
+  problems = threading.thread([
+    call(0, :lost_card),
+    call(1, :dispute),
+    promising(call(2, :general), due: 10),
+    call(3, :lost_card, "A", kind: :outbound),
+    call(3, :dispute, "A", kind: :outbound),
+    call(3, :general, "A", kind: :outbound),
+  ])
+  expect problems.map(problem => problem.reference else "") == ["", "A", ""]
+}
