@@ -80,31 +80,38 @@ fn Thread.has_quiet_days_for(self, matter: Matter) -> Bool {
 }
 
 // The matters that one call logs under one case go together, so they share their ties.
-fn is_tie(threads: [Thread], matter: Matter, batch: [Matter]) -> Bool {
+fn tied_for(threads: [Thread], matter: Matter, batch: [Matter]) -> Set<Int> {
   together = batch.filter(other => {
     other == matter or (matter.reference is not none and other.reference == matter.reference)
   })
 
-  // A thread that shares a topic with quiet days has no rival in one that shares only a catch-all.
-  own = best_of(threads, matter)
-  is_firm = own.any(at => threads[at].has_quiet_days_for(matter))
-  theirs = together.flat_map(other => {
-    best_of(threads, other).filter(at => not is_firm or threads[at].has_quiet_days_for(other))
+  // If a matter points only to threads with quiet days, those that share only a catch-all give way.
+  is_firm = together.any(other => {
+    fits = best_of(threads, other)
+    fits.size > 0 and fits.all(at => threads[at].has_quiet_days_for(other))
   })
 
-  Set.of(own + theirs).size > 1
+  Set.of(together.flat_map(other => {
+    best_of(threads, other).filter(at => not is_firm or threads[at].has_quiet_days_for(other))
+  }))
 }
 
-// Known cases go first, then the sure matters, then the ties, and last those that fit nothing.
+// Known cases go first, then the sure matters, then the ties, then those that give way to another
+// of their case, and last those that fit nothing.
 fn turn_of(threads: [Thread], matter: Matter, batch: [Matter]) -> (Int, Int, Int) {
-  at = best_of(threads, matter).last() else return (2, 0, 0)
-  fit = threads[at].fit(matter)
-  if is_tie(threads, matter, batch) { (1, -fit, -at) } else { (0, -fit, 0) }
+  own = best_of(threads, matter)
+  last = own.last() else return (3, 0, 0)
+  fit = threads[last].fit(matter)
+  tied = tied_for(threads, matter, batch)
+  at = own.last_where(each => tied.has(each)) else return (2, -fit, -last)
+  if tied.size > 1 { (1, -fit, -at) } else { (0, -fit, 0) }
 }
 
 fn place(edit threads: List<Thread>, matter: Matter, batch: [Matter]) {
-  is_tied = is_tie(threads, matter, batch)
-  chosen = best_of(threads, matter).max()
+  tied = tied_for(threads, matter, batch)
+  own = best_of(threads, matter)
+  chosen = own.last_where(at => tied.has(at)) else own.last()
+  is_tied = chosen is some(at) and tied.any(other => other != at)
   var thread = if chosen is some(at) { threads.remove(at) } else { Thread {} }
   var best = if chosen is none { 1 } else { thread.fit(matter) }
 

@@ -4,7 +4,7 @@ import zone { Zone }
 import ./logs { Gap, Row, busy_rows, end_of, log_of }
 import ./model { Thread }
 import ./report
-import ./samples { Subject, call, hour, recoded }
+import ./samples { Subject, call, hour, promising, recoded }
 
 // ## Against the slow model
 
@@ -196,5 +196,26 @@ test "logging more matters under a call's case never makes an earlier answer hol
         expect together[at].first_answer?.verdict is some(:came_back | :unclear)
       }
     }
+  }
+}
+
+test "a new case never goes to a general enquiry, if another of its matters fits a problem" {
+  var rng = random.new(each(0..200))
+  var subjects: List<Subject> = [:lost_card, :dispute, :mortgage]
+  rng.shuffle(edit subjects)
+  subjects = subjects[..1 + rng.below(3)] + [:general]
+  rng.shuffle(edit subjects)
+
+  var log = List<Matter>()
+  for at, subject in subjects {
+    is_promised = subject is :general or rng.below(2) == 0
+    log.push(
+      if is_promised { promising(call(at, subject), 5 + rng.below(5)) } else { call(at, subject) }
+    )
+    log.push(call(5, subject, "A", kind: :outbound))
+  }
+
+  for outcome in Review(log, as_of: hour(500)).outcomes {
+    if outcome.problem.first().topic.quiet == 0s { expect outcome.problem.reference is none }
   }
 }
