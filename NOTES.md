@@ -40,7 +40,7 @@ The owner has also confirmed these, which SPEC.md leaves open:
 - A guess under a topic with quiet days can draw a customer's later call into the problem that it went to, but not into the other tied problems. A guess never counts as the very same topic.
 - A promise made under a topic with 0 quiet days holds its problem open for the problem's other topics too.
 - A problem with no case takes the first one that's quoted on a related matter in its quiet period. If one call opens several, it takes one that points nowhere else, and then one with its very own topic.
-- If a new case's matters fit several problems, one that shares only a topic with 0 quiet days gives way to one that shares more. Among the rest, the guess goes to the closest fit.
+- If a new case's matters point to different problems, one that shares only a topic with 0 quiet days gives way to those that share more. Among the rest, the guess goes to the closest fit.
 - A first call that covered several topics of one problem counts under each in the table of topics, and once for its agent.
 - Topics are ranked by how many first answers came back, and then by the share.
 - A course lists its promises in the order that they were made, and those on one matter by when they're due and then by id.

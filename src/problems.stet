@@ -253,10 +253,8 @@ pub fn Problem.fits_by_topic(self, matter: Matter) -> Bool {
     and matter.contact.customer == @first().contact.customer
 }
 
-// Returns true if none of this problem's topics that are related to the matter has quiet days.
-pub fn Problem.shares_only_catch_all(self, matter: Matter) -> Bool {
-  @mentions.all(each => each.topic.family != matter.topic.family or each.topic.quiet == 0s)
-}
+// Returns true if none of this problem's topics has quiet days.
+pub fn Problem.has_only_catch_alls(self) -> Bool { @mentions.all(each => each.topic.quiet == 0s) }
 
 // Returns true if the matter's very own topic points to this problem.
 pub fn Problem.shares_topic(self, matter: Matter) -> Bool {

@@ -50,41 +50,75 @@ fn Lookup.closest_by_topic(self, matter: Matter, problems: [Problem]) -> List<Si
   fits.filter(at => closeness(problems[at], matter) == best)
 }
 
-// Returns the problems that the matter fits best. The last is the one that it would join.
-fn Lookup.best_fits(self, matter: Matter, problems: [Problem]) -> List<Size> {
+// A case belongs to one problem, so a new case's matters share their ties. Returns the problems
+// that they fit best. If one points only to problems that share more than a catch-all topic with
+// it, those that share no more give way.
+fn Lookup.closest_to_case(
+  self,
+  matter: Matter,
+  batch: [Matter],
+  problems: [Problem],
+) -> List<Size> {
+  var closest = List<Size>(), is_firm = false
+  for other in batch {
+    if other.reference != matter.reference { continue }
+    fits = @closest_by_topic(other, problems)
+    if fits.size > 0 and not fits.any(at => problems[at].has_only_catch_alls()) { is_firm = true }
+    closest.extend(fits)
+  }
+
+  if is_firm { closest.retain(at => not problems[at].has_only_catch_alls()) }
+  closest
+}
+
+// How a matter would be placed, in the order that a batch is taken. One that's giving way leaves it
+// to another of its case's matters to say where the case goes.
+type Placing = by_case | by_topic | by_guess | giving_way | as_new
+
+// `at` is the problem that a matter would join, and `rivals` are the others that it fits as well.
+data Choice { at: Size, rivals: List<Size>, placing: Placing }
+
+// Returns none if the matter fits no problem.
+fn Lookup.choose(self, matter: Matter, batch: [Matter], problems: [Problem]) -> Choice? {
+  claim if result is some(choice) {
+    choice.at < problems.size
+      and (problems[choice.at].shares_case(matter) or problems[choice.at].fits_by_topic(matter))
+      and every at in choice.rivals { at < problems.size and problems[at].fits_by_topic(matter) }
+  }
+
   if matter.reference is some(reference)
       and @by_case.get(reference) is some(at)
       and problems[at].shares_case(matter) {
     // A case that this very call opened by a guess doesn't rule the other problems out.
-    if problems[at].has_guessed_call(matter) { return @closest_by_topic(matter, problems) + [at] }
-    return [at]
+    rivals = if problems[at].has_guessed_call(matter) {
+      @closest_by_topic(matter, problems)
+    } else {
+      []
+    }
+
+    return Choice { at, rivals, placing: :by_case }
   }
 
-  @closest_by_topic(matter, problems)
+  fits = @closest_by_topic(matter, problems)
+  last = try fits.last()
+  tied = if matter.reference is none {
+    copy fits
+  } else {
+    @closest_to_case(matter, batch, problems)
+  }
+
+  likeliest = fits.last_where(at => tied.has(at))
+  at = likeliest else last
+  placing: Placing = if likeliest is none {
+    :giving_way
+  } else if tied.all(other => other == at) {
+    :by_topic
+  } else {
+    :by_guess
+  }
+
+  Choice { at, rivals: fits.filter(other => other != at), placing }
 }
-
-// A case belongs to one problem. Returns true if the matter would open one in the chosen problem,
-// though another of its call's matters with that case points elsewhere. A problem that shares only
-// a catch-all topic is no rival to one that shares more.
-fn Lookup.is_case_contested(
-  self,
-  matter: Matter,
-  chosen: Size,
-  batch: [Matter],
-  problems: [Problem],
-) -> Bool {
-  if matter.reference is none or problems[chosen].reference is not none { return false }
-
-  is_weak = problems[chosen].shares_only_catch_all(matter)
-  batch.any(other => {
-    other.reference == matter.reference and @closest_by_topic(other, problems).any(at => {
-      at != chosen and (is_weak or not problems[at].shares_only_catch_all(other))
-    })
-  })
-}
-
-// How a matter would be placed, in the order that a batch is taken.
-type Placing = by_case | by_topic | by_guess | as_new
 
 // The first of a call's matters to be placed decides where a new case goes, and whether the call is
 // a guess. So the one that says most about an earlier problem has to go first.
@@ -97,17 +131,14 @@ fn Lookup.surest_first(self, batch: [Matter], problems: [Problem]) -> List<Matte
 // The lowest rank has the surest placing, then the closest problem, and for a guess then the
 // problem that was last added to.
 fn Lookup.rank(self, matter: Matter, batch: [Matter], problems: [Problem]) -> (Int, Int, Int) {
-  var fits = @best_fits(matter, problems)
-  at = fits.pop() else return (Int(Placing.as_new), 0, 0)
-  if problems[at].shares_case(matter) { return (Int(Placing.by_case), 0, 0) }
+  choice = @choose(matter, batch, problems) else return (Int(Placing.as_new), 0, 0)
+  if choice.placing is :by_case { return (Int(choice.placing), 0, 0) }
 
-  distance = -closeness(problems[at], matter)
-  if fits.is_empty() and not @is_case_contested(matter, at, batch, problems) {
-    return (Int(Placing.by_topic), distance, 0)
-  }
+  distance = -closeness(problems[choice.at], matter)
+  if choice.placing is :by_topic { return (Int(choice.placing), distance, 0) }
 
-  recency = @open.find(at) else panic("only an open problem fits by topic")
-  (Int(Placing.by_guess), distance, -recency)
+  recency = @open.find(choice.at) else panic("only an open problem fits by topic")
+  (Int(choice.placing), distance, -recency)
 }
 
 fn Lookup.record(edit self, at: Size, problem: Problem) {
@@ -176,11 +207,9 @@ fn Lookup.place(edit self, matter: Matter, batch: [Matter], edit problems: List<
   claim has_added(problems, old problems, [matter])
 
   @advance_to(matter, problems)
-  var fits = @best_fits(matter, problems)
-  if fits.pop() is some(at) {
-    fits_others = not fits.is_empty() or @is_case_contested(matter, at, batch, problems)
-    note_rivals(edit problems, fits, matter)
-    problems[at].add(matter, fits_others)
+  if @choose(matter, batch, problems) is some(Choice { at, rivals, placing }) {
+    note_rivals(edit problems, rivals, matter)
+    problems[at].add(matter, fits_others: placing is :by_guess | :giving_way)
     @record(at, problems[at])
   } else {
     at = problems.size
