@@ -230,7 +230,7 @@ fn expect_courses(calls: Str, courses: Str, promise: Str = "") {
     write_file("topics", catch_all_topics)
     write_file("contacts", "contact,time,customer,agent,kind,topic,case\n{calls}")
     write_file("promises", "promise,contact,topic,case,due\n{promise}")
-    result = again("--as-of '2026-03-31 18:00'")
+    result = again("--as-of '2026-04-30 18:00'")
     expect result.exit_code == 0
     expect result.stdout.cut_text("course\n---------------------\n").1 == "{courses}\n"
   })
@@ -365,6 +365,54 @@ test "a 0-day topic joins a related topic that has quiet days, or a related matt
          2026-03-06 09:00  K3  ben  customer called  GENERAL  first contact
          2026-03-06 09:00  K3  ben  customer called  OTHER    same call
          First answer by ben: held
+      """,
+  )
+}
+
+// ## Callbacks that fit several problems
+
+test "an agent's callback goes to the problem in which they promised it" with scenarios {
+  expect_courses(
+    calls: """
+      K1,2026-03-02 09:00,C1,amy,inbound,DISPUTE,CS-1
+      K2,2026-03-02 11:00,C1,ben,inbound,DISPUTE,CS-2
+      K3,2026-03-03 10:00,C1,amy,outbound,DISPUTE,
+      K4,2026-03-09 10:00,C1,ben,outbound,DISPUTE,
+      K5,2026-03-02 09:00,C2,amy,inbound,GENERAL,
+      K6,2026-03-02 11:00,C2,ben,inbound,GENERAL,
+      K7,2026-03-03 09:00,C2,amy,unanswered,GENERAL,
+      K8,2026-03-03 10:00,C2,amy,outbound,GENERAL,
+      """,
+    courses: """
+      1. C1, Disputed payment, case CS-1: settled on 2026-03-17 10:00
+         2026-03-02 09:00  K1  amy  customer called  DISPUTE  first contact
+         2026-03-03 10:00  K3  amy  bank called      DISPUTE  related topic
+         Promise P1 in K1, due 2026-03-03 17:00: kept, called back 2026-03-03 10:00
+         First answer by amy: held
+
+      2. C1, Disputed payment, case CS-2: settled on 2026-03-23 10:00
+         2026-03-02 11:00  K2  ben  customer called  DISPUTE  first contact
+         2026-03-09 10:00  K4  ben  bank called      DISPUTE  related topic
+         Promise P2 in K2, due 2026-03-10 17:00: kept, called back 2026-03-09 10:00
+         First answer by ben: held
+
+      3. C2, General enquiry: settled on 2026-03-03 10:00
+         2026-03-02 09:00  K5  amy  customer called         GENERAL  first contact
+         2026-03-03 09:00  K7  amy  bank called, no answer  GENERAL  related topic
+         2026-03-03 10:00  K8  amy  bank called             GENERAL  related topic
+         Promise P3 in K5, due 2026-03-05 17:00: kept, called back 2026-03-03 10:00
+         First answer by amy: held
+
+      4. C2, General enquiry: dropped after a broken promise
+         2026-03-02 11:00  K6  ben  customer called  GENERAL  first contact
+         Promise P4 in K6, due 2026-03-04 17:00: broken
+         First answer by ben: dropped
+      """,
+    promise: """
+      P1,K1,DISPUTE,CS-1,2026-03-03 17:00
+      P2,K2,DISPUTE,CS-2,2026-03-10 17:00
+      P3,K5,GENERAL,,2026-03-05 17:00
+      P4,K6,GENERAL,,2026-03-04 17:00
       """,
   )
 }
