@@ -19,6 +19,8 @@ pub data Row {
   is_transfer: Bool = false,
 }
 
+pub const agent_names: List<Text> = ["amy", "ben", "chen"]
+
 pub fn log_of(rows: [Row]) -> List<Matter> {
   var log = List<Matter>(), now = 0
   for at, row in rows {
@@ -26,7 +28,8 @@ pub fn log_of(rows: [Row]) -> List<Matter> {
     customer = if row.is_dev { "dev" } else { "cara" }
     id = "{now}-{customer}-{row.kind}{if row.is_transfer { "-2" } else { "" }}"
     reference = if row.case is :no_case { none } else { some(row.case.name) }
-    var matter = call(now, row.subject, reference, row.kind, customer, agent: id, id: id)
+    agent = agent_names[now % 3]
+    var matter = call(now, row.subject, reference, row.kind, customer, agent, id)
     for nth, gap in row.due_in {
       matter = promising(matter, now + gap * 10, id: "P{at}.{nth}")
     }

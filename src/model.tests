@@ -96,22 +96,61 @@ fn tied_for(threads: [Thread], matter: Matter, batch: [Matter]) -> Set<Int> {
   }))
 }
 
+// Returns the matters whose promises the bank's call comes after, and which are still waiting.
+fn Thread.waiting_for(self, matter: Matter) -> List<Matter> {
+  @waiting()
+    .filter(made => matter.contact.kind is not :inbound and made.contact.at < matter.contact.at)
+}
+
+fn Thread.awaits_caller(self, matter: Matter) -> Bool {
+  @waiting_for(matter).any(made => made.contact.agent == matter.contact.agent)
+}
+
+fn Thread.next_due(self, matter: Matter) -> Moment? {
+  dues = @waiting_for(matter).flat_map(made => made.promises.map(promise => promise.due))
+  dues.filter(due => due >= matter.contact.at).min()
+}
+
+// Returns true if the thread awaits only other agents, and one that it ties with awaits the caller.
+fn Thread.is_passed_over(self, tied: [Thread], matter: Matter) -> Bool {
+  @waiting().size > 0
+    and not @awaits_caller(matter)
+    and tied.any(other => other.awaits_caller(matter))
+}
+
+fn Thread.is_due_after(self, other: Thread, matter: Matter) -> Bool {
+  theirs = other.next_due(matter) else return false
+  @waiting().size > 0 and (@next_due(matter) else hour(1_000_000)) > theirs
+}
+
+// `at` is the thread that a matter would join, and `tied` has all that its call may be about.
+data Pick { at: Int, tied: List<Int>, is_giving_way: Bool }
+
+fn pick(threads: [Thread], matter: Matter, batch: [Matter]) -> Pick? {
+  own = best_of(threads, matter)
+  all = tied_for(threads, matter, batch).keys()
+  tied = all.filter(at => not threads[at].is_passed_over(all.map(other => threads[other]), matter))
+  likeliest = own.last_where(at => {
+    tied.has(at) and not tied.any(other => threads[at].is_due_after(threads[other], matter))
+  })
+
+  Pick { at: likeliest else try own.last(), tied, is_giving_way: likeliest is none }
+}
+
 // Known cases go first, then the sure matters, then the ties, then those that give way to another
 // of their case, and last those that fit nothing.
 fn turn_of(threads: [Thread], matter: Matter, batch: [Matter]) -> (Int, Int, Int) {
-  own = best_of(threads, matter)
-  last = own.last() else return (3, 0, 0)
-  fit = threads[last].fit(matter)
-  tied = tied_for(threads, matter, batch)
-  at = own.last_where(each => tied.has(each)) else return (2, -fit, -last)
+  Pick { at, tied, is_giving_way } = pick(threads, matter, batch) else return (3, 0, 0)
+  fit = threads[at].fit(matter)
+  if is_giving_way { return (2, -fit, -at) }
   if tied.size > 1 { (1, -fit, -at) } else { (0, -fit, 0) }
 }
 
 fn place(edit threads: List<Thread>, matter: Matter, batch: [Matter]) {
-  tied = tied_for(threads, matter, batch)
-  own = best_of(threads, matter)
-  chosen = own.last_where(at => tied.has(at)) else own.last()
-  is_tied = chosen is some(at) and tied.any(other => other != at)
+  picked = pick(threads, matter, batch)
+  chosen = picked?.at
+  is_tied = picked is some(Pick { at, tied, .. }) and tied.any(other => other != at)
+  var contenders = tied_for(threads, matter, batch).map(at => threads[at])
   var thread = if chosen is some(at) { threads.remove(at) } else { Thread {} }
   var best = if chosen is none { 1 } else { thread.fit(matter) }
 
@@ -122,10 +161,11 @@ fn place(edit threads: List<Thread>, matter: Matter, batch: [Matter]) {
   // If this call only guessed where its case belongs, the best of the rest are rivals.
   if best == 9 and is_same_call and not is_call_sure {
     best = max(threads.map(rival => rival.fit(matter)).max() else 0, 1)
+    contenders = tied_for(threads, matter, batch).map(at => threads[at])
   }
 
   for edit rival in threads {
-    if rival.fit(matter) == best {
+    if rival.fit(matter) == best and not rival.is_passed_over(contenders, matter) {
       rival.possible.push(matter)
       rival.is_in_doubt = true
     }

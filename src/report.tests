@@ -1,7 +1,7 @@
 // Works out the summary and the tables from the slow model, and compares them with the report's
 // text.
 import random
-import ./logs { Gap, Row, busy_rows, end_of, log_of }
+import ./logs { Gap, Row, agent_names, busy_rows, end_of, log_of }
 import ./matters { Matter }
 import ./model { Answer, Thread }
 import ./samples { Subject, hour }
@@ -134,17 +134,8 @@ fn Expected.broken_promises(self) -> List<Text> {
   table_of("Broken promises", header, rows.sorted_by(row => row.0).map(row => row.1))
 }
 
-const agent_names: List<Text> = ["amy", "ben", "chen"]
-
-// A generated call has an agent to itself, which would leave nothing to add up.
-fn with_shared_agent(take matter: Matter) -> Matter {
-  name = agent_names[matter.contact.at.seconds() / 3600 % 3]
-  matter.contact.edit_value(contact => { contact.agent = name })
-  matter
-}
-
 fn expect_brief_report(rows: [Row], as_of: Moment) {
-  log = log_of(rows).map(matter => with_shared_agent(matter))
+  log = log_of(rows)
   var top: List<Text> = ["Calling about it again, as of {shown(as_of)} UTC"]
   later = log.filter(matter => matter.contact.at > as_of)
   if later.size > 0 {

@@ -16,7 +16,7 @@ fn describe_thread(thread: Thread, as_of: Moment) -> Text {
   names = thread.matters.map(name_of)
   marks = thread.marks(as_of).map(mark => "{mark.promise.id} {mark.name}").join(" ")
   answer =
-    thread.answer(as_of).map(each => { "{each.first.contact.agent} {each.verdict} {each.returns}" })
+    thread.answer(as_of).map(each => { "{each.first.contact.id} {each.verdict} {each.returns}" })
 
   "{names} {marks} {thread.status(as_of)} {thread.quiet_ends()} {answer else ""}"
 }
@@ -26,7 +26,7 @@ fn describe(outcome: Outcome) -> Text {
   names = steps.map(step => name_of(step.matter))
   marks = outcome.marks.map(marked => "{marked.promise.id} {marked.mark}").join(" ")
   answer = outcome.first_answer.map(first => {
-    "{steps[first.step].matter.contact.agent} {first.verdict} {first.returns}"
+    "{steps[first.step].matter.contact.id} {first.verdict} {first.returns}"
   })
 
   "{names} {marks} {outcome.status} {outcome.problem.quiet_ends()} {answer else ""}"
@@ -116,6 +116,31 @@ test "a later report changes only the marks that were pending" (rows: List<Row>,
       expect same.marks[at].promise == marked.promise and same.marks[at].mark is not :pending
       expect marked.mark is :pending or marked.mark == same.marks[at].mark
     }
+  }
+}
+
+// Each agent opens a dispute and promises a callback. Then each rings in time, and quotes no case.
+test "callbacks that are all made in time keep every promise" {
+  var rng = random.new(each(0..200)), log = List<Matter>()
+  is_delegated = each(false, true)
+  var dues = List.filled_by(2 + rng.below(5), at => 20 + 10 * at)
+  rng.shuffle(edit dues)
+  for at, due in dues {
+    log.push(promising(call(at, :dispute, "case {at}", agent: "agent {at}"), due))
+
+    // Somebody who rings for the others takes the promises in the order that they're due.
+    (time, agent) = if is_delegated {
+      (due - rng.below(10), "chen")
+    } else {
+      (10 + rng.below(due - 9), "agent {at}")
+    }
+
+    log.push(call(time, :dispute, kind: :outbound, agent: agent, id: "callback {at}"))
+  }
+
+  for outcome in Review(log, as_of: hour(500)).outcomes {
+    expect outcome.marks[0].mark is :kept
+    if not is_delegated { expect outcome.first_answer?.verdict == :held }
   }
 }
 
