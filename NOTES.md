@@ -35,12 +35,16 @@ The owner has also confirmed these, which SPEC.md leaves open:
 - One callback answers all of its problem's earlier promises. A customer's own call answers none.
 - A promise that has had no callback holds its problem open for at least its grace. Under a topic with 0 quiet days that's all, so a later callback with no case starts a new problem.
 - An unanswered call starts a quiet period, as any contact does.
-- A guess goes to the tied problem that was last added to, and starts a quiet period for all of them. Later matters that join those by topic are guesses too, until another call quotes the case.
+- A guess goes to the tied problem that was last added to, unless a waiting promise decides, and starts a quiet period for all of them. Later matters that join those by topic are guesses too, until another call quotes the case.
 - A call's matters in one problem are all guesses, or none is. So a tied matter isn't a guess in a problem that its call is surely about, though it still leaves the other tied problems in doubt.
 - A guess under a topic with quiet days can draw a customer's later call into the problem that it went to, but not into the other tied problems. A guess never counts as the very same topic.
 - A promise made under a topic with 0 quiet days holds its problem open for the problem's other topics too.
 - A problem with no case takes the first one that's quoted on a related matter in its quiet period. If one call opens several, it takes one that points nowhere else, and then one with its very own topic.
-- If a new case's matters point to different problems, one that shares only a topic with 0 quiet days gives way to those that share more. Among the rest, the guess goes to the closest fit.
+- If a new case's matters point to different problems, one that shares only a topic with 0 quiet days gives way to those that share more. Among the rest, waiting promises decide first, and then the guess goes to the closest fit.
+- Waiting promises only choose among the problems that have them. So a new case whose matters also point to a problem that awaits nothing is still a guess.
+- A promise waits until it's had a callback, even once it's broken. One that's made at the same instant as a call doesn't settle that call's tie.
+- A problem that the bank's call passes over for its own agent's promise isn't tied, so it gets no new quiet period and isn't left in doubt.
+- Once one of a callback's matters has answered a problem, that no longer awaits a callback. So the call's next matter can answer another problem that it fits.
 - A first call that covered several topics of one problem counts under each in the table of topics, and once for its agent.
 - Topics are ranked by how many first answers came back, and then by the share.
 - A course lists its promises in the order that they were made, and those on one matter by when they're due and then by id.

@@ -30,6 +30,8 @@ They're UTF-8 CSV with a header. Columns and rows can be in any order, and other
 2. Otherwise it joins a problem that has a related topic and is still in its quiet period, unless they have different cases. Among several, it prefers the very same topic, and then, for the bank's calls, one that awaits a callback. If there's still a tie, it's shown as a *best guess*.
 3. Otherwise it starts a problem.
 
+**The bank's call**, answered or not, may tie between problems that await a callback. It then prefers those in which the calling agent made a promise that's still waiting, and if that leaves one, there's no tie. Otherwise the guess goes to the one whose waiting promise is due next, at or after the call. A callback answers one problem, and promises are marked by where it went, so a guess can leave the wrong promise broken.
+
 **A call with several matters** is placed by those that say most. Its matters with a case go before those with none. Within each of the two, a matter that points to one problem goes before a tie, a closer fit before a looser one, and one that fits nothing goes last. So a new case joins an open problem if any of its matters fits it. If they fit different problems, that's a tie.
 
 **A topic with 0 quiet days**, such as a catch-all, says nothing about what another call is about. So in step 2, a matter that was logged under one is ignored for the customer's other calls, even while its problem awaits a callback. It still draws the bank's calls, and the related matters of its own call. A call under such a topic can still join a problem through a related topic that has quiet days.

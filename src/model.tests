@@ -146,11 +146,12 @@ fn turn_of(threads: [Thread], matter: Matter, batch: [Matter]) -> (Int, Int, Int
   if tied.size > 1 { (1, -fit, -at) } else { (0, -fit, 0) }
 }
 
-fn place(edit threads: List<Thread>, matter: Matter, batch: [Matter]) {
+// `before` has the threads as they were when the first matter with this one's case was placed.
+fn place(edit threads: List<Thread>, matter: Matter, batch: [Matter], before: [Thread]) {
   picked = pick(threads, matter, batch)
   chosen = picked?.at
   is_tied = picked is some(Pick { at, tied, .. }) and tied.any(other => other != at)
-  var contenders = tied_for(threads, matter, batch).map(at => threads[at])
+  contenders = tied_for(before, matter, batch).map(at => before[at])
   var thread = if chosen is some(at) { threads.remove(at) } else { Thread {} }
   var best = if chosen is none { 1 } else { thread.fit(matter) }
 
@@ -161,7 +162,6 @@ fn place(edit threads: List<Thread>, matter: Matter, batch: [Matter]) {
   // If this call only guessed where its case belongs, the best of the rest are rivals.
   if best == 9 and is_same_call and not is_call_sure {
     best = max(threads.map(rival => rival.fit(matter)).max() else 0, 1)
-    contenders = tied_for(threads, matter, batch).map(at => threads[at])
   }
 
   for edit rival in threads {
@@ -197,8 +197,15 @@ pub fn threads_of(log: [Matter]) -> List<Thread> {
 
   var threads = List<Thread>()  // The one that was last added to is last.
   for batch in in_order.chunks_by(m => (m.contact.id[..], m.reference is none)) {
+    var by_case = Map<Text, List<Thread>>()
     for matter in batch.sorted_by(m => turn_of(threads, m, batch)) {
-      place(edit threads, matter, batch)
+      before = if matter.reference is some(case) {
+        copy by_case.get_or_insert(case, threads)
+      } else {
+        copy threads
+      }
+
+      place(edit threads, matter, batch, before)
     }
   }
 

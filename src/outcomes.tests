@@ -81,12 +81,11 @@ test "silence after a broken promise isn't a settlement" {
   expect judged([promised, call(50, :dispute, kind: :outbound)], as_of: 500) == "settled amy held"
 }
 
-// NOTES.md asks the owner whether this is right.
 test "a callback that fits two waiting problems answers only the one that was last added to" {
   matters = [
     promising(call(0, :dispute, "A"), due: 10),
     promising(call(1, :dispute, "B", agent: "ben"), due: 10),
-    call(2, :dispute, kind: :outbound),
+    call(2, :dispute, kind: :outbound, agent: "chen"),
   ]
   expect judged(matters, as_of: 500) == "dropped amy dropped | settled ben held"
 }
@@ -121,7 +120,10 @@ test "a guess that opens a case leaves its problem in doubt, however many rows i
     promising(call(0, :card_limit), due: 10),
     promising(call(1, :card_limit, agent: "ben"), due: 10),
   ]
-  guess = [call(2, :card_delivery, "A", kind: :outbound), call(2, :lost_card, "A", kind: :outbound)]
+  guess = [
+    call(2, :card_delivery, "A", kind: :outbound, agent: "chen"),
+    call(2, :lost_card, "A", kind: :outbound, agent: "chen"),
+  ]
   expect judged(earlier + guess[..each(1, 2)] + [call(3, :card_delivery)], as_of: 500)
     == "dropped amy dropped | settled ben unclear"
 }

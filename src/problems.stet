@@ -238,6 +238,13 @@ pub fn Problem.quiet_ends(self) -> Moment {
 
 pub fn Problem.awaits_callback(self) -> Bool { @promises_quiet_end is not none }
 
+// Returns true if the matter would be the callback that this problem awaits.
+pub fn Problem.is_answered_by(self, matter: Matter) -> Bool {
+  @awaits_callback()
+    and matter.contact.kind is :outbound
+    and matter.contact.at > @latest().contact.at
+}
+
 // Returns true if the matter quotes this problem's case, however long ago that was last heard of.
 pub fn Problem.shares_case(self, matter: Matter) -> Bool {
   matter.contact.customer == @first().contact.customer
@@ -316,7 +323,7 @@ pub fn Problem.add(edit self, take matter: Matter, fits_others: Bool) {
 
   link = @link_for(matter, fits_others)
   is_guess = link is :guess
-  is_callback = matter.contact.kind is :outbound and matter.contact.at > @latest().contact.at
+  is_callback = @is_answered_by(matter)
 
   if link is not :same_call { @is_in_doubt = is_guess }
   if is_guess and matter.contact.kind is :inbound { @last_possible_call = matter.contact.at }

@@ -1,10 +1,17 @@
 // Sorts matters into problems.
-import ./matters { Matter, Promise }
+import ./matters { Contact, Matter, Promise }
 import ./problems { Problem, may_follow, times_covered, times_made, times_promised }
+import ./waiting { Waiting }
 
 // Where to look for the current customer's problems, as positions in the list of all problems.
 // `open` has those whose quiet period may still be running, with the latest to be added to last.
-type Lookup { customer: Text = "", by_case: Map<Text, Size> = Map(), open: List<Size> = [] }
+// `waiting` has those that await a callback.
+type Lookup {
+  customer: Text = "",
+  by_case: Map<Text, Size> = Map(),
+  open: List<Size> = [],
+  waiting: Map<Size, Waiting> = Map(),
+}
 
 // Says that the lookup has reached every problem's customer, and has all the current one's cases.
 spec fn Lookup.covers(self, problems: [Problem]) -> Bool {
@@ -35,6 +42,12 @@ fn Lookup.advance_to(edit self, matter: Matter, problems: [Problem]) {
   @open.retain(at => matter.contact.at <= problems[at].quiet_ends())
 }
 
+// Returns the problem whose case the matter quotes.
+fn Lookup.find_case(self, matter: Matter, problems: [Problem]) -> Size? {
+  at = try @by_case.get(try matter.reference)
+  if problems[at].shares_case(matter) { at } else { none }
+}
+
 // Says how strongly a matter points to a problem that it fits by topic.
 fn closeness(problem: Problem, matter: Matter) -> Int {
   is_awaited = matter.contact.kind is not :inbound and problem.awaits_callback()
@@ -59,7 +72,7 @@ fn Lookup.closest_to_case(
   batch: [Matter],
   problems: [Problem],
 ) -> List<Size> {
-  var closest = List<Size>(), is_firm = false
+  var closest = Set<Size>(), is_firm = false
   for other in batch {
     if other.reference != matter.reference { continue }
     fits = @closest_by_topic(other, problems)
@@ -68,7 +81,36 @@ fn Lookup.closest_to_case(
   }
 
   if is_firm { closest.retain(at => not problems[at].has_only_catch_alls()) }
-  closest
+  closest.keys()
+}
+
+// The problems that a call has to choose between. Of those that await a callback, the bank's call
+// prefers any in which its own agent promised one, and then those whose promise is due next.
+type Tie { among: List<Size>, is_owed: Bool = false, due: Moment? = none }
+
+fn Lookup.tie_between(self, take among: List<Size>, call: Contact) -> Tie {
+  if call.kind is :inbound { return Tie { among } }
+
+  is_owed = among.any(at => @waiting.get(at) is some(promised) and promised.is_owed_by(call))
+  dues = among.filter_map(at => {
+    promised = try @waiting.get(at)
+    if is_owed and not promised.is_owed_by(call) { none } else { promised.next_due(call) }
+  })
+
+  Tie { among, is_owed, due: dues.min() }
+}
+
+// Returns true if the problem awaits only other agents, in a tie with one that awaits the caller.
+fn Lookup.is_passed_over(self, at: Size, tie: Tie, call: Contact) -> Bool {
+  tie.is_owed and @waiting.get(at) is some(promised) and not promised.is_owed_by(call)
+}
+
+// Returns true if the problem is in the tie, and no other waiting problem goes before it.
+fn Lookup.is_preferred(self, at: Size, tie: Tie, call: Contact) -> Bool {
+  is_due_later = tie.due is not none
+    and @waiting.get(at) is some(promised)
+    and promised.next_due(call) != tie.due
+  not is_due_later and not @is_passed_over(at, tie, call) and tie.among.has(at)
 }
 
 // How a matter would be placed, in the order that a batch is taken. One that's giving way leaves it
@@ -78,46 +120,53 @@ type Placing = by_case | by_topic | by_guess | giving_way | as_new
 // `at` is the problem that a matter would join, and `rivals` are the others that it fits as well.
 data Choice { at: Size, rivals: List<Size>, placing: Placing }
 
-// Returns none if the matter fits no problem.
-fn Lookup.choose(self, matter: Matter, batch: [Matter], problems: [Problem]) -> Choice? {
+// Returns none if the matter fits no problem. `ties` keeps each new case's tie, as the first of its
+// matters found it.
+fn Lookup.choose(
+  self,
+  matter: Matter,
+  batch: [Matter],
+  edit ties: Map<Text, Tie>,
+  problems: [Problem],
+) -> Choice? {
   claim if result is some(choice) {
     choice.at < problems.size
       and (problems[choice.at].shares_case(matter) or problems[choice.at].fits_by_topic(matter))
       and every at in choice.rivals { at < problems.size and problems[at].fits_by_topic(matter) }
   }
 
-  if matter.reference is some(reference)
-      and @by_case.get(reference) is some(at)
-      and problems[at].shares_case(matter) {
-    // A case that this very call opened by a guess doesn't rule the other problems out.
-    rivals = if problems[at].has_guessed_call(matter) {
-      @closest_by_topic(matter, problems)
-    } else {
-      []
-    }
-
-    return Choice { at, rivals, placing: :by_case }
+  // A case that this very call opened by a guess doesn't rule the other problems out.
+  quoted = @find_case(matter, problems)
+  if quoted is some(at) and not problems[at].has_guessed_call(matter) {
+    return Choice { at, rivals: [], placing: :by_case }
   }
 
   fits = @closest_by_topic(matter, problems)
-  last = try fits.last()
-  tied = if matter.reference is none {
-    copy fits
+  last = try (quoted else fits.last())
+  call = matter.contact.value
+  tie = if matter.reference is some(case) {
+    copy ties.get_or_insert_by(
+      case,
+      () => @tie_between(@closest_to_case(matter, batch, problems), call),
+    )
   } else {
-    @closest_to_case(matter, batch, problems)
+    @tie_between(fits, call)
   }
 
-  likeliest = fits.last_where(at => tied.has(at))
-  at = likeliest else last
-  placing: Placing = if likeliest is none {
+  preferred = quoted else fits.last_where(at => @is_preferred(at, tie, call))
+  at = preferred else last
+  placing: Placing = if quoted is not none {
+    :by_case
+  } else if preferred is none {
     :giving_way
-  } else if tied.all(other => other == at) {
+  } else if tie.among.all(other => other == at or @is_passed_over(other, tie, call)) {
     :by_topic
   } else {
     :by_guess
   }
 
-  Choice { at, rivals: fits.filter(other => other != at), placing }
+  rivals = fits.filter(other => other != at and not @is_passed_over(other, tie, call))
+  Choice { at, rivals, placing }
 }
 
 // The first of a call's matters to be placed decides where a new case goes, and whether the call is
@@ -125,13 +174,14 @@ fn Lookup.choose(self, matter: Matter, batch: [Matter], problems: [Problem]) -> 
 fn Lookup.surest_first(self, batch: [Matter], problems: [Problem]) -> List<Matter> {
   claim is_permutation(result, batch)
 
-  batch.sorted_by(matter => @rank(matter, batch, problems))
+  var ties = Map<Text, Tie>()
+  batch.sorted_by(matter => @rank(matter, @choose(matter, batch, edit ties, problems), problems))
 }
 
 // The lowest rank has the surest placing, then the closest problem, and for a guess then the
 // problem that was last added to.
-fn Lookup.rank(self, matter: Matter, batch: [Matter], problems: [Problem]) -> (Int, Int, Int) {
-  choice = @choose(matter, batch, problems) else return (Int(Placing.as_new), 0, 0)
+fn Lookup.rank(self, matter: Matter, chosen: Choice?, problems: [Problem]) -> (Int, Int, Int) {
+  choice = chosen else return (Int(Placing.as_new), 0, 0)
   if choice.placing is :by_case { return (Int(choice.placing), 0, 0) }
 
   distance = -closeness(problems[choice.at], matter)
@@ -145,6 +195,9 @@ fn Lookup.record(edit self, at: Size, problem: Problem) {
   if problem.reference is some(reference) { @by_case[reference] = at }
   @open.retain(other => other != at)
   @open.push(at)
+  if problem.latest().promises.size > 0 {
+    @waiting.get_or_insert(at, Waiting()).add(problem.latest())
+  }
 }
 
 // Says that a problem is as it was, except that it may have noted the matter as possibly its own.
@@ -197,7 +250,13 @@ spec fn has_added(problems: [Problem], before: [Problem], added: [Matter]) -> Bo
 }
 
 // Adds the matter to the problem that it fits best, or starts a problem with it.
-fn Lookup.place(edit self, matter: Matter, batch: [Matter], edit problems: List<Problem>) {
+fn Lookup.place(
+  edit self,
+  matter: Matter,
+  batch: [Matter],
+  edit ties: Map<Text, Tie>,
+  edit problems: List<Problem>,
+) {
   proved require every problem in problems { problem.is_ready_for(matter) }
   proved require @customer <= matter.contact.customer and @covers(problems)
   proved require splits_no_case(problems)
@@ -207,7 +266,8 @@ fn Lookup.place(edit self, matter: Matter, batch: [Matter], edit problems: List<
   claim has_added(problems, old problems, [matter])
 
   @advance_to(matter, problems)
-  if @choose(matter, batch, problems) is some(Choice { at, rivals, placing }) {
+  if @choose(matter, batch, edit ties, problems) is some(Choice { at, rivals, placing }) {
+    if problems[at].is_answered_by(matter) { _ = @waiting.swap_remove(at) }
     note_rivals(edit problems, rivals, matter)
     problems[at].add(matter, fits_others: placing is :by_guess | :giving_way)
     @record(at, problems[at])
@@ -235,11 +295,12 @@ fn Lookup.place_batch(edit self, batch: [Matter], edit problems: List<Problem>) 
   claim has_added(problems, old problems, batch)
 
   in_turn = @surest_first(batch, problems)
+  var ties = Map<Text, Tie>()
   for done, matter in in_turn {
     invariant @covers(problems) and splits_no_case(problems)
     invariant has_added(problems, old problems, in_turn[..done])
 
-    @place(matter, batch, edit problems)
+    @place(matter, batch, edit ties, edit problems)
   }
 }
 
