@@ -416,3 +416,73 @@ test "an agent's callback goes to the problem in which they promised it" with sc
       """,
   )
 }
+
+test "callbacks that are guesses keep promises, but credit nobody" with scenarios {
+  expect_courses(
+    calls: """
+      K1,2026-03-02 09:00,C1,amy,inbound,DISPUTE,CS-1
+      K2,2026-03-02 11:00,C1,ben,inbound,DISPUTE,CS-2
+      K3,2026-03-03 17:00,C1,chen,outbound,DISPUTE,
+      K4,2026-03-09 10:00,C1,chen,outbound,DISPUTE,
+      """,
+    courses: """
+      1. C1, Disputed payment, case CS-1: settled on 2026-03-17 17:00
+         2026-03-02 09:00  K1  amy   customer called  DISPUTE  first contact
+         2026-03-03 17:00  K3  chen  bank called      DISPUTE  best guess
+         Promise P1 in K1, due 2026-03-03 17:00: kept, called back 2026-03-03 17:00
+         First answer by amy: unclear, as the call at 2026-03-03 17:00 may have been about another problem
+
+      2. C1, Disputed payment, case CS-2: settled on 2026-03-23 10:00
+         2026-03-02 11:00  K2  ben   customer called  DISPUTE  first contact
+         2026-03-09 10:00  K4  chen  bank called      DISPUTE  best guess
+         Promise P2 in K2, due 2026-03-10 17:00: kept, called back 2026-03-09 10:00
+         First answer by ben: unclear, as the call at 2026-03-09 10:00 may have been about another problem
+      """,
+    promise: """
+      P1,K1,DISPUTE,CS-1,2026-03-03 17:00
+      P2,K2,DISPUTE,CS-2,2026-03-10 17:00
+      """,
+  )
+}
+
+test "a tied call leaves first answers unclear only if it was answered" with scenarios {
+  expect_courses(
+    calls: """
+      K1,2026-03-02 09:00,C1,amy,inbound,DISPUTE,CS-1
+      K2,2026-03-02 11:00,C1,ben,inbound,DISPUTE,CS-2
+      K3,2026-03-09 10:00,C1,chen,outbound,DISPUTE,
+      K4,2026-03-02 09:00,C2,amy,inbound,DISPUTE,CS-3
+      K5,2026-03-02 11:00,C2,ben,inbound,DISPUTE,CS-4
+      K6,2026-03-03 10:00,C2,chen,unanswered,DISPUTE,
+      """,
+    courses: """
+      1. C1, Disputed payment, case CS-1: settled on 2026-03-23 10:00
+         2026-03-02 09:00  K1  amy   customer called  DISPUTE  first contact
+         2026-03-09 10:00  K3  chen  bank called      DISPUTE  best guess
+         Promise P1 in K1, due 2026-03-10 17:00: kept, called back 2026-03-09 10:00
+         First answer by amy: unclear, as the call at 2026-03-09 10:00 may have been about another problem
+
+      2. C1, Disputed payment, case CS-2: dropped after a broken promise
+         2026-03-02 11:00  K2  ben  customer called  DISPUTE  first contact
+         Promise P2 in K2, due 2026-03-03 17:00: broken
+         First answer by ben: unclear, as the call at 2026-03-09 10:00 may have been about another problem
+
+      3. C2, Disputed payment, case CS-3: dropped after a broken promise
+         2026-03-02 09:00  K4  amy   customer called         DISPUTE  first contact
+         2026-03-03 10:00  K6  chen  bank called, no answer  DISPUTE  best guess
+         Promise P3 in K4, due 2026-03-03 17:00: broken
+         First answer by amy: dropped
+
+      4. C2, Disputed payment, case CS-4: dropped after a broken promise
+         2026-03-02 11:00  K5  ben  customer called  DISPUTE  first contact
+         Promise P4 in K5, due 2026-03-10 17:00: broken
+         First answer by ben: dropped
+      """,
+    promise: """
+      P1,K1,DISPUTE,CS-1,2026-03-10 17:00
+      P2,K2,DISPUTE,CS-2,2026-03-03 17:00
+      P3,K4,DISPUTE,CS-3,2026-03-03 17:00
+      P4,K5,DISPUTE,CS-4,2026-03-10 17:00
+      """,
+  )
+}

@@ -202,3 +202,51 @@ test "a catch-all doesn't take a new case that two other problems tie for" {
   ])
   expect problems.map(problem => problem.reference else "") == ["", "A", ""]
 }
+
+// ## Guesses about the bank's calls
+
+test "a callback that's a guess leaves unclear only the problems that awaited one" {
+  ring = call(5, :dispute, kind: :outbound, agent: "chen")
+  (amys, bens) = (call(0, :dispute, "A"), call(1, :dispute, "B", agent: "ben"))
+  expect judged([amys, bens, ring], as_of: 500) == "settled amy held | settled ben held"
+
+  // The unanswered call is a tie, so the callback that follows it is a guess.
+  missed = call(2, :dispute, kind: :unanswered, agent: "chen")
+  expect judged([amys, promising(bens, due: 10), ring], 500)
+    == "settled amy held | settled ben held"
+  expect judged(
+    [promising(amys, 10), promising(bens, 20), missed, call(5, :dispute, kind: :outbound)],
+    500,
+  ) == "settled amy unclear | dropped ben dropped"
+}
+
+test "a callback that's a guess hides no return, and is unclear before it's too early" {
+  matters = [
+    promising(call(0, :dispute, "A"), due: 10),
+    promising(call(1, :dispute, "B", agent: "ben"), due: 20),
+    call(5, :dispute, kind: :outbound, agent: "chen"),
+    call(each(4, 6), :dispute, "A"),
+  ]
+  expect judged(matters, as_of: 7) == "open amy came_back | open ben unclear"
+}
+
+test "a callback that's a guess doesn't touch a later first answer" {
+  matters = [
+    promising(call(0, :dispute, "A", :outbound), due: 10),
+    promising(call(1, :dispute, "B", :outbound), due: 20),
+    call(5, :dispute, kind: :outbound, agent: "chen"),
+    call(each(5, 6), :dispute, "A", id: "first"),
+  ]
+  expect judged(matters, as_of: 500) == "settled amy held | dropped"
+}
+
+test "a call that surely answers a problem leaves it clear, though its other matter is a tie" {
+  matters = [
+    promising(call(0, :dispute, "A"), due: 10),
+    promising(call(1, :dispute, "B", agent: "ben"), due: 20),
+    promising(call(5, :dispute, "A", :outbound, agent: "chen"), due: 30),
+    call(5, :dispute, kind: :outbound, agent: "chen"),
+    call(25, :dispute, "A", :outbound),
+  ]
+  expect judged(matters, as_of: 500) == "settled amy held | settled ben unclear"
+}
