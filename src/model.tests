@@ -4,12 +4,14 @@ import ./samples { hour }
 
 // `sure` matters are known to be about this problem. `possible` ones may be, and were placed here
 // or in a rival. `is_in_doubt` says that there's been one of those since the case was last quoted.
-// `unguessed` has every matter here that isn't a guess.
+// `unguessed` has every matter here that isn't a guess, and `doubts` has the times of the possible
+// ones that leave an earlier first answer unclear.
 pub data Thread {
   matters: List<Matter> = [],
   sure: List<Matter> = [],
   possible: List<Matter> = [],
   unguessed: List<Matter> = [],
+  doubts: List<Moment> = [],
   is_in_doubt: Bool = false,
 }
 
@@ -146,6 +148,13 @@ fn turn_of(threads: [Thread], matter: Matter, batch: [Matter]) -> (Int, Int, Int
   if tied.size > 1 { (1, -fit, -at) } else { (0, -fit, 0) }
 }
 
+fn Thread.add_possible(edit self, matter: Matter) {
+  @possible.push(matter)
+  @is_in_doubt = true
+  is_callback = matter.contact.kind is :outbound and @waiting_for(matter).size > 0
+  if matter.contact.kind is :inbound or is_callback { @doubts.push(matter.contact.at) }
+}
+
 // `before` has the threads as they were when the first matter with this one's case was placed.
 fn place(edit threads: List<Thread>, matter: Matter, batch: [Matter], before: [Thread]) {
   picked = pick(threads, matter, batch)
@@ -166,14 +175,12 @@ fn place(edit threads: List<Thread>, matter: Matter, batch: [Matter], before: [T
 
   for edit rival in threads {
     if rival.fit(matter) == best and not rival.is_passed_over(contenders, matter) {
-      rival.possible.push(matter)
-      rival.is_in_doubt = true
+      rival.add_possible(matter)
     }
   }
 
   if not is_call_sure and (thread.is_in_doubt or is_tied) {
-    thread.possible.push(matter)
-    thread.is_in_doubt = true
+    thread.add_possible(matter)
   } else {
     thread.unguessed.push(matter)
     if not is_same_call { thread.sure.push(matter) }
@@ -240,9 +247,9 @@ pub fn Thread.answer(self, as_of: Moment) -> Answer? {
   known = @matters.filter(m => @sure.has(m) or m.reference is not none)
   first = try known.first_where(m => m.contact.kind is :inbound)
   returns = @sure.count(m => m.contact.kind is :inbound and m.contact.at > first.contact.at)
-  may_be_back = @possible.any(m => m.contact.kind is :inbound and m.contact.at > first.contact.at)
+  is_doubted = @doubts.any(at => at > first.contact.at)
   status = @status(as_of)
-  verdict = match (returns > 0, may_be_back, status[..]) {
+  verdict = match (returns > 0, is_doubted, status[..]) {
     (true, _, _) => "came_back"
     (_, true, _) => "unclear"
     (_, _, "open") => "too_early"

@@ -1,8 +1,8 @@
 // Decides where each problem stands, and whether its first answer settled it.
 import ./matters { Matter, Promise }
 import ./problems {
-  Link, Problem, Step, has_no_callback, is_in_quiet_period, is_under_case, quiet_end_of,
-  quotes_again, quotes_case, times_promised,
+  Link, Problem, Step, could_decide, has_no_callback, is_in_quiet_period, is_under_case,
+  quiet_end_of, quotes_again, quotes_case, times_promised,
 }
 import ./promises { Marked }
 
@@ -141,6 +141,24 @@ pub spec fn credits_fairly(outcome: Outcome) -> Bool {
   }
 }
 
+// Says that a first answer is unclear if a later guess or tie could have decided it, unless the
+// customer surely came back.
+pub spec fn rests_on_no_guess(outcome: Outcome) -> Bool {
+  answer = outcome.first_answer else return true
+  steps = outcome.problem.steps
+  answered_at = steps.get(answer.step)?.matter.contact.at else return false
+  if answer.verdict is not :came_back and answer.verdict is not :unclear {
+    every step in steps {
+      if step.link is :guess and could_decide(step.matter, steps) {
+        step.matter.contact.at <= answered_at
+      }
+    }
+      and every matter in outcome.problem.placed_elsewhere {
+        if could_decide(matter, steps) { matter.contact.at <= answered_at }
+      }
+  }
+}
+
 // Says that a customer came back if they quoted the problem's case, either for the second time or
 // after their first answer.
 pub spec fn counts_quoted_case(steps: [Step], answer: FirstAnswer?) -> Bool {
@@ -211,6 +229,7 @@ pub fn judge(take problem: Problem, as_of: Moment) -> Outcome {
   claim result.problem == old problem
   claim blames_fairly(result)
   claim credits_fairly(result)
+  claim rests_on_no_guess(result)
   claim counts_quoted_case(result.problem.steps, result.first_answer)
   claim waits_out_quiet(result, as_of)
   claim leaves_nobody_waiting(result)

@@ -183,6 +183,27 @@ pub spec fn is_in_quiet_period(at: Moment, earlier: [Step], placed_elsewhere: [M
     }
 }
 
+// Says that the bank reached the customer while a promise in these steps awaited its callback, and
+// that no call surely answered it at that instant.
+spec fn may_be_callback(matter: Matter, steps: [Step]) -> Bool {
+  matter.contact.kind is :outbound and any made in steps {
+    made.matter.promises.size > 0
+      and made.matter.contact.at < matter.contact.at
+      and every step in steps {
+        if step.matter.contact.kind is :outbound
+            and made.matter.contact.at < step.matter.contact.at <= matter.contact.at {
+          step.matter.contact.at == matter.contact.at and step.link is :guess
+        }
+      }
+  }
+}
+
+// Says that an earlier first answer's verdict could turn on whether the matter was about this
+// problem.
+pub spec fn could_decide(matter: Matter, steps: [Step]) -> Bool {
+  matter.contact.kind is :inbound or may_be_callback(matter, steps)
+}
+
 spec fn is_noted(matter: Matter, last_possible_call: Moment?) -> Bool {
   if matter.contact.kind is :inbound { last_possible_call is some(at) and matter.contact.at <= at }
 }

@@ -15,6 +15,9 @@ pub fn Review.new(take matters: List<Matter>, as_of: Moment) -> Review {
   // No agent is credited if the customer may have called about it again.
   claim every outcome in result.outcomes { outcomes.credits_fairly(outcome) }
 
+  // A guess about which problem a callback answered never credits or fails an earlier first answer.
+  claim every outcome in result.outcomes { outcomes.rests_on_no_guess(outcome) }
+
   // A problem isn't called settled until its whole quiet period has been observed.
   claim every outcome in result.outcomes { outcomes.waits_out_quiet(outcome, as_of) }
 
