@@ -1,7 +1,6 @@
 # Notes
 
 ## Open questions about the spec
-- **Does rule 13 cover the bank's callbacks too?** Today it covers only the customer's calls. If two problems await a callback and the bank makes one that quotes no case and fits both, it answers one problem, by rule 14. That's the one that was last added to, and the course shows it as a best guess. Its promise is kept and its first answer can hold, while the other's promise is broken and its first answer can be dropped. So a guess does decide between two agents, and can break a promise even if both callbacks were made on time. The same goes for a callback that covers both problems under one new case. The guess could go to the promise that's due next, and both first answers could be called unclear, but the promises would still need a mark each.
 - **Should a guess give a problem its case?** Today it does. A later call that quotes the case then counts against that problem's first answer, by rule 8, although only the guess ties the two together. Rule 13 could be read as forbidding that.
 - **Should the bank's catch-all call give a general enquiry its case?** Today it does. Say that Amy promises a callback on a general enquiry, and the bank then rings about a new dispute, answered or not, and logs a matter under the catch-all with the dispute's case. The customer's next call on that case counts against Amy. That follows rule 8, but only the catch-all ties Amy to the dispute, which rule 7 could be read as forbidding. Such a call could start its own problem instead, but then a real callback that opened a case would leave her promise broken.
 - **Which case is a problem's, if one call opens two that fit it equally well?** Today it's the first by topic code and then by case, and it isn't shown as a guess. Later calls on that case count against the first answer, and those on the other don't. They could all make it unclear instead.
@@ -23,7 +22,7 @@ The owner has also confirmed these, which SPEC.md leaves open:
 10. An unanswered callback doesn't keep a promise. If the customer rings back, that counts as calling again.
 11. A first answer that needed a callback isn't a failure. It fails only if the customer has to call again, or is left with a broken promise.
 12. Late becomes broken 24 hours after the promised time, unless `--grace` says otherwise.
-13. When a call fits two open problems equally well, nobody is blamed, and neither agent is credited.
+13. When a call fits two open problems equally well, nobody is blamed, and neither agent is credited. So a guess about which problem a callback answered never credits or fails an earlier first answer.
 14. A callback answers one problem, so one that quotes a problem's case keeps no promise in a related problem. If the two are really the same, adding the case to the promising call's row joins them.
 15. Two customers who quote one case, such as joint account holders, don't share a problem.
 

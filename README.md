@@ -47,7 +47,7 @@ The log can't show whether a general enquiry was chasing something, so it counts
 | Verdict | When |
 |-|-|
 | came back | The customer called about the problem again. The bank's own calls never count. |
-| unclear | The customer made a call that may have been about this problem or another. |
+| unclear | A later call may have been about this problem or another. It was the customer's, or the bank reached them while the problem awaited a callback. |
 | too early | The problem is open. |
 | dropped | The problem was dropped. |
 | held | The problem is settled. |
@@ -64,6 +64,7 @@ The proofs hold for any records. They start once the files have been read, and s
 - Whatever follows a best guess in a course is one too, until another call quotes the case. A guess never counts as the very same topic.
 - A customer's matters with one case are all in one problem, and a problem never has two customers or two cases. If they quote the case in two calls at different times, its first answer is marked "came back". So it is if they quote a case that the problem already had, after the first answer.
 - A first answer is only held if its problem is settled, and has no later call from the customer, even as a guess or as a tie that went to another problem.
+- A first answer is "unclear", unless the customer surely came back, after any later guess or tie that's the customer's call, or an answered call while a promise in the problem awaited its callback. The one exception is when the problem was surely called back at that same instant.
 
 **Settling**
 - A problem is only settled or dropped, and a first answer only held, once every one of its quiet periods has ended by `--as-of`. That's each contact's, each tie's, and that of each promise that has had no callback, along with its grace.

@@ -81,13 +81,13 @@ test "silence after a broken promise isn't a settlement" {
   expect judged([promised, call(50, :dispute, kind: :outbound)], as_of: 500) == "settled amy held"
 }
 
-test "a callback that fits two waiting problems answers only the one that was last added to" {
+test "a callback that fits two waiting problems answers only one, and is held against neither agent" {
   matters = [
     promising(call(0, :dispute, "A"), due: 10),
     promising(call(1, :dispute, "B", agent: "ben"), due: 10),
     call(2, :dispute, kind: :outbound, agent: "chen"),
   ]
-  expect judged(matters, as_of: 500) == "dropped amy dropped | settled ben held"
+  expect judged(matters, as_of: 500) == "dropped amy unclear | settled ben unclear"
 }
 
 test "a guess doesn't count as speaking with a customer who was left waiting" {
@@ -125,7 +125,7 @@ test "a guess that opens a case leaves its problem in doubt, however many rows i
     call(2, :lost_card, "A", kind: :outbound, agent: "chen"),
   ]
   expect judged(earlier + guess[..each(1, 2)] + [call(3, :card_delivery)], as_of: 500)
-    == "dropped amy dropped | settled ben unclear"
+    == "dropped amy unclear | settled ben unclear"
 }
 
 // ## Calls that cover several matters

@@ -20,7 +20,7 @@ fn Mention.bears_on(self, matter: Matter) -> Bool {
 pub type Problem {
   pub readonly steps: List<Step>,
   pub readonly reference: Text?,
-  // The customer's last call that may or may not have been about this problem.
+  // The last call that may or may not have been about this problem, and could decide a verdict.
   pub readonly last_possible_call: Moment? = none,
   // The matters that fitted this problem as well as the one that they went to.
   pub readonly placed_elsewhere: ProofOnly<List<Matter>> = proof_only([]),
@@ -87,16 +87,17 @@ pub type Problem {
     quotes_case(@steps[later].matter, @steps[..later])
       or is_in_quiet_period(@steps[later].matter.contact.at, @steps[..later], @placed_elsewhere)
   }
-  // Each call has a step that says why it's here, and none that's a customer's guess is forgotten.
+  // Each call has a step that says why it's here, and no guess that could decide a verdict is
+  // forgotten.
   claim every step in @steps {
     any lead in @steps {
       lead.matter.contact == step.matter.contact and lead.link is not :same_call
     }
   }
   claim every step in @steps {
-    if step.link is :guess { is_noted(step.matter, @last_possible_call) }
+    if step.link is :guess { is_noted(step.matter, @steps, @last_possible_call) }
   }
-  claim every matter in @placed_elsewhere { is_noted(matter, @last_possible_call) }
+  claim every matter in @placed_elsewhere { is_noted(matter, @steps, @last_possible_call) }
   // Whatever follows a guess is a guess too, until another call quotes the case.
   claim if @steps[@steps.size - 1].link is :guess { @is_in_doubt }
   claim every later in 1..@steps.size {
@@ -204,8 +205,8 @@ pub spec fn could_decide(matter: Matter, steps: [Step]) -> Bool {
   matter.contact.kind is :inbound or may_be_callback(matter, steps)
 }
 
-spec fn is_noted(matter: Matter, last_possible_call: Moment?) -> Bool {
-  if matter.contact.kind is :inbound { last_possible_call is some(at) and matter.contact.at <= at }
+spec fn is_noted(matter: Matter, steps: [Step], last_possible_call: Moment?) -> Bool {
+  if could_decide(matter, steps) { last_possible_call is some(at) and matter.contact.at <= at }
 }
 
 // Says that an agent has logged a topic of this family with a case reference.
@@ -298,6 +299,11 @@ pub fn Problem.shares_topic(self, matter: Matter) -> Bool {
   })
 }
 
+// Returns true if a guess or a tie about the matter leaves an earlier first answer unclear.
+fn Problem.is_decisive(self, matter: Matter) -> Bool {
+  matter.contact.kind is :inbound or @is_answered_by(matter)
+}
+
 // Records a matter that fits this problem as well as the one that it goes to. It isn't safe to call
 // either of them settled, so both start a new quiet period.
 pub fn Problem.note_possible(edit self, matter: Matter) {
@@ -308,10 +314,10 @@ pub fn Problem.note_possible(edit self, matter: Matter) {
   claim @placed_elsewhere == old @placed_elsewhere + [matter]
   claim @fits_by_topic(matter)
 
+  if @is_decisive(matter) { @last_possible_call = matter.contact.at }
   @placed_elsewhere = proof_only(@placed_elsewhere + [matter])
   @is_in_doubt = true
   @contacts_quiet_end = max(@contacts_quiet_end, matter.contact.at + matter.topic.quiet)
-  if matter.contact.kind is :inbound { @last_possible_call = matter.contact.at }
 }
 
 // Returns true if the matter's call has just been put in this problem by a guess.
@@ -346,8 +352,17 @@ pub fn Problem.add(edit self, take matter: Matter, fits_others: Bool) {
   is_guess = link is :guess
   is_callback = @is_answered_by(matter)
 
+  // A later step can't make an earlier guess matter more.
+  spec after = @steps + [Step { matter, link }]
+  prove every step in @steps {
+    if could_decide(step.matter, after) { could_decide(step.matter, @steps) }
+  }
+
+  prove if could_decide(matter, after) { could_decide(matter, @steps) }
+  prove if not @is_decisive(matter) { is_noted(matter, @steps, @last_possible_call) }
+
+  if is_guess and @is_decisive(matter) { @last_possible_call = matter.contact.at }
   if link is not :same_call { @is_in_doubt = is_guess }
-  if is_guess and matter.contact.kind is :inbound { @last_possible_call = matter.contact.at }
   if is_callback { @promises_quiet_end = none }
 
   @mentions.retain(each => each.topic.code != matter.topic.code or each.is_guess != is_guess)
