@@ -219,6 +219,7 @@ const catch_all_topics = """
   code,name,family,quiet_days
   DISPUTE,Disputed payment,disputes,14
   CARD_LOST,Lost card,cards,10
+  LOST,Lost card,cards,10
   CARD_LIMIT,Card limit,cards,0
   GENERAL,General enquiry,general,0
   OTHER,Other,general,0
@@ -485,4 +486,153 @@ test "a tied call leaves first answers unclear only if it was answered" with sce
       P4,K5,DISPUTE,CS-4,2026-03-10 17:00
       """,
   )
+}
+
+// ## Unsure cases
+
+test "the bank's call that opens a case by a guess leaves both answers unclear" with scenarios {
+  expect_courses(
+    calls: """
+      K1,2026-03-02 09:00,C1,amy,inbound,LOST,
+      K2,2026-03-03 09:00,C1,ben,inbound,DISPUTE,
+      K3,2026-03-04 10:00,C1,chen,outbound,LOST,CS-1
+      K3,2026-03-04 10:00,C1,chen,outbound,DISPUTE,CS-1
+      K4,2026-03-23 10:00,C1,chen,inbound,DISPUTE,CS-1
+      """,
+    courses: """
+      1. C1, Lost card: settled on 2026-03-14 10:00
+         2026-03-02 09:00  K1  amy  customer called  LOST  first contact
+         First answer by amy: unclear, as the call at 2026-03-04 10:00 may have been about another problem
+
+      2. C1, Disputed payment, case CS-1: settled on 2026-04-06 10:00
+         2026-03-03 09:00  K2  ben   customer called  DISPUTE  first contact
+         2026-03-04 10:00  K3  chen  bank called      DISPUTE  best guess
+         2026-03-04 10:00  K3  chen  bank called      LOST     best guess
+         2026-03-23 10:00  K4  chen  customer called  DISPUTE  same case
+         First answer by ben: unclear, as the call at 2026-03-04 10:00 may have been about another problem
+      """,
+  )
+}
+
+test "a case from the bank's call doesn't bring a general enquiry back" with scenarios {
+  expect_courses(
+    calls: """
+      K1,2026-03-02 09:00,C1,amy,inbound,GENERAL,
+      K2,2026-03-03 10:00,C1,chen,outbound,DISPUTE,CS-1
+      K2,2026-03-03 10:00,C1,chen,outbound,GENERAL,CS-1
+      K3,2026-03-10 10:00,C1,ben,inbound,DISPUTE,CS-1
+      K4,2026-03-02 09:00,C2,amy,inbound,GENERAL,
+      K5,2026-03-03 10:00,C2,chen,outbound,GENERAL,CS-2
+      K6,2026-03-02 09:00,C3,ben,inbound,DISPUTE,
+      K7,2026-03-03 10:00,C3,chen,outbound,DISPUTE,CS-3
+      K8,2026-03-25 10:00,C3,amy,inbound,GENERAL,CS-3
+      """,
+    courses: """
+      1. C1, General enquiry, case CS-1: settled on 2026-03-24 10:00
+         2026-03-02 09:00  K1  amy   customer called  GENERAL  first contact
+         2026-03-03 10:00  K2  chen  bank called      GENERAL  related topic
+         2026-03-03 10:00  K2  chen  bank called      DISPUTE  same call
+         2026-03-10 10:00  K3  ben   customer called  DISPUTE  same case
+         Promise P1 in K1, due 2026-03-04 17:00: kept, called back 2026-03-03 10:00
+         First answer by amy: unclear, as the call at 2026-03-03 10:00 may have been about another problem
+
+      2. C2, General enquiry, case CS-2: settled on 2026-03-03 10:00
+         2026-03-02 09:00  K4  amy   customer called  GENERAL  first contact
+         2026-03-03 10:00  K5  chen  bank called      GENERAL  related topic
+         Promise P2 in K4, due 2026-03-04 17:00: kept, called back 2026-03-03 10:00
+         First answer by amy: held
+
+      3. C3, Disputed payment, case CS-3: settled on 2026-03-25 10:00
+         2026-03-02 09:00  K6  ben   customer called  DISPUTE  first contact
+         2026-03-03 10:00  K7  chen  bank called      DISPUTE  related topic
+         2026-03-25 10:00  K8  amy   customer called  GENERAL  same case
+         Promise P3 in K6, due 2026-03-04 17:00: kept, called back 2026-03-03 10:00
+         First answer by ben: came back once
+      """,
+    promise: """
+      P1,K1,GENERAL,,2026-03-04 17:00
+      P2,K4,GENERAL,,2026-03-04 17:00
+      P3,K6,DISPUTE,,2026-03-04 17:00
+      """,
+  )
+}
+
+test "only a promise from before an unsure case drops a first answer" with scenarios {
+  expect_courses(
+    calls: """
+      K1,2026-03-02 09:00,C1,amy,inbound,GENERAL,
+      K2,2026-03-03 10:00,C1,chen,outbound,DISPUTE,CS-1
+      K2,2026-03-03 10:00,C1,chen,outbound,GENERAL,CS-1
+      K3,2026-03-02 09:00,C2,ben,inbound,GENERAL,
+      K4,2026-03-03 10:00,C2,chen,unanswered,GENERAL,CS-2
+      """,
+    courses: """
+      1. C1, General enquiry, case CS-1: dropped after a broken promise
+         2026-03-02 09:00  K1  amy   customer called  GENERAL  first contact
+         2026-03-03 10:00  K2  chen  bank called      GENERAL  related topic
+         2026-03-03 10:00  K2  chen  bank called      DISPUTE  same call
+         Promise P1 in K1, due 2026-03-04 17:00: kept, called back 2026-03-03 10:00
+         Promise P2 in K2, due 2026-03-06 17:00: broken
+         First answer by amy: unclear, as the call at 2026-03-03 10:00 may have been about another problem
+
+      2. C2, General enquiry, case CS-2: dropped after a broken promise
+         2026-03-02 09:00  K3  ben   customer called         GENERAL  first contact
+         2026-03-03 10:00  K4  chen  bank called, no answer  GENERAL  related topic
+         Promise P3 in K3, due 2026-03-04 17:00: broken
+         First answer by ben: dropped
+      """,
+    promise: """
+      P1,K1,GENERAL,,2026-03-04 17:00
+      P2,K2,DISPUTE,CS-1,2026-03-06 17:00
+      P3,K3,GENERAL,,2026-03-04 17:00
+      """,
+  )
+}
+
+test "a sure return before an unsure case still counts, and one after it doesn't" with scenarios {
+  expect_courses(
+    calls: """
+      K1,2026-03-02 09:00,C1,amy,inbound,LOST,
+      K2,2026-03-03 09:00,C1,ben,inbound,DISPUTE,
+      K3,2026-03-04 09:00,C1,amy,inbound,DISPUTE,
+      K4,2026-03-05 10:00,C1,chen,inbound,LOST,CS-1
+      K4,2026-03-05 10:00,C1,chen,inbound,DISPUTE,CS-1
+      K5,2026-03-12 10:00,C1,chen,inbound,DISPUTE,CS-1
+      """,
+    courses: """
+      1. C1, Lost card: settled on 2026-03-15 10:00
+         2026-03-02 09:00  K1  amy  customer called  LOST  first contact
+         First answer by amy: unclear, as the call at 2026-03-05 10:00 may have been about another problem
+
+      2. C1, Disputed payment, case CS-1: settled on 2026-03-26 10:00
+         2026-03-03 09:00  K2  ben   customer called  DISPUTE  first contact
+         2026-03-04 09:00  K3  amy   customer called  DISPUTE  related topic
+         2026-03-05 10:00  K4  chen  customer called  DISPUTE  best guess
+         2026-03-05 10:00  K4  chen  customer called  LOST     best guess
+         2026-03-12 10:00  K5  chen  customer called  DISPUTE  same case
+         First answer by ben: came back once
+      """,
+  )
+}
+
+test "an unclear answer names its unsure case's call, unless a later one is in doubt"
+    with scenarios {
+  (later, expected) =
+    each(("", "03-03 10:00"), ("K24,2026-03-06 10:00,C9,ben,inbound,DISPUTE,", "03-06 10:00"))
+  with_sample(() => {
+    write_file("topics", catch_all_topics)
+    write_file("promises", "promise,contact,due\nP1,K20,2026-03-04 17:00")
+    write_file(
+      "contacts",
+      """
+        contact,time,customer,agent,kind,topic,case
+        K20,2026-03-02 09:00,C9,amy,inbound,GENERAL,
+        K21,2026-03-03 10:00,C9,chen,outbound,GENERAL,CS-1
+        K22,2026-03-04 10:00,C9,ben,inbound,DISPUTE,CS-1
+        K23,2026-03-05 10:00,C9,ben,inbound,DISPUTE,CS-2
+        {later}
+        """,
+    )
+    expect again().stdout.contains("by amy: unclear, as the call at 2026-{expected} may have been")
+  })
 }

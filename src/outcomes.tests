@@ -1,3 +1,4 @@
+import ./matters { Kind }
 import ./samples { call, hour, promising, recoded }
 import ./threading
 
@@ -249,4 +250,71 @@ test "a call that surely answers a problem leaves it clear, though its other mat
     call(25, :dispute, "A", :outbound),
   ]
   expect judged(matters, as_of: 500) == "settled amy held | settled ben unclear"
+}
+
+// ## Unsure cases
+
+// Amy's general enquiry awaits a callback, and gets a case from the bank's call at 5.
+fn enquiry_with_case(kind: Kind) -> List<Matter> {
+  [
+    promising(call(0, :general), due: 10),
+    call(5, :general, "A", kind, agent: "chen"),
+    call(5, :dispute, "A", kind, agent: "chen"),
+  ]
+}
+
+test "after an unsure case, the customer's calls leave the answer unclear, quoted or not" {
+  again = call(each(5, 6), :dispute, each(none, some("A")), id: "again")
+  matters = enquiry_with_case(each(:outbound, :unanswered)) + [again]
+  answer = judge(threading.thread(matters)[0], hour(each(7, 500))).first_answer
+  expect answer?.verdict == :unclear and answer?.returns == 0
+}
+
+test "a promise after an unsure case leaves the answer unclear only where it would have dropped it" {
+  promised = enquiry_with_case(:outbound) + [promising(call(6, :dispute, "A", :outbound), due: 20)]
+  expect judged(promised, as_of: 119) == "open amy too_early"
+  expect judged(promised, as_of: 120) == "dropped amy unclear"
+  expect judged(promised + [call(50, :dispute, "A", :outbound)], 500) == "settled amy held"
+}
+
+test "a promise from before an unsure case drops the answer, whatever later promises do" {
+  later = promising(call(6, :dispute, "A", :unanswered), due: 20)
+  expect judged(enquiry_with_case(:unanswered) + [later], as_of: 500) == "dropped amy dropped"
+}
+
+test "a case that came before the first answer, or with it, is sure" {
+  opening = [
+    promising(call(0, :general, kind: :outbound), due: 10),
+    call(1, :general, "A", :outbound),
+  ]
+  expect judged(opening + [call(2, :general, "A"), call(3, :general, "A")], as_of: 500)
+    == "settled amy came_back"
+}
+
+test "the bank's case is sure if any of the problem's topics has quiet days" {
+  first = [promising(call(0, :card_limit), due: 10), call(0, :lost_card)]
+  expect judged(first + [call(5, :card_limit, "A", :outbound), call(6, :general, "A")], 500)
+    == "settled amy came_back"
+}
+
+test "the bank's call that opens a case by a guess needn't be answered to leave doubt" {
+  kind: Kind = each(:outbound, :unanswered)
+  matters = [
+    call(0, :lost_card),
+    call(1, :dispute, agent: "ben"),
+    call(2, :lost_card, "A", kind),
+    call(2, :dispute, "A", kind),
+  ]
+  expect judged(matters, as_of: 500) == "settled amy unclear | settled ben unclear"
+}
+
+test "a case that a transfer brings by a guess is unsure, though no time has passed" {
+  matters = [
+    call(0, :lost_card),
+    call(0, :dispute),
+    call(0, :lost_card, "A", id: "transfer"),
+    call(0, :dispute, "A", id: "transfer"),
+    call(5, :general, "A"),
+  ]
+  expect judged(matters, as_of: 500) == "settled amy held | settled amy unclear"
 }
