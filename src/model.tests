@@ -16,7 +16,7 @@ pub data Thread {
 }
 
 pub data Mark { made: Matter, promise: Promise, name: Text }
-pub data Answer { first: Matter, returns: Int, verdict: Text }
+pub data Answer { first: Matter, returns: Int, verdict: Text, doubted_at: Moment? }
 
 fn Thread.case(self) -> Text? { try @matters.filter_map(matter => matter.reference).first() }
 
@@ -152,7 +152,10 @@ fn Thread.add_possible(edit self, matter: Matter) {
   @possible.push(matter)
   @is_in_doubt = true
   is_callback = matter.contact.kind is :outbound and @waiting_for(matter).size > 0
-  if matter.contact.kind is :inbound or is_callback { @doubts.push(matter.contact.at) }
+  opens_case = matter.reference is not none
+  if matter.contact.kind is :inbound or is_callback or opens_case {
+    @doubts.push(matter.contact.at)
+  }
 }
 
 // `before` has the threads as they were when the first matter with this one's case was placed.
@@ -233,23 +236,46 @@ pub fn Thread.marks(self, as_of: Moment) -> List<Mark> {
   })
 }
 
+// Returns the matters whose broken promises nobody has followed up.
+fn Thread.left_waiting(self, as_of: Moment) -> List<Matter> {
+  @marks(as_of).filter_map(mark => {
+    spoke = @sure.any(m => m.contact.kind is not :unanswered and m.contact.at > mark.promise.due)
+    if mark.name == "broken" and not spoke { mark.made } else { none }
+  })
+}
+
 pub fn Thread.status(self, as_of: Moment) -> Text {
   if as_of < @quiet_ends() { return "open" }
-  for mark in @marks(as_of) {
-    spoke = @sure.any(m => m.contact.kind is not :unanswered and m.contact.at > mark.promise.due)
-    if mark.name == "broken" and not spoke { return "dropped" }
-  }
+  if @left_waiting(as_of).is_empty() { "settled" } else { "dropped" }
+}
 
-  "settled"
+// Returns the matters from the one that brought an unsure case onward, if there's such a case.
+fn Thread.unsure(self, first: Matter) -> [Matter] {
+  at = @matters.find_where(m => m.reference is not none) else return []
+  (before, opening) = (@matters[..at], @matters[at])
+  is_catch_all = opening.contact.kind is not :inbound and before.all(m => m.topic.quiet == 0s)
+  if before.has(first) and (is_catch_all or not @unguessed.has(opening)) {
+    @matters[at..]
+  } else {
+    []
+  }
 }
 
 pub fn Thread.answer(self, as_of: Moment) -> Answer? {
   known = @matters.filter(m => @sure.has(m) or m.reference is not none)
   first = try known.first_where(m => m.contact.kind is :inbound)
-  returns = @sure.count(m => m.contact.kind is :inbound and m.contact.at > first.contact.at)
-  is_doubted = @doubts.any(at => at > first.contact.at)
+  calls = @sure.filter(m => m.contact.kind is :inbound and m.contact.at > first.contact.at)
   status = @status(as_of)
-  verdict = match (returns > 0, is_doubted, status[..]) {
+
+  unsure = @unsure(first)
+  returns = calls.count(m => not unsure.has(m))
+  var doubts = @doubts.filter(at => at > first.contact.at)
+  if calls.any(m => unsure.has(m))
+      or (status == "dropped" and @left_waiting(as_of).all(m => unsure.has(m))) {
+    doubts.push(unsure[0].contact.at)
+  }
+
+  verdict = match (returns > 0, doubts.size > 0, status[..]) {
     (true, _, _) => "came_back"
     (_, true, _) => "unclear"
     (_, _, "open") => "too_early"
@@ -257,5 +283,5 @@ pub fn Thread.answer(self, as_of: Moment) -> Answer? {
     else => "held"
   }
 
-  Answer { first, returns, verdict }
+  Answer { first, returns, verdict, doubted_at: doubts.max() }
 }

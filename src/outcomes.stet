@@ -159,6 +159,39 @@ pub spec fn rests_on_no_guess(outcome: Outcome) -> Bool {
   }
 }
 
+// Says that the problem got its case at this step, after its first answer, and either from a guess
+// or from the bank's call while none of its topics had quiet days.
+spec fn brings_unsure_case(steps: [Step], at: Int, answer: FirstAnswer) -> Bool {
+  step = steps.get(at) else return false
+  answer.step < at
+    and step.matter.reference is not none
+    and every earlier in steps[..at] { earlier.matter.reference is none }
+    and (step.link is :guess
+      or (step.matter.contact.kind is not :inbound
+        and every earlier in steps[..at] { earlier.matter.topic.quiet == 0s }))
+}
+
+// Says that a first answer's repeat calls are just those from before an unsure case, and that only
+// a promise from before then can drop it.
+pub spec fn ignores_unsure_case(outcome: Outcome) -> Bool {
+  answer = outcome.first_answer else return true
+  steps = outcome.problem.steps
+  first = steps.get(answer.step)?.matter else return false
+  every at in 0..steps.size {
+    if brings_unsure_case(steps, at, answer) {
+      answer.returns
+          == steps[..at].count(step => is_later_call(step.matter, first) and is_certain(step.link))
+        and if answer.verdict is :dropped {
+          any marked in outcome.marks {
+            marked.step < at
+              and marked.mark is :broken
+              and not has_spoken_since(steps, marked.promise.due)
+          }
+        }
+    }
+  }
+}
+
 // Says that a customer came back if they quoted the problem's case, either for the second time or
 // after their first answer.
 pub spec fn counts_quoted_case(steps: [Step], answer: FirstAnswer?) -> Bool {
@@ -230,6 +263,7 @@ pub fn judge(take problem: Problem, as_of: Moment) -> Outcome {
   claim blames_fairly(result)
   claim credits_fairly(result)
   claim rests_on_no_guess(result)
+  claim ignores_unsure_case(result)
   claim counts_quoted_case(result.problem.steps, result.first_answer)
   claim waits_out_quiet(result, as_of)
   claim leaves_nobody_waiting(result)

@@ -18,6 +18,9 @@ pub fn Review.new(take matters: List<Matter>, as_of: Moment) -> Review {
   // A guess about which problem a callback answered never credits or fails an earlier first answer.
   claim every outcome in result.outcomes { outcomes.rests_on_no_guess(outcome) }
 
+  // A first answer is never "came back" or "dropped" only because of an unsure case.
+  claim every outcome in result.outcomes { outcomes.ignores_unsure_case(outcome) }
+
   // A problem isn't called settled until its whole quiet period has been observed.
   claim every outcome in result.outcomes { outcomes.waits_out_quiet(outcome, as_of) }
 
