@@ -1,8 +1,6 @@
 # Notes
 
 ## Open questions about the spec
-- **Should a guess give a problem its case?** Today it does. A later call that quotes the case then counts against that problem's first answer, by rule 8, although only the guess ties the two together. Rule 13 could be read as forbidding that.
-- **Should the bank's catch-all call give a general enquiry its case?** Today it does. Say that Amy promises a callback on a general enquiry, and the bank then rings about a new dispute, answered or not, and logs a matter under the catch-all with the dispute's case. The customer's next call on that case counts against Amy. That follows rule 8, but only the catch-all ties Amy to the dispute, which rule 7 could be read as forbidding. Such a call could start its own problem instead, but then a real callback that opened a case would leave her promise broken.
 - **Which case is a problem's, if one call opens two that fit it equally well?** Today it's the first by topic code and then by case, and it isn't shown as a guess. Later calls on that case count against the first answer, and those on the other don't. They could all make it unclear instead.
 - **Do unidentified callers share a customer id, such as `unknown`?** Today every id is one customer, so strangers' calls would count as returns. Such rows could be refused, or each given a customer of its own.
 
@@ -14,17 +12,18 @@
 5. A customer who was left waiting for a callback is never counted as settled.
 6. The order of the rows in the files never changes the report.
 7. Sharing a catch-all topic is never enough for a customer's call to count against an earlier agent.
-8. A customer who calls again and quotes the case counts as coming back.
+8. A customer who calls again and quotes the case counts as coming back, except under rule 16.
 
 The owner has also confirmed these, which SPEC.md leaves open:
 
-9. A call that quotes the case counts against the first answer, even long after the quiet period. So a problem that one report calls settled can be open again in a later one.
+9. A call that quotes the case counts against the first answer, even long after the quiet period, except under rule 16. So a problem that one report calls settled can be open again in a later one.
 10. An unanswered callback doesn't keep a promise. If the customer rings back, that counts as calling again.
 11. A first answer that needed a callback isn't a failure. It fails only if the customer has to call again, or is left with a broken promise.
 12. Late becomes broken 24 hours after the promised time, unless `--grace` says otherwise.
 13. When a call fits two open problems equally well, nobody is blamed, and neither agent is credited. So a guess about which problem a callback answered never credits or fails an earlier first answer.
 14. A callback answers one problem, so one that quotes a problem's case keeps no promise in a related problem. If the two are really the same, adding the case to the promising call's row joins them.
 15. Two customers who quote one case, such as joint account holders, don't share a problem.
+16. A first answer is never "came back" or "dropped" only because of an unsure case, which README.md defines. That changes no threading, no problem's status and no promise's mark.
 
 ## Other rules that a user would notice
 - A problem that began before the log does is judged from its first call in the log.
@@ -44,6 +43,9 @@ The owner has also confirmed these, which SPEC.md leaves open:
 - A promise waits until it's had a callback, even once it's broken. One that's made at the same instant as a call doesn't settle that call's tie.
 - A problem that the bank's call passes over for its own agent's promise isn't tied, so it gets no new quiet period and isn't left in doubt.
 - Once one of a callback's matters has answered a problem, that no longer awaits a callback. So the call's next matter can answer another problem that it fits.
+- A case comes after a first answer if it's later in the course, even at the same instant. The same order says which calls and promises are from before an unsure case.
+- A promise from before an unsure case drops the answer even if a later one is broken too. The answer is still unclear if the customer has called since the case came.
+- An unsure case that would have failed nothing leaves no doubt by itself, so an answer can hold although the bank's catch-all call gave its problem a case.
 - A first call that covered several topics of one problem counts under each in the table of topics, and once for its agent.
 - Topics are ranked by how many first answers came back, and then by the share.
 - A course lists its promises in the order that they were made, and those on one matter by when they're due and then by id.

@@ -46,11 +46,15 @@ The log can't show whether a general enquiry was chasing something, so it counts
 
 | Verdict | When |
 |-|-|
-| came back | The customer called about the problem again. The bank's own calls never count. |
-| unclear | A later call may have been about this problem or another. It was the customer's, or the bank reached them while the problem awaited a callback. |
+| came back | The customer called about the problem again, before any unsure case. The bank's own calls never count. |
+| unclear | A later call may have been about this problem or another. It was the customer's, or the bank reached them while the problem awaited a callback, or it opened a case by a guess. Or the answer would have failed only through an unsure case. |
 | too early | The problem is open. |
 | dropped | The problem was dropped. |
 | held | The problem is settled. |
+
+**A case is unsure** if the problem got it after its first answer, either from a best guess, or from the bank's call while all the problem's topics had 0 quiet days. From the call that brought it onward, the customer's calls aren't repeat calls, and new promises don't drop the answer. Where either would have failed it, it's unclear. An earlier return still counts, and an earlier promise can still drop it.
+
+An unclear answer's line names the latest call that left it in doubt. For an unsure case, that's the call that brought it.
 
 `% back` is the share of all first answers that have come back so far, so it can still rise while some are too early.
 
@@ -60,11 +64,12 @@ The proofs hold for any records. They start once the files have been read, and s
 **Blame and credit**
 - A first answer is only marked "came back" if the same customer called later, about a topic in the same family, or with both families logged under the problem's case. That call isn't one that's shown as a best guess.
 - That call also has to quote the problem's case, or fall inside a quiet period: that of an earlier contact in the problem, of a promise that still awaited its callback, or of a tie that went to another problem.
-- A customer's call is only put in an earlier problem if it quotes that problem's case, or the problem has a related topic with quiet days. So sharing a catch-all topic is never enough to make it a return. That doesn't cover how the problem got its case, which can be from the bank's call under a catch-all.
+- A customer's call is only put in an earlier problem if it quotes that problem's case, or the problem has a related topic with quiet days. So sharing a catch-all topic is never enough to make it a return.
+- With an unsure case, the repeat calls are exactly the customer's sure calls between the first answer and that case, and the answer only "came back" if there's one. It's only "dropped" if a promise from before the case was broken and never followed up.
 - Whatever follows a best guess in a course is one too, until another call quotes the case. A guess never counts as the very same topic.
-- A customer's matters with one case are all in one problem, and a problem never has two customers or two cases. If they quote the case in two calls at different times, its first answer is marked "came back". So it is if they quote a case that the problem already had, after the first answer.
+- A customer's matters with one case are all in one problem, and a problem never has two customers or two cases. If they quote the case in two calls at different times, its first answer is marked "came back". So it is if they quote a case that the problem already had, after the first answer. Only with an unsure case may it be "unclear" instead.
 - A first answer is only held if its problem is settled, and has no later call from the customer, even as a guess or as a tie that went to another problem.
-- A first answer is "unclear", unless the customer surely came back, after any later guess or tie that's the customer's call, or an answered call while a promise in the problem awaited its callback. The one exception is when the problem was surely called back at that same instant.
+- A first answer is "unclear", unless the customer surely came back, after any later guess or tie that's the customer's call, or opens a case, or is an answered call while a promise in the problem awaited its callback. The last doesn't count if the problem was surely called back at that same instant.
 
 **Settling**
 - A problem is only settled or dropped, and a first answer only held, once every one of its quiet periods has ended by `--as-of`. That's each contact's, each tie's, and that of each promise that has had no callback, along with its grace.
@@ -81,7 +86,7 @@ The proofs hold for any records. They start once the files have been read, and s
 - Every broken promise is listed once and no other is, oldest first, with the call that made it.
 
 The rest is only tested:
-- **Against a slow model, on generated logs:** which of the problems that it fits a matter joins, that ties are noticed, which call is the first answer, that it's only unclear for a reason, the exact number of repeat calls, and that a settlement, or a return with no case, is never missed. So is the text of the summary and the three tables, with the counts of problems and promises, the percentages, the order of ties, and the count of answers that a second call would have failed.
+- **Against a slow model, on generated logs:** which of the problems that it fits a matter joins, that ties are noticed, which call is the first answer, that it's only unclear for a reason and which call is named for it, the exact number of repeat calls, and that a settlement, or a return with no case, is never missed. So is the text of the summary and the three tables, with the counts of problems and promises, the percentages, the order of ties, and the count of answers that a second call would have failed.
 - **On generated logs:** that shuffling the rows and columns of all three files leaves the whole report the same, that a later report changes only pending marks, and that an unrelated call or a general enquiry with no case changes no other problem. Also that respelling the codes and cases doesn't change which problems a call with several matters counts for, if it opens at most one case, and that logging more matters under its case never makes an earlier answer hold.
 - **By examples:** what the files may hold and which records are refused, the options, time zones, and the text of the courses.
 

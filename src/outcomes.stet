@@ -19,7 +19,8 @@ pub table Verdict | description: Str {
 }
 
 // `step` is the customer's first call, and `returns` counts their later calls.
-pub data FirstAnswer { step: Size, returns: Size, verdict: Verdict }
+// `doubted_at` is the time of the latest call that left the answer in doubt.
+pub data FirstAnswer { step: Size, returns: Size, verdict: Verdict, doubted_at: Moment? }
 
 // There's no first answer if only the bank has called.
 pub data Outcome {
@@ -50,19 +51,39 @@ pub fn is_return(step: Step, answered_at: Moment) -> Bool {
   is_sure_call(step) and step.matter.contact.at > answered_at
 }
 
-fn status_of(problem: Problem, marks: [Marked], as_of: Moment) -> Status {
-  if as_of < problem.quiet_ends() or marks.any(marked => marked.mark is :pending) { return :open }
+// Returns true if a promise that was made before this step was broken, and never followed up.
+fn is_dropped(problem: Problem, marks: [Marked], before: Size) -> Bool {
+  claim result == any marked in marks {
+    marked.step < before
+      and marked.mark is :broken
+      and not has_spoken_since(problem.steps, marked.promise.due)
+  }
 
   last = problem.steps.last_where(is_sure_conversation)
-  is_dropped = marks.any(marked => {
+  marks.any(marked => {
     was_followed = last is some(step) and step.matter.contact.at > marked.promise.due
-    marked.mark is :broken and not was_followed
+    marked.step < before and marked.mark is :broken and not was_followed
   })
-
-  if is_dropped { :dropped } else { :settled }
 }
 
-fn first_answer_of(problem: Problem, status: Status) -> FirstAnswer? {
+fn status_of(problem: Problem, marks: [Marked], as_of: Moment) -> Status {
+  if as_of < problem.quiet_ends() or marks.any(marked => marked.mark is :pending) { return :open }
+  if is_dropped(problem, marks, before: problem.steps.size) { :dropped } else { :settled }
+}
+
+// Returns the step that gave the problem its case, if that may have nothing to do with the first
+// answer.
+fn find_unsure_case(steps: [Step], first: Size) -> Size? {
+  claim every at in 0..steps.size { brings_unsure_case(steps, at, first) == (result == at) }
+  claim if result is some(at) { at < steps.size }
+
+  at = try steps.find_where(step => step.matter.reference is not none)
+  is_by_catch_all = steps[at].matter.contact.kind is not :inbound
+    and steps[..at].all(step => step.matter.topic.quiet == 0s)
+  if at > first and (steps[at].link is :guess or is_by_catch_all) { at } else { none }
+}
+
+fn first_answer_of(problem: Problem, marks: [Marked], status: Status) -> FirstAnswer? {
   claim if result is some(answer) and answer.verdict is :held {
     answer.step < problem.steps.size and every step in problem.steps {
       not is_later_call(step.matter, problem.steps[answer.step].matter)
@@ -71,12 +92,26 @@ fn first_answer_of(problem: Problem, status: Status) -> FirstAnswer? {
 
   claim counts_quoted_case(problem.steps, result)
 
-  first = try problem.steps.find_where(can_be_first_answer)
-  answered_at = problem.steps[first].matter.contact.at
-  returns = problem.steps.count(step => is_return(step, answered_at))
+  steps = problem.steps
+  first = try steps.find_where(can_be_first_answer)
+  answered_at = steps[first].matter.contact.at
+  unsure = find_unsure_case(steps, first)
+  returns = steps[..unsure else steps.size].count(step => is_return(step, answered_at))
+
+  var doubted_at: Moment? = none
+  if problem.last_possible_call is some(at) and at > answered_at { doubted_at = at }
+
+  // An unsure case only leaves doubt where it would have failed the answer.
+  if unsure is some(at)
+      and (steps[at..].any(step => is_return(step, answered_at))
+        or (status is :dropped and not is_dropped(problem, marks, before: at))) {
+    brought_at = steps[at].matter.contact.at
+    doubted_at = max(doubted_at else brought_at, brought_at)
+  }
+
   verdict: Verdict = if returns > 0 {
     :came_back
-  } else if problem.last_possible_call is some(at) and at > answered_at {
+  } else if doubted_at is not none {
     :unclear
   } else {
     match status {
@@ -86,11 +121,13 @@ fn first_answer_of(problem: Problem, status: Status) -> FirstAnswer? {
     }
   }
 
-  prove if verdict is not :came_back {
-    every step in problem.steps { not is_return(step, answered_at) }
+  prove if verdict is not :came_back and (unsure is none or verdict is not :unclear) {
+    every step in steps { not is_return(step, answered_at) }
   }
 
-  FirstAnswer { step: first, returns, verdict }
+  prove if unsure is some(at) { brings_unsure_case(steps, at, first) }
+
+  FirstAnswer { step: first, returns, verdict, doubted_at }
 }
 
 // Says that this step is about the same thing as the first answer: its topic is in the same family,
@@ -161,9 +198,9 @@ pub spec fn rests_on_no_guess(outcome: Outcome) -> Bool {
 
 // Says that the problem got its case at this step, after its first answer, and either from a guess
 // or from the bank's call while none of its topics had quiet days.
-spec fn brings_unsure_case(steps: [Step], at: Int, answer: FirstAnswer) -> Bool {
+spec fn brings_unsure_case(steps: [Step], at: Int, first: Int) -> Bool {
   step = steps.get(at) else return false
-  answer.step < at
+  first < at
     and step.matter.reference is not none
     and every earlier in steps[..at] { earlier.matter.reference is none }
     and (step.link is :guess
@@ -178,7 +215,7 @@ pub spec fn ignores_unsure_case(outcome: Outcome) -> Bool {
   steps = outcome.problem.steps
   first = steps.get(answer.step)?.matter else return false
   every at in 0..steps.size {
-    if brings_unsure_case(steps, at, answer) {
+    if brings_unsure_case(steps, at, answer.step) {
       answer.returns
           == steps[..at].count(step => is_later_call(step.matter, first) and is_certain(step.link))
         and if answer.verdict is :dropped {
@@ -193,7 +230,7 @@ pub spec fn ignores_unsure_case(outcome: Outcome) -> Bool {
 }
 
 // Says that a customer came back if they quoted the problem's case, either for the second time or
-// after their first answer.
+// after their first answer. If the case is unsure, the answer may be unclear instead.
 pub spec fn counts_quoted_case(steps: [Step], answer: FirstAnswer?) -> Bool {
   every earlier in steps {
     every later in steps {
@@ -203,6 +240,8 @@ pub spec fn counts_quoted_case(steps: [Step], answer: FirstAnswer?) -> Bool {
           and if earlier.matter.contact.kind is :inbound
               or is_later_call(later.matter, steps[first.step].matter) {
                 first.verdict is :came_back
+                  or (first.verdict is :unclear
+                    and any at in 0..steps.size { brings_unsure_case(steps, at, first.step) })
               }
       }
     }
@@ -279,6 +318,6 @@ pub fn judge(take problem: Problem, as_of: Moment) -> Outcome {
 
   marks = promises.mark_all(problem, as_of)
   status = status_of(problem, marks, as_of)
-  first_answer = first_answer_of(problem, status)
+  first_answer = first_answer_of(problem, marks, status)
   Outcome { problem, marks, status, first_answer }
 }

@@ -299,9 +299,10 @@ pub fn Problem.shares_topic(self, matter: Matter) -> Bool {
   })
 }
 
-// Returns true if a guess or a tie about the matter leaves an earlier first answer unclear.
+// Returns true if a guess or a tie about the matter leaves an earlier first answer unclear. A
+// matter with a case is only either of those if its call opens that case.
 fn Problem.is_decisive(self, matter: Matter) -> Bool {
-  matter.contact.kind is :inbound or @is_answered_by(matter)
+  matter.contact.kind is :inbound or matter.reference is not none or @is_answered_by(matter)
 }
 
 // Records a matter that fits this problem as well as the one that it goes to. It isn't safe to call

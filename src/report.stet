@@ -49,7 +49,7 @@ fn Page.describe_first_answer(self, outcome: Outcome) -> Text {
   detail = match answer.verdict {
     :came_back => if answer.returns == 1 { " once" } else { " {answer.returns} times" }
     :unclear => {
-      at = outcome.problem.last_possible_call else panic("a call made the verdict unclear")
+      at = answer.doubted_at else panic("a call made the verdict unclear")
       ", as the call at {@time(at)} may have been about another problem"
     }
     :held | :dropped | :too_early => ""

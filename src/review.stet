@@ -55,8 +55,8 @@ pub fn Review.new(take matters: List<Matter>, as_of: Moment) -> Review {
   // A first answer that merely needed a callback isn't a failure.
   claim every outcome in result.outcomes { outcomes.drops_fairly(outcome) }
 
-  // A customer who calls again and quotes the case counts as coming back. Both calls are in
-  // one problem, since no case is split.
+  // A customer who calls again and quotes the case counts as coming back, unless the case is
+  // unsure. Both calls are in one problem, since no case is split.
   claim every outcome in result.outcomes {
     outcomes.counts_quoted_case(outcome.problem.steps, outcome.first_answer)
   }

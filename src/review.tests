@@ -15,8 +15,9 @@ fn name_of(matter: Matter) -> Text {
 fn describe_thread(thread: Thread, as_of: Moment) -> Text {
   names = thread.matters.map(name_of)
   marks = thread.marks(as_of).map(mark => "{mark.promise.id} {mark.name}").join(" ")
-  answer =
-    thread.answer(as_of).map(each => { "{each.first.contact.id} {each.verdict} {each.returns}" })
+  answer = thread.answer(as_of).map(each => {
+    "{each.first.contact.id} {each.verdict} {each.returns} {each.doubted_at else hour(-1)}"
+  })
 
   "{names} {marks} {thread.status(as_of)} {thread.quiet_ends()} {answer else ""}"
 }
@@ -26,7 +27,7 @@ fn describe(outcome: Outcome) -> Text {
   names = steps.map(step => name_of(step.matter))
   marks = outcome.marks.map(marked => "{marked.promise.id} {marked.mark}").join(" ")
   answer = outcome.first_answer.map(first => {
-    "{steps[first.step].matter.contact.id} {first.verdict} {first.returns}"
+    "{steps[first.step].matter.contact.id} {first.verdict} {first.returns} {first.doubted_at else hour(-1)}"
   })
 
   "{names} {marks} {outcome.status} {outcome.problem.quiet_ends()} {answer else ""}"
@@ -84,20 +85,31 @@ test "adding a general enquiry with no case changes no other problem" {
   expect others.map(describe) == Review(log, as_of).outcomes.map(describe)
 }
 
-test "calling again and quoting the case is a return, under any topic" {
+test "calling again and quoting the case is a return under any topic, unless the case is unsure" {
   var rng = random.new(each(0..200))
   log = log_of(busy_rows(edit rng, Subject.all))
   for outcome in Review(log, as_of: end_of(log, wait: 11)).outcomes {
     answer = outcome.first_answer else continue
     steps = outcome.problem.steps
     first = steps[answer.step].matter.contact
-    quoted = steps.first_where(step => step.matter.reference is not none) else continue
+    opened = steps.find_where(step => step.matter.reference is not none) else continue
+    quoted = steps[opened]
     again = log.filter(matter => {
       matter.contact.kind is :inbound
         and matter.contact.customer == first.customer
         and matter.reference == quoted.matter.reference
         and matter.contact.at > max(first.at, quoted.matter.contact.at)
     })
+
+    is_by_catch_all = quoted.matter.contact.kind is not :inbound
+      and steps[..opened].all(step => step.matter.topic.quiet == 0s)
+    if opened > answer.step and (quoted.link is :guess or is_by_catch_all) {
+      if not again.is_empty() {
+        expect answer.verdict == if answer.returns > 0 { :came_back } else { :unclear }
+      }
+
+      continue
+    }
 
     expect answer.returns >= Set.of(again.map(matter => matter.contact.id)).size
     if not again.is_empty() { expect answer.verdict is :came_back }
