@@ -636,3 +636,27 @@ test "an unclear answer names its unsure case's call, unless a later one is in d
     expect again().stdout.contains("by amy: unclear, as the call at 2026-{expected} may have been")
   })
 }
+
+// ## Callers who weren't identified
+
+test "strangers who are logged as unknown are refused, even after --as-of" with scenarios {
+  with_sample(() => {
+    write_file("topics", catch_all_topics)
+    write_file("promises", "promise,contact,topic,case,due")
+    write_file(
+      "contacts",
+      """
+        contact,time,customer,agent,kind,topic,case
+        K1,2026-03-02 09:00,C1,amy,inbound,LOST,
+        K2,2026-03-03 09:00,Unknown,amy,inbound,LOST,
+        K3,2026-03-04 09:00,Unknown,ben,inbound,LOST,
+        """,
+    )
+    for as_of in ["2026-04-30 18:00", "2026-03-02 18:00"] {
+      expect again("--as-of '{as_of}'") == refusal(
+        1,
+        "contacts, line 3: customer \"Unknown\" identifies nobody, so leave this call out",
+      )
+    }
+  })
+}
