@@ -45,3 +45,19 @@ test "a wrong row is refused, with its line" {
   expect parse_after_first(row) fails Invalid { line: 3, .. }
   _ = parse_after_first(row) catch e { expect e.message == message }
 }
+
+test "a word is refused as a customer just when it's read as a blank case" (capitals: u8) {
+  word = each("- -- ? 0 n/a na none null tbc unknown 00 --- nan unknown1 c0".words().list())
+  var cell = " "
+  for at, byte in word.bytes {
+    cell.push_char(Char(if ((capitals >> at) & 1) == 1 { byte.upper_ascii() } else { byte }))
+  }
+
+  as_case = parse_after_first("c2,1970-01-02 09:00,dev,amy,inbound,LOAN,{cell}")
+  as_customer = "c2,1970-01-02 09:00,{cell},amy,inbound,LOAN,"
+  if as_case.matters[1].reference is none {
+    expect parse_after_first(as_customer) fails Invalid { line: 3, .. }
+  } else {
+    expect parse_after_first(as_customer).matters[1].contact.customer == cell.trim()
+  }
+}
