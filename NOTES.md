@@ -2,7 +2,6 @@
 
 ## Open questions about the spec
 - **Which case is a problem's, if one call opens two that fit it equally well?** Today it's the first by topic code and then by case, and it isn't shown as a guess. Later calls on that case count against the first answer, and those on the other don't. They could all make it unclear instead.
-- **Do unidentified callers share a customer id, such as `unknown`?** Today every id is one customer, so strangers' calls would count as returns. Such rows could be refused, or each given a customer of its own.
 
 ## Rules that must always hold
 1. A call about an unrelated matter never counts against the earlier agent.
@@ -51,6 +50,6 @@ The owner has also confirmed these, which SPEC.md leaves open:
 - A course lists its promises in the order that they were made, and those on one matter by when they're due and then by id.
 - A broken promise is listed under the agent who made it. The one that was due first is first, and those that were due together are in the order of the courses.
 - Cells are trimmed. Case references, families, kinds and column names ignore ASCII capitals. Other ids and codes are exact.
-- A case of `-`, `--`, `?`, `0`, `n/a`, `na`, `none`, `null`, `tbc` or `unknown` is read as blank.
+- A case of `-`, `--`, `?`, `0`, `n/a`, `na`, `none`, `null`, `tbc` or `unknown` is read as blank, and a customer that's one of those words, in any capitals, is refused.
 - A day is 24 hours, and `quiet_days` is a whole number from 0 to 36,500.
 - The first wrong record stops the run, even if it's after `--as-of`. That includes a repeated row, id or column name, a line with too few or too many cells, an unknown topic or contact, a call whose rows disagree, a promise that's due before it was made, a date with no time, and a local time that a clock change skips or repeats.

@@ -24,6 +24,8 @@ They're UTF-8 CSV with a header. Columns and rows can be in any order, and other
 | contacts | `contact`, `time`, `customer`, `agent`, `kind`, `topic`, `case` | A call has a row for each matter that it covered, all with one `contact` id. `kind` is `inbound`, `outbound`, or `unanswered` if the bank called and got nobody. `case` may be blank. |
 | promises | `promise`, `contact`, `due`, and optionally `topic` and `case` | `contact` is the call in which it was made. If that covered several matters, `topic` and `case` say which. |
 
+Leave out calls whose customer wasn't identified. A `customer` that's blank, or is `-`, `--`, `?`, `0`, `n/a`, `na`, `none`, `null`, `tbc` or `unknown` in any capitals, is refused. Any other shared id counts as one customer.
+
 ## How it decides
 **Threading.** Each customer's matters are taken in the order of time.
 1. A matter that quotes a problem's case joins that problem, however old it is.

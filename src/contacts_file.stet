@@ -7,21 +7,27 @@ import ./topics_file { Topics }
 // `by_contact` has the positions in `matters` of each contact's rows.
 pub data ContactLog { matters: List<Matter> = [], by_contact: Map<Text, List<Size>> = Map() }
 
-// If these were taken as references, they'd tie unrelated matters together.
+// If these were taken as references or customers, they'd tie unrelated matters together.
 const placeholders: List<Text> = [
   "-", "--", "?", "0", "N/A", "NA", "NONE", "NULL", "TBC", "UNKNOWN",
 ]
 
+fn is_placeholder(cell: Str) -> Bool { placeholders.any(word => word.equals_no_case_ascii(cell)) }
+
 // References are typed by hand, so they're compared in capitals.
 pub fn read_reference(row: Row) -> Text? {
-  reference = (try row.optional("case")).upper_ascii()
-  if placeholders.has(reference) { none } else { reference }
+  reference = try row.optional("case")
+  if is_placeholder(reference) { none } else { reference.upper_ascii() }
 }
 
 fn read_contact(row: Row, local: Zone) -> Contact {
   id = row.required("contact")
   at = row.time("time", local)
   customer = row.required("customer")
+  if is_placeholder(customer) {
+    fail row.invalid("customer \"{customer}\" identifies nobody, so leave this call out")
+  }
+
   agent = row.required("agent")
   word = row.required("kind")
   kind = Kind.from_name(word.lower_ascii())
