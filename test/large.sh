@@ -10,9 +10,10 @@ printf 'code,family,quiet_days\nLOST,cards,7\nPOST,cards,7\nLOAN,loans,7\nASK,ge
 # call() adds a row at a number of seconds into January, and promise() is due on the 25th.
 report_on() {
   awk -v count="$1" '
-    function call(id, s, customer, topic, reference) {
-      printf "%s,2026-01-%02d %02d:%02d:%02d,%s,a%d,inbound,%s,%s\n", id, 1 + s / 86400,
-        s / 3600 % 24, s / 60 % 60, s % 60, customer, s % 200, topic, reference > "contacts.csv"
+    function call(id, s, customer, topic, reference, kind) {
+      printf "%s,2026-01-%02d %02d:%02d:%02d,%s,a%d,%s,%s,%s\n", id, 1 + s / 86400,
+        s / 3600 % 24, s / 60 % 60, s % 60, customer, s % 200, kind ? kind : "inbound",
+        topic, reference > "contacts.csv"
     }
     function promise(id) { print "p" id "," id ",2026-01-25 12:00" > "promises.csv" }
     BEGIN {
@@ -56,3 +57,15 @@ expect_text "came back $((n - 1)) times"
 n=$((rows / 100))
 report_on $n 'call("x" i, i, "c", "ASK", ""); promise("x" i)'
 expect_text "$n (0 held, 0 came back, $n dropped, 0 unclear, 0 too early)"
+
+# Two cases with many promises each, and as many unanswered calls that tie between them.
+n=$((rows / 2))
+report_on $n 'call("x" i, i, "c", "LOST", "R" i % 2); promise("x" i)
+  call("y" i, count + i, "c", "LOST", "", "unanswered")'
+expect_text "$n (0 kept, 0 late, $n broken, 0 pending)"
+
+# One customer with many cases that await a callback, and a callback for each that quotes none.
+n=$((rows / 100))
+report_on $n 'call("x" i, i, "c", "LOST", "R" i); promise("x" i)
+  call("y" i, count + i, "c", "LOST", "", "outbound")'
+expect_text "$n ($n kept, 0 late, 0 broken, 0 pending)"
