@@ -1,7 +1,8 @@
 # Notes
 
 ## Open questions about the spec
-- **Which case is a problem's, if one call opens two that fit it equally well?** Today it's the first by topic code and then by case, and it isn't shown as a guess. Later calls on that case count against the first answer, and those on the other don't. They could all make it unclear instead.
+- **May a callback with two matters answer two problems that both matters fit?** Today it does, since a problem stops waiting once the first matter has answered it. So if Amy rings about two card topics and quotes no case, one keeps her promise and the other keeps Ben's, and both answers can hold. Both matters could go to her problem instead, which would leave his promise broken.
+- **Should an unsure case keep out a callback that opens another case?** Today it does, since an unsure case changes no threading. Say that an unanswered call gives Amy's general enquiry an unsure case, and she then rings in time and opens a different one. Her call starts a new problem, and her promise, which is from before the unsure case, drops her answer.
 
 ## Rules that must always hold
 1. A call about an unrelated matter never counts against the earlier agent.
@@ -41,7 +42,6 @@ The owner has also confirmed these, which SPEC.md leaves open:
 - Waiting promises only choose among the problems that have them. So a new case whose matters also point to a problem that awaits nothing is still a guess.
 - A promise waits until it's had a callback, even once it's broken. One that's made at the same instant as a call doesn't settle that call's tie.
 - A problem that the bank's call passes over for its own agent's promise isn't tied, so it gets no new quiet period and isn't left in doubt.
-- Once one of a callback's matters has answered a problem, that no longer awaits a callback. So the call's next matter can answer another problem that it fits.
 - A case comes after a first answer if it's later in the course, even at the same instant. The same order says which calls and promises are from before an unsure case.
 - A promise from before an unsure case drops the answer even if a later one is broken too. The answer is still unclear if the customer has called since the case came.
 - An unsure case that would have failed nothing leaves no doubt by itself, so an answer can hold although the bank's catch-all call gave its problem a case.

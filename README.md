@@ -36,6 +36,8 @@ Leave out calls whose customer wasn't identified. A `customer` that's blank, or 
 
 **A call with several matters** is placed by those that say most. Its matters with a case go before those with none. Within each of the two, a matter that points to one problem goes before a tie, a closer fit before a looser one, and one that fits nothing goes last. So a new case joins an open problem if any of its matters fits it. If they fit different problems, that's a tie.
 
+If one call opens two cases that fit a problem equally well, the first by topic code and then by case is the problem's. That isn't shown as a guess, so spelling then decides which case's calls count against the first answer.
+
 **A topic with 0 quiet days**, such as a catch-all, says nothing about what another call is about. So in step 2, a matter that was logged under one is ignored for the customer's other calls, even while its problem awaits a callback. It still draws the bank's calls, and the related matters of its own call. A call under such a topic can still join a problem through a related topic that has quiet days.
 
 The log can't show whether a general enquiry was chasing something, so it counts as coming back only if it quotes the case.
@@ -88,8 +90,8 @@ The proofs hold for any records. They start once the files have been read, and s
 - Every broken promise is listed once and no other is, oldest first, with the call that made it.
 
 The rest is only tested:
-- **Against a slow model, on generated logs:** which of the problems that it fits a matter joins, that ties are noticed, which call is the first answer, that it's only unclear for a reason and which call is named for it, the exact number of repeat calls, and that a settlement, or a return with no case, is never missed. So is the text of the summary and the three tables, with the counts of problems and promises, the percentages, the order of ties, and the count of answers that a second call would have failed.
-- **On generated logs:** that shuffling the rows and columns of all three files leaves the whole report the same, that a later report changes only pending marks, and that an unrelated call or a general enquiry with no case changes no other problem. Also that respelling the codes and cases doesn't change which problems a call with several matters counts for, if it opens at most one case, and that logging more matters under its case never makes an earlier answer hold.
+- **Against a slow model, on generated logs:** which of the problems that it fits a matter joins, including by the calling agent and by what's due next, that ties are noticed, which call is the first answer, that it's only unclear for a reason and which call is named for it, the exact number of repeat calls, and that a settlement, or a return with no case, is never missed. So is the text of the summary and the three tables, with the counts of problems and promises, the percentages, the order of ties, and the count of answers that a second call would have failed.
+- **On generated logs:** that shuffling the rows and columns of all three files leaves the whole report the same, that a later report changes only pending marks, and that an unrelated call or a general enquiry with no case changes no other problem. Also that respelling the codes and cases doesn't change which problems a call with several matters counts for, if it opens at most one case, and that logging more matters under its case never makes an earlier answer hold. Also that when several agents each promise a callback on a dispute and ring in time, every promise is kept, and that a new case doesn't go to a general enquiry when it fits another problem.
 - **By examples:** what the files may hold and which records are refused, the options, time zones, and the text of the courses.
 
-A million rows take about 3 seconds and up to 0.9 GB of memory. The time grows with the square of the problems that one customer has open at once, and 10,000 take about 3 seconds. So it does with the matters in one call, where 20,000 take about 5.
+A million rows take 2 to 4 seconds and up to 1.1 GB of memory. The time grows with the square of the problems that one customer has open at once, and 10,000 take 2 to 4 seconds. So it does with the matters in one call, where 20,000 take 2 to 5.

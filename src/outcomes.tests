@@ -318,3 +318,26 @@ test "a case that a transfer brings by a guess is unsure, though no time has pas
   ]
   expect judged(matters, as_of: 500) == "settled amy held | settled amy unclear"
 }
+
+// ## Limits that README.md and NOTES.md give
+
+test "of two new cases that fit equally well, a problem takes the first by topic and then by case" {
+  (other, expected) = each((call(1, :card_delivery, "A"), "A"), (call(1, :card_limit, "A"), "B"))
+  problems = threading.thread([call(0, :lost_card), call(1, :card_delivery, "B"), other])
+  expect problems[0].reference == expected
+}
+
+test "a callback's second matter can answer a second waiting problem" {
+  matters = [
+    promising(call(0, :lost_card, "A"), due: 10),
+    promising(call(1, :lost_card, "B", agent: "ben"), due: 10),
+    call(5, :card_delivery, kind: :outbound),
+    call(5, :card_limit, kind: :outbound),
+  ]
+  expect judged(matters, as_of: 500) == "settled amy held | settled ben held"
+}
+
+test "an unsure case keeps out a callback that opens another" {
+  callback = call(6, :general, "B", :outbound)
+  expect judged(enquiry_with_case(:unanswered) + [callback], 500) == "dropped amy dropped | settled"
+}

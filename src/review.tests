@@ -173,7 +173,7 @@ fn Ending.new(edit rng: random.Rng) -> Ending {
   }
 
   // The last call opens no case but c. If it opened two that fitted a problem equally well, their
-  // spelling would have to decide, as NOTES.md says.
+  // spelling would have to decide, as README.md says.
   known = rows[..start].map(row => row.case)
   for edit row in rows[start..] {
     is_new = row.case is not :no_case and not known.has(row.case)
