@@ -1,8 +1,7 @@
 # Notes
 
 ## Open questions about the spec
-- **May a callback with two matters answer two problems that both matters fit?** Today it does, since a problem stops waiting once the first matter has answered it. So if Amy rings about two card topics and quotes no case, one keeps her promise and the other keeps Ben's, and both answers can hold. Both matters could go to her problem instead, which would leave his promise broken.
-- **Should an unsure case keep out a callback that opens another case?** Today it does, since an unsure case changes no threading. Say that an unanswered call gives Amy's general enquiry an unsure case, and she then rings in time and opens a different one. Her call starts a new problem, and her promise, which is from before the unsure case, drops her answer.
+- **Should `% kept` count a promise whose mark rests on a guess?** Today it does, since every promise is scored once its grace has ended, and rule 13 is read as being about first answers. So if Chen's callback could be for Amy's promise or for Ben's, both first answers are unclear and unscored, but one agent is scored with a kept promise and the other with a broken one. Such promises could be left unscored too.
 
 ## Rules that must always hold
 1. A call about an unrelated matter never counts against the earlier agent.
@@ -21,9 +20,11 @@ The owner has also confirmed these, which SPEC.md leaves open:
 11. A first answer that needed a callback isn't a failure. It fails only if the customer has to call again, or is left with a broken promise.
 12. Late becomes broken 24 hours after the promised time, unless `--grace` says otherwise.
 13. When a call fits two open problems equally well, nobody is blamed, and neither agent is credited. So a guess about which problem a callback answered never credits or fails an earlier first answer.
-14. A callback answers one problem, so one that quotes a problem's case keeps no promise in a related problem. If the two are really the same, adding the case to the promising call's row joins them.
+14. Each matter of a callback answers one problem, so one that quotes a problem's case keeps no promise in a related problem. If the two are really the same, adding the case to the promising call's row joins them. A callback with two matters may answer two problems.
 15. Two customers who quote one case, such as joint account holders, don't share a problem.
-16. A first answer is never "came back" or "dropped" only because of an unsure case, which README.md defines. That changes no threading, no problem's status and no promise's mark.
+16. A first answer is never "came back" or "dropped" only because of an unsure case, which README.md defines. That changes no threading, no problem's status and no promise's mark. So an unsure case still keeps out a callback that opens another case, and an earlier promise can then drop the answer.
+17. A period changes no verdict, status or mark, and periods laid end to end count each first answer and promise exactly once.
+18. An agent's own answers are never part of their benchmarks.
 
 ## Other rules that a user would notice
 - A problem that began before the log does is judged from its first call in the log.
@@ -49,6 +50,12 @@ The owner has also confirmed these, which SPEC.md leaves open:
 - Topics are ranked by how many first answers came back, and then by the share.
 - A course lists its promises in the order that they were made, and those on one matter by when they're due and then by id.
 - A broken promise is listed under the agent who made it. The one that was due first is first, and those that were due together are in the order of the courses.
+- A problem began with the first contact in its course, even if that's the bank's call and nobody answered.
+- A promise that was made by `--as-of` is in the period that it's due in, even if it isn't due yet. One that was made later is left out.
+- A period in which an agent only took repeat calls or made callbacks gives them no line in the scorecard.
+- If other agents have scored answers under only some of an answer's topics, its benchmark is the lowest share among those.
+- A topic that a call logged twice in one problem, with and without the case, counts once in a benchmark.
+- `vs others` is rounded once, after the subtraction, and has no sign if it rounds to 0.
 - Cells are trimmed. Case references, families, kinds and column names ignore ASCII capitals. Other ids and codes are exact.
 - A case of `-`, `--`, `?`, `0`, `n/a`, `na`, `none`, `null`, `tbc` or `unknown` is read as blank, and a customer that's one of those words, in any capitals, is refused.
 - A day is 24 hours, and `quiet_days` is a whole number from 0 to 36,500.
