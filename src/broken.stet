@@ -1,6 +1,7 @@
 // Lists the broken promises, for somebody to follow up.
 import ./matters { Contact, Topic }
 import ./outcomes { Outcome }
+import ./periods { Scope }
 import ./promises { Marked }
 
 // `problem` is a position among the outcomes.
@@ -16,11 +17,11 @@ spec fn is_true_to(entry: Broken, judged: [Outcome]) -> Bool {
 }
 
 // The one that was due first is first. Those that were due together stay in the outcomes' order.
-pub fn list(judged: [Outcome]) -> List<Broken> {
-  // Every broken promise is listed once, and no other is.
+pub fn list(judged: [Outcome], scope: Scope) -> List<Broken> {
+  // Every broken promise that's due in the scope is listed once, and no other is.
   claim every marked: Marked {
     result.count(entry => entry.marked == marked)
-      == if marked.mark is :broken {
+      == if marked.mark is :broken and scope.has(marked.promise.due) {
         judged.sum(outcome => outcome.marks.count(each => each == marked))
       } else {
         0
@@ -37,7 +38,7 @@ pub fn list(judged: [Outcome]) -> List<Broken> {
     // The earlier problems' broken promises are all listed.
     invariant every marked: Marked {
       entries.count(entry => entry.marked == marked)
-        == if marked.mark is :broken {
+        == if marked.mark is :broken and scope.has(marked.promise.due) {
           judged[..problem].sum(done => done.marks.count(each => each == marked))
         } else {
           0
@@ -49,7 +50,7 @@ pub fn list(judged: [Outcome]) -> List<Broken> {
     for at, marked in outcome.marks {
       invariant every wanted: Marked {
         entries.count(entry => entry.marked == wanted)
-          == if wanted.mark is :broken {
+          == if wanted.mark is :broken and scope.has(wanted.promise.due) {
             judged[..problem].sum(done => done.marks.count(each => each == wanted))
               + outcome.marks[..at].count(each => each == wanted)
           } else {
@@ -57,7 +58,7 @@ pub fn list(judged: [Outcome]) -> List<Broken> {
           }
       }
 
-      if marked.mark is not :broken { continue }
+      if marked.mark is not :broken or not scope.has_promise(marked) { continue }
       matter = outcome.problem.steps[marked.step].matter
       entries.push(Broken { problem, marked, made_in: matter.contact, topic: matter.topic })
     }

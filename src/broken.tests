@@ -10,7 +10,7 @@ test "only broken promises are listed, oldest first, each under the agent who ma
     call(11, :lost_card, kind: :outbound),
     promising(call(90, :general), due: 95),
   ]
-  entries = list(Review(log, as_of: hour(100)).outcomes)
+  entries = list(Review(log, as_of: hour(100)).outcomes, :whole_log)
   expect entries.map(entry => "{entry.made_in.agent} {entry.topic.code} {entry.problem}")
     == ["chen mortgage 1", "ben dispute 0"]
 }

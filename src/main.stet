@@ -2,9 +2,11 @@
 import cli
 import io
 import system
+import time { Date }
 import tzdata
 import zone { Zone }
 import ./contacts_file
+import ./periods { Period, Scope }
 import ./promises_file
 import ./report
 import ./review { Review }
@@ -21,12 +23,16 @@ data Options {
   topics: cli.File,    // CSV with code, family, quiet_days and perhaps name
   promises: cli.File,  // CSV with promise, contact, due and perhaps topic and case
   as_of: Text,         // the time up to which the log is complete, such as "2026-03-31 18:00"
+  from: Text?,         // the first day of a period to report on and score, such as 2026-03-01
+  to: Text?,           // the last day of that period
   zone: Text = "UTC",  // the zone of the report, and of times that have no offset
   grace: Grace = 24h,  // how long after it's due a callback is late and not broken
   brief: Bool,         // leave out each problem's course
 }
 
-Options is cli.Cli { as_of as "--as-of TIME" }
+Options is cli.Cli {
+  as_of as "--as-of TIME", from as "--from DATE", to as "--to DATE"
+}
 
 type Failure = bad_record(Text) | bad_option(Text) | read_failed(Text) | write_failed(Text)
 
@@ -46,16 +52,33 @@ fn read_as_of(text: Str, local: Zone) -> Moment {
   as_of
 }
 
+fn read_date(option: Str, text: Str) -> Date {
+  Date.parse(text) else fail Failure.bad_option("{option} isn't a real date such as 2026-03-01")
+}
+
+fn read_scope(options: Options, local: Zone, as_of: Moment) -> Scope {
+  if options.from is none and options.to is none { return :whole_log }
+
+  first = options.from else fail Failure.bad_option("--to needs --from")
+  last = options.to else fail Failure.bad_option("--from needs --to")
+  (from, to) = (read_date("--from", first), read_date("--to", last))
+  if from > to { fail Failure.bad_option("--from is after --to") }
+  if from > local.to_local(as_of).date { fail Failure.bad_option("--from is after --as-of's date") }
+
+  :period(Period { from, to, local })
+}
+
 fn run(options: Options) {
   local = tzdata.load(options.zone)
     else fail Failure.bad_option("--zone isn't a name such as Europe/London")
   as_of = read_as_of(options.as_of, local)
+  scope = read_scope(options, local, as_of)
 
   topics = load(options.topics, topics_file.parse)
   var log = load(options.contacts, text => contacts_file.parse(text, topics, local))
   load(options.promises, text => promises_file.attach(text, edit log, local, options.grace))
 
-  output = report.write(Review(take log.matters, as_of), local, options.brief)
+  output = report.write(Review(take log.matters, as_of), local, options.brief, scope)
   io.with_stdout(add => add(output)) catch e {
     fail Failure.write_failed("the report is incomplete: {e}")
   }

@@ -660,3 +660,46 @@ test "strangers who are logged as unknown are refused, even after --as-of" with 
     }
   })
 }
+
+// ## Periods
+
+test "a wrong period is refused, naming the option" with scenarios {
+  (period, message) = each(
+    ("--from 2026-03-01", "--from needs --to"),
+    ("--to 2026-03-31", "--to needs --from"),
+    ("--from 2026-03-02 --to 2026-03-01", "--from is after --to"),
+    ("--from 2026-03-11 --to 2026-03-31", "--from is after --as-of's date"),
+  )
+  with_sample(() => {
+    expect again("--as-of '2026-03-10 12:00' {period}") == refusal(2, message)
+  })
+}
+
+test "a period's ends have to be real dates, in one form" with scenarios {
+  date = each("", "2026-02-29", "2026-3-1", "20260301", "01/03/2026", "2026-03-01 00:00")
+  (option, other) = each(("--from", "--to 2026-03-31"), ("--to", "--from 2026-01-01"))
+  with_sample(() => {
+    expect again("--as-of '2026-03-10 12:00' {option} '{date}' {other}")
+      == refusal(2, "{option} isn't a real date such as 2026-03-01")
+  })
+}
+
+test "--from is compared with --as-of's date in --zone" with scenarios {
+  options = "--as-of 2026-03-31T23:00Z --from 2026-04-01 --to 2026-04-01"
+  with_sample(() => {
+    expect again(options) == refusal(2, "--from is after --as-of's date")
+    expect again("{options} --zone Europe/London").exit_code == 0
+  })
+}
+
+test "a period's problems keep their numbers and their whole courses" with scenarios {
+  (_, some(courses)) = sample_report.utf8_lossy().cut_text("course\n---------------------\n")
+    else panic("the sample has courses")
+  all = courses.split_text("\n\n").list()
+  with_sample(() => {
+    // Two promises are due that day, and no problem begins.
+    result =
+      again("--as-of '2026-03-31 18:00' --zone Europe/London --from 2026-03-06 --to 2026-03-06")
+    expect result.stdout.ends_with("course\n---------------------\n{all[4]}\n\n{all[5]}\n")
+  })
+}

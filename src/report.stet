@@ -4,13 +4,14 @@ import unicode
 import zone { Zone }
 import ./broken
 import ./outcomes { Outcome, Status, Verdict }
+import ./periods { Scope }
 import ./problems { Link }
 import ./promises { Mark, Marked }
 import ./review { Review }
 import ./tallies { Entry }
 import ./times
 
-type Page { local: Zone, text: Text = "" }
+type Page { local: Zone, scope: Scope, text: Text = "" }
 
 // The files' cells could hold anything, so control characters are replaced.
 fn Page.line(edit self, line: Str = "") { @text.add("{printf.replace_control_chars(line)}\n") }
@@ -92,15 +93,20 @@ fn Page.course(edit self, number: Int, outcome: Outcome) {
 
 fn Page.courses(edit self, review: Review) {
   @heading("Each problem's course")
-  if review.outcomes.is_empty() { @line("None.") }
+  var is_empty = true
   for at, outcome in review.outcomes {
-    if at > 0 { @line() }
+    if not @scope.has_problem(outcome) { continue }
+    if not is_empty { @line() }
     @course(at + 1, outcome)
+    is_empty = false
   }
+
+  if is_empty { @line("None.") }
 }
 
 fn Page.title(edit self, review: Review) {
   @line("Calling about it again, as of {@local.format("%F %H:%M %Z", review.as_of)}")
+  if @scope is :period(period) { @line("Period: {period.from} to {period.to}") }
   if review.later_matters > 0 {
     matters = review.later_matters.with_noun("matter", "matters")
     promised = review.later_promises.with_noun("promise", "promises")
@@ -116,11 +122,18 @@ fn breakdown(parts: [(Int, Str)]) -> Text {
 
 fn Page.summary(edit self, review: Review) {
   judged = review.outcomes
-  total = tallies.total(judged)
-  statuses = Status.all.map(status => (judged.count(each => each.status == status), status.name))
+  total = tallies.total(judged, @scope)
+  statuses = Status.all.map(status => {
+    (judged.count(each => each.status == status and @scope.has_problem(each)), status.name)
+  })
+
   verdicts = Verdict.all.map(verdict => (total.with_verdict(verdict), verdict.description))
   marks = Mark.all.map(mark => {
-    (judged.sum(outcome => outcome.marks.count(marked => marked.mark == mark)), mark.name)
+    count = judged.sum(outcome => {
+      outcome.marks.count(marked => marked.mark == mark and @scope.has_promise(marked))
+    })
+
+    (count, mark.name)
   })
 
   @line()
@@ -133,7 +146,7 @@ fn Page.summary(edit self, review: Review) {
   @line("Problems:       {breakdown(statuses)}")
   @line("Promises:       {breakdown(marks)}")
   @line("First answers:  {breakdown(verdicts)}")
-  spared = tallies.held_despite_other_calls(judged)
+  spared = tallies.held_despite_other_calls(judged, @scope)
   @line("Counting any second call as a failure would have failed {spared} of those that held.")
 }
 
@@ -160,7 +173,7 @@ fn Page.tallies(edit self, title: Str, subject: Str, entries: [Entry]) {
 
 // Each names the agent who made it, and its problem's number in the report.
 fn Page.broken_promises(edit self, review: Review) {
-  entries = broken.list(review.outcomes)
+  entries = broken.list(review.outcomes, @scope)
   @heading("Broken promises")
   if entries.is_empty() { return @line("None.") }
 
@@ -181,12 +194,12 @@ fn Page.broken_promises(edit self, review: Review) {
   @columns(rows)
 }
 
-pub fn write(review: Review, local: Zone, is_brief: Bool) -> Text {
-  var page = Page { local }
+pub fn write(review: Review, local: Zone, is_brief: Bool, scope: Scope = :whole_log) -> Text {
+  var page = Page { local, scope }
   page.title(review)
   page.summary(review)
-  page.tallies("Topics that bring people back", "topic", tallies.by_topic(review.outcomes))
-  page.tallies("First answers by agent", "agent", tallies.by_agent(review.outcomes))
+  page.tallies("Topics that bring people back", "topic", tallies.by_topic(review.outcomes, scope))
+  page.tallies("First answers by agent", "agent", tallies.by_agent(review.outcomes, scope))
   page.broken_promises(review)
   if not is_brief { page.courses(review) }
   page.text

@@ -1,15 +1,20 @@
 // Works out the summary and the tables from the slow model, and compares them with the report's
 // text.
 import random
+import time
 import ./logs { Gap, Row, agent_names, busy_rows, end_of, log_of }
 import ./matters { Matter }
 import ./model { Answer, Thread }
+import ./periods { Period }
 import ./samples { Subject, hour }
 
-// The model's problems are in the order of the report, and `log` stops at `as_of`.
-data Expected { log: List<Matter>, threads: List<Thread>, as_of: Moment }
+// A period in UTC, as days from the start of 1970.
+data Days { first: Int, last: Int }
 
-fn Expected.new(whole_log: [Matter], as_of: Moment) -> Expected {
+// The model's problems are in the order of the report, and `log` stops at `as_of`.
+data Expected { log: List<Matter>, threads: List<Thread>, as_of: Moment, days: Days? }
+
+fn Expected.new(whole_log: [Matter], as_of: Moment, days: Days?) -> Expected {
   log = whole_log.filter(matter => matter.contact.at <= as_of)
   threads = model.threads_of(log).sorted_by(thread => {
     m = thread.matters[0]
@@ -24,7 +29,21 @@ fn Expected.new(whole_log: [Matter], as_of: Moment) -> Expected {
     )
   })
 
-  Expected { log, threads, as_of }
+  Expected { log, threads, as_of, days }
+}
+
+fn Expected.covers(self, at: Moment) -> Bool {
+  days = @days else return true
+  hour(24 * days.first) <= at < hour(24 * (days.last + 1))
+}
+
+fn Expected.answer(self, thread: Thread) -> Answer? {
+  answer = try thread.answer(@as_of)
+  if @covers(answer.first.contact.at) { answer } else { none }
+}
+
+fn Expected.marks(self, thread: Thread) -> List<model.Mark> {
+  thread.marks(@as_of).filter(mark => @covers(mark.promise.due))
 }
 
 fn shown(at: Moment) -> Text { "{at}".first_bytes(16).replace("T", " ") }
@@ -35,7 +54,7 @@ fn counted(names: [Text], kinds: Str) -> Text {
 }
 
 fn Expected.is_spared(self, thread: Thread) -> Bool {
-  answer = thread.answer(@as_of) else return false
+  answer = @answer(thread) else return false
   answer.verdict == "held" and @log.any(other => {
     other.contact.kind is :inbound
       and other.contact.customer == answer.first.contact.customer
@@ -44,9 +63,13 @@ fn Expected.is_spared(self, thread: Thread) -> Bool {
 }
 
 fn Expected.summary(self) -> List<Text> {
-  statuses = @threads.map(thread => thread.status(@as_of))
-  marks = @threads.flat_map(thread => thread.marks(@as_of)).map(mark => mark.name)
-  verdicts = @threads.filter_map(thread => thread.answer(@as_of)).map(answer => answer.verdict)
+  covered = @threads.filter(thread => {
+    @answer(thread) is not none or @marks(thread).size > 0 or @covers(thread.matters[0].contact.at)
+  })
+
+  statuses = covered.map(thread => thread.status(@as_of))
+  marks = @threads.flat_map(thread => @marks(thread)).map(mark => mark.name)
+  verdicts = @threads.filter_map(thread => @answer(thread)).map(answer => answer.verdict)
   spared = @threads.count(thread => @is_spared(thread))
 
   var lines = List<Text>()
@@ -86,7 +109,7 @@ fn Expected.topics(self) -> List<Text> {
   lines = Subject.all.map(subject => Line {
     label: "{subject} ({subject})",
     answers: @threads.filter_map(thread => {
-      answer = try thread.answer(@as_of)
+      answer = try @answer(thread)
       is_covered =
         thread.matters.any(m => m.contact == answer.first.contact and m.topic.code == subject.name)
       if is_covered { answer } else { none }
@@ -106,7 +129,7 @@ fn Expected.topics(self) -> List<Text> {
 }
 
 fn Expected.agents(self) -> List<Text> {
-  answers = @threads.filter_map(thread => thread.answer(@as_of))
+  answers = @threads.filter_map(thread => @answer(thread))
   rows = agent_names
     .map(label => Line {
       label,
@@ -120,7 +143,7 @@ fn Expected.agents(self) -> List<Text> {
 fn Expected.broken_promises(self) -> List<Text> {
   var rows = List<(Moment, Text)>()
   for at, thread in @threads {
-    for mark in thread.marks(@as_of).filter(each => each.name == "broken") {
+    for mark in @marks(thread).filter(each => each.name == "broken") {
       (contact, due) = (mark.made.contact, mark.promise.due)
       callback = thread.matters
         .first_where(m => m.contact.kind is :outbound and m.contact.at > contact.at)
@@ -134,9 +157,19 @@ fn Expected.broken_promises(self) -> List<Text> {
   table_of("Broken promises", header, rows.sorted_by(row => row.0).map(row => row.1))
 }
 
-fn expect_brief_report(rows: [Row], as_of: Moment) {
+fn date_of(day: Int) -> time.Date { time.date(hour(24 * day)) }
+
+fn scope_of(days: Days?) -> Scope {
+  Days { first, last } = days else return :whole_log
+  :period(Period { from: date_of(first), to: date_of(last), local: Zone.new_utc() })
+}
+
+fn expect_brief_report(rows: [Row], as_of: Moment, days: Days? = none) {
   log = log_of(rows)
+  expected = Expected(log, as_of, days)
   var top: List<Text> = ["Calling about it again, as of {shown(as_of)} UTC"]
+  if days is some(Days { first, last }) { top.push("Period: {date_of(first)} to {date_of(last)}") }
+
   later = log.filter(matter => matter.contact.at > as_of)
   if later.size > 0 {
     promised = later.flat_map(matter => matter.promises).size.with_noun("promise", "promises")
@@ -145,8 +178,7 @@ fn expect_brief_report(rows: [Row], as_of: Moment) {
     )
   }
 
-  expected = Expected(log, as_of)
-  text = write(Review(log, as_of), Zone.new_utc(), is_brief: true)
+  text = write(Review(log, as_of), Zone.new_utc(), is_brief: true, scope: scope_of(days))
   expect text.lines().filter(line => not line.is_blank()).map(line => line.words().list().join(" "))
     == top + expected.summary() + expected.topics() + expected.agents() + expected.broken_promises()
 }
@@ -159,4 +191,16 @@ test "they agree on long, busy logs, also from partway through" {
   var rng = random.new(each(0..300))
   rows = busy_rows(edit rng, Subject.all)
   expect_brief_report(rows, as_of: hour(10 * rng.below(100)))
+}
+
+test "they agree for a period" (rows: List<Row>, wait: Gap, first: Gap, length: Gap) {
+  expect_brief_report(rows, end_of(log_of(rows), wait), Days { first, last: first + length })
+}
+
+test "they agree for a period of a long, busy log, from during it to long after it" {
+  var rng = random.new(each(0..500))
+  rows = busy_rows(edit rng, Subject.all)
+  first = rng.below(15)
+  days = Days { first, last: first + rng.below(15) }
+  expect_brief_report(rows, hour(10 * ((24 * first).ceil_div(10) + rng.below(70))), days)
 }

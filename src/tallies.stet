@@ -1,6 +1,7 @@
 // Adds up the verdicts on first answers: in all, by topic and by agent.
 import ./matters { Topic }
 import ./outcomes { FirstAnswer, Outcome, Verdict }
+import ./periods { Scope }
 
 pub type Tally {
   pub readonly answers: Int = 0,
@@ -41,11 +42,11 @@ spec fn is_tally_of(tally: Tally, judged: [Outcome]) -> Bool {
     }
 }
 
-pub fn total(judged: [Outcome]) -> Tally {
-  claim is_tally_of(result, judged)
+pub fn total(judged: [Outcome], scope: Scope) -> Tally {
+  claim is_tally_of(result, judged.filter(outcome => periods.has_answer(scope, outcome)))
 
   var tally = Tally {}
-  for outcome in judged { tally.add(outcome.first_answer else continue) }
+  for outcome in judged { tally.add(scope.answer_of(outcome) else continue) }
 
   tally
 }
@@ -54,7 +55,7 @@ fn label_of(topic: Topic) -> Text { "{topic.name} ({topic.code})" }
 
 // Says that the problem's first answer was given by this agent, or that its call covered this
 // topic.
-spec fn is_under(outcome: Outcome, grouping: Grouping, label: Text) -> Bool {
+spec fn has_label(outcome: Outcome, grouping: Grouping, label: Text) -> Bool {
   answer = outcome.first_answer else return false
   first = outcome.problem.steps.get(answer.step)?.matter.contact else return false
   match grouping {
@@ -65,23 +66,30 @@ spec fn is_under(outcome: Outcome, grouping: Grouping, label: Text) -> Bool {
   }
 }
 
+spec fn is_under(outcome: Outcome, scope: Scope, grouping: Grouping, label: Text) -> Bool {
+  periods.has_answer(scope, outcome) and has_label(outcome, grouping, label)
+}
+
 // Says that each line of a table adds up the first answers under its label, and that every label
 // that has any has one line.
-spec fn is_table_of(entries: [Entry], judged: [Outcome], grouping: Grouping) -> Bool {
+spec fn is_table_of(entries: [Entry], judged: [Outcome], scope: Scope, grouping: Grouping) -> Bool {
   every entry in entries {
-    is_tally_of(entry.tally, judged.filter(outcome => is_under(outcome, grouping, entry.label)))
+    is_tally_of(
+      entry.tally,
+      judged.filter(outcome => is_under(outcome, scope, grouping, entry.label)),
+    )
   }
     and entries.all_distinct(entry => entry.label)
     and every label: Text {
       entries.any(entry => entry.label == label)
-        == judged.any(outcome => is_under(outcome, grouping, label))
+        == judged.any(outcome => is_under(outcome, scope, grouping, label))
     }
 }
 
 fn labels_of(outcome: Outcome, answer: FirstAnswer, grouping: Grouping) -> Set<Text> {
   proved require outcome.first_answer == answer
 
-  claim every label: Text { result.has(label) == is_under(outcome, grouping, label) }
+  claim every label: Text { result.has(label) == has_label(outcome, grouping, label) }
 
   steps = outcome.problem.steps
   first = steps[answer.step].matter.contact
@@ -121,31 +129,31 @@ fn add_under(edit tallies: Map<Text, Tally>, labels: Set<Text>, answer: FirstAns
 }
 
 // Counts each first answer under every label that it has.
-fn tally_by(judged: [Outcome], grouping: Grouping) -> List<Entry> {
-  claim is_table_of(result, judged, grouping)
+fn tally_by(judged: [Outcome], scope: Scope, grouping: Grouping) -> List<Entry> {
+  claim is_table_of(result, judged, scope, grouping)
 
   var tallies = Map<Text, Tally>()
   for done, outcome in judged {
     invariant every label: Text {
-      tallies.has(label) == judged[..done].any(each => is_under(each, grouping, label))
+      tallies.has(label) == judged[..done].any(each => is_under(each, scope, grouping, label))
     }
 
     invariant every label: Text {
       is_tally_of(
         tally_under(tallies, label),
-        judged[..done].filter(each => is_under(each, grouping, label)),
+        judged[..done].filter(each => is_under(each, scope, grouping, label)),
       )
     }
 
     prove every label: Text {
       identical(
-        judged[..done + 1].filter(each => is_under(each, grouping, label)),
-        judged[..done].filter(each => is_under(each, grouping, label))
-          + if is_under(outcome, grouping, label) { [outcome] } else { [] },
+        judged[..done + 1].filter(each => is_under(each, scope, grouping, label)),
+        judged[..done].filter(each => is_under(each, scope, grouping, label))
+          + if is_under(outcome, scope, grouping, label) { [outcome] } else { [] },
       )
     }
 
-    answer = outcome.first_answer else continue
+    answer = scope.answer_of(outcome) else continue
     add_under(edit tallies, labels_of(outcome, answer, grouping), answer)
   }
 
@@ -153,13 +161,13 @@ fn tally_by(judged: [Outcome], grouping: Grouping) -> List<Entry> {
 }
 
 // The topic that brought people back most often is first. A tie goes to the higher share.
-pub fn by_topic(judged: [Outcome]) -> List<Entry> {
-  claim is_table_of(result, judged, :topic)
+pub fn by_topic(judged: [Outcome], scope: Scope) -> List<Entry> {
+  claim is_table_of(result, judged, scope, :topic)
   claim every lower in 1..result.size {
     result[lower - 1].tally.with_verdict(:came_back) >= result[lower].tally.with_verdict(:came_back)
   }
 
-  tally_by(judged, :topic).sorted_by(
+  tally_by(judged, scope, :topic).sorted_by(
     entry => (
       -entry.tally.with_verdict(:came_back),
       entry.tally.answers,
@@ -169,15 +177,16 @@ pub fn by_topic(judged: [Outcome]) -> List<Entry> {
   )
 }
 
-pub fn by_agent(judged: [Outcome]) -> List<Entry> {
-  claim is_table_of(result, judged, :agent)
+pub fn by_agent(judged: [Outcome], scope: Scope) -> List<Entry> {
+  claim is_table_of(result, judged, scope, :agent)
 
-  tally_by(judged, :agent).sorted_by(entry => entry.label[..])
+  tally_by(judged, scope, :agent).sorted_by(entry => entry.label[..])
 }
 
 // Counts the first answers that held although the customer called during the quiet period, about
-// something else. A count of second calls would have failed them.
-pub fn held_despite_other_calls(judged: [Outcome]) -> Int {
+// something else. A count of second calls would have failed them. The other call needn't be in
+// scope.
+pub fn held_despite_other_calls(judged: [Outcome], scope: Scope) -> Int {
   var calls = Map<Text, List<Moment>>()
   for outcome in judged {
     for step in outcome.problem.steps {
@@ -189,7 +198,7 @@ pub fn held_despite_other_calls(judged: [Outcome]) -> Int {
   for _, edit moments in calls { moments.sort() }
 
   judged.count(outcome => {
-    answer = outcome.first_answer else return false
+    answer = scope.answer_of(outcome) else return false
     first = outcome.problem.steps[answer.step].matter.contact
     moments = calls.get(first.customer) else panic("a first answer is a call")
     next = moments.get(moments.partition_point(at => at <= first.at))

@@ -22,16 +22,16 @@ test "topics are ranked by how many came back, and then by the share" {
     call(5, :lost_card),
     call(6, :card_delivery),
   ])
-  expect shown(by_topic(judged))
+  expect shown(by_topic(judged, :whole_log))
     == ["mortgage (mortgage) 2/3", "lost_card (lost_card) 1/1", "dispute (dispute) 1/2"]
-  expect total(judged).answers == 6 and total(judged).returns == 5
+  expect total(judged, :whole_log).answers == 6 and total(judged, :whole_log).returns == 5
 }
 
 test "a first call with two topics of one problem counts under both, but once for its agent" {
   judged = judge([call(0, :lost_card), call(0, :card_delivery), call(1, :lost_card, agent: "ben")])
-  expect shown(by_topic(judged))
+  expect shown(by_topic(judged, :whole_log))
     == ["card_delivery (card_delivery) 1/1", "lost_card (lost_card) 1/1"]
-  expect shown(by_agent(judged)) == ["amy 1/1"]
+  expect shown(by_agent(judged, :whole_log)) == ["amy 1/1"]
 }
 
 test "only the same customer's other call, in the quiet period, would have failed a held answer" {
@@ -43,5 +43,5 @@ test "only the same customer's other call, in the quiet period, would have faile
     (call(5, :dispute, kind: :outbound), 0),
     (call(5, :dispute, customer: "dev"), 0),
   )
-  expect held_despite_other_calls(judge([call(0, :mortgage), other])) == expected
+  expect held_despite_other_calls(judge([call(0, :mortgage), other]), :whole_log) == expected
 }
