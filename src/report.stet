@@ -8,6 +8,7 @@ import ./periods { Scope }
 import ./problems { Link }
 import ./promises { Mark, Marked }
 import ./review { Review }
+import ./scoring
 import ./tallies { Entry }
 import ./times
 
@@ -106,7 +107,11 @@ fn Page.courses(edit self, review: Review) {
 
 fn Page.title(edit self, review: Review) {
   @line("Calling about it again, as of {@local.format("%F %H:%M %Z", review.as_of)}")
-  if @scope is :period(period) { @line("Period: {period.from} to {period.to}") }
+  if @scope is :period(period) {
+    caveat = if scoring.is_provisional(review, @scope) { ", provisional" } else { "" }
+    @line("Period: {period.from} to {period.to}{caveat}")
+  }
+
   if review.later_matters > 0 {
     matters = review.later_matters.with_noun("matter", "matters")
     promised = review.later_promises.with_noun("promise", "promises")

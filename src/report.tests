@@ -140,6 +140,30 @@ fn Expected.agents(self) -> List<Text> {
   table_of("First answers by agent", "agent {tally_columns}", rows)
 }
 
+// One of the period's first answers, with the codes of its call's topics in its problem.
+data Given { agent: Text, codes: List<Text>, verdict: Text, is_scored: Bool }
+
+fn Expected.given(self) -> List<Given> {
+  @threads.filter_map(thread => {
+    Answer { first, verdict, .. } = try @answer(thread)
+    topics = thread.matters.filter(m => m.contact == first.contact).map(m => m.topic)
+    longest = topics.map(topic => topic.quiet).max() else panic("a call has a topic")
+    is_decided = verdict == "held" or verdict == "came_back" or verdict == "dropped"
+    Given {
+      agent: first.contact.agent,
+      codes: topics.map(topic => topic.code),
+      verdict,
+      is_scored: is_decided and @as_of - first.contact.at >= longest,
+    }
+  })
+}
+
+fn Expected.is_provisional(self) -> Bool {
+  @covers(@as_of)
+    or @given().any(answer => not answer.is_scored and answer.verdict != "unclear")
+    or @threads.flat_map(thread => @marks(thread)).any(mark => mark.promise.grace_ends > @as_of)
+}
+
 fn Expected.broken_promises(self) -> List<Text> {
   var rows = List<(Moment, Text)>()
   for at, thread in @threads {
@@ -168,7 +192,10 @@ fn expect_brief_report(rows: [Row], as_of: Moment, days: Days? = none) {
   log = log_of(rows)
   expected = Expected(log, as_of, days)
   var top: List<Text> = ["Calling about it again, as of {shown(as_of)} UTC"]
-  if days is some(Days { first, last }) { top.push("Period: {date_of(first)} to {date_of(last)}") }
+  if days is some(Days { first, last }) {
+    ending = if expected.is_provisional() { ", provisional" } else { "" }
+    top.push("Period: {date_of(first)} to {date_of(last)}{ending}")
+  }
 
   later = log.filter(matter => matter.contact.at > as_of)
   if later.size > 0 {
