@@ -112,9 +112,10 @@ test "wrong options and missing files" with scenarios {
 }
 
 test "a cell can't control the terminal or forge a line" with scenarios {
+  period = each("", "--from 2026-03-01 --to 2026-03-31")
   with_sample(() => {
     add_row("contacts", "K99,2026-03-02 09:10,\"C\nforged\",\u{1b}[2J,inbound,APP,")
-    result = again()
+    result = again("--as-of '2026-03-31 18:00' --zone Europe/London {period}")
     expect result.exit_code == 0
     expect not result.stdout.contains("\u{1b}") and not result.stdout.contains("\nforged")
   })

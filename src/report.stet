@@ -2,12 +2,14 @@
 import printf
 import unicode
 import zone { Zone }
+import ./benchmarks { Share }
 import ./broken
 import ./outcomes { Outcome, Status, Verdict }
 import ./periods { Scope }
 import ./problems { Link }
 import ./promises { Mark, Marked }
 import ./review { Review }
+import ./scorecard
 import ./scoring
 import ./tallies { Entry }
 import ./times
@@ -25,6 +27,11 @@ fn Page.heading(edit self, title: Str) {
 
 fn Page.columns(edit self, rows: [List<Text>], alignments: [unicode.Align] = [], indent: Str = "") {
   for line in unicode.format_table(rows, alignments).lines() { @text.add("{indent}{line}\n") }
+}
+
+// Each row is a label and then its figures.
+fn Page.figures(edit self, rows: [List<Text>]) {
+  @columns(rows, List.filled_by(rows[0].size, at => if at == 0 { :left } else { :right }))
 }
 
 fn Page.time(self, at: Moment) -> Text { times.show(at, @local) }
@@ -173,7 +180,39 @@ fn Page.tallies(edit self, title: Str, subject: Str, entries: [Entry]) {
     rows.push(row + ["{percent}%", "{tally.returns}"])
   }
 
-  @columns(rows, List.filled_by(header.size, at => if at == 0 { :left } else { :right }))
+  @figures(rows)
+}
+
+fn show_percent(share: Share) -> Text {
+  percent = share.successes.mul_div(100, share.total, :half_up) else return "-"
+  "{percent}%"
+}
+
+fn show_difference(difference: Int?) -> Text {
+  points = difference else return "-"
+  if points > 0 { "+{points}" } else { "{points}" }
+}
+
+fn Page.scorecard(edit self, lines: [scorecard.Line]) {
+  @heading("Scorecard")
+  if lines.is_empty() { return @line("None.") }
+
+  var rows: List<List<Text>> = [
+    ["agent", "answers scored", "% held", "compared", "vs others", "promises scored", "% kept"],
+  ]
+  for line in lines {
+    rows.push([
+      line.agent,
+      "{line.answers.scored.total}",
+      show_percent(line.answers.scored),
+      "{line.answers.compared.total}",
+      show_difference(line.answers.versus_others()),
+      "{line.promises.total}",
+      show_percent(line.promises),
+    ])
+  }
+
+  @figures(rows)
 }
 
 // Each names the agent who made it, and its problem's number in the report.
@@ -205,6 +244,7 @@ pub fn write(review: Review, local: Zone, is_brief: Bool, scope: Scope = :whole_
   page.summary(review)
   page.tallies("Topics that bring people back", "topic", tallies.by_topic(review.outcomes, scope))
   page.tallies("First answers by agent", "agent", tallies.by_agent(review.outcomes, scope))
+  if scope is :period(_) { page.scorecard(scorecard.lines(review, scope)) }
   page.broken_promises(review)
   if not is_brief { page.courses(review) }
   page.text

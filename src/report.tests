@@ -164,6 +164,55 @@ fn Expected.is_provisional(self) -> Bool {
     or @threads.flat_map(thread => @marks(thread)).any(mark => mark.promise.grace_ends > @as_of)
 }
 
+fn rounded(part: Int, whole: Int) -> Int { part.sign() * ((2 * part.abs() + whole) / (2 * whole)) }
+
+fn benchmark_of(answer: Given, scored: [Given]) -> Int? {
+  shares = answer.codes.filter_map(code => {
+    others = scored.filter(other => other.agent != answer.agent and other.codes.has(code))
+    if others.is_empty() { return none }
+    rounded(10_000 * others.count(other => other.verdict == "held"), others.size)
+  })
+
+  shares.min()
+}
+
+// Returns how many results there are, and the share of them that are `good`.
+fn rate(results: [Text], good: Str) -> Text {
+  if results.is_empty() { return "0 -" }
+  "{results.size} {rounded(100 * results.count(each => each == good), results.size)}%"
+}
+
+fn comparison(own: [Given], scored: [Given]) -> Text {
+  gains = own.filter_map(answer => {
+    benchmark = try benchmark_of(answer, scored)
+    if answer.verdict == "held" { 10_000 - benchmark } else { -benchmark }
+  })
+
+  if gains.is_empty() { return "0 -" }
+  points = rounded(gains.sum(), 100 * gains.size)
+  "{gains.size} {["-", "", "+"][points.sign() + 1]}{points.abs()}"
+}
+
+fn Expected.scorecard(self) -> List<Text> {
+  if @days is none { return [] }
+
+  given = @given()
+  scored = given.filter(answer => answer.is_scored)
+  marks = @threads.flat_map(thread => @marks(thread))
+  rows = agent_names.filter_map(agent => {
+    made = marks.filter(mark => mark.made.contact.agent == agent)
+    if made.is_empty() and given.all(answer => answer.agent != agent) { return none }
+
+    own = scored.filter(answer => answer.agent == agent)
+    held = rate(own.map(answer => answer.verdict), "held")
+    ended = made.filter(mark => mark.promise.grace_ends <= @as_of)
+    "{agent} {held} {comparison(own, scored)} {rate(ended.map(mark => mark.name), "kept")}"
+  })
+
+  header = "agent answers scored % held compared vs others promises scored % kept"
+  table_of("Scorecard", header, rows)
+}
+
 fn Expected.broken_promises(self) -> List<Text> {
   var rows = List<(Moment, Text)>()
   for at, thread in @threads {
@@ -207,7 +256,12 @@ fn expect_brief_report(rows: [Row], as_of: Moment, days: Days? = none) {
 
   text = write(Review(log, as_of), Zone.new_utc(), is_brief: true, scope: scope_of(days))
   expect text.lines().filter(line => not line.is_blank()).map(line => line.words().list().join(" "))
-    == top + expected.summary() + expected.topics() + expected.agents() + expected.broken_promises()
+    == top
+      + expected.summary()
+      + expected.topics()
+      + expected.agents()
+      + expected.scorecard()
+      + expected.broken_promises()
 }
 
 test "the summary and the tables agree with the slow model" (rows: List<Row>, wait: Gap) {
