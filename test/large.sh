@@ -8,6 +8,7 @@ printf 'code,family,quiet_days\nLOST,cards,7\nPOST,cards,7\nLOAN,loans,7\nASK,ge
 
 # Writes a log by running the given awk statements for each i below the count, and reports on it.
 # call() adds a row at a number of seconds into January, and promise() is due on the 25th.
+# A third argument gives more options.
 report_on() {
   awk -v count="$1" '
     function call(id, s, customer, topic, reference, kind) {
@@ -22,7 +23,7 @@ report_on() {
       for (i = 0; i < count; i++) { '"$2"' }
     }'
   "$PROGRAM" --contacts contacts.csv --topics topics.csv --promises promises.csv \
-    --as-of '2026-03-01 00:00' > report
+    --as-of '2026-03-01 00:00' $3 > report
 }
 
 expect_text() {
@@ -69,3 +70,20 @@ n=$((rows / 100))
 report_on $n 'call("x" i, i, "c", "LOST", "R" i); promise("x" i)
   call("y" i, count + i, "c", "LOST", "", "outbound")'
 expect_text "$n ($n kept, 0 late, 0 broken, 0 pending)"
+
+# The rest are scored for January.
+period='--from 2026-01-01 --to 2026-01-31'
+
+# Adds up the scorecard's answers scored, answers compared and promises scored.
+expect_scored() {
+  sums=$(awk '/^Scorecard$/, /^$/ { a += $2; c += $4; p += $6 } END { print a, c, p }' report)
+  [ "$sums" = "$1" ] || { echo "expected '$1' in the scorecard, but got '$sums'"; exit 1; }
+}
+
+# Every row is a first answer with a promise, all under one topic.
+report_on "$rows" 'call("x" i, i, "c" i, "LOST", ""); promise("x" i)' "$period"
+expect_scored "$rows $rows $rows"
+
+# One problem with every call and promise in it.
+report_on "$rows" 'call("x" i, i, "c", "LOST", ""); promise("x" i)' "$period"
+expect_scored "1 0 $rows"
