@@ -27,6 +27,8 @@ pub spec fn has_answer(scope: Scope, outcome: Outcome) -> Bool {
 
 // Returns the problem's first answer, if its call is covered.
 pub fn Scope.answer_of(self, outcome: Outcome) -> FirstAnswer? {
+  claim result == if has_answer(self, outcome) { outcome.first_answer } else { none }
+
   answer = try outcome.first_answer
   if @has(outcome.problem.steps[answer.step].matter.contact.at) { answer } else { none }
 }
@@ -37,4 +39,19 @@ pub fn Scope.has_problem(self, outcome: Outcome) -> Bool {
   @has(outcome.problem.first().contact.at)
     or @answer_of(outcome) is not none
     or outcome.marks.any(marked => @has_promise(marked))
+}
+
+// Two periods that are laid end to end count each first answer and promise once if the span of the
+// two has it, and otherwise not at all.
+pub proof fn count_each_once(earlier: Period, later: Period, outcome: Outcome, marked: Marked) {
+  require identical(earlier.local, later.local)
+  require earlier.from <= earlier.to and later.from <= later.to
+  require earlier.to.plus_days(1) == later.from
+
+  spec (first, second) = (Scope.period(earlier), Scope.period(later))
+  spec both = Scope.period(Period { ..earlier, to: later.to })
+  claim has_answer(both, outcome) == (has_answer(first, outcome) or has_answer(second, outcome))
+  claim not (has_answer(first, outcome) and has_answer(second, outcome))
+  claim both.has_promise(marked) == (first.has_promise(marked) or second.has_promise(marked))
+  claim not (first.has_promise(marked) and second.has_promise(marked))
 }

@@ -46,7 +46,17 @@ pub fn total(judged: [Outcome], scope: Scope) -> Tally {
   claim is_tally_of(result, judged.filter(outcome => periods.has_answer(scope, outcome)))
 
   var tally = Tally {}
-  for outcome in judged { tally.add(scope.answer_of(outcome) else continue) }
+  for done, outcome in judged {
+    invariant is_tally_of(tally, judged[..done].filter(each => periods.has_answer(scope, each)))
+
+    prove identical(
+      judged[..done + 1].filter(each => periods.has_answer(scope, each)),
+      judged[..done].filter(each => periods.has_answer(scope, each))
+        + if periods.has_answer(scope, outcome) { [outcome] } else { [] },
+    )
+
+    tally.add(scope.answer_of(outcome) else continue)
+  }
 
   tally
 }
