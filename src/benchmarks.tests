@@ -1,6 +1,6 @@
 fn answers(agent: Str, codes: Str, held: Int, total: Size) -> List<Scored> {
   List.filled_by(total, at => {
-    Scored { agent, codes: codes.words().map(code => "{code}"), is_held: at < held }
+    Scored { agent, codes: Set.of(codes.words().map(code => "{code}")), is_held: at < held }
   })
 }
 

@@ -184,7 +184,7 @@ fn Page.tallies(edit self, title: Str, subject: Str, entries: [Entry]) {
 }
 
 fn show_percent(share: Share) -> Text {
-  percent = share.successes.mul_div(100, share.total, :half_up) else return "-"
+  percent = share.out_of(100) else return "-"
   "{percent}%"
 }
 

@@ -41,9 +41,7 @@ fn scored_answer(outcome: Outcome, scope: Scope, as_of: Moment) -> Scored? {
   answer = try scope.answer_of(outcome)
   if not scoring.is_answer_scored(outcome, answer, as_of) { return none }
 
-  var codes = scoring.topics_of(outcome, answer).map(topic => topic.code)
-  codes.sort()
-  codes.dedup()
+  codes = Set.of(scoring.topics_of(outcome, answer).map(topic => topic.code))
   Scored { agent: agent_at(outcome, answer.step), codes, is_held: answer.verdict is :held }
 }
 
