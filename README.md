@@ -32,7 +32,9 @@ Leave out calls whose customer wasn't identified. A `customer` that's blank, or 
 2. Otherwise it joins a problem that has a related topic and is still in its quiet period, unless they have different cases. Among several, it prefers the very same topic, and then, for the bank's calls, one that awaits a callback. If there's still a tie, it's shown as a *best guess*.
 3. Otherwise it starts a problem.
 
-**The bank's call**, answered or not, may tie between problems that await a callback. It then prefers those in which the calling agent made a promise that's still waiting, and if that leaves one, there's no tie. Otherwise the guess goes to the one whose waiting promise is due next, at or after the call. A callback answers one problem, and promises are marked by where it went, so a guess can leave the wrong promise broken.
+**The bank's call**, answered or not, may tie between problems that await a callback. It then prefers those in which the calling agent made a promise that's still waiting, and if that leaves one, there's no tie. Otherwise the guess goes to the one whose waiting promise is due next, at or after the call. Each matter of a callback answers one problem, and promises are marked by where it went, so a guess can leave the wrong promise broken.
+
+A callback with two matters may answer two problems. So if Amy rings about two card topics and quotes no case, one can keep her promise and the other Ben's.
 
 **A call with several matters** is placed by those that say most. Its matters with a case go before those with none. Within each of the two, a matter that points to one problem goes before a tie, a closer fit before a looser one, and one that fits nothing goes last. So a new case joins an open problem if any of its matters fits it. If they fit different problems, that's a tie.
 
@@ -57,6 +59,8 @@ The log can't show whether a general enquiry was chasing something, so it counts
 | held | The problem is settled. |
 
 **A case is unsure** if the problem got it after its first answer, either from a best guess, or from the bank's call while all the problem's topics had 0 quiet days. From the call that brought it onward, the customer's calls aren't repeat calls, and new promises don't drop the answer. Where either would have failed it, it's unclear. An earlier return still counts, and an earlier promise can still drop it.
+
+An unsure case still keeps out a callback that opens another case. That call starts a new problem, so an earlier promise can break and drop the answer although its agent rang in time.
 
 An unclear answer's line names the latest call that left it in doubt. For an unsure case, that's the call that brought it.
 
