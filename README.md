@@ -9,11 +9,42 @@ Threads a bank's service calls into customer problems. It reports which first an
 That prints [sample/report.txt](sample/report.txt).
 
 - `--as-of` is the time up to which the log is complete. The program takes your word for it, unless it's in the future. Later contacts and their promises are left out.
-- `--zone` is for the report, and for times that have no offset. It's UTC by default.
+- `--zone` is for the report, for a period's dates, and for times that have no offset. It's UTC by default.
 - `--grace 48h` sets how long a callback may be overdue before its promise is broken. It's 24 hours by default.
+- `--from` and `--to` give a period to report on, and add a scorecard of the agents.
 - `--brief` leaves out the courses.
 
 It exits with 1 for a wrong record (naming the file and line), 2 for a wrong option or an unreadable file, and 3 if the report couldn't be written. A closed pipe, as with `| head`, ends it quietly with 141.
+
+## Scoring a month
+    tmp/main --contacts sample/contacts.csv --topics sample/topics.csv \
+      --promises sample/promises.csv --as-of '2026-04-30 18:00' --zone Europe/London \
+      --from 2026-03-01 --to 2026-03-31 --brief
+
+That prints [sample/march.txt](sample/march.txt). Both dates are included, and `--from` can't be after `--to` or after `--as-of`'s date.
+
+The whole log is still threaded and judged. The report then covers the first answers whose call is in the period, the promises that are due in it, and the problems that have either or began in it. A problem keeps its number and its whole course. "Left out", "Last contact" and the search for second calls use the whole log.
+
+**Don't cut the log to the month.**
+- **Before it,** go back at least the longest `quiet_days`, plus the longest time from a promise to the end of its grace. Further is better, since each call extends a problem and a case can be quoted however old it is. If a problem's first call is missing, a return is taken for a first answer.
+- **After it,** go on for at least the longest `quiet_days`, or the grace if that's longer, and set `--as-of` to where the log ends. With 14 quiet days, March needs the log up to 15 April. Promises and callbacks keep problems open for longer, so run it again until it's no longer provisional.
+
+The period is *provisional* if `--as-of` is in it, or any of its promises or first answers isn't scored yet, apart from unclear answers. Until then `% held` tends to be low, since an answer can fail while its problem is open, but can't hold. Even afterward, a call that quotes an old case can change a verdict.
+
+**The scorecard** has a line for each agent who gave one of the period's first answers or made one of its promises.
+
+| Column | Shows |
+|-|-|
+| answers scored | The first answers that held, came back or were dropped, once their call's own quiet period has ended. That's the longest among its topics in that problem. |
+| % held | The share of those that held. |
+| compared | How many of the scored have a benchmark. |
+| vs others | The share of the compared that held, less their mean benchmark, in percentage points. |
+| promises scored | The promises that the agent made whose grace has ended. One that was kept early waits too. |
+| % kept | The share of those that were kept. Late isn't kept, and a mark counts even if a guess decided it. |
+
+An answer's *benchmark* is the share that held among the other agents' scored answers in the period under the same topic code, to a hundredth of a percent. An answer with several topics counts under each, and takes the lowest of their shares. It has none if no other agent has a scored answer under any of them. Halves round away from zero, and `-` means that there's nothing to divide by.
+
+**A few answers say little about an agent.** With five compared, one more return moves `vs others` by 20 points. A benchmark can rest on a single answer too: the sample's `+100` and `-100` come from four calls in all. Read the counts first, and use a longer period where they're small.
 
 ## The files
 They're UTF-8 CSV with a header. Columns and rows can be in any order, and other columns are ignored. A time is written as `2026-03-02 09:30`, and may have seconds and an offset.
@@ -91,11 +122,17 @@ The proofs hold for any records. They start once the files have been read, and s
 
 **The tables**
 - The summary's counts of first answers, and each line's counts in the tables of agents and of topics, add up exactly the first answers that belong there. Every agent or topic that has one gets one line. Topics are ranked by how many came back.
-- Every broken promise is listed once and no other is, oldest first, with the call that made it.
+- Every broken promise is listed once and no other is, oldest first, with the call that made it. With a period, that's those that are due in it.
+
+**Periods and the scorecard**
+- Two periods laid end to end have just the first answers and promises of their whole span, and none is in both. The tables above count them with the verdicts and marks that the whole log gave them.
+- Exactly the answers and promises that the scorecard's table describes are scored, and a period is provisional exactly when "Scoring a month" says.
+- A benchmark is the lowest of the other agents' rounded shares under the answer's topics. It would be the same if its own agent had given no answers.
+- Every agent with a first answer or a promise in the period has one line, and nobody else has. Its counts, and the sum of its benchmarks, add up exactly that agent's scored answers and promises. Working out `vs others` from them is only tested, as is which times a period's dates cover.
 
 The rest is only tested:
-- **Against a slow model, on generated logs:** which of the problems that it fits a matter joins, including by the calling agent and by what's due next, that ties are noticed, which call is the first answer, that it's only unclear for a reason and which call is named for it, the exact number of repeat calls, and that a settlement, or a return with no case, is never missed. So is the text of the summary and the three tables, with the counts of problems and promises, the percentages, the order of ties, and the count of answers that a second call would have failed.
+- **Against a slow model, on generated logs:** which of the problems that it fits a matter joins, including by the calling agent and by what's due next, that ties are noticed, which call is the first answer, that it's only unclear for a reason and which call is named for it, the exact number of repeat calls, and that a settlement, or a return with no case, is never missed. So is the text of the summary and the three tables, with the counts of problems and promises, the percentages, the order of ties, and the count of answers that a second call would have failed. The same goes for a period's report, with its scorecard and which problems it counts.
 - **On generated logs:** that shuffling the rows and columns of all three files leaves the whole report the same, that a later report changes only pending marks, and that an unrelated call or a general enquiry with no case changes no other problem. Also that respelling the codes and cases doesn't change which problems a call with several matters counts for, if it opens at most one case, and that logging more matters under its case never makes an earlier answer hold. Also that when several agents each promise a callback on a dispute and ring in time, every promise is kept, and that a new case doesn't go to a general enquiry when it fits another problem.
 - **By examples:** what the files may hold and which records are refused, the options, time zones, and the text of the courses.
 
-A million rows take 2 to 4 seconds and up to 1.1 GB of memory. The time grows with the square of the problems that one customer has open at once, and 10,000 take 2 to 4 seconds. So it does with the matters in one call, where 20,000 take 2 to 5.
+A million rows from 200 agents take 2 to 5 seconds and up to 1.1 GB of memory, and a period adds about a second. The time grows with the square of the problems that one customer has open at once, and 10,000 take 2 to 4 seconds. So it does with the matters in one call, where 20,000 take 2 to 5.
