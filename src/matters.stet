@@ -4,6 +4,11 @@
 // on this topic before the matter can be called settled.
 pub data Topic { code: Text, name: Text, family: Text, quiet: Duration }
 
+// A topic in this family is related to every topic, and a matter under one is a chase.
+pub const chase_family = "*"
+
+pub fn Topic.is_chase(self) -> Bool { @family == chase_family }
+
 // Contacts at the same instant are taken in this order, so that the bank's call comes before a
 // promise that it's too early to keep.
 pub table Kind | description: Str {

@@ -13,12 +13,18 @@ fn read_topic(row: Row) -> Topic {
   number = days.to_int() else fail row.invalid("quiet_days \"{days}\" isn't a whole number")
   quiet_days = QuietDays.of(number) else fail row.invalid("quiet_days must be from 0 to 36500")
 
-  Topic {
+  topic = Topic {
     code,
     name: row.optional("name") else code,
     family: row.required("family").lower_ascii(),
     quiet: quiet_days * 24h,
   }
+
+  if topic.is_chase() and quiet_days == 0 {
+    fail row.invalid("quiet_days can't be 0 if family is *")
+  }
+
+  topic
 }
 
 pub fn parse(text: Str) -> Topics {
