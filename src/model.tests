@@ -41,6 +41,29 @@ pub fn Thread.quiet_ends(self) -> Moment {
   ends.max() else panic("a thread has a matter")
 }
 
+fn is_chase(matter: Matter) -> Bool { matter.topic.family == "*" }
+
+fn are_related(one: Matter, other: Matter) -> Bool {
+  is_chase(one) or is_chase(other) or one.topic.family == other.topic.family
+}
+
+// A matter with 0 quiet days says nothing about another of the customer's calls, except a chase.
+fn is_ignored(earlier: Matter, matter: Matter) -> Bool {
+  earlier.topic.quiet == 0s
+    and matter.contact.kind is :inbound
+    and earlier.contact.id != matter.contact.id
+    and not is_chase(matter)
+}
+
+// Returns true if the thread's real topics are all unrelated to the matter's, or share only a
+// catch-all with it.
+fn Thread.is_about_something_else(self, matter: Matter) -> Bool {
+  real = @matters.filter(other => not is_chase(other))
+  real.size > 0 and real.all(other => {
+    not are_related(other, matter) or (is_ignored(other, matter) and matter.topic.quiet == 0s)
+  })
+}
+
 // Returns how well the matter fits, where 0 is not at all.
 fn Thread.fit(self, matter: Matter) -> Int {
   if @matters[0].contact.customer != matter.contact.customer { return 0 }
@@ -50,18 +73,11 @@ fn Thread.fit(self, matter: Matter) -> Int {
 
   if matter.contact.at > @quiet_ends() { return 0 }
 
-  // A matter with 0 quiet days says nothing about another of the customer's calls.
-  ignored = @matters.filter(other => {
-    other.topic.quiet == 0s
-      and matter.contact.kind is :inbound
-      and other.contact.id != matter.contact.id
-  })
+  if @matters.all(other => is_ignored(other, matter) or not are_related(other, matter)) { return 0 }
+  if @is_about_something_else(matter) { return 0 }
 
-  if @matters.all(other => ignored.has(other) or other.topic.family != matter.topic.family) {
-    return 0
-  }
-
-  is_same_topic = @unguessed.any(other => other.topic == matter.topic and not ignored.has(other))
+  is_same_topic = not is_chase(matter)
+    and @unguessed.any(other => other.topic == matter.topic and not is_ignored(other, matter))
   is_awaited = matter.contact.kind is not :inbound and @waiting().size > 0
   match (is_same_topic, is_awaited) {
     (true, true) => 4
@@ -78,7 +94,7 @@ fn best_of(threads: [Thread], matter: Matter) -> List<Int> {
 }
 
 fn Thread.has_quiet_days_for(self, matter: Matter) -> Bool {
-  @matters.any(other => other.topic.family == matter.topic.family and other.topic.quiet > 0s)
+  @matters.any(other => are_related(other, matter) and other.topic.quiet > 0s)
 }
 
 // The matters that one call logs under one case go together, so they share their ties.

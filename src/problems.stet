@@ -274,11 +274,22 @@ pub fn Problem.shares_case(self, matter: Matter) -> Bool {
     and matter.reference == @reference
 }
 
+// Returns true if the matter's topic is related to this problem. A chase is taken to be about the
+// problem's other topics, if it has any, so that it can't bring in an unrelated matter.
+fn Problem.is_related_to(self, matter: Matter) -> Bool {
+  matter.topic.is_chase()
+    or @mentions.any(each => each.topic.family == matter.topic.family and each.bears_on(matter))
+    or @mentions.all(each => each.topic.is_chase())
+    or (matter.topic.quiet > 0s
+      and @mentions.any(each => each.topic.is_chase())
+      and @mentions.any(each => each.topic.family == matter.topic.family))
+}
+
 // Returns true if the matter may join this problem without quoting its case.
 pub fn Problem.fits_by_topic(self, matter: Matter) -> Bool {
   (matter.reference is none or @reference is none)
     and matter.contact.at <= @quiet_ends()
-    and @mentions.any(each => each.topic.family == matter.topic.family and each.bears_on(matter))
+    and @is_related_to(matter)
     and matter.contact.customer == @first().contact.customer
 }
 
@@ -294,7 +305,10 @@ pub fn Problem.shares_topic(self, matter: Matter) -> Bool {
     }
   }
 
-  @mentions.any(each => {
+  // Nor can a chase, even after an earlier one.
+  claim if matter.topic.family == "*" { not result }
+
+  not matter.topic.is_chase() and @mentions.any(each => {
     each.topic.code == matter.topic.code and not each.is_guess and each.bears_on(matter)
   })
 }

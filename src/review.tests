@@ -50,6 +50,17 @@ test "the review agrees with the model on long, busy logs" {
     Subject.all.filter(subject => subject.family != "loans"),
   )
   var rng = random.new(each(0..200))
+  log = log_of(busy_rows(edit rng, subjects.filter(subject => subject.family != "*")))
+  expect_model_agrees(log, end_of(log, wait: rng.below(12)))
+}
+
+test "the review agrees with the model on busy logs with chases" {
+  subjects = each(
+    Subject.all.filter(subject => subject.quiet_hours > 0),
+    Subject.all.filter(subject => subject.quiet_hours < 100),
+    Subject.all.filter(subject => subject.family != "cards"),
+  )
+  var rng = random.new(each(0..200))
   log = log_of(busy_rows(edit rng, subjects))
   expect_model_agrees(log, end_of(log, wait: rng.below(12)))
 }
@@ -67,17 +78,19 @@ test "the order of the rows doesn't change the report" (rows: List<Row>, wait: G
     == report.write(Review(log, as_of), Zone.new_utc(), is_brief: false)
 }
 
+// A chase is related to every topic, so it could be about the added call.
 test "adding a call about something else changes no other problem" (rows: List<Row>, at: u8) {
-  log = log_of(rows.filter(row => row.subject is not :mortgage))
+  log = log_of(rows.filter(row => row.subject is not :mortgage and row.subject.family != "*"))
   as_of = end_of(log, wait: 11)
   others = Review(log + [call(at, :mortgage)], as_of).outcomes
     .filter(outcome => outcome.problem.first().topic.code != "mortgage")
   expect others.map(describe) == Review(log, as_of).outcomes.map(describe)
 }
 
+// An enquiry can join a problem that has only chases, so these logs have none.
 test "adding a general enquiry with no case changes no other problem" {
   var rng = random.new(each(0..200))
-  log = log_of(busy_rows(edit rng, Subject.all))
+  log = log_of(busy_rows(edit rng, Subject.all.filter(subject => subject.family != "*")))
   as_of = end_of(log, wait: 11)
   enquiry = call(10 * rng.below(50), :general, id: "enquiry")
   others = Review(log + [enquiry], as_of).outcomes

@@ -9,6 +9,8 @@ pub table Subject | family: Str | quiet_hours: Int {
   card_limit      | "cards"     | 0
   general         | "general"   | 0
   other           | "general"   | 0
+  chase           | "*"         | 70
+  update          | "*"         | 30
 }
 
 pub fn hour(n: Int) -> Moment { Moment.epoch() + n * 1h }

@@ -131,3 +131,37 @@ test "a guess under a topic with quiet days draws a later call, as another guess
     call(5, :lost_card),
   ]) == "0 first, 1 same_case | 2 first, 3 same_case, 4 guess, 5 guess"
 }
+
+// ## Chases
+
+test "a chase starts a quiet period of its own length, for all of its problem's topics" {
+  earlier = [call(0, :mortgage), call(10, :update)]
+  expect courses(earlier + [call(40, :mortgage)]) == "0 first, 10 related_topic, 40 related_topic"
+  expect courses(earlier + [call(41, :mortgage)]) == "0 first, 10 related_topic | 41 first"
+}
+
+test "a chase doesn't let an unrelated matter into its problem" {
+  chase = call(1, :chase, each(none, some("A")), kind: each(:inbound, :outbound))
+  other = call(2, each(:dispute, :general), kind: each(:inbound, :outbound))
+  expect courses([call(0, :lost_card), chase, other]) == "0 first, 1 related_topic | 2 first"
+}
+
+test "a call can chase one problem and start another" {
+  expect courses([call(0, :lost_card), call(1, :chase), call(1, :dispute)])
+    == "0 first, 1 related_topic | 1 first"
+}
+
+test "a problem that has only chases is about the first other topic to join it" {
+  expect courses([
+    call(0, :chase),
+    call(1, :update),
+    call(2, each(:dispute, :general)),
+    call(3, :lost_card),
+  ]) == "0 first, 1 related_topic, 2 related_topic | 3 first"
+}
+
+test "a chased catch-all draws a topic of its family only if that has quiet days" {
+  earlier = [promising(call(0, :card_limit), due: 10), call(1, :update, kind: :outbound)]
+  expect courses(earlier + [call(2, :lost_card)]) == "0 first, 1 related_topic, 2 related_topic"
+  expect courses(earlier + [call(2, :card_limit)]) == "0 first, 1 related_topic | 2 first"
+}
