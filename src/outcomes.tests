@@ -1,5 +1,5 @@
 import ./matters { Kind }
-import ./samples { call, hour, promising, recoded }
+import ./samples { Subject, call, hour, promising, recoded }
 import ./threading
 
 // Returns each problem's status, and the verdict on its first answer.
@@ -340,4 +340,47 @@ test "a callback's second matter can answer a second waiting problem" {
 test "an unsure case keeps out a callback that opens another" {
   callback = call(6, :general, "B", :outbound)
   expect judged(enquiry_with_case(:unanswered) + [callback], 500) == "dropped amy dropped | settled"
+}
+
+// ## Chases
+
+// Amy answers a call about a card, and then Ben rings with an update and promises another.
+fn card_with_promised_update() -> List<Matter> {
+  [call(0, :lost_card), promising(call(1, :update, kind: :outbound, agent: "ben"), due: 10)]
+}
+
+test "a callback under any topic can keep a promise that was made in a chase" {
+  subject: Subject = each(:card_delivery, :dispute, :general, :chase)
+  calls = [call(2, subject, kind: :unanswered), call(3, subject, kind: :outbound)]
+  expect judged(card_with_promised_update() + calls, as_of: 500) == "settled amy held"
+}
+
+test "an unrelated callback for a chase draws no later call on its topic" {
+  earlier = card_with_promised_update() + [call(2, :dispute, kind: :outbound)]
+  expect judged(earlier + [call(3, :dispute, agent: "chen")], as_of: 500)
+    == "settled amy held | settled chen held"
+  expect judged(earlier + [call(3, :dispute, kind: :outbound)], 500) == "settled amy held | settled"
+}
+
+test "a callback with a case or a promise answers a chase only if its topic is related" {
+  callback =
+    each(call(2, :dispute, "A", :outbound), promising(call(2, :dispute, kind: :outbound), 9))
+  later = [callback, call(3, :dispute, "A", :outbound)]
+  expect judged(card_with_promised_update() + later, as_of: 500) == "dropped amy dropped | settled"
+  expect judged([promising(call(0, :chase), due: 10)] + later, as_of: 500) == "settled amy held"
+}
+
+test "a chase doesn't let an unrelated call keep a promise that was made under a real topic" {
+  matters = [
+    promising(call(0, :lost_card), due: 10),
+    call(1, :chase),
+    call(2, :dispute, kind: :outbound),
+  ]
+  expect judged(matters, as_of: 500) == "dropped amy came_back | settled"
+}
+
+test "a case that a chase brings is the problem's, and is only unsure for the usual reasons" {
+  later = [call(1, :update, "A", :outbound), call(2, :dispute, "A")]
+  expect judged([call(0, :lost_card)] + later, as_of: 500) == "settled amy came_back"
+  expect judged([promising(call(0, :general), due: 10)] + later, 500) == "settled amy unclear"
 }

@@ -29,6 +29,8 @@ pub type Problem {
   contacts_quiet_end: Moment,
   // The same for the promises that have had no callback, if there are any.
   promises_quiet_end: Moment?,
+  // When a chase first made one of those promises.
+  chase_promised_at: Moment?,
   // The problem may only be open because of a guess, so a matter that joins by topic is a guess
   // too.
   is_in_doubt: Bool = false,
@@ -240,11 +242,17 @@ fn with_promises(quiet_end: Moment?, matter: Matter) -> Moment? {
   latest
 }
 
+// Returns the matter's time, if it's a chase in which a promise was made.
+fn time_of_chase_promise(matter: Matter) -> Moment? {
+  if matter.topic.is_chase() and matter.promises.size > 0 { matter.contact.at } else { none }
+}
+
 pub fn Problem.new(take matter: Matter) -> Problem {
   Problem {
     reference: matter.reference,
     contacts_quiet_end: matter.contact.at + matter.topic.quiet,
     promises_quiet_end: with_promises(none, matter),
+    chase_promised_at: time_of_chase_promise(matter),
     mentions: [Mention { topic: matter.topic, contact: matter.contact, is_guess: false }],
     steps: [Step { matter, link: :first }],
   }
@@ -285,11 +293,21 @@ fn Problem.is_related_to(self, matter: Matter) -> Bool {
       and @mentions.any(each => each.topic.family == matter.topic.family))
 }
 
+// Returns true if the bank may be calling back on a promise that was made in a chase, whatever the
+// topic. It can't bring a case or a promise, since an unrelated one could fail the first answer.
+fn Problem.may_answer_chase(self, matter: Matter) -> Bool {
+  @chase_promised_at is some(promised_at)
+    and promised_at < matter.contact.at
+    and matter.contact.kind is not :inbound
+    and matter.reference is none
+    and matter.promises.is_empty()
+}
+
 // Returns true if the matter may join this problem without quoting its case.
 pub fn Problem.fits_by_topic(self, matter: Matter) -> Bool {
   (matter.reference is none or @reference is none)
     and matter.contact.at <= @quiet_ends()
-    and @is_related_to(matter)
+    and (@is_related_to(matter) or @may_answer_chase(matter))
     and matter.contact.customer == @first().contact.customer
 }
 
@@ -378,13 +396,20 @@ pub fn Problem.add(edit self, take matter: Matter, fits_others: Bool) {
 
   if is_guess and @is_decisive(matter) { @last_possible_call = matter.contact.at }
   if link is not :same_call { @is_in_doubt = is_guess }
-  if is_callback { @promises_quiet_end = none }
+  if is_callback {
+    @promises_quiet_end = none
+    @chase_promised_at = none
+  }
 
-  @mentions.retain(each => each.topic.code != matter.topic.code or each.is_guess != is_guess)
-  @mentions.push(Mention { topic: matter.topic, contact: matter.contact, is_guess })
+  // A callback that's only here for a chase's promise doesn't make its topic the problem's.
+  if @shares_case(matter) or @is_related_to(matter) {
+    @mentions.retain(each => each.topic.code != matter.topic.code or each.is_guess != is_guess)
+    @mentions.push(Mention { topic: matter.topic, contact: matter.contact, is_guess })
+  }
 
   if matter.reference is not none { @reference = matter.reference }
   @promises_quiet_end = with_promises(@promises_quiet_end, matter)
+  @chase_promised_at = @chase_promised_at else time_of_chase_promise(matter)
   @contacts_quiet_end = max(@contacts_quiet_end, matter.contact.at + matter.topic.quiet)
   @steps.push(Step { matter, link })
 }
