@@ -715,9 +715,15 @@ const period_topics = """
   """
 
 // Runs the command on these rows, and checks its whole report.
-fn expect_report(options: Str, calls: Str, output: Str, promise: Str = "") {
+fn expect_report(
+  options: Str,
+  calls: Str,
+  output: Str,
+  promise: Str = "",
+  codes: Str = period_topics,
+) {
   with_sample(() => {
-    write_file("topics", period_topics)
+    write_file("topics", codes)
     write_file("contacts", "contact,time,customer,agent,kind,topic,case\n{calls}")
     write_file("promises", "promise,contact,topic,case,due\n{promise}")
     expect again(options) == CommandResult { stdout: "{output}\n" }
@@ -1072,5 +1078,380 @@ test "a period with nothing in it" with scenarios {
       ---------------------
       None.
       """,
+  )
+}
+
+// ## Chases
+
+const chase_topics = """
+  code,name,family,quiet_days
+  LOST,Lost card,cards,10
+  DISP,Disputed payment,disputes,14
+  GEN,General enquiry,general,0
+  CHASE,Chasing an update,*,7
+  UPDATE,Giving an update,*,3
+  """
+
+test "a chase topic with 0 quiet days is refused, even if no call uses it" with scenarios {
+  with_sample(() => {
+    add_row("topics", "CHASE,Chasing an update,*,0")
+    expect again() == refusal(1, "topics, line 7: quiet_days can't be 0 if family is *")
+  })
+}
+
+test "a chase is a return up to the end of the quiet period, and then starts a problem"
+    with scenarios {
+  expect_report(
+    options: "--as-of '2026-04-30 18:00'",
+    calls: """
+      K1,2026-03-02 09:00,C1,amy,inbound,LOST,
+      K2,2026-03-12 09:00,C1,ben,inbound,CHASE,
+      K3,2026-03-02 09:00,C2,amy,inbound,LOST,
+      K4,2026-03-12 09:01,C2,ben,inbound,CHASE,
+      """,
+    output: """
+      Calling about it again, as of 2026-04-30 18:00 UTC
+
+      Last contact:   2026-03-12 09:01
+      Problems:       3 (3 settled, 0 open, 0 dropped)
+      Promises:       0 (0 kept, 0 late, 0 broken, 0 pending)
+      First answers:  3 (2 held, 1 came back, 0 dropped, 0 unclear, 0 too early)
+      Counting any second call as a failure would have failed 0 of those that held.
+
+      Topics that bring people back
+      -----------------------------
+      topic                      first answers  held  came back  dropped  unclear  too early  % back  repeat calls
+      Lost card (LOST)                       2     1          1        0        0          0     50%             1
+      Chasing an update (CHASE)              1     1          0        0        0          0      0%             0
+
+      First answers by agent
+      ----------------------
+      agent  first answers  held  came back  dropped  unclear  too early  % back  repeat calls
+      amy                2     1          1        0        0          0     50%             1
+      ben                1     1          0        0        0          0      0%             0
+
+      Broken promises
+      ---------------
+      None.
+
+      Each problem's course
+      ---------------------
+      1. C1, Lost card: settled on 2026-03-19 09:00
+         2026-03-02 09:00  K1  amy  customer called  LOST   first contact
+         2026-03-12 09:00  K2  ben  customer called  CHASE  related topic
+         First answer by amy: came back once
+
+      2. C2, Lost card: settled on 2026-03-12 09:00
+         2026-03-02 09:00  K3  amy  customer called  LOST  first contact
+         First answer by amy: held
+
+      3. C2, Chasing an update: settled on 2026-03-19 09:01
+         2026-03-12 09:01  K4  ben  customer called  CHASE  first contact
+         First answer by ben: held
+      """,
+    codes: chase_topics,
+  )
+}
+
+test "a chase ties between two problems, and stays out of one with another case" with scenarios {
+  expect_report(
+    options: "--as-of '2026-04-30 18:00'",
+    calls: """
+      K1,2026-03-02 09:00,C1,amy,inbound,LOST,
+      K2,2026-03-03 10:00,C1,ben,inbound,DISP,D1
+      K3,2026-03-05 11:00,C1,chen,inbound,CHASE,
+      K4,2026-03-02 09:30,C2,amy,inbound,DISP,D2
+      K5,2026-03-04 11:00,C2,chen,inbound,CHASE,D3
+      """,
+    output: """
+      Calling about it again, as of 2026-04-30 18:00 UTC
+
+      Last contact:   2026-03-05 11:00
+      Problems:       4 (4 settled, 0 open, 0 dropped)
+      Promises:       0 (0 kept, 0 late, 0 broken, 0 pending)
+      First answers:  4 (2 held, 0 came back, 0 dropped, 2 unclear, 0 too early)
+      Counting any second call as a failure would have failed 1 of those that held.
+
+      Topics that bring people back
+      -----------------------------
+      topic                      first answers  held  came back  dropped  unclear  too early  % back  repeat calls
+      Chasing an update (CHASE)              1     1          0        0        0          0      0%             0
+      Lost card (LOST)                       1     0          0        0        1          0      0%             0
+      Disputed payment (DISP)                2     1          0        0        1          0      0%             0
+
+      First answers by agent
+      ----------------------
+      agent  first answers  held  came back  dropped  unclear  too early  % back  repeat calls
+      amy                2     1          0        0        1          0      0%             0
+      ben                1     0          0        0        1          0      0%             0
+      chen               1     1          0        0        0          0      0%             0
+
+      Broken promises
+      ---------------
+      None.
+
+      Each problem's course
+      ---------------------
+      1. C1, Lost card: settled on 2026-03-12 11:00
+         2026-03-02 09:00  K1  amy  customer called  LOST  first contact
+         First answer by amy: unclear, as the call at 2026-03-05 11:00 may have been about another problem
+
+      2. C1, Disputed payment, case D1: settled on 2026-03-17 10:00
+         2026-03-03 10:00  K2  ben   customer called  DISP   first contact
+         2026-03-05 11:00  K3  chen  customer called  CHASE  best guess
+         First answer by ben: unclear, as the call at 2026-03-05 11:00 may have been about another problem
+
+      3. C2, Disputed payment, case D2: settled on 2026-03-16 09:30
+         2026-03-02 09:30  K4  amy  customer called  DISP  first contact
+         First answer by amy: held
+
+      4. C2, Chasing an update, case D3: settled on 2026-03-11 11:00
+         2026-03-04 11:00  K5  chen  customer called  CHASE  first contact
+         First answer by chen: held
+      """,
+    codes: chase_topics,
+  )
+}
+
+test "a chase isn't the very same topic as an earlier chase" with scenarios {
+  expect_report(
+    options: "--as-of '2026-04-30 18:00'",
+    calls: """
+      K1,2026-03-02 09:00,C1,amy,inbound,LOST,
+      K2,2026-03-03 10:00,C1,ben,inbound,DISP,D1
+      K3,2026-03-05 11:00,C1,chen,inbound,CHASE,D1
+      K4,2026-03-06 11:00,C1,chen,inbound,CHASE,
+      """,
+    output: """
+      Calling about it again, as of 2026-04-30 18:00 UTC
+
+      Last contact:   2026-03-06 11:00
+      Problems:       2 (2 settled, 0 open, 0 dropped)
+      Promises:       0 (0 kept, 0 late, 0 broken, 0 pending)
+      First answers:  2 (0 held, 1 came back, 0 dropped, 1 unclear, 0 too early)
+      Counting any second call as a failure would have failed 0 of those that held.
+
+      Topics that bring people back
+      -----------------------------
+      topic                    first answers  held  came back  dropped  unclear  too early  % back  repeat calls
+      Disputed payment (DISP)              1     0          1        0        0          0    100%             1
+      Lost card (LOST)                     1     0          0        0        1          0      0%             0
+
+      First answers by agent
+      ----------------------
+      agent  first answers  held  came back  dropped  unclear  too early  % back  repeat calls
+      amy                1     0          0        0        1          0      0%             0
+      ben                1     0          1        0        0          0    100%             1
+
+      Broken promises
+      ---------------
+      None.
+
+      Each problem's course
+      ---------------------
+      1. C1, Lost card: settled on 2026-03-13 11:00
+         2026-03-02 09:00  K1  amy  customer called  LOST  first contact
+         First answer by amy: unclear, as the call at 2026-03-06 11:00 may have been about another problem
+
+      2. C1, Disputed payment, case D1: settled on 2026-03-17 10:00
+         2026-03-03 10:00  K2  ben   customer called  DISP   first contact
+         2026-03-05 11:00  K3  chen  customer called  CHASE  same case
+         2026-03-06 11:00  K4  chen  customer called  CHASE  best guess
+         First answer by ben: came back once
+      """,
+    codes: chase_topics,
+  )
+}
+
+test "the bank's update goes to the problem that awaits a callback" with scenarios {
+  expect_report(
+    options: "--as-of '2026-04-30 18:00'",
+    calls: """
+      K1,2026-03-02 09:00,C1,amy,inbound,DISP,D1
+      K2,2026-03-03 10:00,C1,ben,inbound,LOST,
+      K3,2026-03-04 15:00,C1,chen,outbound,UPDATE,
+      """,
+    output: """
+      Calling about it again, as of 2026-04-30 18:00 UTC
+
+      Last contact:   2026-03-04 15:00
+      Problems:       2 (2 settled, 0 open, 0 dropped)
+      Promises:       1 (1 kept, 0 late, 0 broken, 0 pending)
+      First answers:  2 (2 held, 0 came back, 0 dropped, 0 unclear, 0 too early)
+      Counting any second call as a failure would have failed 1 of those that held.
+
+      Topics that bring people back
+      -----------------------------
+      topic                    first answers  held  came back  dropped  unclear  too early  % back  repeat calls
+      Disputed payment (DISP)              1     1          0        0        0          0      0%             0
+      Lost card (LOST)                     1     1          0        0        0          0      0%             0
+
+      First answers by agent
+      ----------------------
+      agent  first answers  held  came back  dropped  unclear  too early  % back  repeat calls
+      amy                1     1          0        0        0          0      0%             0
+      ben                1     1          0        0        0          0      0%             0
+
+      Broken promises
+      ---------------
+      None.
+
+      Each problem's course
+      ---------------------
+      1. C1, Disputed payment, case D1: settled on 2026-03-16 09:00
+         2026-03-02 09:00  K1  amy   customer called  DISP    first contact
+         2026-03-04 15:00  K3  chen  bank called      UPDATE  related topic
+         Promise P1 in K1, due 2026-03-04 17:00: kept, called back 2026-03-04 15:00
+         First answer by amy: held
+
+      2. C1, Lost card: settled on 2026-03-13 10:00
+         2026-03-03 10:00  K2  ben  customer called  LOST  first contact
+         First answer by ben: held
+      """,
+    promise: "P1,K1,DISP,D1,2026-03-04 17:00",
+    codes: chase_topics,
+  )
+}
+
+test "a chase joins a general enquiry only while a promise holds it open" with scenarios {
+  expect_report(
+    options: "--as-of '2026-04-30 18:00'",
+    calls: """
+      K1,2026-03-02 09:00,C1,amy,inbound,GEN,
+      K2,2026-03-04 10:00,C1,ben,inbound,CHASE,
+      K3,2026-03-02 09:30,C2,amy,inbound,GEN,
+      K4,2026-03-04 10:30,C2,ben,inbound,CHASE,
+      """,
+    output: """
+      Calling about it again, as of 2026-04-30 18:00 UTC
+
+      Last contact:   2026-03-04 10:30
+      Problems:       3 (3 settled, 0 open, 0 dropped)
+      Promises:       1 (0 kept, 0 late, 1 broken, 0 pending)
+      First answers:  3 (2 held, 1 came back, 0 dropped, 0 unclear, 0 too early)
+      Counting any second call as a failure would have failed 0 of those that held.
+
+      Topics that bring people back
+      -----------------------------
+      topic                      first answers  held  came back  dropped  unclear  too early  % back  repeat calls
+      General enquiry (GEN)                  2     1          1        0        0          0     50%             1
+      Chasing an update (CHASE)              1     1          0        0        0          0      0%             0
+
+      First answers by agent
+      ----------------------
+      agent  first answers  held  came back  dropped  unclear  too early  % back  repeat calls
+      amy                2     1          1        0        0          0     50%             1
+      ben                1     1          0        0        0          0      0%             0
+
+      Broken promises
+      ---------------
+      promise  due               made by  customer  topic  problem  called back
+      P1       2026-03-03 17:00  amy      C1        GEN    1        not yet
+
+      Each problem's course
+      ---------------------
+      1. C1, General enquiry: settled on 2026-03-11 10:00
+         2026-03-02 09:00  K1  amy  customer called  GEN    first contact
+         2026-03-04 10:00  K2  ben  customer called  CHASE  related topic
+         Promise P1 in K1, due 2026-03-03 17:00: broken
+         First answer by amy: came back once
+
+      2. C2, General enquiry: settled on 2026-03-02 09:30
+         2026-03-02 09:30  K3  amy  customer called  GEN  first contact
+         First answer by amy: held
+
+      3. C2, Chasing an update: settled on 2026-03-11 10:30
+         2026-03-04 10:30  K4  ben  customer called  CHASE  first contact
+         First answer by ben: held
+      """,
+    promise: "P1,K1,GEN,,2026-03-03 17:00",
+    codes: chase_topics,
+  )
+}
+
+test "a callback under its real topic keeps a promise that was made in a chase" with scenarios {
+  expect_report(
+    options: "--as-of '2026-04-30 18:00'",
+    calls: """
+      K1,2026-03-02 09:00,C1,amy,inbound,CHASE,
+      K2,2026-03-03 14:00,C1,amy,outbound,DISP,
+      """,
+    output: """
+      Calling about it again, as of 2026-04-30 18:00 UTC
+
+      Last contact:   2026-03-03 14:00
+      Problems:       1 (1 settled, 0 open, 0 dropped)
+      Promises:       1 (1 kept, 0 late, 0 broken, 0 pending)
+      First answers:  1 (1 held, 0 came back, 0 dropped, 0 unclear, 0 too early)
+      Counting any second call as a failure would have failed 0 of those that held.
+
+      Topics that bring people back
+      -----------------------------
+      topic                      first answers  held  came back  dropped  unclear  too early  % back  repeat calls
+      Chasing an update (CHASE)              1     1          0        0        0          0      0%             0
+
+      First answers by agent
+      ----------------------
+      agent  first answers  held  came back  dropped  unclear  too early  % back  repeat calls
+      amy                1     1          0        0        0          0      0%             0
+
+      Broken promises
+      ---------------
+      None.
+
+      Each problem's course
+      ---------------------
+      1. C1, Chasing an update: settled on 2026-03-17 14:00
+         2026-03-02 09:00  K1  amy  customer called  CHASE  first contact
+         2026-03-03 14:00  K2  amy  bank called      DISP   related topic
+         Promise P1 in K1, due 2026-03-03 17:00: kept, called back 2026-03-03 14:00
+         First answer by amy: held
+      """,
+    promise: "P1,K1,CHASE,,2026-03-03 17:00",
+    codes: chase_topics,
+  )
+}
+
+test "chases after a period count against its first answers" with scenarios {
+  expect_report(
+    options: "--as-of '2026-04-30 18:00' --from 2026-03-01 --to 2026-03-31 --brief",
+    calls: """
+      K1,2026-03-30 09:00,C1,amy,inbound,LOST,
+      K2,2026-04-02 09:00,C1,chen,inbound,CHASE,
+      K3,2026-04-03 09:00,C1,chen,inbound,CHASE,
+      K4,2026-03-30 10:00,C2,ben,inbound,LOST,
+      """,
+    output: """
+      Calling about it again, as of 2026-04-30 18:00 UTC
+      Period: 2026-03-01 to 2026-03-31
+
+      Last contact:   2026-04-03 09:00
+      Problems:       2 (2 settled, 0 open, 0 dropped)
+      Promises:       0 (0 kept, 0 late, 0 broken, 0 pending)
+      First answers:  2 (1 held, 1 came back, 0 dropped, 0 unclear, 0 too early)
+      Counting any second call as a failure would have failed 0 of those that held.
+
+      Topics that bring people back
+      -----------------------------
+      topic             first answers  held  came back  dropped  unclear  too early  % back  repeat calls
+      Lost card (LOST)              2     1          1        0        0          0     50%             2
+
+      First answers by agent
+      ----------------------
+      agent  first answers  held  came back  dropped  unclear  too early  % back  repeat calls
+      amy                1     0          1        0        0          0    100%             2
+      ben                1     1          0        0        0          0      0%             0
+
+      Scorecard
+      ---------
+      agent  answers scored  % held  compared  vs others  promises scored  % kept
+      amy                 1      0%         1       -100                0       -
+      ben                 1    100%         1       +100                0       -
+
+      Broken promises
+      ---------------
+      None.
+      """,
+    codes: chase_topics,
   )
 }
