@@ -269,3 +269,58 @@ test "a new case never goes to a general enquiry, if another of its matters fits
     if outcome.problem.first().topic.quiet == 0s { expect outcome.problem.reference is none }
   }
 }
+
+// ## Chases
+
+// Returns the outcome of each of the log's problems, without the later calls and then with them.
+fn before_and_after(log: [Matter], later: [Matter]) -> List<(Outcome, Outcome)> {
+  after = Review(log + later, as_of: hour(1_000_000)).outcomes
+  Review(log, as_of: hour(1_000_000)).outcomes.map(before => {
+    same = after.first_where(other => other.problem.first() == before.problem.first())
+      else panic("a problem keeps its first matter")
+    (before, same)
+  })
+}
+
+// Returns a log with nothing about a mortgage, and the hour in which it ends.
+fn log_with_no_mortgage(edit rng: random.Rng) -> (List<Matter>, Int) {
+  var rows = busy_rows(edit rng, Subject.all.filter(subject => subject is not :mortgage))
+  rows.truncate(1 + rng.below(12))
+  (log_of(rows), rows.sum(row => row.gap * 10))
+}
+
+test "a customer's chase credits no problem that it fits, and fails none if it fits several" {
+  var rng = random.new(each(0..1000))
+  (log, end) = log_with_no_mortgage(edit rng)
+  var chase = call(end + 1, :chase, if rng.below(3) == 0 { "new" } else { none })
+  if rng.below(2) == 0 { chase = promising(chase, due: end + 10) }
+
+  fitted = before_and_after(log, [chase]).filter(((before, _)) => {
+    before.problem.first().contact.customer == "cara"
+      and chase.contact.at <= before.problem.quiet_ends()
+      and (chase.reference is none or before.problem.reference is none)
+  })
+
+  for (before, after) in fitted {
+    answer = before.first_answer else continue
+    expect after.first_answer?.verdict is some(:came_back | :unclear)
+    if fitted.size > 1 { expect after.first_answer?.returns == answer.returns }
+  }
+}
+
+test "after chases, calls about a new matter fail no answer in a problem that has a real topic" {
+  var rng = random.new(each(0..1000))
+  (log, end) = log_with_no_mortgage(edit rng)
+  later = List.filled_by(3, nth => {
+    case = if rng.below(3) == 0 { some("new") } else { none }
+    matter = call(end + 1 + nth, :mortgage, case, matters.Kind.all[rng.below(3)])
+    if rng.below(3) == 0 { promising(matter, due: end + 10) } else { matter }
+  })
+
+  for (before, after) in before_and_after(log, later) {
+    answer = before.first_answer else continue
+    if before.problem.steps.all(step => step.matter.topic.family == "*") { continue }
+    expect after.first_answer?.returns == answer.returns
+    if answer.verdict is not :dropped { expect after.first_answer?.verdict != :dropped }
+  }
+}

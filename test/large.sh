@@ -5,6 +5,7 @@ set -e
 rows=${ROWS:-300000}
 
 printf 'code,family,quiet_days\nLOST,cards,7\nPOST,cards,7\nLOAN,loans,7\nASK,general,0\n' > topics.csv
+echo 'CHASE,*,7' >> topics.csv
 
 # Writes a log by running the given awk statements for each i below the count, and reports on it.
 # call() adds a row at a number of seconds into January, and promise() is due on the 25th.
@@ -70,6 +71,18 @@ n=$((rows / 100))
 report_on $n 'call("x" i, i, "c", "LOST", "R" i); promise("x" i)
   call("y" i, count + i, "c", "LOST", "", "outbound")'
 expect_text "$n ($n kept, 0 late, 0 broken, 0 pending)"
+
+# Many customers. Each chases a card, and then calls about a loan.
+n=$((rows / 3))
+report_on $n 'call("x" i, i, "c" i, "LOST", ""); call("y" i, i + 60, "c" i, "CHASE", "")
+  call("z" i, i + 900, "c" i, "LOAN", "")'
+expect_text "$((2 * n)) ($n held, $n came back, 0 dropped, 0 unclear, 0 too early)"
+
+# One customer with many cases open at once, and as many chases that fit them all.
+n=$((rows / 100))
+report_on $n 'call("x" i, i, "c", i % 2 ? "LOST" : "LOAN", "R" i)
+  call("y" i, count + i, "c", "CHASE", "")'
+expect_text "$n (0 held, 0 came back, 0 dropped, $n unclear, 0 too early)"
 
 # The rest are scored for January.
 period='--from 2026-01-01 --to 2026-01-31'
