@@ -25,6 +25,7 @@ pub type Problem {
   // The matters that fitted this problem as well as the one that they went to.
   pub readonly placed_elsewhere: ProofOnly<List<Matter>> = proof_only([]),
   mentions: List<Mention>,
+  has_chase: Bool,
   // When the last of the contacts' quiet periods ends.
   contacts_quiet_end: Moment,
   // The same for the promises that have had no callback, if there are any.
@@ -254,6 +255,7 @@ pub fn Problem.new(take matter: Matter) -> Problem {
     promises_quiet_end: with_promises(none, matter),
     chase_promised_at: time_of_chase_promise(matter),
     mentions: [Mention { topic: matter.topic, contact: matter.contact, is_guess: false }],
+    has_chase: matter.topic.is_chase(),
     steps: [Step { matter, link: :first }],
   }
 }
@@ -282,20 +284,22 @@ pub fn Problem.shares_case(self, matter: Matter) -> Bool {
     and matter.reference == @reference
 }
 
-// Returns true if the matter's topic is related to this problem. A chase is taken to be about the
-// problem's other topics, if it has any, so that it can't bring in an unrelated matter.
-fn Problem.is_related_to(self, matter: Matter) -> Bool {
-  matter.topic.is_chase()
-    or @mentions.any(each => each.topic.family == matter.topic.family and each.bears_on(matter))
-    or @mentions.all(each => each.topic.is_chase())
-    or (matter.topic.quiet > 0s
-      and @mentions.any(each => each.topic.is_chase())
-      and @mentions.any(each => each.topic.family == matter.topic.family))
+// A chase is taken to be about its problem's other topics, if there are any, so that it can't bring
+// in an unrelated matter, or one that shares only a catch-all.
+fn Problem.is_chase_about(self, topic: Topic) -> Bool {
+  @mentions.all(each => each.topic.is_chase())
+    or (topic.quiet > 0s and @mentions.any(each => each.topic.family == topic.family))
+}
+
+inline fn Problem.is_related_to(self, matter: Matter) -> Bool {
+  @mentions.any(each => each.topic.family == matter.topic.family and each.bears_on(matter))
+    or matter.topic.is_chase()
+    or (@has_chase and @is_chase_about(matter.topic.value))
 }
 
 // Returns true if the bank may be calling back on a promise that was made in a chase, whatever the
 // topic. It can't bring a case or a promise, since an unrelated one could fail the first answer.
-fn Problem.may_answer_chase(self, matter: Matter) -> Bool {
+inline fn Problem.may_answer_chase(self, matter: Matter) -> Bool {
   @chase_promised_at is some(promised_at)
     and promised_at < matter.contact.at
     and matter.contact.kind is not :inbound
@@ -303,8 +307,9 @@ fn Problem.may_answer_chase(self, matter: Matter) -> Bool {
     and matter.promises.is_empty()
 }
 
-// Returns true if the matter may join this problem without quoting its case.
-pub fn Problem.fits_by_topic(self, matter: Matter) -> Bool {
+// Returns true if the matter may join this problem without quoting its case. It's inline, with its
+// helpers, since it runs for every open problem of the matter's customer.
+pub inline fn Problem.fits_by_topic(self, matter: Matter) -> Bool {
   (matter.reference is none or @reference is none)
     and matter.contact.at <= @quiet_ends()
     and (@is_related_to(matter) or @may_answer_chase(matter))
@@ -407,6 +412,7 @@ pub fn Problem.add(edit self, take matter: Matter, fits_others: Bool) {
     @mentions.push(Mention { topic: matter.topic, contact: matter.contact, is_guess })
   }
 
+  if matter.topic.is_chase() { @has_chase = true }
   if matter.reference is not none { @reference = matter.reference }
   @promises_quiet_end = with_promises(@promises_quiet_end, matter)
   @chase_promised_at = @chase_promised_at else time_of_chase_promise(matter)
