@@ -1,8 +1,8 @@
 // Decides where each problem stands, and whether its first answer settled it.
 import ./matters { Matter, Promise }
 import ./problems {
-  Link, Problem, Step, could_decide, has_no_callback, is_in_quiet_period, is_under_case,
-  quiet_end_of, quotes_again, quotes_case, times_promised,
+  Link, Problem, Step, belong_together, could_decide, could_fail_answer, has_no_callback,
+  is_in_quiet_period, quiet_end_of, quotes_again, quotes_case, times_promised,
 }
 import ./promises { Marked }
 
@@ -90,6 +90,13 @@ fn first_answer_of(problem: Problem, marks: [Marked], status: Status) -> FirstAn
     }
   }
 
+  claim if result is some(answer) {
+    answer.step < problem.steps.size
+      and answer.returns <= problem.steps.count(step => {
+        is_later_call(step.matter, problem.steps[answer.step].matter) and is_certain(step.link)
+      })
+  }
+
   claim counts_quoted_case(problem.steps, result)
 
   steps = problem.steps
@@ -97,6 +104,11 @@ fn first_answer_of(problem: Problem, marks: [Marked], status: Status) -> FirstAn
   answered_at = steps[first].matter.contact.at
   unsure = find_unsure_case(steps, first)
   returns = steps[..unsure else steps.size].count(step => is_return(step, answered_at))
+  prove steps[..unsure else steps.size].count(step => is_return(step, answered_at))
+    <= steps.count(step => is_return(step, answered_at))
+  prove steps.count(step => is_return(step, answered_at)) == steps.count(
+    step => is_later_call(step.matter, steps[first].matter) and is_certain(step.link)
+  )
 
   var doubted_at: Moment? = none
   if problem.last_possible_call is some(at) and at > answered_at { doubted_at = at }
@@ -130,15 +142,14 @@ fn first_answer_of(problem: Problem, marks: [Marked], status: Status) -> FirstAn
   FirstAnswer { step: first, returns, verdict, doubted_at }
 }
 
-// Says that this step is about the same thing as the first answer: its topic is in the same family,
-// or both families were logged under the problem's one case. It also has to be the same customer's,
-// and to quote the case or come before the problem had gone quiet.
+// Says that this step is about the same thing as the first answer, by its topic or by the
+// problem's one case. It also has to be the same customer's, and to quote the case or come before
+// the problem had gone quiet.
 spec fn follows_up(problem: Problem, later: Int, first: Matter) -> Bool {
   steps = problem.steps
   matter = steps.get(later)?.matter else return false
   matter.contact.customer == first.contact.customer
-    and (matter.topic.family == first.topic.family
-      or (is_under_case(steps, first.topic.family) and is_under_case(steps, matter.topic.family)))
+    and belong_together(steps, first.topic.family, matter.topic.family)
     and (quotes_case(matter, steps[..later])
       or is_in_quiet_period(matter.contact.at, steps[..later], problem.placed_elsewhere))
 }
@@ -151,7 +162,8 @@ spec fn is_later_call(matter: Matter, first: Matter) -> Bool {
 }
 
 // Says that only the customer's later calls are held against a first answer, that none of those is
-// a guess, and that they all follow it up.
+// a guess, and that they all follow it up. No unrelated matter brings it a case or a promise
+// either.
 pub spec fn blames_fairly(outcome: Outcome) -> Bool {
   answer = outcome.first_answer else return true
   steps = outcome.problem.steps
@@ -162,6 +174,11 @@ pub spec fn blames_fairly(outcome: Outcome) -> Bool {
       <= steps.count(step => is_later_call(step.matter, first) and is_certain(step.link))
     and every later, step in steps {
       if is_later_call(step.matter, first) { follows_up(outcome.problem, later, first) }
+    }
+    and every step in steps {
+      if could_fail_answer(step.matter) {
+        belong_together(steps, first.topic.family, step.matter.topic.family)
+      }
     }
 }
 
@@ -319,5 +336,6 @@ pub fn judge(take problem: Problem, as_of: Moment) -> Outcome {
   marks = promises.mark_all(problem, as_of)
   status = status_of(problem, marks, as_of)
   first_answer = first_answer_of(problem, marks, status)
+  proof problems.keeps_unrelated_apart(problem)
   Outcome { problem, marks, status, first_answer }
 }

@@ -48,8 +48,12 @@ pub type Problem {
   claim every step in @steps {
     step.matter.reference is none or step.matter.reference == @reference
   }
+  claim if @reference is not none {
+    any step in @steps { step.matter.reference == @reference }
+  }
   // Only a case can bring different families of topics together.
-  claim every step in @steps { admits(@steps, @reference, step.matter.topic.family) }
+  claim has_one_subject(@steps, @mentions)
+  claim @has_chase == any step in @steps { step.matter.topic.family == "*" }
   claim every mention in @mentions {
     any step in @steps {
       step.matter.topic == mention.topic
@@ -121,6 +125,7 @@ pub type Problem {
   claim every later in 1..@steps.size {
     if @steps[later].matter.contact.kind is :inbound {
       any earlier in 0..later { follows_from(@steps[later].matter, @steps[earlier].matter) }
+        or follows_chase(@steps[later].matter, @steps[..later])
     }
   }
 
@@ -143,12 +148,32 @@ pub spec fn Problem.is_ready_for(self, matter: Matter) -> Bool {
     and every earlier in @placed_elsewhere { may_follow(matter, earlier) }
 }
 
-// Says that a matter is part of the same call as an earlier one, or quotes its case, or is related
-// to it by a topic that has quiet days.
+// Says that a matter is part of the same call as an earlier one, or quotes its case, or chases it,
+// or is related to it by a topic that has quiet days.
 spec fn follows_from(matter: Matter, earlier: Matter) -> Bool {
   matter.contact.id == earlier.contact.id
     or (matter.reference is not none and matter.reference == earlier.reference)
+    or matter.topic.family == "*"
     or (matter.topic.family == earlier.topic.family and earlier.topic.quiet > 0s)
+}
+
+spec fn are_all_chases(steps: [Step]) -> Bool {
+  every step in steps { step.matter.topic.family == "*" }
+}
+
+// Says that the earlier steps are all chases, or that the matter has quiet days and its own family
+// has been chased.
+spec fn follows_chase(matter: Matter, earlier: [Step]) -> Bool {
+  are_all_chases(earlier)
+    or (matter.topic.quiet > 0s
+      and any step in earlier { step.matter.topic.family == "*" }
+      and any step in earlier { step.matter.topic.family == matter.topic.family })
+}
+
+// Says that a matter could be a return, bring a case for a return to quote, or have its promise
+// broken.
+pub spec fn could_fail_answer(matter: Matter) -> Bool {
+  matter.contact.kind is :inbound or matter.reference is not none or matter.promises.size > 0
 }
 
 // Says that the bank hasn't reached the customer in these steps since the matter.
@@ -219,9 +244,81 @@ pub spec fn is_under_case(steps: [Step], family: Str) -> Bool {
   }
 }
 
-spec fn admits(steps: [Step], reference: Text?, family: Str) -> Bool {
-  if reference is not none { return is_under_case(steps, family) }
-  steps.size > 0 and steps[0].matter.topic.family == family
+// Says that two families are related, or were both logged under the case. A chase that was logged
+// under it can stand in for one of them, but never for both.
+pub spec fn belong_together(steps: [Step], one: Str, other: Str) -> Bool {
+  one == other
+    or one == "*"
+    or other == "*"
+    or (is_under_case(steps, one) and is_under_case(steps, other))
+    or (is_under_case(steps, "*") and (is_under_case(steps, one) or is_under_case(steps, other)))
+}
+
+// Says that the mentions' topics belong together, and include that of every matter that could fail
+// a first answer.
+spec fn has_one_subject(steps: [Step], mentions: [Mention]) -> Bool {
+  opaque
+  every one in mentions {
+    every other in mentions { belong_together(steps, one.topic.family, other.topic.family) }
+  }
+    and every step in steps {
+      if step.matter.reference is not none and not is_under_case(steps, "*") {
+        every each in mentions {
+          each.topic.family == "*" or is_under_case(steps, each.topic.family)
+        }
+      }
+    }
+    and every step in steps {
+      if could_fail_answer(step.matter) {
+        any each in mentions { each.topic == step.matter.topic }
+      }
+    }
+    and if every each in mentions { each.topic.family == "*" } { are_all_chases(steps) }
+}
+
+// A step keeps a problem to one subject if it quotes the case or is related to the mentions, and is
+// added to them. So does one that's left out of them, if it can't fail a first answer.
+proof fn keeps_one_subject(steps: [Step], before: [Mention], step: Step, after: [Mention]) {
+  require has_one_subject(steps, before)
+  require (after == before
+      and not could_fail_answer(step.matter)
+      and any each in before { each.topic.family != "*" })
+    or (is_on_subject(step.matter, steps, before) and adds_topic(after, before, step.matter))
+
+  claim has_one_subject(steps + [step], after)
+
+  prove every family: Text {
+    is_under_case(steps + [step], family)
+      == (is_under_case(steps, family)
+        or (step.matter.reference is not none and step.matter.topic.family == family))
+  }
+}
+
+spec fn is_on_subject(matter: Matter, steps: [Step], mentions: [Mention]) -> Bool {
+  quotes_case(matter, steps)
+    or ((matter.reference is none or every step in steps { step.matter.reference is none })
+      and (matter.topic.family == "*"
+        or every each in mentions { each.topic.family == "*" }
+        or any each in mentions { each.topic.family == matter.topic.family }))
+}
+
+spec fn adds_topic(after: [Mention], before: [Mention], matter: Matter) -> Bool {
+  any each in after { each.topic == matter.topic }
+    and every earlier in before {
+      any each in after { each.topic == earlier.topic }
+    }
+    and every each in after { each.topic == matter.topic or before.has(each) }
+}
+
+// No unrelated matter can fail a problem's first answer, however many chases come between them.
+pub proof fn keeps_unrelated_apart(problem: Problem) {
+  claim every one in problem.steps {
+    every other in problem.steps {
+      if could_fail_answer(one.matter) and could_fail_answer(other.matter) {
+        belong_together(problem.steps, one.matter.topic.family, other.matter.topic.family)
+      }
+    }
+  }
 }
 
 // A promise's quiet period starts when it's due, and lasts at least as long as its grace.
@@ -310,6 +407,13 @@ inline fn Problem.may_answer_chase(self, matter: Matter) -> Bool {
 // Returns true if the matter may join this problem without quoting its case. It's inline, with its
 // helpers, since it runs for every open problem of the matter's customer.
 pub inline fn Problem.fits_by_topic(self, matter: Matter) -> Bool {
+  // A chase fits any of its customer's problems that's still in its quiet period.
+  claim if matter.topic.family == "*" and (matter.reference is none or @reference is none) {
+    result
+      == (matter.contact.customer == @first().contact.customer
+        and matter.contact.at <= @quiet_ends())
+  }
+
   (matter.reference is none or @reference is none)
     and matter.contact.at <= @quiet_ends()
     and (@is_related_to(matter) or @may_answer_chase(matter))
@@ -389,6 +493,7 @@ pub fn Problem.add(edit self, take matter: Matter, fits_others: Bool) {
   link = @link_for(matter, fits_others)
   is_guess = link is :guess
   is_callback = @is_answered_by(matter)
+  is_on_topic = @shares_case(matter) or @is_related_to(matter)
 
   // A later step can't make an earlier guess matter more.
   spec after = @steps + [Step { matter, link }]
@@ -407,11 +512,12 @@ pub fn Problem.add(edit self, take matter: Matter, fits_others: Bool) {
   }
 
   // A callback that's only here for a chase's promise doesn't make its topic the problem's.
-  if @shares_case(matter) or @is_related_to(matter) {
-    @mentions.retain(each => each.topic.code != matter.topic.code or each.is_guess != is_guess)
+  if is_on_topic {
+    @mentions.retain(each => each.topic != matter.topic or each.is_guess != is_guess)
     @mentions.push(Mention { topic: matter.topic, contact: matter.contact, is_guess })
   }
 
+  proof keeps_one_subject(@steps, old @mentions, Step { matter, link }, @mentions)
   if matter.topic.is_chase() { @has_chase = true }
   if matter.reference is not none { @reference = matter.reference }
   @promises_quiet_end = with_promises(@promises_quiet_end, matter)

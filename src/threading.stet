@@ -57,6 +57,11 @@ fn closeness(problem: Problem, matter: Matter) -> Int {
 // The one that was last added to is last.
 fn Lookup.closest_by_topic(self, matter: Matter, problems: [Problem]) -> List<Size> {
   claim every at in result { at < problems.size and problems[at].fits_by_topic(matter) }
+  claim if matter.contact.kind is :inbound and matter.topic.family == "*" {
+    every at in @open {
+      if at < problems.size and problems[at].fits_by_topic(matter) { result.has(at) }
+    }
+  }
 
   fits = @open.filter(at => problems[at].fits_by_topic(matter))
   best = fits.map(at => closeness(problems[at], matter)).max()
@@ -89,6 +94,10 @@ fn Lookup.closest_to_case(
 type Tie { among: List<Size>, is_owed: Bool = false, due: Moment? = none }
 
 fn Lookup.tie_between(self, take among: List<Size>, call: Contact) -> Tie {
+  claim if call.kind is :inbound {
+    result.among == old among and not result.is_owed and result.due is none
+  }
+
   if call.kind is :inbound { return Tie { among } }
 
   is_owed = among.any(at => @waiting.get(at) is some(promised) and promised.is_owed_by(call))
@@ -133,6 +142,18 @@ fn Lookup.choose(
     choice.at < problems.size
       and (problems[choice.at].shares_case(matter) or problems[choice.at].fits_by_topic(matter))
       and every at in choice.rivals { at < problems.size and problems[at].fits_by_topic(matter) }
+  }
+
+  // A customer's chase with no case is a guess if it fits two open problems, and leaves out none.
+  claim if matter.contact.kind is :inbound
+      and matter.topic.family == "*"
+      and matter.reference is none {
+    every at in @open {
+      if at < problems.size and problems[at].fits_by_topic(matter) {
+        result is some(choice)
+          and (choice.at == at or (choice.placing is :by_guess and choice.rivals.has(at)))
+      }
+    }
   }
 
   // A case that this very call opened by a guess doesn't rule the other problems out.
