@@ -479,6 +479,7 @@ pub fn Problem.add(edit self, take matter: Matter, fits_others: Bool) {
   proved require @is_ready_for(matter)
 
   claim @steps.size == old @steps.size + 1 and @steps[..old @steps.size] == old @steps
+  claim @reference == ((old matter).reference else old @reference)
   claim @latest() == old matter and @placed_elsewhere == old @placed_elsewhere
   claim every wanted: Matter {
     times_covered(self, wanted)

@@ -292,6 +292,12 @@ fn Lookup.place(
     note_rivals(edit problems, rivals, matter)
     problems[at].add(matter, fits_others: placing is :by_guess | :giving_way)
     @record(at, problems[at])
+
+    // The other problems keep their courses and cases, since a rival only notes the matter.
+    prove every other, problem in problems {
+      problem.first() == (old problems)[other].first()
+        and if other != at { has_only_noted(problem, (old problems)[other], matter) }
+    }
   } else {
     at = problems.size
     problems.push(Problem.new(matter))
@@ -405,11 +411,13 @@ fn thread_sorted(matters: [Matter]) -> List<Problem> {
 
   var problems = List<Problem>(), lookup = Lookup {}, done = 0
   while done < matters.size {
+    // The problems have just the matters that are done.
     invariant every wanted: Matter {
       problems.sum(problem => times_covered(problem, wanted))
         == matters[..done].count(each => each == wanted)
     }
 
+    // The same goes for their promises.
     invariant every promise: Promise {
       problems.sum(problem => times_promised(problem, promise))
         == matters[..done].sum(each => times_made(each, promise))
