@@ -51,7 +51,7 @@ They're UTF-8 CSV with a header. Columns and rows can be in any order, and other
 
 | File | Columns | |
 |-|-|-|
-| topics | `code`, `family`, `quiet_days`, and optionally `name` | Topics in one family are related. `quiet_days` is how long a customer has to stay away. Give a catch-all topic its own family and 0 days. |
+| topics | `code`, `family`, `quiet_days`, and optionally `name` | Topics in one family are related. `quiet_days` is how long a customer has to stay away. Give a catch-all topic its own family and 0 days. Give one such as "Chasing an update" the family `*`, and at least 1 day. |
 | contacts | `contact`, `time`, `customer`, `agent`, `kind`, `topic`, `case` | A call has a row for each matter that it covered, all with one `contact` id. `kind` is `inbound`, `outbound`, or `unanswered` if the bank called and got nobody. `case` may be blank. |
 | promises | `promise`, `contact`, `due`, and optionally `topic` and `case` | `contact` is the call in which it was made. If that covered several matters, `topic` and `case` say which. |
 
@@ -71,9 +71,17 @@ A callback with two matters may answer two problems. So if Amy rings about two c
 
 If one call opens two cases that fit a problem equally well, the first by topic code and then by case is the problem's. That isn't shown as a guess, so spelling then decides which case's calls count against the first answer.
 
-**A topic with 0 quiet days**, such as a catch-all, says nothing about what another call is about. So in step 2, a matter that was logged under one is ignored for the customer's other calls, even while its problem awaits a callback. It still draws the bank's calls, and the related matters of its own call. A call under such a topic can still join a problem through a related topic that has quiet days.
+**A topic with 0 quiet days**, such as a catch-all, says nothing about what another call is about. So in step 2, a matter that was logged under one is ignored for the customer's other calls, even while its problem awaits a callback. It still draws chases, the bank's calls, and the related matters of its own call. A call under such a topic can still join a problem through a related topic that has quiet days.
 
-The log can't show whether a general enquiry was chasing something, so it counts as coming back only if it quotes the case.
+The log can't show whether a general enquiry was chasing something, so it counts as coming back only if it quotes the case, or its problem had only chases.
+
+**A chase** is a matter under a topic whose family is `*`, whoever rang. Several topics may have that family, which is related to every topic.
+- A chase fits any of its customer's problems that's still in its quiet period, unless they have different cases. That includes a general enquiry that a promise holds open. If nothing fits, it starts a problem. Either way, it starts a quiet period from its own `quiet_days`.
+- It never counts as the very same topic, even as an earlier chase. So a customer's chase that fits two problems and quotes neither's case is a tie, which neither fails nor credits their first answers.
+- Any topic fits a problem that has only chases. Once a problem has another topic, its chases are taken to be about its own topics. So after a lost card and a chase, a dispute is still a new problem.
+- A callback under any topic can keep a promise that was made in a chase. But if the chase's problem is about something else, a callback that opens a case or makes a new promise stays out, since either could fail an unrelated first answer. The chase's promise can then break.
+
+The log can't show what a chase was about, so if it fits only one problem, it's taken to be about that one. It then counts against that first answer even if the customer was chasing something else, and a case that it brings becomes that problem's.
 
 **A problem** is *open* until every contact's quiet period has passed. A promise that has had no callback has a quiet period too, from when it's due. After that the problem is *settled*, or *dropped* if nobody has spoken with the customer since a broken promise was due.
 
@@ -101,11 +109,13 @@ An unclear answer's line names the latest call that left it in doubt. For an uns
 The proofs hold for any records. They start once the files have been read, and stop before the report is turned into text. They cover the runs that finish.
 
 **Blame and credit**
-- A first answer is only marked "came back" if the same customer called later, about a topic in the same family, or with both families logged under the problem's case. That call isn't one that's shown as a best guess.
+- A first answer is only marked "came back" if the same customer called later, about a topic in the same family, or with either call a chase, or with both families logged under the problem's case. A chase that was logged under the case can stand in for one of the two. That call isn't one that's shown as a best guess.
+- Every matter that has a case or a promise is related to its problem's first answer in one of those ways too. So in a problem with no case, a chase never lets another family's call or promise fail a first answer that wasn't itself a chase.
 - That call also has to quote the problem's case, or fall inside a quiet period: that of an earlier contact in the problem, of a promise that still awaited its callback, or of a tie that went to another problem.
-- A customer's call is only put in an earlier problem if it quotes that problem's case, or the problem has a related topic with quiet days. So sharing a catch-all topic is never enough to make it a return.
+- A customer's call is only put in an earlier problem if it quotes that problem's case, or is a chase, or the problem has only chases, or has a topic of its family with quiet days. If the problem has a chase, it's enough that the call's own topic has quiet days and is in one of its families. So sharing a catch-all topic is never enough to make it a return.
 - With an unsure case, the repeat calls are exactly the customer's sure calls between the first answer and that case, and the answer only "came back" if there's one. It's only "dropped" if a promise from before the case was broken and never followed up.
 - Whatever follows a best guess in a course is one too, until another call quotes the case. A guess never counts as the very same topic.
+- A chase fits each of its customer's problems that's in its quiet period, if at most one of them has a case, and is never the very same topic. A customer's chase with no case ties between all the open problems that it fits. That no open problem is overlooked, and that each then records the tie, is only tested.
 - A customer's matters with one case are all in one problem, and a problem never has two customers or two cases. If they quote the case in two calls at different times, its first answer is marked "came back". So it is if they quote a case that the problem already had, after the first answer. Only with an unsure case may it be "unclear" instead.
 - A first answer is only held if its problem is settled, and has no later call from the customer, even as a guess or as a tie that went to another problem.
 - A first answer is "unclear", unless the customer surely came back, after any later guess or tie that's the customer's call, or opens a case, or is an answered call while a promise in the problem awaited its callback. The last doesn't count if the problem was surely called back at that same instant.
@@ -132,7 +142,7 @@ The proofs hold for any records. They start once the files have been read, and s
 
 The rest is only tested:
 - **Against a slow model, on generated logs:** which of the problems that it fits a matter joins, including by the calling agent and by what's due next, that ties are noticed, which call is the first answer, that it's only unclear for a reason and which call is named for it, the exact number of repeat calls, and that a settlement, or a return with no case, is never missed. So is the text of the summary and the three tables, with the counts of problems and promises, the percentages, the order of ties, and the count of answers that a second call would have failed. The same goes for a period's report, with its scorecard and which problems it counts.
-- **On generated logs:** that shuffling the rows and columns of all three files leaves the whole report the same, that a later report changes only pending marks, and that an unrelated call or a general enquiry with no case changes no other problem. Also that respelling the codes and cases doesn't change which problems a call with several matters counts for, if it opens at most one case, and that logging more matters under its case never makes an earlier answer hold. Also that when several agents each promise a callback on a dispute and ring in time, every promise is kept, and that a new case doesn't go to a general enquiry when it fits another problem.
+- **On generated logs:** that shuffling the rows and columns of all three files leaves the whole report the same, that a later report changes only pending marks, and that in a log with no chases, an unrelated call or a general enquiry with no case changes no other problem. Also that a customer's chase credits no problem that it fits, and fails none if it fits several. Also that respelling the codes and cases doesn't change which problems a call with several matters counts for, if it opens at most one case, and that logging more matters under its case never makes an earlier answer hold. Also that when several agents each promise a callback on a dispute and ring in time, every promise is kept, and that a new case doesn't go to a general enquiry when it fits another problem.
 - **By examples:** what the files may hold and which records are refused, the options, time zones, and the text of the courses.
 
 A million rows from 200 agents take 2 to 5 seconds and up to 1.1 GB of memory, and a period adds about a second. The time grows with the square of the problems that one customer has open at once, and 10,000 take 2 to 4 seconds. So it does with the matters in one call, where 20,000 take 2 to 5.
