@@ -108,22 +108,43 @@ An unclear answer's line names the latest call that left it in doubt. For an uns
 ## What's proved and what's tested
 The proofs hold for any records. They start once the files have been read, and stop before the report is turned into text. They cover the runs that finish.
 
-**Blame and credit**
-- A first answer is only marked "came back" if the same customer called later, about a topic in the same family, or with either call a chase, or with both families logged under the problem's case. A chase that was logged under the case can stand in for one of the two. That call isn't one that's shown as a best guess.
-- Every matter that has a case or a promise is related to its problem's first answer in one of those ways too. So in a problem with no case, a chase never lets another family's call or promise fail a first answer that wasn't itself a chase.
-- That call also has to quote the problem's case, or fall inside a quiet period: that of an earlier contact in the problem, of a promise that still awaited its callback, or of a tie that went to another problem.
-- A customer's call is only put in an earlier problem if it quotes that problem's case, or is a chase, or the problem has only chases, or has a topic of its family with quiet days. If the problem has a chase, it's enough that the call's own topic has quiet days and is in one of its families. So sharing a catch-all topic is never enough to make it a return.
-- With an unsure case, the repeat calls are exactly the customer's sure calls between the first answer and that case, and the answer only "came back" if there's one. It's only "dropped" if a promise from before the case was broken and never followed up.
-- Whatever follows a best guess in a course is one too, until another call quotes the case. A guess never counts as the very same topic.
-- A chase fits each of its customer's problems that's in its quiet period, if at most one of them has a case, and is never the very same topic. A customer's chase with no case ties between all the open problems that it fits. That no open problem is overlooked, and that each then records the tie, is only tested.
-- A customer's matters with one case are all in one problem, and a problem never has two customers or two cases. If they quote the case in two calls at different times, its first answer is marked "came back". So it is if they quote a case that the problem already had, after the first answer. Only with an unsure case may it be "unclear" instead.
+Three jobs that the rules below rely on are only tested: choosing among the problems that a matter fits, noticing a tie and recording it in each tied problem, and picking which call is the first answer.
+
+**Unrelated calls**
+
+A call about an unrelated matter must never count against the earlier agent. This much of that is proved:
+- A first answer only "came back" if its problem has a later call from the same customer that isn't a best guess. That call has to quote the case, or fall in one of the problem's quiet periods.
+- In a problem, the customer's calls, and any matter with a case or a promise, are all connected to the first answer. That means that their topics are in one family, or one of them is a chase, or both families were logged under the problem's case. If a chase was logged under the case, only one of the families has to be.
+- Sharing a catch-all topic is never enough to make a return. A customer's call only joins an earlier problem if:
+  - it quotes the case, or is a chase, or
+  - the problem has only chases, or
+  - the problem has a topic of the call's family, and that topic has quiet days. Once the problem has a chase, it's enough that the call's own topic has some.
+
+The bank's calls with no case and no promise aren't covered. While a chase's promise is waiting, one on any topic can join its problem. It can then keep the promises, settle the problem, or hold it open until a later call fails the answer ([bug 2](REVIEWS.md)).
+
+**Guesses and ties**
+
+A call that fits two problems equally well must neither fail nor credit their earlier first answers. This much of that is proved:
 - A first answer is only held if its problem is settled, and has no later call from the customer, even as a guess or as a tie that went to another problem.
-- A first answer is "unclear", unless the customer surely came back, after any later guess or tie that's the customer's call, or opens a case, or is an answered call while a promise in the problem awaited its callback. The last doesn't count if the problem was surely called back at that same instant.
+- Unless the customer surely came back, a first answer is "unclear" if its problem has a later guess or tie that:
+  - is the customer's call, or
+  - opens a case, or
+  - is an answered call from the bank while the problem awaited a callback, unless it was surely called back at that same instant.
+- Whatever follows a best guess in a course is one too, until another call quotes the case.
+- Neither a guess nor a chase ever counts as the very same topic.
+- A chase fits each of its customer's problems that's in its quiet period, as long as the chase or the problem has no case. A customer's chase with no case ties between all the open problems that were found for it. Finding them is only tested.
+
+The rule doesn't always hold for the bank's calls. A tied one that isn't listed above can make a promise, which drops one answer if it breaks, while the other holds. And a guess can change where the next callback goes, and so decide a third problem's verdict ([bugs 1 and 3](REVIEWS.md)).
+
+**Cases**
+- A customer's matters with one case are all in one problem, and a problem never has two customers or two cases.
+- A first answer "came back" if the customer rings at two different times and quotes the case in both, or rings after that answer and quotes a case that the problem already had. Only with an unsure case may it be "unclear" instead.
+- With an unsure case, the repeat calls are exactly the customer's calls between the first answer and that case, leaving out guesses. The answer only "came back" if there's one. It's only "dropped" if a promise from before the case was broken and never followed up.
 
 **Settling**
-- A problem is only settled or dropped, and a first answer only held, once every one of its quiet periods has ended by `--as-of`. That's each contact's, each tie's, and that of each promise that has had no callback, along with its grace.
-- Nor is it settled or held while a promise is pending, or if nobody has spoken with the customer about it since a broken promise was due. A guess doesn't count as that.
-- It's only dropped if it has a broken promise, and there's been no such conversation since that was due.
+- A problem is only settled or dropped, and a first answer only held, once all of the problem's quiet periods have ended by `--as-of`. Each contact and each tie starts one. So does each promise that has had no callback, and that one lasts at least as long as its grace.
+- Nothing is settled or held while one of its promises is pending, or was broken and never followed up. Following up is any answered call in the problem's course after the promise was due, whoever rang, unless it's a guess.
+- Nothing is dropped unless one of its promises was broken and never followed up.
 
 **Nothing is lost**
 - Every promise made by `--as-of` is marked exactly once. Its mark, and the time of its callback, agree with the calls in its problem.
@@ -142,7 +163,7 @@ The proofs hold for any records. They start once the files have been read, and s
 
 The rest is only tested:
 - **Against a slow model, on generated logs:** which of the problems that it fits a matter joins, including by the calling agent and by what's due next, that ties are noticed, which call is the first answer, that it's only unclear for a reason and which call is named for it, the exact number of repeat calls, and that a settlement, or a return with no case, is never missed. So is the text of the summary and the three tables, with the counts of problems and promises, the percentages, the order of ties, and the count of answers that a second call would have failed. The same goes for a period's report, with its scorecard and which problems it counts.
-- **On generated logs:** that shuffling the rows and columns of all three files leaves the whole report the same, that a later report changes only pending marks, and that in a log with no chases, an unrelated call or a general enquiry with no case changes no other problem. Also that a customer's chase credits no problem that it fits, and fails none if it fits several. Also that respelling the codes and cases doesn't change which problems a call with several matters counts for, if it opens at most one case, and that logging more matters under its case never makes an earlier answer hold. Also that when several agents each promise a callback on a dispute and ring in time, every promise is kept, and that a new case doesn't go to a general enquiry when it fits another problem.
+- **On generated logs:** that shuffling the rows and columns of all three files leaves the whole report the same, that a later report changes only pending marks, and that in a log with no chases, an unrelated call or a general enquiry with no case changes no other problem. Also that a customer's chase credits no problem that it fits, and fails none if it fits several. Also that respelling the codes and cases doesn't change which earlier problems a call with several matters counts for, if it opens at most one case, and that logging more matters under its case never makes an earlier answer hold. Also that when several agents each promise a callback on a dispute and ring in time, every promise is kept, and that a new case doesn't go to a general enquiry when it fits another problem.
 - **By examples:** what the files may hold and which records are refused, the options, time zones, and the text of the courses.
 
 A million rows from 200 agents take 2 to 5 seconds and up to 1.1 GB of memory, and a period adds about a second. The time grows with the square of the problems that one customer has open at once, and 10,000 take 2 to 4 seconds. So it does with the matters in one call, where 20,000 take 2 to 5.
