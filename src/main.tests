@@ -1455,3 +1455,115 @@ test "chases after a period count against its first answers" with scenarios {
     codes: chase_topics,
   )
 }
+
+// ## Unrelated calls and ties
+
+const mortgage_topics = """
+  code,name,family,quiet_days
+  LOST,Lost card,cards,7
+  DISPUTE,Disputed payment,disputes,14
+  MORTGAGE,Mortgage,mortgages,30
+  GENERAL,General enquiry,general,0
+  CHASE,Chasing an update,*,3
+  """
+
+test "a chase's promise lets no call about a mortgage into a lost card's problem" with scenarios {
+  expect_report(
+    options: "--as-of '2026-06-01 00:00'",
+    calls: """
+      K01,2026-03-01 10:00,C1,amy,inbound,LOST,
+      K02,2026-03-02 10:00,C1,amy,unanswered,CHASE,
+      K03,2026-03-03 10:00,C1,chen,outbound,MORTGAGE,
+      K04,2026-03-01 10:00,C2,amy,inbound,LOST,
+      K05,2026-03-02 10:00,C2,amy,outbound,CHASE,
+      K06,2026-03-07 10:00,C2,chen,outbound,MORTGAGE,
+      K07,2026-03-01 10:00,C3,amy,inbound,LOST,
+      K08,2026-03-02 10:00,C3,amy,outbound,CHASE,
+      K09,2026-03-03 10:00,C3,chen,unanswered,MORTGAGE,
+      K10,2026-03-04 10:00,C3,amy,outbound,LOST,
+      K11,2026-03-28 10:00,C3,ben,inbound,LOST,
+      K12,2026-03-01 10:00,C4,amy,inbound,CHASE,
+      K13,2026-03-02 10:00,C4,amy,outbound,MORTGAGE,
+      """,
+    output: """
+      Calling about it again, as of 2026-06-01 00:00 UTC
+
+      Last contact:   2026-03-28 10:00
+      Problems:       8 (6 settled, 0 open, 2 dropped)
+      Promises:       5 (2 kept, 0 late, 3 broken, 0 pending)
+      First answers:  5 (3 held, 0 came back, 2 dropped, 0 unclear, 0 too early)
+      Counting any second call as a failure would have failed 0 of those that held.
+
+      Topics that bring people back
+      -----------------------------
+      topic                      first answers  held  came back  dropped  unclear  too early  % back  repeat calls
+      Chasing an update (CHASE)              1     1          0        0        0          0      0%             0
+      Lost card (LOST)                       4     2          0        2        0          0      0%             0
+
+      First answers by agent
+      ----------------------
+      agent  first answers  held  came back  dropped  unclear  too early  % back  repeat calls
+      amy                4     2          0        2        0          0      0%             0
+      ben                1     1          0        0        0          0      0%             0
+
+      Broken promises
+      ---------------
+      promise  due               made by  customer  topic  problem  called back
+      P1       2026-03-04 17:00  amy      C1        LOST   1        not yet
+      P2       2026-03-05 17:00  amy      C1        CHASE  1        not yet
+      P3       2026-03-05 17:00  amy      C2        CHASE  3        not yet
+
+      Each problem's course
+      ---------------------
+      1. C1, Lost card: dropped after a broken promise
+         2026-03-01 10:00  K01  amy  customer called         LOST   first contact
+         2026-03-02 10:00  K02  amy  bank called, no answer  CHASE  related topic
+         Promise P1 in K01, due 2026-03-04 17:00: broken
+         Promise P2 in K02, due 2026-03-05 17:00: broken
+         First answer by amy: dropped
+
+      2. C1, Mortgage: settled on 2026-04-02 10:00
+         2026-03-03 10:00  K03  chen  bank called  MORTGAGE  first contact
+         No first answer to judge
+
+      3. C2, Lost card: dropped after a broken promise
+         2026-03-01 10:00  K04  amy  customer called  LOST   first contact
+         2026-03-02 10:00  K05  amy  bank called      CHASE  related topic
+         Promise P3 in K05, due 2026-03-05 17:00: broken
+         First answer by amy: dropped
+
+      4. C2, Mortgage: settled on 2026-04-06 10:00
+         2026-03-07 10:00  K06  chen  bank called  MORTGAGE  first contact
+         No first answer to judge
+
+      5. C3, Lost card: settled on 2026-03-11 10:00
+         2026-03-01 10:00  K07  amy  customer called  LOST   first contact
+         2026-03-02 10:00  K08  amy  bank called      CHASE  related topic
+         2026-03-04 10:00  K10  amy  bank called      LOST   related topic
+         Promise P4 in K08, due 2026-03-05 17:00: kept, called back 2026-03-04 10:00
+         First answer by amy: held
+
+      6. C3, Mortgage: settled on 2026-04-02 10:00
+         2026-03-03 10:00  K09  chen  bank called, no answer  MORTGAGE  first contact
+         No first answer to judge
+
+      7. C3, Lost card: settled on 2026-04-04 10:00
+         2026-03-28 10:00  K11  ben  customer called  LOST  first contact
+         First answer by ben: held
+
+      8. C4, Chasing an update: settled on 2026-04-01 10:00
+         2026-03-01 10:00  K12  amy  customer called  CHASE     first contact
+         2026-03-02 10:00  K13  amy  bank called      MORTGAGE  related topic
+         Promise P5 in K12, due 2026-03-03 17:00: kept, called back 2026-03-02 10:00
+         First answer by amy: held
+      """,
+    promise: """
+      P1,K01,LOST,,2026-03-04 17:00
+      P2,K02,CHASE,,2026-03-05 17:00
+      P3,K05,CHASE,,2026-03-05 17:00
+      P4,K08,CHASE,,2026-03-05 17:00
+      P5,K12,CHASE,,2026-03-03 17:00
+      """,
+    codes: mortgage_topics,
+  )
+}
