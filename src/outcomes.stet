@@ -1,8 +1,8 @@
 // Decides where each problem stands, and whether its first answer settled it.
 import ./matters { Matter, Promise }
 import ./problems {
-  Link, Problem, Step, belong_together, could_decide, could_fail_answer, has_no_callback,
-  is_in_quiet_period, quiet_end_of, quotes_again, quotes_case, times_promised,
+  Link, Problem, Step, belong_together, could_decide, has_no_callback, is_in_quiet_period,
+  quiet_end_of, quotes_again, quotes_case, times_promised,
 }
 import ./promises { Marked }
 
@@ -162,8 +162,7 @@ spec fn is_later_call(matter: Matter, first: Matter) -> Bool {
 }
 
 // Says that only the customer's later calls are held against a first answer, that none of those is
-// a guess, and that they all follow it up. No unrelated matter brings it a case or a promise
-// either.
+// a guess, and that they all follow it up. Nothing else in its course is unrelated either.
 pub spec fn blames_fairly(outcome: Outcome) -> Bool {
   answer = outcome.first_answer else return true
   steps = outcome.problem.steps
@@ -176,9 +175,7 @@ pub spec fn blames_fairly(outcome: Outcome) -> Bool {
       if is_later_call(step.matter, first) { follows_up(outcome.problem, later, first) }
     }
     and every step in steps {
-      if could_fail_answer(step.matter) {
-        belong_together(steps, first.topic.family, step.matter.topic.family)
-      }
+      belong_together(steps, first.topic.family, step.matter.topic.family)
     }
 }
 

@@ -172,7 +172,7 @@ spec fn follows_chase(matter: Matter, earlier: [Step]) -> Bool {
 
 // Says that a matter could be a return, bring a case for a return to quote, or have its promise
 // broken.
-pub spec fn could_fail_answer(matter: Matter) -> Bool {
+spec fn could_fail_answer(matter: Matter) -> Bool {
   matter.contact.kind is :inbound or matter.reference is not none or matter.promises.size > 0
 }
 
@@ -310,13 +310,11 @@ spec fn adds_topic(after: [Mention], before: [Mention], matter: Matter) -> Bool 
     and every each in after { each.topic == matter.topic or before.has(each) }
 }
 
-// No unrelated matter can fail a problem's first answer, however many chases come between them.
+// A problem has no unrelated matters, whoever rang, and however many chases come between them.
 pub proof fn keeps_unrelated_apart(problem: Problem) {
   claim every one in problem.steps {
     every other in problem.steps {
-      if could_fail_answer(one.matter) and could_fail_answer(other.matter) {
-        belong_together(problem.steps, one.matter.topic.family, other.matter.topic.family)
-      }
+      belong_together(problem.steps, one.matter.topic.family, other.matter.topic.family)
     }
   }
 }

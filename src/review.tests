@@ -308,7 +308,7 @@ test "a customer's chase credits no problem that it fits, and fails none if it f
   }
 }
 
-test "after chases, calls about a new matter fail no answer in a problem that has a real topic" {
+test "after chases, calls about a new matter change nothing in a problem that has a real topic" {
   var rng = random.new(each(0..1000))
   (log, end) = log_with_no_mortgage(edit rng)
   later = List.filled_by(3, nth => {
@@ -318,9 +318,7 @@ test "after chases, calls about a new matter fail no answer in a problem that ha
   })
 
   for (before, after) in before_and_after(log, later) {
-    answer = before.first_answer else continue
     if before.problem.steps.all(step => step.matter.topic.family == "*") { continue }
-    expect after.first_answer?.returns == answer.returns
-    if answer.verdict is not :dropped { expect after.first_answer?.verdict != :dropped }
+    expect describe(after) == describe(before)
   }
 }
