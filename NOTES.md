@@ -1,7 +1,6 @@
 # Notes
 
 ## Open questions about the spec
-- **Should a chase let unrelated topics into its problem?** Today it doesn't. Taken word for word, "related works both ways" would put a lost card, the bank's update on it and a new dispute in one problem, and the dispute would fail the card's first answer. Rules 1, 5 and 7 outrank that. So once a problem has a topic that isn't `*`, its chases are taken to be about its own topics. A callback under any topic can still keep a promise that was made in one of them, unless it brings a case or a new promise on an unrelated topic, either of which could fail the first answer. Such a call goes elsewhere, and the chase's promise can break although its agent rang in time.
 - **Should a case that a chase brings be unsure?** Today it's only unsure for the usual reasons, since cases "decide as they do today". So if the bank's update quotes a new case and fits only a lost card, a later dispute that quotes that case counts against the card's first answer.
 
 ## Rules that must always hold
@@ -27,6 +26,7 @@ The owner has also confirmed these, which SPEC.md leaves open:
 17. A period changes no verdict, status or mark, and periods laid end to end count each first answer and promise exactly once.
 18. An agent's own answers are never part of their benchmarks.
 19. A customer's chase that fits two problems equally well neither fails nor credits their earlier first answers.
+20. Once a problem has a topic that isn't `*`, a promise made in its chase lets in no call on an unrelated topic.
 
 ## Other rules that a user would notice
 - A problem that began before the log does is judged from its first call in the log.
@@ -46,7 +46,6 @@ The owner has also confirmed these, which SPEC.md leaves open:
 - A promise waits until it's had a callback, even once it's broken. One that's made at the same instant as a call doesn't settle that call's tie.
 - A problem that the bank's call passes over for its own agent's promise isn't tied, so it gets no new quiet period and isn't left in doubt.
 - A problem that has only chases is about the first other topic to join it, even a catch-all or a guess. If a call has several that fit it equally well, that's the first by topic code.
-- A callback that joins a problem only for a chase's promise answers all of its earlier promises and starts a quiet period, but its topic draws no other matter there.
 - A chase lets a topic with 0 quiet days draw the customer's calls about topics of its family that have some.
 - A chase can fit a problem that its own call starts. Matters that fit no earlier problem are placed by topic code, so spelling can decide whether it ties between two of them.
 - A chase has quiet days, so once one has joined a general enquiry, a case from the bank's call is only unsure if it's a guess.

@@ -79,7 +79,7 @@ The log can't show whether a general enquiry was chasing something, so it counts
 - A chase fits any of its customer's problems that's still in its quiet period, unless they have different cases. That includes a general enquiry that a promise holds open. If nothing fits, it starts a problem. Either way, it starts a quiet period from its own `quiet_days`.
 - It never counts as the very same topic, even as an earlier chase. So a customer's chase that fits two problems and quotes neither's case is a tie, which neither fails nor credits their first answers.
 - Any topic fits a problem that has only chases. Once a problem has another topic, its chases are taken to be about its own topics. So after a lost card and a chase, a dispute is still a new problem.
-- A callback under any topic can keep a promise that was made in a chase. But if the chase's problem is about something else, a callback that opens a case or makes a new promise stays out, since either could fail an unrelated first answer. The chase's promise can then break.
+- A promise that's made in a chase changes none of that, so a call on an unrelated topic goes where it would without the promise. If the chase was really about something else, its promise can break although the bank rang in time.
 
 The log can't show what a chase was about, so if it fits only one problem, it's taken to be about that one. It then counts against that first answer even if the customer was chasing something else, and a case that it brings becomes that problem's.
 
@@ -114,13 +114,11 @@ Three jobs that the rules below rely on are only tested: choosing among the prob
 
 A call about an unrelated matter must never count against the earlier agent. This much of that is proved:
 - A first answer only "came back" if its problem has a later call from the same customer that isn't a best guess. That call has to quote the case, or fall in one of the problem's quiet periods.
-- In a problem, the customer's calls, and any matter with a case or a promise, are all connected to the first answer. That means that their topics are in one family, or one of them is a chase, or both families were logged under the problem's case. If a chase was logged under the case, only one of the families has to be.
+- Every matter in a problem is connected to the first answer, whoever rang. That means that their topics are in one family, or one of them is a chase, or both families were logged under the problem's case. If a chase was logged under the case, only one of the families has to be.
 - Sharing a catch-all topic is never enough to make a return. A customer's call only joins an earlier problem if:
   - it quotes the case, or is a chase, or
   - the problem has only chases, or
   - the problem has a topic of the call's family, and that topic has quiet days. Once the problem has a chase, it's enough that the call's own topic has some.
-
-The bank's calls with no case and no promise aren't covered. While a chase's promise is waiting, one on any topic can join its problem. It can then keep the promises, settle the problem, or hold it open until a later call fails the answer ([bug 2](REVIEWS.md)).
 
 **Guesses and ties**
 

@@ -5,14 +5,12 @@ import ./samples { hour }
 // `sure` matters are known to be about this problem. `possible` ones may be, and were placed here
 // or in a rival. `is_in_doubt` says that there's been one of those since the case was last quoted.
 // `unguessed` has every matter here that isn't a guess, and `doubts` has the times of the possible
-// ones that leave an earlier first answer unclear. `strays` are the callbacks on something else,
-// which are only here for a promise that was made in a chase.
+// ones that leave an earlier first answer unclear.
 pub data Thread {
   matters: List<Matter> = [],
   sure: List<Matter> = [],
   possible: List<Matter> = [],
   unguessed: List<Matter> = [],
-  strays: List<Matter> = [],
   doubts: List<Moment> = [],
   is_in_doubt: Bool = false,
 }
@@ -60,15 +58,10 @@ fn is_ignored(earlier: Matter, matter: Matter) -> Bool {
 // Returns true if the thread's real topics are all unrelated to the matter's, or share only a
 // catch-all with it.
 fn Thread.is_about_something_else(self, matter: Matter) -> Bool {
-  real = @matters.filter(other => not is_chase(other) and not @strays.has(other))
+  real = @matters.filter(other => not is_chase(other))
   real.size > 0 and real.all(other => {
     not are_related(other, matter) or (is_ignored(other, matter) and matter.topic.quiet == 0s)
   })
-}
-
-// Returns true for the bank's call, with no case or promise, after a chase's waiting promise.
-fn Thread.is_plain_callback_to_chase(self, matter: Matter) -> Bool {
-  @waiting_for(matter).any(is_chase) and matter.reference is none and matter.promises.size == 0
 }
 
 // Returns how well the matter fits, where 0 is not at all.
@@ -81,10 +74,10 @@ fn Thread.fit(self, matter: Matter) -> Int {
   if matter.contact.at > @quiet_ends() { return 0 }
 
   if @matters.all(other => is_ignored(other, matter) or not are_related(other, matter)) { return 0 }
-  if @is_about_something_else(matter) and not @is_plain_callback_to_chase(matter) { return 0 }
+  if @is_about_something_else(matter) { return 0 }
 
   is_same_topic = not is_chase(matter) and @unguessed.any(other => {
-    other.topic == matter.topic and not is_ignored(other, matter) and not @strays.has(other)
+    other.topic == matter.topic and not is_ignored(other, matter)
   })
 
   is_awaited = matter.contact.kind is not :inbound and @waiting().size > 0
@@ -212,10 +205,6 @@ fn place(edit threads: List<Thread>, matter: Matter, batch: [Matter], before: [T
   } else {
     thread.unguessed.push(matter)
     if not is_same_call { thread.sure.push(matter) }
-  }
-
-  if matter.reference is none and thread.is_about_something_else(matter) {
-    thread.strays.push(matter)
   }
 
   thread.matters.push(matter)

@@ -349,17 +349,25 @@ fn card_with_promised_update() -> List<Matter> {
   [call(0, :lost_card), promising(call(1, :update, kind: :outbound, agent: "ben"), due: 10)]
 }
 
-test "a callback under any topic can keep a promise that was made in a chase" {
-  subject: Subject = each(:card_delivery, :dispute, :general, :chase)
+test "a callback under a related topic can keep a promise that was made in a chase" {
+  subject: Subject = each(:card_delivery, :card_limit, :chase)
   calls = [call(2, subject, kind: :unanswered), call(3, subject, kind: :outbound)]
   expect judged(card_with_promised_update() + calls, as_of: 500) == "settled amy held"
 }
 
-test "an unrelated callback for a chase draws no later call on its topic" {
+test "a callback under any other topic keeps it only if its problem has only chases" {
+  (subject, others) = each((Subject.dispute, "settled"), (Subject.general, "settled | settled"))
+  calls = [call(2, subject, kind: :unanswered), call(3, subject, kind: :outbound)]
+  expect judged(card_with_promised_update() + calls, as_of: 500) == "dropped amy dropped | {others}"
+  expect judged([promising(call(0, :chase), due: 10)] + calls, as_of: 500) == "settled amy held"
+}
+
+test "an unrelated call after a chase's promise starts a problem, which draws later calls" {
   earlier = card_with_promised_update() + [call(2, :dispute, kind: :outbound)]
   expect judged(earlier + [call(3, :dispute, agent: "chen")], as_of: 500)
-    == "settled amy held | settled chen held"
-  expect judged(earlier + [call(3, :dispute, kind: :outbound)], 500) == "settled amy held | settled"
+    == "dropped amy dropped | settled chen held"
+  expect judged(earlier + [call(3, :dispute, kind: :outbound)], as_of: 500)
+    == "dropped amy dropped | settled"
 }
 
 test "a callback with a case or a promise answers a chase only if its topic is related" {

@@ -30,8 +30,6 @@ pub type Problem {
   contacts_quiet_end: Moment,
   // The same for the promises that have had no callback, if there are any.
   promises_quiet_end: Moment?,
-  // When a chase first made one of those promises.
-  chase_promised_at: Moment?,
   // The problem may only be open because of a guess, so a matter that joins by topic is a guess
   // too.
   is_in_doubt: Bool = false,
@@ -52,7 +50,7 @@ pub type Problem {
     any step in @steps { step.matter.reference == @reference }
   }
   // Only a case can bring different families of topics together.
-  claim has_one_subject(@steps, @mentions)
+  claim has_one_subject(@steps)
   claim @has_chase == any step in @steps { step.matter.topic.family == "*" }
   claim every mention in @mentions {
     any step in @steps {
@@ -60,6 +58,9 @@ pub type Problem {
         and step.matter.contact == mention.contact
         and (step.link is :guess) == mention.is_guess
     }
+  }
+  claim every step in @steps {
+    any mention in @mentions { mention.topic == step.matter.topic }
   }
   // Each contact holds the problem open, as does each unanswered promise and each tie.
   claim every step in @steps {
@@ -170,12 +171,6 @@ spec fn follows_chase(matter: Matter, earlier: [Step]) -> Bool {
       and any step in earlier { step.matter.topic.family == matter.topic.family })
 }
 
-// Says that a matter could be a return, bring a case for a return to quote, or have its promise
-// broken.
-spec fn could_fail_answer(matter: Matter) -> Bool {
-  matter.contact.kind is :inbound or matter.reference is not none or matter.promises.size > 0
-}
-
 // Says that the bank hasn't reached the customer in these steps since the matter.
 pub spec fn has_no_callback(matter: Matter, steps: [Step]) -> Bool {
   every step in steps {
@@ -254,38 +249,29 @@ pub spec fn belong_together(steps: [Step], one: Str, other: Str) -> Bool {
     or (is_under_case(steps, "*") and (is_under_case(steps, one) or is_under_case(steps, other)))
 }
 
-// Says that the mentions' topics belong together, and include that of every matter that could fail
-// a first answer.
-spec fn has_one_subject(steps: [Step], mentions: [Mention]) -> Bool {
+// Says that the steps' topics belong together. Only a chase can bring a case that leaves one of
+// their families out.
+spec fn has_one_subject(steps: [Step]) -> Bool {
   opaque
-  every one in mentions {
-    every other in mentions { belong_together(steps, one.topic.family, other.topic.family) }
+  every one in steps {
+    every other in steps {
+      belong_together(steps, one.matter.topic.family, other.matter.topic.family)
+    }
   }
     and every step in steps {
       if step.matter.reference is not none and not is_under_case(steps, "*") {
-        every each in mentions {
-          each.topic.family == "*" or is_under_case(steps, each.topic.family)
+        every each in steps {
+          each.matter.topic.family == "*" or is_under_case(steps, each.matter.topic.family)
         }
       }
     }
-    and every step in steps {
-      if could_fail_answer(step.matter) {
-        any each in mentions { each.topic == step.matter.topic }
-      }
-    }
-    and if every each in mentions { each.topic.family == "*" } { are_all_chases(steps) }
 }
 
-// A step keeps a problem to one subject if it quotes the case or is related to the mentions, and is
-// added to them. So does one that's left out of them, if it can't fail a first answer.
-proof fn keeps_one_subject(steps: [Step], before: [Mention], step: Step, after: [Mention]) {
-  require has_one_subject(steps, before)
-  require (after == before
-      and not could_fail_answer(step.matter)
-      and any each in before { each.topic.family != "*" })
-    or (is_on_subject(step.matter, steps, before) and adds_topic(after, before, step.matter))
+// A step keeps a problem to one subject if it quotes the case or is related to the earlier steps.
+proof fn keeps_one_subject(steps: [Step], step: Step) {
+  require has_one_subject(steps) and is_on_subject(step.matter, steps)
 
-  claim has_one_subject(steps + [step], after)
+  claim has_one_subject(steps + [step])
 
   prove every family: Text {
     is_under_case(steps + [step], family)
@@ -294,20 +280,16 @@ proof fn keeps_one_subject(steps: [Step], before: [Mention], step: Step, after: 
   }
 }
 
-spec fn is_on_subject(matter: Matter, steps: [Step], mentions: [Mention]) -> Bool {
+spec fn is_on_subject(matter: Matter, steps: [Step]) -> Bool {
   quotes_case(matter, steps)
     or ((matter.reference is none or every step in steps { step.matter.reference is none })
-      and (matter.topic.family == "*"
-        or every each in mentions { each.topic.family == "*" }
-        or any each in mentions { each.topic.family == matter.topic.family }))
+      and is_related(matter, steps))
 }
 
-spec fn adds_topic(after: [Mention], before: [Mention], matter: Matter) -> Bool {
-  any each in after { each.topic == matter.topic }
-    and every earlier in before {
-      any each in after { each.topic == earlier.topic }
-    }
-    and every each in after { each.topic == matter.topic or before.has(each) }
+spec fn is_related(matter: Matter, steps: [Step]) -> Bool {
+  matter.topic.family == "*"
+    or are_all_chases(steps)
+    or any step in steps { step.matter.topic.family == matter.topic.family }
 }
 
 // A problem has no unrelated matters, whoever rang, and however many chases come between them.
@@ -338,17 +320,11 @@ fn with_promises(quiet_end: Moment?, matter: Matter) -> Moment? {
   latest
 }
 
-// Returns the matter's time, if it's a chase in which a promise was made.
-fn time_of_chase_promise(matter: Matter) -> Moment? {
-  if matter.topic.is_chase() and matter.promises.size > 0 { matter.contact.at } else { none }
-}
-
 pub fn Problem.new(take matter: Matter) -> Problem {
   Problem {
     reference: matter.reference,
     contacts_quiet_end: matter.contact.at + matter.topic.quiet,
     promises_quiet_end: with_promises(none, matter),
-    chase_promised_at: time_of_chase_promise(matter),
     mentions: [Mention { topic: matter.topic, contact: matter.contact, is_guess: false }],
     has_chase: matter.topic.is_chase(),
     steps: [Step { matter, link: :first }],
@@ -387,23 +363,18 @@ fn Problem.is_chase_about(self, topic: Topic) -> Bool {
 }
 
 inline fn Problem.is_related_to(self, matter: Matter) -> Bool {
+  claim if result { is_related(matter, @steps) }
+  claim if result and matter.contact.kind is :inbound {
+    any step in @steps { follows_from(matter, step.matter) } or follows_chase(matter, @steps)
+  }
+
   @mentions.any(each => each.topic.family == matter.topic.family and each.bears_on(matter))
     or matter.topic.is_chase()
     or (@has_chase and @is_chase_about(matter.topic.value))
 }
 
-// Returns true if the bank may be calling back on a promise that was made in a chase, whatever the
-// topic. It can't bring a case or a promise, since an unrelated one could fail the first answer.
-inline fn Problem.may_answer_chase(self, matter: Matter) -> Bool {
-  @chase_promised_at is some(promised_at)
-    and promised_at < matter.contact.at
-    and matter.contact.kind is not :inbound
-    and matter.reference is none
-    and matter.promises.is_empty()
-}
-
 // Returns true if the matter may join this problem without quoting its case. It's inline, with its
-// helpers, since it runs for every open problem of the matter's customer.
+// helper, since it runs for every open problem of the matter's customer.
 pub inline fn Problem.fits_by_topic(self, matter: Matter) -> Bool {
   // A chase fits any of its customer's problems that's still in its quiet period.
   claim if matter.topic.family == "*" and (matter.reference is none or @reference is none) {
@@ -414,7 +385,7 @@ pub inline fn Problem.fits_by_topic(self, matter: Matter) -> Bool {
 
   (matter.reference is none or @reference is none)
     and matter.contact.at <= @quiet_ends()
-    and (@is_related_to(matter) or @may_answer_chase(matter))
+    and @is_related_to(matter)
     and matter.contact.customer == @first().contact.customer
 }
 
@@ -492,7 +463,7 @@ pub fn Problem.add(edit self, take matter: Matter, fits_others: Bool) {
   link = @link_for(matter, fits_others)
   is_guess = link is :guess
   is_callback = @is_answered_by(matter)
-  is_on_topic = @shares_case(matter) or @is_related_to(matter)
+  proof keeps_one_subject(@steps, Step { matter, link })
 
   // A later step can't make an earlier guess matter more.
   spec after = @steps + [Step { matter, link }]
@@ -505,22 +476,13 @@ pub fn Problem.add(edit self, take matter: Matter, fits_others: Bool) {
 
   if is_guess and @is_decisive(matter) { @last_possible_call = matter.contact.at }
   if link is not :same_call { @is_in_doubt = is_guess }
-  if is_callback {
-    @promises_quiet_end = none
-    @chase_promised_at = none
-  }
+  if is_callback { @promises_quiet_end = none }
 
-  // A callback that's only here for a chase's promise doesn't make its topic the problem's.
-  if is_on_topic {
-    @mentions.retain(each => each.topic != matter.topic or each.is_guess != is_guess)
-    @mentions.push(Mention { topic: matter.topic, contact: matter.contact, is_guess })
-  }
-
-  proof keeps_one_subject(@steps, old @mentions, Step { matter, link }, @mentions)
+  @mentions.retain(each => each.topic != matter.topic or each.is_guess != is_guess)
+  @mentions.push(Mention { topic: matter.topic, contact: matter.contact, is_guess })
   if matter.topic.is_chase() { @has_chase = true }
   if matter.reference is not none { @reference = matter.reference }
   @promises_quiet_end = with_promises(@promises_quiet_end, matter)
-  @chase_promised_at = @chase_promised_at else time_of_chase_promise(matter)
   @contacts_quiet_end = max(@contacts_quiet_end, matter.contact.at + matter.topic.quiet)
   @steps.push(Step { matter, link })
 }
