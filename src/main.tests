@@ -1567,3 +1567,91 @@ test "a chase's promise lets no call about a mortgage into a lost card's problem
     codes: mortgage_topics,
   )
 }
+
+test "a case is unsure if only a chase links it to the rest of its problem" with scenarios {
+  expect_report(
+    options: "--as-of '2026-06-01 00:00'",
+    calls: """
+      K01,2026-03-01 10:00,C1,amy,inbound,LOST,
+      K02,2026-03-02 10:00,C1,chen,outbound,CHASE,M1
+      K03,2026-03-03 10:00,C1,ben,inbound,MORTGAGE,M1
+      K04,2026-03-01 10:00,C2,amy,inbound,LOST,
+      K05,2026-03-02 10:00,C2,ben,inbound,CHASE,M2
+      K05,2026-03-02 10:00,C2,ben,inbound,MORTGAGE,M2
+      K06,2026-03-01 10:00,C3,chen,unanswered,CHASE,M3
+      K07,2026-03-02 10:00,C3,amy,inbound,LOST,
+      K08,2026-03-25 10:00,C3,ben,inbound,MORTGAGE,M3
+      K09,2026-03-01 10:00,C4,amy,inbound,LOST,
+      K10,2026-03-02 10:00,C4,chen,outbound,CHASE,L4
+      K11,2026-03-03 10:00,C4,ben,inbound,LOST,L4
+      K12,2026-03-01 10:00,C5,amy,inbound,LOST,
+      K13,2026-03-02 10:00,C5,ben,inbound,CHASE,L5
+      K14,2026-03-01 10:00,C6,amy,inbound,LOST,
+      K15,2026-03-02 10:00,C6,ben,inbound,LOST,
+      K16,2026-03-03 10:00,C6,chen,outbound,CHASE,M6
+      K17,2026-03-04 10:00,C6,ben,inbound,MORTGAGE,M6
+      """,
+    output: """
+      Calling about it again, as of 2026-06-01 00:00 UTC
+
+      Last contact:   2026-03-25 10:00
+      Problems:       6 (6 settled, 0 open, 0 dropped)
+      Promises:       0 (0 kept, 0 late, 0 broken, 0 pending)
+      First answers:  6 (0 held, 3 came back, 0 dropped, 3 unclear, 0 too early)
+      Counting any second call as a failure would have failed 0 of those that held.
+
+      Topics that bring people back
+      -----------------------------
+      topic             first answers  held  came back  dropped  unclear  too early  % back  repeat calls
+      Lost card (LOST)              6     0          3        0        3          0     50%             3
+
+      First answers by agent
+      ----------------------
+      agent  first answers  held  came back  dropped  unclear  too early  % back  repeat calls
+      amy                6     0          3        0        3          0     50%             3
+
+      Broken promises
+      ---------------
+      None.
+
+      Each problem's course
+      ---------------------
+      1. C1, Lost card, case M1: settled on 2026-04-02 10:00
+         2026-03-01 10:00  K01  amy   customer called  LOST      first contact
+         2026-03-02 10:00  K02  chen  bank called      CHASE     related topic
+         2026-03-03 10:00  K03  ben   customer called  MORTGAGE  same case
+         First answer by amy: unclear, as the call at 2026-03-02 10:00 may have been about another problem
+
+      2. C2, Lost card, case M2: settled on 2026-04-01 10:00
+         2026-03-01 10:00  K04  amy  customer called  LOST      first contact
+         2026-03-02 10:00  K05  ben  customer called  CHASE     related topic
+         2026-03-02 10:00  K05  ben  customer called  MORTGAGE  same call
+         First answer by amy: unclear, as the call at 2026-03-02 10:00 may have been about another problem
+
+      3. C3, Chasing an update, case M3: settled on 2026-04-24 10:00
+         2026-03-01 10:00  K06  chen  bank called, no answer  CHASE     first contact
+         2026-03-02 10:00  K07  amy   customer called         LOST      related topic
+         2026-03-25 10:00  K08  ben   customer called         MORTGAGE  same case
+         First answer by amy: unclear, as the call at 2026-03-01 10:00 may have been about another problem
+
+      4. C4, Lost card, case L4: settled on 2026-03-10 10:00
+         2026-03-01 10:00  K09  amy   customer called  LOST   first contact
+         2026-03-02 10:00  K10  chen  bank called      CHASE  related topic
+         2026-03-03 10:00  K11  ben   customer called  LOST   same case
+         First answer by amy: came back once
+
+      5. C5, Lost card, case L5: settled on 2026-03-08 10:00
+         2026-03-01 10:00  K12  amy  customer called  LOST   first contact
+         2026-03-02 10:00  K13  ben  customer called  CHASE  related topic
+         First answer by amy: came back once
+
+      6. C6, Lost card, case M6: settled on 2026-04-03 10:00
+         2026-03-01 10:00  K14  amy   customer called  LOST      first contact
+         2026-03-02 10:00  K15  ben   customer called  LOST      related topic
+         2026-03-03 10:00  K16  chen  bank called      CHASE     related topic
+         2026-03-04 10:00  K17  ben   customer called  MORTGAGE  same case
+         First answer by amy: came back once
+      """,
+    codes: mortgage_topics,
+  )
+}
