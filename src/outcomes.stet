@@ -1,8 +1,8 @@
 // Decides where each problem stands, and whether its first answer settled it.
 import ./matters { Matter, Promise }
 import ./problems {
-  Link, Problem, Step, belong_together, could_decide, has_no_callback, is_in_quiet_period,
-  quiet_end_of, quotes_again, quotes_case, times_promised,
+  Link, Problem, Step, are_related, belong_together, could_decide, has_no_callback,
+  is_in_quiet_period, is_under_case, quiet_end_of, quotes_again, quotes_case, times_promised,
 }
 import ./promises { Marked }
 
@@ -179,6 +179,35 @@ pub spec fn blames_fairly(outcome: Outcome) -> Bool {
     }
 }
 
+// Says that two matters' topics are related, or that agents logged both of their families under the
+// case. Here a chase that was logged under it stands in for neither.
+spec fn are_linked(steps: [Step], one: Matter, other: Matter) -> Bool {
+  are_related(one.topic.family, other.topic.family)
+    or (is_under_case(steps, one.topic.family) and is_under_case(steps, other.topic.family))
+}
+
+// Says that it takes a call that's linked to a first answer, or the promise of such a call, to fail
+// it.
+pub spec fn fails_only_on_topic(outcome: Outcome) -> Bool {
+  answer = outcome.first_answer else return true
+  steps = outcome.problem.steps
+  first = steps.get(answer.step)?.matter else return false
+  match answer.verdict {
+    :came_back => any step in steps {
+      is_later_call(step.matter, first)
+        and is_certain(step.link)
+        and are_linked(steps, first, step.matter)
+    }
+    :dropped => any marked in outcome.marks {
+      marked.mark is :broken
+        and not has_spoken_since(steps, marked.promise.due)
+        and steps.get(marked.step) is some(made)
+        and are_linked(steps, first, made.matter)
+    }
+    else => true
+  }
+}
+
 // Says that a first answer only holds if the customer made no later call that may have been about
 // its problem.
 pub spec fn credits_fairly(outcome: Outcome) -> Bool {
@@ -314,6 +343,7 @@ pub spec fn drops_fairly(outcome: Outcome) -> Bool {
 pub fn judge(take problem: Problem, as_of: Moment) -> Outcome {
   claim result.problem == old problem
   claim blames_fairly(result)
+  claim fails_only_on_topic(result)
   claim credits_fairly(result)
   claim rests_on_no_guess(result)
   claim ignores_unsure_case(result)

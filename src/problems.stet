@@ -239,12 +239,12 @@ pub spec fn is_under_case(steps: [Step], family: Str) -> Bool {
   }
 }
 
+pub spec fn are_related(one: Str, other: Str) -> Bool { one == other or one == "*" or other == "*" }
+
 // Says that two families are related, or were both logged under the case. A chase that was logged
 // under it can stand in for one of them, but never for both.
 pub spec fn belong_together(steps: [Step], one: Str, other: Str) -> Bool {
-  one == other
-    or one == "*"
-    or other == "*"
+  are_related(one, other)
     or (is_under_case(steps, one) and is_under_case(steps, other))
     or (is_under_case(steps, "*") and (is_under_case(steps, one) or is_under_case(steps, other)))
 }

@@ -12,6 +12,9 @@ pub fn Review.new(take matters: List<Matter>, as_of: Moment) -> Review {
   // A call about an unrelated matter never counts against the earlier agent.
   claim every outcome in result.outcomes { outcomes.blames_fairly(outcome) }
 
+  // Nor does a chase's case or promise let an unrelated topic fail a first answer.
+  claim every outcome in result.outcomes { outcomes.fails_only_on_topic(outcome) }
+
   // No agent is credited if the customer may have called about it again.
   claim every outcome in result.outcomes { outcomes.credits_fairly(outcome) }
 

@@ -322,3 +322,20 @@ test "after chases, calls about a new matter change nothing in a problem that ha
     expect describe(after) == describe(before)
   }
 }
+
+test "calls about a new matter, under a case that a chase brought, fail no answer on a real topic" {
+  var rng = random.new(each(0..1000))
+  (log, end) = log_with_no_mortgage(edit rng)
+  later = List.filled_by(3, nth => {
+    subject: Subject = if nth == 0 { :chase } else { :mortgage }
+    matter = call(end + 1 + nth, subject, "new", matters.Kind.all[rng.below(3)])
+    if rng.below(3) == 0 { promising(matter, due: end + 10) } else { matter }
+  })
+
+  for (before, after) in before_and_after(log, later) {
+    answer = before.first_answer else continue
+    if before.problem.steps.all(step => step.matter.topic.family == "*") { continue }
+    expect after.first_answer?.returns == answer.returns
+    if answer.verdict is not :dropped { expect after.first_answer?.verdict != :dropped }
+  }
+}
