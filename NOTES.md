@@ -1,7 +1,8 @@
 # Notes
 
 ## Open questions about the spec
-- **Should a case that a chase brings be unsure?** Today it's only unsure for the usual reasons, since cases "decide as they do today". So if the bank's update quotes a new case and fits only a lost card, a later dispute that quotes that case counts against the card's first answer.
+- **Should a promise from before a chase's unsure case drop any first answer?** The rules for an unsure case say that an earlier promise still can. But say the bank promises a call on a lost card, its chase brings a case, and the first answer is about a mortgage under that case. Rules 16 and 21 outrank that, so today such an answer is unclear.
+- **Should a catch-all make a chase's case unsure?** Today it does, since it's a family like any other. Say the customer chases a lost card and opens a case, and the bank later quotes that case only under a general enquiry. The card's answer then goes from "came back" to unclear.
 
 ## Rules that must always hold
 1. A call about an unrelated matter never counts against the earlier agent.
@@ -27,6 +28,7 @@ The owner has also confirmed these, which SPEC.md leaves open:
 18. An agent's own answers are never part of their benchmarks.
 19. A customer's chase that fits two problems equally well neither fails nor credits their earlier first answers.
 20. Once a problem has a topic that isn't `*`, a promise made in its chase lets in no call on an unrelated topic.
+21. A chase's case or promise never lets an unrelated topic fail a first answer.
 
 ## Other rules that a user would notice
 - A problem that began before the log does is judged from its first call in the log.
@@ -48,7 +50,8 @@ The owner has also confirmed these, which SPEC.md leaves open:
 - A problem that has only chases is about the first other topic to join it, even a catch-all or a guess. If a call has several that fit it equally well, that's the first by topic code.
 - A chase lets a topic with 0 quiet days draw the customer's calls about topics of its family that have some.
 - A chase can fit a problem that its own call starts. Matters that fit no earlier problem are placed by topic code, so spelling can decide whether it ties between two of them.
-- A chase has quiet days, so once one has joined a general enquiry, a case from the bank's call is only unsure if it's a guess.
+- A chase has quiet days, so once one has joined a general enquiry, a case from the bank's call is only unsure if it's a guess, or only a chase links it.
+- Whether only a chase links a case is judged on the whole course up to `--as-of`, guesses included. So a later call can make the case unsure, or sure again.
 - A case comes after a first answer if it's later in the course, even at the same instant. The same order says which calls and promises are from before an unsure case.
 - A promise from before an unsure case drops the answer even if a later one is broken too. The answer is still unclear if the customer has called since the case came.
 - An unsure case that would have failed nothing leaves no doubt by itself, so an answer can hold although the bank's catch-all call gave its problem a case.

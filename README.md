@@ -81,7 +81,7 @@ The log can't show whether a general enquiry was chasing something, so it counts
 - Any topic fits a problem that has only chases. Once a problem has another topic, its chases are taken to be about its own topics. So after a lost card and a chase, a dispute is still a new problem.
 - A promise that's made in a chase changes none of that, so a call on an unrelated topic goes where it would without the promise. If the chase was really about something else, its promise can break although the bank rang in time.
 
-The log can't show what a chase was about, so if it fits only one problem, it's taken to be about that one. It then counts against that first answer even if the customer was chasing something else, and a case that it brings becomes that problem's.
+The log can't show what a chase was about, so if it fits only one problem, it's taken to be about that one. It then counts against that first answer even if the customer was chasing something else, and a case that it brings becomes that problem's, though it may be unsure.
 
 **A problem** is *open* until every contact's quiet period has passed. A promise that has had no callback has a quiet period too, from when it's due. After that the problem is *settled*, or *dropped* if nobody has spoken with the customer since a broken promise was due.
 
@@ -97,7 +97,9 @@ The log can't show what a chase was about, so if it fits only one problem, it's 
 | dropped | The problem was dropped. |
 | held | The problem is settled. |
 
-**A case is unsure** if the problem got it after its first answer, either from a best guess, or from the bank's call while all the problem's topics had 0 quiet days. From the call that brought it onward, the customer's calls aren't repeat calls, and new promises don't drop the answer. Where either would have failed it, it's unclear. An earlier return still counts, and an earlier promise can still drop it.
+**A case is unsure** if the problem got it after its first answer, either from a best guess, or from the bank's call while all the problem's topics had 0 quiet days. It's also unsure, even if it came before the first answer, when only a chase links it to the rest of its problem. That is, leaving out chases, the course has some matter that quotes the case, and some family under which it's never quoted.
+
+From the call that brought an unsure case onward, the customer's calls aren't repeat calls, and new promises don't drop the answer. Where either would have failed it, it's unclear. An earlier return still counts, and an earlier promise can still drop it, unless the answer's own topic is only in the problem because of that case.
 
 An unsure case still keeps out a callback that opens another case. That call starts a new problem, so an earlier promise can break and drop the answer although its agent rang in time.
 
@@ -115,6 +117,7 @@ Three jobs that the rules below rely on are only tested: choosing among the prob
 A call about an unrelated matter must never count against the earlier agent. This much of that is proved:
 - A first answer only "came back" if its problem has a later call from the same customer that isn't a best guess. That call has to quote the case, or fall in one of the problem's quiet periods.
 - Every matter in a problem is connected to the first answer, whoever rang. That means that their topics are in one family, or one of them is a chase, or both families were logged under the problem's case. If a chase was logged under the case, only one of the families has to be.
+- A chase's case or promise never lets an unrelated topic fail a first answer. "Came back" takes a return, and "dropped" a broken promise, whose topic is related to the first answer's, unless both families were themselves logged under the case. A chase is itself related to every topic.
 - Sharing a catch-all topic is never enough to make a return. A customer's call only joins an earlier problem if:
   - it quotes the case, or is a chase, or
   - the problem has only chases, or
@@ -137,7 +140,7 @@ The rule doesn't always hold for the bank's calls. A tied one that isn't listed 
 **Cases**
 - A customer's matters with one case are all in one problem, and a problem never has two customers or two cases.
 - A first answer "came back" if the customer rings at two different times and quotes the case in both, or rings after that answer and quotes a case that the problem already had. Only with an unsure case may it be "unclear" instead.
-- With an unsure case, the repeat calls are exactly the customer's calls between the first answer and that case, leaving out guesses. The answer only "came back" if there's one. It's only "dropped" if a promise from before the case was broken and never followed up.
+- With an unsure case, the repeat calls are exactly the customer's calls after the first answer and before that case, leaving out guesses. The answer only "came back" if there's one. It's only "dropped" if a promise from before the case was broken and never followed up.
 
 **Settling**
 - A problem is only settled or dropped, and a first answer only held, once all of the problem's quiet periods have ended by `--as-of`. Each contact and each tie starts one. So does each promise that has had no callback, and that one lasts at least as long as its grace.

@@ -272,7 +272,10 @@ fn Thread.unsure(self, first: Matter) -> [Matter] {
   at = @matters.find_where(m => m.reference is not none) else return []
   (before, opening) = (@matters[..at], @matters[at])
   is_catch_all = opening.contact.kind is not :inbound and before.all(m => m.topic.quiet == 0s)
-  if before.has(first) and (is_catch_all or not @unguessed.has(opening)) {
+  real = @matters.filter(m => not is_chase(m))
+  quoting = real.filter(m => m.reference is not none)
+  is_by_chase = quoting.size > 0 and real.any(m => quoting.all(other => not are_related(m, other)))
+  if is_by_chase or (before.has(first) and (is_catch_all or not @unguessed.has(opening))) {
     @matters[at..]
   } else {
     []
@@ -288,8 +291,12 @@ pub fn Thread.answer(self, as_of: Moment) -> Answer? {
   unsure = @unsure(first)
   returns = calls.count(m => not unsure.has(m))
   var doubts = @doubts.filter(at => at > first.contact.at)
+  is_off_subject = unsure.has(first)
+    and @matters.first_where(m => not is_chase(m)) is some(original)
+    and not are_related(original, first)
   if calls.any(m => unsure.has(m))
-      or (status == "dropped" and @left_waiting(as_of).all(m => unsure.has(m))) {
+      or (status == "dropped"
+        and (is_off_subject or @left_waiting(as_of).all(m => unsure.has(m)))) {
     doubts.push(unsure[0].contact.at)
   }
 

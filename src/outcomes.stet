@@ -71,6 +71,22 @@ fn status_of(problem: Problem, marks: [Marked], as_of: Moment) -> Status {
   if is_dropped(problem, marks, before: problem.steps.size) { :dropped } else { :settled }
 }
 
+// Returns true if, leaving out chases, the case is quoted under some of the course's families and
+// not under others.
+fn is_linked_by_chase(steps: [Step]) -> Bool {
+  claim result == only_chase_links_case(steps)
+
+  quoted = Set.of(steps.filter_map(step => {
+    topic = step.matter.topic
+    if step.matter.reference is none or topic.is_chase() { none } else { topic.family }
+  }))
+
+  quoted.size > 0
+    and steps.any(
+      step => not step.matter.topic.is_chase() and not quoted.has(step.matter.topic.family)
+    )
+}
+
 // Returns the step that gave the problem its case, if that may have nothing to do with the first
 // answer.
 fn find_unsure_case(steps: [Step], first: Size) -> Size? {
@@ -80,7 +96,16 @@ fn find_unsure_case(steps: [Step], first: Size) -> Size? {
   at = try steps.find_where(step => step.matter.reference is not none)
   is_by_catch_all = steps[at].matter.contact.kind is not :inbound
     and steps[..at].all(step => step.matter.topic.quiet == 0s)
-  if at > first and (steps[at].link is :guess or is_by_catch_all) { at } else { none }
+  came_unsurely = at > first and (steps[at].link is :guess or is_by_catch_all)
+  if came_unsurely or is_linked_by_chase(steps) { at } else { none }
+}
+
+// Returns true if this step isn't about its problem's first real topic, so that it took a case to
+// put it there.
+fn has_changed_subject(steps: [Step], at: Size) -> Bool {
+  topic = steps[at].matter.topic
+  original = steps.first_where(step => not step.matter.topic.is_chase())
+  not topic.is_chase() and original?.matter.topic.family != topic.family
 }
 
 fn first_answer_of(problem: Problem, marks: [Marked], status: Status) -> FirstAnswer? {
@@ -99,6 +124,12 @@ fn first_answer_of(problem: Problem, marks: [Marked], status: Status) -> FirstAn
 
   claim counts_quoted_case(problem.steps, result)
 
+  claim if result is some(answer)
+      and answer.verdict is :dropped
+      and only_chase_links_case(problem.steps) {
+    not has_changed_subject(problem.steps, answer.step)
+  }
+
   steps = problem.steps
   first = try steps.find_where(can_be_first_answer)
   answered_at = steps[first].matter.contact.at
@@ -113,12 +144,16 @@ fn first_answer_of(problem: Problem, marks: [Marked], status: Status) -> FirstAn
   var doubted_at: Moment? = none
   if problem.last_possible_call is some(at) and at > answered_at { doubted_at = at }
 
-  // An unsure case only leaves doubt where it would have failed the answer.
-  if unsure is some(at)
-      and (steps[at..].any(step => is_return(step, answered_at))
-        or (status is :dropped and not is_dropped(problem, marks, before: at))) {
-    brought_at = steps[at].matter.contact.at
-    doubted_at = max(doubted_at else brought_at, brought_at)
+  // An unsure case only leaves doubt where it would have failed the answer. An earlier promise can
+  // still drop it, unless only that case brought the two together.
+  if unsure is some(at) {
+    is_surely_dropped =
+      is_dropped(problem, marks, before: at) and not has_changed_subject(steps, first)
+    if steps[at..].any(step => is_return(step, answered_at))
+        or (status is :dropped and not is_surely_dropped) {
+      brought_at = steps[at].matter.contact.at
+      doubted_at = max(doubted_at else brought_at, brought_at)
+    }
   }
 
   verdict: Verdict = if returns > 0 {
@@ -208,6 +243,42 @@ pub spec fn fails_only_on_topic(outcome: Outcome) -> Bool {
   }
 }
 
+// If only a chase links the case, what fails an answer is from before it, where all the topics are
+// related. Otherwise all of the course's topics are linked.
+proof fn chase_fails_nothing_unrelated(outcome: Outcome) {
+  require blames_fairly(outcome) and drops_fairly(outcome) and ignores_unsure_case(outcome)
+  require every marked in outcome.marks { marked.step < outcome.problem.steps.size }
+  require if outcome.first_answer is some(answer)
+      and answer.verdict is :dropped
+      and only_chase_links_case(outcome.problem.steps) {
+    not has_changed_subject(outcome.problem.steps, answer.step)
+  }
+
+  claim fails_only_on_topic(outcome)
+
+  problems.keeps_unrelated_apart(outcome.problem)
+  answer = outcome.first_answer else return
+  steps = outcome.problem.steps
+  first = steps[answer.step].matter
+  if only_chase_links_case(steps)
+      and steps.find_where(step => step.matter.reference is not none) is some(at) {
+    prove brings_unsure_case(steps, at, answer.step)
+    prove if answer.verdict is :came_back {
+      any later in 0..at {
+        is_later_call(steps[later].matter, first) and is_certain(steps[later].link)
+      }
+    }
+
+    prove every later in 0..=answer.step { steps[later].matter.contact.at <= first.contact.at }
+    prove if answer.verdict is :came_back { answer.step < at }
+    prove if answer.verdict is :came_back | :dropped {
+      every earlier in 0..at { are_linked(steps, first, steps[earlier].matter) }
+    }
+  } else {
+    prove every step in steps { are_linked(steps, first, step.matter) }
+  }
+}
+
 // Says that a first answer only holds if the customer made no later call that may have been about
 // its problem.
 pub spec fn credits_fairly(outcome: Outcome) -> Bool {
@@ -239,16 +310,27 @@ pub spec fn rests_on_no_guess(outcome: Outcome) -> Bool {
   }
 }
 
-// Says that the problem got its case at this step, after its first answer, and either from a guess
-// or from the bank's call while none of its topics had quiet days.
+// Says that, leaving out chases, the course has some matter that quotes the case, and some family
+// under which it's never quoted.
+spec fn only_chase_links_case(steps: [Step]) -> Bool {
+  any step in steps {
+    step.matter.topic.family != "*" and step.matter.reference is not none
+  }
+    and any step in steps {
+      step.matter.topic.family != "*" and not is_under_case(steps, step.matter.topic.family)
+    }
+}
+
+// Says that the problem got its case at this step, and that only a chase links it to the rest. Or
+// else it came after the first answer, from a guess or from the bank's call while none of the
+// problem's topics had quiet days.
 spec fn brings_unsure_case(steps: [Step], at: Int, first: Int) -> Bool {
   step = steps.get(at) else return false
-  first < at
-    and step.matter.reference is not none
+  is_by_catch_all = step.matter.contact.kind is not :inbound
+    and every earlier in steps[..at] { earlier.matter.topic.quiet == 0s }
+  step.matter.reference is not none
     and every earlier in steps[..at] { earlier.matter.reference is none }
-    and (step.link is :guess
-      or (step.matter.contact.kind is not :inbound
-        and every earlier in steps[..at] { earlier.matter.topic.quiet == 0s }))
+    and (only_chase_links_case(steps) or (first < at and (step.link is :guess or is_by_catch_all)))
 }
 
 // Says that a first answer's repeat calls are just those from before an unsure case, and that only
@@ -364,5 +446,7 @@ pub fn judge(take problem: Problem, as_of: Moment) -> Outcome {
   status = status_of(problem, marks, as_of)
   first_answer = first_answer_of(problem, marks, status)
   proof problems.keeps_unrelated_apart(problem)
-  Outcome { problem, marks, status, first_answer }
+  outcome = Outcome { problem, marks, status, first_answer }
+  proof chase_fails_nothing_unrelated(outcome)
+  outcome
 }

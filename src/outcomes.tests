@@ -387,8 +387,33 @@ test "a chase doesn't let an unrelated call keep a promise that was made under a
   expect judged(matters, as_of: 500) == "dropped amy came_back | settled"
 }
 
-test "a case that a chase brings is the problem's, and is only unsure for the usual reasons" {
+test "a case that a chase brings is unsure while only another family quotes it" {
   later = [call(1, :update, "A", :outbound), call(2, :dispute, "A")]
-  expect judged([call(0, :lost_card)] + later, as_of: 500) == "settled amy came_back"
+  expect judged([call(0, :lost_card)] + later, as_of: 500) == "settled amy unclear"
   expect judged([promising(call(0, :general), due: 10)] + later, 500) == "settled amy unclear"
+
+  linking = call(3, :card_delivery, "A", :outbound)
+  expect judged([call(0, :lost_card), linking] + later, as_of: 500) == "settled amy came_back"
+}
+
+test "only a promise from before a chase's unsure case drops the answer" {
+  later = [call(1, :update, "A", :unanswered), promising(call(2, :dispute, "A", :unanswered), 10)]
+  expect judged([call(0, :lost_card)] + later, as_of: 500) == "dropped amy unclear"
+  expect judged([promising(call(0, :lost_card), due: 10)] + later, 500) == "dropped amy dropped"
+}
+
+test "a chase's unsure case that would have failed nothing leaves no doubt" {
+  later = [call(1, :update, "A", :outbound), call(2, :dispute, "A", :outbound)]
+  expect judged([call(0, :lost_card)] + later, as_of: 500) == "settled amy held"
+}
+
+test "a promise from before a chase's case can't drop an answer that only the case links to it" {
+  (answer, verdict) = each((call(3, :dispute, "A"), "unclear"), (call(3, :lost_card), "dropped"))
+  matters = [
+    promising(call(0, :lost_card, kind: :outbound), due: 10),
+    call(1, :update, "A", :unanswered),
+    call(2, :dispute, "A", :unanswered),
+    answer,
+  ]
+  expect judged(matters, as_of: 500) == "dropped amy {verdict}"
 }

@@ -250,7 +250,7 @@ pub spec fn belong_together(steps: [Step], one: Str, other: Str) -> Bool {
 }
 
 // Says that the steps' topics belong together. Only a chase can bring a case that leaves one of
-// their families out.
+// their families out, and those before the case are all related.
 spec fn has_one_subject(steps: [Step]) -> Bool {
   opaque
   every one in steps {
@@ -258,6 +258,7 @@ spec fn has_one_subject(steps: [Step]) -> Bool {
       belong_together(steps, one.matter.topic.family, other.matter.topic.family)
     }
   }
+    and is_related_before_case(steps)
     and every step in steps {
       if step.matter.reference is not none and not is_under_case(steps, "*") {
         every each in steps {
@@ -265,6 +266,15 @@ spec fn has_one_subject(steps: [Step]) -> Bool {
         }
       }
     }
+}
+
+pub spec fn is_related_before_case(steps: [Step]) -> Bool {
+  every later in 0..steps.size {
+    every earlier in 0..later {
+      are_related(steps[earlier].matter.topic.family, steps[later].matter.topic.family)
+        or any at in 0..later { steps[at].matter.reference is not none }
+    }
+  }
 }
 
 // A step keeps a problem to one subject if it quotes the case or is related to the earlier steps.
@@ -299,6 +309,8 @@ pub proof fn keeps_unrelated_apart(problem: Problem) {
       belong_together(problem.steps, one.matter.topic.family, other.matter.topic.family)
     }
   }
+
+  claim is_related_before_case(problem.steps)
 }
 
 // A promise's quiet period starts when it's due, and lasts at least as long as its grace.

@@ -116,7 +116,10 @@ test "calling again and quoting the case is a return under any topic, unless the
 
     is_by_catch_all = quoted.matter.contact.kind is not :inbound
       and steps[..opened].all(step => step.matter.topic.quiet == 0s)
-    if opened > answer.step and (quoted.link is :guess or is_by_catch_all) {
+    real = steps.map(step => step.matter).filter(matter => matter.topic.family != "*")
+    quoting = real.filter(matter => matter.reference is not none).map(matter => matter.topic.family)
+    is_by_chase = quoting.size > 0 and real.any(matter => not quoting.has(matter.topic.family))
+    if is_by_chase or (opened > answer.step and (quoted.link is :guess or is_by_catch_all)) {
       if not again.is_empty() {
         expect answer.verdict == if answer.returns > 0 { :came_back } else { :unclear }
       }
