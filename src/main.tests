@@ -1655,3 +1655,101 @@ test "a case is unsure if only a chase links it to the rest of its problem" with
     codes: mortgage_topics,
   )
 }
+
+test "a tied call that makes a promise leaves the earlier first answers unclear" with scenarios {
+  expect_report(
+    options: "--as-of '2026-06-01 00:00'",
+    calls: """
+      K01,2026-03-01 10:00,C1,amy,inbound,LOST,
+      K02,2026-03-02 10:00,C1,ben,inbound,DISPUTE,
+      K03,2026-03-03 10:00,C1,chen,outbound,CHASE,
+      K04,2026-03-01 10:00,C2,amy,inbound,LOST,A
+      K05,2026-03-02 10:00,C2,ben,inbound,LOST,B
+      K06,2026-03-03 10:00,C2,chen,unanswered,LOST,
+      K07,2026-03-04 10:00,C2,chen,outbound,LOST,B
+      K08,2026-03-01 10:00,C3,amy,inbound,LOST,A
+      K09,2026-03-02 10:00,C3,ben,inbound,DISPUTE,
+      K10,2026-03-03 10:00,C3,chen,outbound,CHASE,
+      K11,2026-03-04 10:00,C3,dee,inbound,LOST,A
+      K12,2026-03-01 10:00,C4,amy,inbound,LOST,
+      K13,2026-03-02 10:00,C4,ben,inbound,DISPUTE,
+      K14,2026-03-03 10:00,C4,chen,outbound,CHASE,
+      """,
+    output: """
+      Calling about it again, as of 2026-06-01 00:00 UTC
+
+      Last contact:   2026-03-04 10:00
+      Problems:       8 (6 settled, 0 open, 2 dropped)
+      Promises:       3 (1 kept, 0 late, 2 broken, 0 pending)
+      First answers:  8 (2 held, 1 came back, 0 dropped, 5 unclear, 0 too early)
+      Counting any second call as a failure would have failed 1 of those that held.
+
+      Topics that bring people back
+      -----------------------------
+      topic                       first answers  held  came back  dropped  unclear  too early  % back  repeat calls
+      Lost card (LOST)                        5     1          1        0        3          0     20%             1
+      Disputed payment (DISPUTE)              3     1          0        0        2          0      0%             0
+
+      First answers by agent
+      ----------------------
+      agent  first answers  held  came back  dropped  unclear  too early  % back  repeat calls
+      amy                4     1          1        0        2          0     25%             1
+      ben                4     1          0        0        3          0      0%             0
+
+      Broken promises
+      ---------------
+      promise  due               made by  customer  topic  problem  called back
+      P1       2026-03-05 17:00  chen     C1        CHASE  2        not yet
+      P3       2026-03-05 17:00  chen     C3        CHASE  6        not yet
+
+      Each problem's course
+      ---------------------
+      1. C1, Lost card: settled on 2026-03-08 10:00
+         2026-03-01 10:00  K01  amy  customer called  LOST  first contact
+         First answer by amy: unclear, as the call at 2026-03-03 10:00 may have been about another problem
+
+      2. C1, Disputed payment: dropped after a broken promise
+         2026-03-02 10:00  K02  ben   customer called  DISPUTE  first contact
+         2026-03-03 10:00  K03  chen  bank called      CHASE    best guess
+         Promise P1 in K03, due 2026-03-05 17:00: broken
+         First answer by ben: unclear, as the call at 2026-03-03 10:00 may have been about another problem
+
+      3. C2, Lost card, case A: settled on 2026-03-10 10:00
+         2026-03-01 10:00  K04  amy  customer called  LOST  first contact
+         First answer by amy: unclear, as the call at 2026-03-03 10:00 may have been about another problem
+
+      4. C2, Lost card, case B: settled on 2026-03-11 10:00
+         2026-03-02 10:00  K05  ben   customer called         LOST  first contact
+         2026-03-03 10:00  K06  chen  bank called, no answer  LOST  best guess
+         2026-03-04 10:00  K07  chen  bank called             LOST  same case
+         Promise P2 in K06, due 2026-03-05 17:00: kept, called back 2026-03-04 10:00
+         First answer by ben: unclear, as the call at 2026-03-03 10:00 may have been about another problem
+
+      5. C3, Lost card, case A: settled on 2026-03-11 10:00
+         2026-03-01 10:00  K08  amy  customer called  LOST  first contact
+         2026-03-04 10:00  K11  dee  customer called  LOST  same case
+         First answer by amy: came back once
+
+      6. C3, Disputed payment: dropped after a broken promise
+         2026-03-02 10:00  K09  ben   customer called  DISPUTE  first contact
+         2026-03-03 10:00  K10  chen  bank called      CHASE    best guess
+         Promise P3 in K10, due 2026-03-05 17:00: broken
+         First answer by ben: unclear, as the call at 2026-03-03 10:00 may have been about another problem
+
+      7. C4, Lost card: settled on 2026-03-08 10:00
+         2026-03-01 10:00  K12  amy  customer called  LOST  first contact
+         First answer by amy: held
+
+      8. C4, Disputed payment: settled on 2026-03-16 10:00
+         2026-03-02 10:00  K13  ben   customer called  DISPUTE  first contact
+         2026-03-03 10:00  K14  chen  bank called      CHASE    best guess
+         First answer by ben: held
+      """,
+    promise: """
+      P1,K03,CHASE,,2026-03-05 17:00
+      P2,K06,LOST,,2026-03-05 17:00
+      P3,K10,CHASE,,2026-03-05 17:00
+      """,
+    codes: mortgage_topics,
+  )
+}
