@@ -225,7 +225,10 @@ spec fn may_be_callback(matter: Matter, steps: [Step]) -> Bool {
 // Says that an earlier first answer's verdict could turn on whether the matter was about this
 // problem.
 pub spec fn could_decide(matter: Matter, steps: [Step]) -> Bool {
-  matter.contact.kind is :inbound or matter.reference is not none or may_be_callback(matter, steps)
+  matter.contact.kind is :inbound
+    or matter.reference is not none
+    or matter.promises.size > 0
+    or may_be_callback(matter, steps)
 }
 
 spec fn is_noted(matter: Matter, steps: [Step], last_possible_call: Moment?) -> Bool {

@@ -19,6 +19,7 @@ pub fn Review.new(take matters: List<Matter>, as_of: Moment) -> Review {
   claim every outcome in result.outcomes { outcomes.credits_fairly(outcome) }
 
   // A guess about which problem a callback answered never credits or fails an earlier first answer.
+  // Nor does a guess about which one a promise was made in.
   claim every outcome in result.outcomes { outcomes.rests_on_no_guess(outcome) }
 
   // A first answer is never "came back" or "dropped" only because of an unsure case.

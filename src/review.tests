@@ -342,3 +342,26 @@ test "calls about a new matter, under a case that a chase brought, fail no answe
     if answer.verdict is not :dropped { expect after.first_answer?.verdict != :dropped }
   }
 }
+
+// ## Ties
+
+test "a tied call that makes a promise leaves no earlier answer held or dropped" {
+  var rng = random.new(each(0..500))
+  subjects: List<Subject> = [:lost_card, :card_delivery, :dispute]
+  cases = List.filled_by(2 + rng.below(3), at => "case {at}")
+  var log = List.filled_by(cases.size, at => call(at, subjects[rng.below(3)], cases[at]))
+
+  // The tied call may surely be about one of the problems too, and may be followed by a callback.
+  kind: matters.Kind = each(:outbound, :unanswered)
+  log.push(promising(call(5, :update, kind: kind), due: 20))
+  if rng.below(2) == 0 {
+    log.push(call(5, :general, cases[rng.below(cases.size)], kind))
+  }
+
+  if rng.below(2) == 0 {
+    log.push(call(6 + rng.below(50), :general, cases[rng.below(cases.size)], :outbound))
+  }
+
+  judged = Review(log, as_of: hour(500)).outcomes
+  expect judged.count(outcome => outcome.first_answer?.verdict == :unclear) == cases.size
+}
