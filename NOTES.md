@@ -29,6 +29,7 @@ The owner has also confirmed these, which SPEC.md leaves open:
 19. A customer's chase that fits two problems equally well neither fails nor credits their earlier first answers.
 20. Once a problem has a topic that isn't `*`, a promise made in its chase lets in no call on an unrelated topic.
 21. A chase's case or promise never lets an unrelated topic fail a first answer.
+22. A tied call that makes a promise leaves no tied problem's earlier first answer held or dropped.
 
 ## Other rules that a user would notice
 - A problem that began before the log does is judged from its first call in the log.
@@ -39,7 +40,8 @@ The owner has also confirmed these, which SPEC.md leaves open:
 - A promise that has had no callback holds its problem open for at least its grace. Under a topic with 0 quiet days that's all, so a later callback with no case starts a new problem.
 - An unanswered call starts a quiet period, as any contact does.
 - A guess goes to the tied problem that was last added to, unless a waiting promise decides, and starts a quiet period for all of them. Later matters that join those by topic are guesses too, until another call quotes the case.
-- A call's matters in one problem are all guesses, or none is. So a tied matter isn't a guess in a problem that its call is surely about, though it still leaves the other tied problems in doubt.
+- A call's matters in one problem are all guesses, or none is. So a tied matter isn't a guess in a problem that its call is surely about, though it still leaves the other tied problems in doubt. If it makes a promise, it leaves that problem's earlier first answer in doubt too.
+- A guess or a tie only makes a promise if the promise is on that very matter, and not on another of its call's. A first answer at the same instant isn't earlier than it.
 - A guess under a topic with quiet days can draw a customer's later call into the problem that it went to, but not into the other tied problems. A guess never counts as the very same topic.
 - A promise made under a topic with 0 quiet days holds its problem open for the problem's other topics too.
 - A problem with no case takes the first one that's quoted on a related matter in its quiet period. If one call opens several, it takes one that points nowhere else, and then one with its very own topic.

@@ -92,7 +92,7 @@ The log can't show what a chase was about, so if it fits only one problem, it's 
 | Verdict | When |
 |-|-|
 | came back | The customer called about the problem again, before any unsure case. The bank's own calls never count. |
-| unclear | A later call may have been about this problem or another. It was the customer's, or the bank reached them while the problem awaited a callback, or it opened a case by a guess. Or the answer would have failed only through an unsure case. |
+| unclear | A later call may have been about this problem or another. It was the customer's, or the bank reached them while the problem awaited a callback, or it opened a case by a guess, or it made a promise, whatever became of that. Or the answer would have failed only through an unsure case. |
 | too early | The problem is open. |
 | dropped | The problem was dropped. |
 | held | The problem is settled. |
@@ -130,12 +130,13 @@ A call that fits two problems equally well must neither fail nor credit their ea
 - Unless the customer surely came back, a first answer is "unclear" if its problem has a later guess or tie that:
   - is the customer's call, or
   - opens a case, or
+  - makes a promise, answered or not, or
   - is an answered call from the bank while the problem awaited a callback, unless it was surely called back at that same instant.
 - Whatever follows a best guess in a course is one too, until another call quotes the case.
 - Neither a guess nor a chase ever counts as the very same topic.
 - A chase fits each of its customer's problems that's in its quiet period, as long as the chase or the problem has no case. A customer's chase with no case ties between all the open problems that were found for it. Finding them is only tested.
 
-The rule doesn't always hold for the bank's calls. A tied one that isn't listed above can make a promise, which drops one answer if it breaks, while the other holds. And a guess can change where the next callback goes, and so decide a third problem's verdict ([bugs 1 and 3](REVIEWS.md)).
+The rule doesn't always hold for the bank's calls. A guess can change where the next callback goes, and so decide a third problem's verdict ([bug 3](REVIEWS.md)).
 
 **Cases**
 - A customer's matters with one case are all in one problem, and a problem never has two customers or two cases.

@@ -171,7 +171,7 @@ fn Thread.add_possible(edit self, matter: Matter) {
   @is_in_doubt = true
   is_callback = matter.contact.kind is :outbound and @waiting_for(matter).size > 0
   opens_case = matter.reference is not none
-  if matter.contact.kind is :inbound or is_callback or opens_case {
+  if matter.contact.kind is :inbound or is_callback or opens_case or matter.promises.size > 0 {
     @doubts.push(matter.contact.at)
   }
 }
@@ -205,6 +205,7 @@ fn place(edit threads: List<Thread>, matter: Matter, batch: [Matter], before: [T
   } else {
     thread.unguessed.push(matter)
     if not is_same_call { thread.sure.push(matter) }
+    if is_tied and matter.promises.size > 0 { thread.doubts.push(matter.contact.at) }
   }
 
   thread.matters.push(matter)

@@ -300,7 +300,8 @@ pub spec fn rests_on_no_guess(outcome: Outcome) -> Bool {
   answered_at = steps.get(answer.step)?.matter.contact.at else return false
   if answer.verdict is not :came_back and answer.verdict is not :unclear {
     every step in steps {
-      if step.link is :guess and could_decide(step.matter, steps) {
+      if (step.link is :guess and could_decide(step.matter, steps))
+          or (step.is_tied and step.matter.promises.size > 0) {
         step.matter.contact.at <= answered_at
       }
     }

@@ -417,3 +417,25 @@ test "a promise from before a chase's case can't drop an answer that only the ca
   ]
   expect judged(matters, as_of: 500) == "dropped amy {verdict}"
 }
+
+// ## Promises in ties
+
+test "a promise on a tied call's other matter leaves no doubt" {
+  matters = [
+    call(0, :lost_card, "A"),
+    call(1, :lost_card, "B", agent: "ben"),
+    call(2, :lost_card, kind: :outbound),
+    promising(call(2, :mortgage, kind: :outbound), due: 10),
+  ]
+  expect judged(matters, as_of: 500) == "settled amy held | settled ben held | dropped"
+}
+
+test "a tie's promise leaves only an earlier first answer unclear, even while it's pending" {
+  matters = [
+    call(0, :lost_card, "A"),
+    call(1, :lost_card, "B", :outbound),
+    promising(call(2, :lost_card, kind: :unanswered), due: 10),
+    call(3, :lost_card, "B", agent: "ben"),
+  ]
+  expect judged(matters, as_of: 4) == "open amy unclear | open ben too_early"
+}

@@ -4,7 +4,9 @@ import ./matters { Contact, Matter, Promise, Topic }
 // Why a matter is in its problem. A guess could as well have been about another problem.
 pub type Link = first | same_call | same_case | related_topic | guess
 
-pub data Step { matter: Matter, link: Link }
+// A tied matter fitted another problem as well as this one. It's a guess, unless its call is surely
+// about this one.
+pub data Step { matter: Matter, link: Link, is_tied: Bool = false }
 
 // A topic in a problem, and the last contact to be logged under it. Guesses are listed separately.
 data Mention { topic: Frozen<Topic>, contact: Frozen<Contact>, is_guess: Bool }
@@ -104,6 +106,11 @@ pub type Problem {
   }
   claim every step in @steps {
     if step.link is :guess { is_noted(step.matter, @steps, @last_possible_call) }
+  }
+  claim every step in @steps {
+    if step.is_tied and step.matter.promises.size > 0 {
+      @last_possible_call is some(at) and step.matter.contact.at <= at
+    }
   }
   claim every matter in @placed_elsewhere { is_noted(matter, @steps, @last_possible_call) }
   // Whatever follows a guess is a guess too, until another call quotes the case.
@@ -427,7 +434,10 @@ pub fn Problem.shares_topic(self, matter: Matter) -> Bool {
 // Returns true if a guess or a tie about the matter leaves an earlier first answer unclear. A
 // matter with a case is only either of those if its call opens that case.
 fn Problem.is_decisive(self, matter: Matter) -> Bool {
-  matter.contact.kind is :inbound or matter.reference is not none or @is_answered_by(matter)
+  matter.contact.kind is :inbound
+    or matter.reference is not none
+    or matter.promises.size > 0
+    or @is_answered_by(matter)
 }
 
 // Records a matter that fits this problem as well as the one that it goes to. It isn't safe to call
@@ -478,10 +488,10 @@ pub fn Problem.add(edit self, take matter: Matter, fits_others: Bool) {
   link = @link_for(matter, fits_others)
   is_guess = link is :guess
   is_callback = @is_answered_by(matter)
-  proof keeps_one_subject(@steps, Step { matter, link })
+  proof keeps_one_subject(@steps, Step { matter, link, is_tied: fits_others })
 
   // A later step can't make an earlier guess matter more.
-  spec after = @steps + [Step { matter, link }]
+  spec after = @steps + [Step { matter, link, is_tied: fits_others }]
   prove every step in @steps {
     if could_decide(step.matter, after) { could_decide(step.matter, @steps) }
   }
@@ -489,7 +499,10 @@ pub fn Problem.add(edit self, take matter: Matter, fits_others: Bool) {
   prove if could_decide(matter, after) { could_decide(matter, @steps) }
   prove if not @is_decisive(matter) { is_noted(matter, @steps, @last_possible_call) }
 
-  if is_guess and @is_decisive(matter) { @last_possible_call = matter.contact.at }
+  if (is_guess and @is_decisive(matter)) or (fits_others and matter.promises.size > 0) {
+    @last_possible_call = matter.contact.at
+  }
+
   if link is not :same_call { @is_in_doubt = is_guess }
   if is_callback { @promises_quiet_end = none }
 
@@ -499,7 +512,7 @@ pub fn Problem.add(edit self, take matter: Matter, fits_others: Bool) {
   if matter.reference is not none { @reference = matter.reference }
   @promises_quiet_end = with_promises(@promises_quiet_end, matter)
   @contacts_quiet_end = max(@contacts_quiet_end, matter.contact.at + matter.topic.quiet)
-  @steps.push(Step { matter, link })
+  @steps.push(Step { matter, link, is_tied: fits_others })
 }
 
 // These count how often a matter or a promise appears, for the claims that none is lost or
