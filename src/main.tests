@@ -1753,3 +1753,95 @@ test "a tied call that makes a promise leaves the earlier first answers unclear"
     codes: mortgage_topics,
   )
 }
+
+test "a call is a guess if only guesses and ties held its problem open" with scenarios {
+  expect_report(
+    options: "--as-of '2026-06-01 00:00'",
+    calls: """
+      K01,2026-03-01 10:00,C1,ben,inbound,DISPUTE,
+      K02,2026-03-02 10:00,C1,amy,inbound,LOST,A
+      K03,2026-03-03 10:00,C1,chen,inbound,CHASE,
+      K04,2026-03-04 10:00,C1,amy,unanswered,LOST,A
+      K05,2026-03-15 10:00,C1,dee,inbound,LOST,
+      K06,2026-03-01 10:00,C2,amy,inbound,LOST,A
+      K07,2026-03-02 10:00,C2,ben,inbound,DISPUTE,
+      K08,2026-03-07 10:00,C2,chen,inbound,CHASE,
+      K09,2026-03-08 10:00,C2,amy,outbound,GENERAL,A
+      K10,2026-03-09 10:00,C2,dee,inbound,LOST,
+      K11,2026-03-01 10:00,C3,ben,inbound,DISPUTE,
+      K12,2026-03-02 10:00,C3,amy,inbound,LOST,A
+      K13,2026-03-03 10:00,C3,chen,inbound,CHASE,
+      K14,2026-03-04 10:00,C3,amy,unanswered,LOST,A
+      K15,2026-03-11 10:00,C3,dee,inbound,LOST,
+      """,
+    output: """
+      Calling about it again, as of 2026-06-01 00:00 UTC
+
+      Last contact:   2026-03-15 10:00
+      Problems:       6 (4 settled, 0 open, 2 dropped)
+      Promises:       2 (0 kept, 0 late, 2 broken, 0 pending)
+      First answers:  6 (0 held, 1 came back, 0 dropped, 5 unclear, 0 too early)
+      Counting any second call as a failure would have failed 0 of those that held.
+
+      Topics that bring people back
+      -----------------------------
+      topic                       first answers  held  came back  dropped  unclear  too early  % back  repeat calls
+      Lost card (LOST)                        3     0          1        0        2          0     33%             1
+      Disputed payment (DISPUTE)              3     0          0        0        3          0      0%             0
+
+      First answers by agent
+      ----------------------
+      agent  first answers  held  came back  dropped  unclear  too early  % back  repeat calls
+      amy                3     0          1        0        2          0     33%             1
+      ben                3     0          0        0        3          0      0%             0
+
+      Broken promises
+      ---------------
+      promise  due               made by  customer  topic  problem  called back
+      P1       2026-03-13 17:00  chen     C1        CHASE  2        not yet
+      P2       2026-03-13 17:00  chen     C3        CHASE  6        not yet
+
+      Each problem's course
+      ---------------------
+      1. C1, Disputed payment: settled on 2026-03-15 10:00
+         2026-03-01 10:00  K01  ben  customer called  DISPUTE  first contact
+         First answer by ben: unclear, as the call at 2026-03-03 10:00 may have been about another problem
+
+      2. C1, Lost card, case A: dropped after a broken promise
+         2026-03-02 10:00  K02  amy   customer called         LOST   first contact
+         2026-03-03 10:00  K03  chen  customer called         CHASE  best guess
+         2026-03-04 10:00  K04  amy   bank called, no answer  LOST   same case
+         2026-03-15 10:00  K05  dee   customer called         LOST   best guess
+         Promise P1 in K03, due 2026-03-13 17:00: broken
+         First answer by amy: unclear, as the call at 2026-03-15 10:00 may have been about another problem
+
+      3. C2, Lost card, case A: settled on 2026-03-16 10:00
+         2026-03-01 10:00  K06  amy  customer called  LOST     first contact
+         2026-03-08 10:00  K09  amy  bank called      GENERAL  same case
+         2026-03-09 10:00  K10  dee  customer called  LOST     best guess
+         First answer by amy: unclear, as the call at 2026-03-09 10:00 may have been about another problem
+
+      4. C2, Disputed payment: settled on 2026-03-16 10:00
+         2026-03-02 10:00  K07  ben   customer called  DISPUTE  first contact
+         2026-03-07 10:00  K08  chen  customer called  CHASE    best guess
+         First answer by ben: unclear, as the call at 2026-03-07 10:00 may have been about another problem
+
+      5. C3, Disputed payment: settled on 2026-03-15 10:00
+         2026-03-01 10:00  K11  ben  customer called  DISPUTE  first contact
+         First answer by ben: unclear, as the call at 2026-03-03 10:00 may have been about another problem
+
+      6. C3, Lost card, case A: dropped after a broken promise
+         2026-03-02 10:00  K12  amy   customer called         LOST   first contact
+         2026-03-03 10:00  K13  chen  customer called         CHASE  best guess
+         2026-03-04 10:00  K14  amy   bank called, no answer  LOST   same case
+         2026-03-11 10:00  K15  dee   customer called         LOST   related topic
+         Promise P2 in K13, due 2026-03-13 17:00: broken
+         First answer by amy: came back once
+      """,
+    promise: """
+      P1,K03,CHASE,,2026-03-13 17:00
+      P2,K13,CHASE,,2026-03-13 17:00
+      """,
+    codes: mortgage_topics,
+  )
+}
