@@ -2,7 +2,8 @@
 import ./matters { Matter, Promise }
 import ./problems {
   Link, Problem, Step, are_related, belong_together, could_decide, has_no_callback,
-  is_in_quiet_period, is_under_case, quiet_end_of, quotes_again, quotes_case, times_promised,
+  is_in_quiet_period, is_surely_open, is_under_case, quiet_end_of, quotes_again, quotes_case,
+  times_promised,
 }
 import ./promises { Marked }
 
@@ -179,14 +180,15 @@ fn first_answer_of(problem: Problem, marks: [Marked], status: Status) -> FirstAn
 
 // Says that this step is about the same thing as the first answer, by its topic or by the
 // problem's one case. It also has to be the same customer's, and to quote the case or come before
-// the problem had gone quiet.
+// the problem had gone quiet. To be certain, it can't need a guess or a tie for that.
 spec fn follows_up(problem: Problem, later: Int, first: Matter) -> Bool {
   steps = problem.steps
   matter = steps.get(later)?.matter else return false
   matter.contact.customer == first.contact.customer
     and belong_together(steps, first.topic.family, matter.topic.family)
     and (quotes_case(matter, steps[..later])
-      or is_in_quiet_period(matter.contact.at, steps[..later], problem.placed_elsewhere))
+      or (is_in_quiet_period(matter.contact.at, steps[..later], problem.placed_elsewhere)
+        and if is_certain(steps[later].link) { is_surely_open(matter.contact.at, steps[..later]) }))
 }
 
 // A call's further matters are left out, so that the call counts once.

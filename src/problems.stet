@@ -97,6 +97,17 @@ pub type Problem {
     quotes_case(@steps[later].matter, @steps[..later])
       or is_in_quiet_period(@steps[later].matter.contact.at, @steps[..later], @placed_elsewhere)
   }
+  // A matter only joins surely by topic if more than guesses and ties were holding the problem
+  // open.
+  claim every later in 1..@steps.size {
+    @steps[later].link is not :first
+      and if @steps[later].link is :related_topic {
+        is_surely_open(@steps[later].matter.contact.at, @steps[..later])
+      }
+  }
+  claim every later in 1..@steps.size {
+    if @steps[later].link is :same_case { quotes_case(@steps[later].matter, @steps[..later]) }
+  }
   // Each call has a step that says why it's here, and no guess that could decide a verdict is
   // forgotten.
   claim every step in @steps {
@@ -212,6 +223,18 @@ pub spec fn is_in_quiet_period(at: Moment, earlier: [Step], placed_elsewhere: [M
     or any matter in placed_elsewhere {
       matter.contact.at <= at <= matter.contact.at + matter.topic.quiet
     }
+}
+
+// Says that a time is in the quiet period of a step that's neither a guess nor a tie, or of such a
+// step's promise that still awaits its callback.
+pub spec fn is_surely_open(at: Moment, earlier: [Step]) -> Bool {
+  any step in earlier {
+    step.link is not :guess
+      and not step.is_tied
+      and (at <= step.matter.contact.at + step.matter.topic.quiet
+        or (has_no_callback(step.matter, earlier)
+          and any promise in step.matter.promises { at <= quiet_end_of(promise, step.matter) }))
+  }
 }
 
 // Says that the bank reached the customer while a promise in these steps awaited its callback, and

@@ -365,3 +365,24 @@ test "a tied call that makes a promise leaves no earlier answer held or dropped"
   judged = Review(log, as_of: hour(500)).outcomes
   expect judged.count(outcome => outcome.first_answer?.verdict == :unclear) == cases.size
 }
+
+test "a tie never makes a return of a call that wouldn't be one without it" {
+  var rng = random.new(each(0..1000))
+  kind = matters.Kind.all[rng.below(3)]
+  var tie = call(10, :chase, kind: kind)
+  if rng.below(2) == 0 { tie = promising(tie, due: 10 + rng.below(50)) }
+
+  // The bank quotes the card's case in the tied call or after it, and then the customer rings.
+  quoting = if kind is not :inbound and rng.below(2) == 0 {
+    call(10, :general, "A", kind)
+  } else {
+    call(11 + rng.below(30), :general, "A", matters.Kind.all[rng.below(2)])
+  }
+
+  again = call(41 + rng.below(80), :lost_card)
+  log = [call(2 * rng.below(2), :card_delivery, "A"), call(1, :dispute), quoting]
+  for (before, after) in before_and_after(log, [tie, again]) {
+    is_return = before.problem.reference == "A" and again.contact.at <= before.problem.quiet_ends()
+    expect after.first_answer?.returns == if is_return { 1 } else { 0 }
+  }
+}
