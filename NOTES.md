@@ -39,10 +39,11 @@ The owner has also confirmed these, which SPEC.md leaves open:
 - One callback answers all of its problem's earlier promises. A customer's own call answers none.
 - A promise that has had no callback holds its problem open for at least its grace. Under a topic with 0 quiet days that's all, so a later callback with no case starts a new problem.
 - An unanswered call starts a quiet period, as any contact does.
-- A guess goes to the tied problem that was last added to, unless a waiting promise decides, and starts a quiet period for all of them. Later matters that join those by topic are guesses too, until another call quotes the case.
-- A call's matters in one problem are all guesses, or none is. So a tied matter isn't a guess in a problem that its call is surely about, though it still leaves the other tied problems in doubt. If it makes a promise, it leaves that problem's earlier first answer in doubt too.
+- A guess goes to the tied problem that was last added to, unless a waiting promise decides, and starts a quiet period for all of them. Later matters that join those by topic are guesses too, until another call quotes the case, and after that too if only guesses and ties hold the problem open.
+- A call's matters in one problem are all guesses, or none is. So a tied matter isn't a guess in a problem that its call is surely about, though it still leaves the other tied problems in doubt. If it makes a promise, it leaves that problem's earlier first answer in doubt too. A later call that needs its quiet period or its promise to join is a guess.
 - A guess or a tie only makes a promise if the promise is on that very matter, and not on another of its call's. A first answer at the same instant isn't earlier than it.
 - A guess under a topic with quiet days can draw a customer's later call into the problem that it went to, but not into the other tied problems. A guess never counts as the very same topic.
+- A promise stops holding its problem open once it's had a callback, even one that's a guess.
 - A promise made under a topic with 0 quiet days holds its problem open for the problem's other topics too.
 - A problem with no case takes the first one that's quoted on a related matter in its quiet period. If one call opens several, it takes one that points nowhere else, and then one with its very own topic.
 - If a new case's matters point to different problems, one that shares only a topic with 0 quiet days gives way to those that share more. Among the rest, waiting promises decide first, and then the guess goes to the closest fit.

@@ -60,7 +60,7 @@ Leave out calls whose customer wasn't identified. A `customer` that's blank, or 
 ## How it decides
 **Threading.** Each customer's matters are taken in the order of time.
 1. A matter that quotes a problem's case joins that problem, however old it is.
-2. Otherwise it joins a problem that has a related topic and is still in its quiet period, unless they have different cases. Among several, it prefers the very same topic, and then, for the bank's calls, one that awaits a callback. If there's still a tie, it's shown as a *best guess*.
+2. Otherwise it joins a problem that has a related topic and is still in its quiet period, unless they have different cases. Among several, it prefers the very same topic, and then, for the bank's calls, one that awaits a callback. If there's still a tie, it's shown as a *best guess*. So it is if only guesses, ties or their promises were holding the problem open, even once its case has been quoted again.
 3. Otherwise it starts a problem.
 
 **The bank's call**, answered or not, may tie between problems that await a callback. It then prefers those in which the calling agent made a promise that's still waiting, and if that leaves one, there's no tie. Otherwise the guess goes to the one whose waiting promise is due next, at or after the call. Each matter of a callback answers one problem, and promises are marked by where it went, so a guess can leave the wrong promise broken.
@@ -115,7 +115,7 @@ Three jobs that the rules below rely on are only tested: choosing among the prob
 **Unrelated calls**
 
 A call about an unrelated matter must never count against the earlier agent. This much of that is proved:
-- A first answer only "came back" if its problem has a later call from the same customer that isn't a best guess. That call has to quote the case, or fall in one of the problem's quiet periods.
+- A first answer only "came back" if its problem has a later call from the same customer that isn't a best guess. That call has to quote the case, or fall in one of the problem's quiet periods that doesn't come from a guess, a tie or their promises.
 - Every matter in a problem is connected to the first answer, whoever rang. That means that their topics are in one family, or one of them is a chase, or both families were logged under the problem's case. If a chase was logged under the case, only one of the families has to be.
 - A chase's case or promise never lets an unrelated topic fail a first answer. "Came back" takes a return, and "dropped" a broken promise, whose topic is related to the first answer's, unless both families were themselves logged under the case. A chase is itself related to every topic.
 - Sharing a catch-all topic is never enough to make a return. A customer's call only joins an earlier problem if:

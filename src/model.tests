@@ -5,12 +5,13 @@ import ./samples { hour }
 // `sure` matters are known to be about this problem. `possible` ones may be, and were placed here
 // or in a rival. `is_in_doubt` says that there's been one of those since the case was last quoted.
 // `unguessed` has every matter here that isn't a guess, and `doubts` has the times of the possible
-// ones that leave an earlier first answer unclear.
+// ones that leave an earlier first answer unclear. `untied` has the unguessed that aren't ties.
 pub data Thread {
   matters: List<Matter> = [],
   sure: List<Matter> = [],
   possible: List<Matter> = [],
   unguessed: List<Matter> = [],
+  untied: List<Matter> = [],
   doubts: List<Moment> = [],
   is_in_doubt: Bool = false,
 }
@@ -30,9 +31,12 @@ fn Thread.waiting(self) -> List<Matter> {
   @matters.filter(made => made.promises.size > 0 and not @is_called_back(made, hour(1_000_000)))
 }
 
-pub fn Thread.quiet_ends(self) -> Moment {
-  var ends = (@matters + @possible).map(matter => matter.contact.at + matter.topic.quiet)
-  for made in @waiting() {
+pub fn Thread.quiet_ends(self) -> Moment { @held_open_by(@matters + @possible) }
+
+// Returns when the quiet periods of these matters end, with those of their waiting promises.
+fn Thread.held_open_by(self, holding: [Matter]) -> Moment {
+  var ends = holding.map(matter => matter.contact.at + matter.topic.quiet)
+  for made in @waiting().filter(matter => holding.has(matter)) {
     for promise in made.promises {
       ends.append([promise.due + made.topic.quiet, promise.grace_ends])
     }
@@ -200,10 +204,13 @@ fn place(edit threads: List<Thread>, matter: Matter, batch: [Matter], before: [T
     }
   }
 
-  if not is_call_sure and (thread.is_in_doubt or is_tied) {
+  is_held_by_guess =
+    chosen is not none and best != 9 and matter.contact.at > thread.held_open_by(thread.untied)
+  if not is_call_sure and (thread.is_in_doubt or is_tied or is_held_by_guess) {
     thread.add_possible(matter)
   } else {
     thread.unguessed.push(matter)
+    if not is_tied { thread.untied.push(matter) }
     if not is_same_call { thread.sure.push(matter) }
     if is_tied and matter.promises.size > 0 { thread.doubts.push(matter.contact.at) }
   }

@@ -124,6 +124,7 @@ fn first_answer_of(problem: Problem, marks: [Marked], status: Status) -> FirstAn
   }
 
   claim counts_quoted_case(problem.steps, result)
+  claim ignores_unsure_case(Outcome { problem, marks, status, first_answer: result })
 
   claim if result is some(answer)
       and answer.verdict is :dropped

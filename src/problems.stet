@@ -32,8 +32,11 @@ pub type Problem {
   contacts_quiet_end: Moment,
   // The same for the promises that have had no callback, if there are any.
   promises_quiet_end: Moment?,
-  // The problem may only be open because of a guess, so a matter that joins by topic is a guess
-  // too.
+  // Those two again, leaving out guesses and ties.
+  sure_contacts_end: Moment,
+  sure_promises_end: Moment?,
+  // There's been a guess or a tie since the case was last quoted, so a matter that joins by topic
+  // is a guess too.
   is_in_doubt: Bool = false,
 } where steps.size > 0
   claim every later in 0..@steps.size {
@@ -89,6 +92,16 @@ pub type Problem {
   claim if @promises_quiet_end is some(end) {
     any step in @steps {
       has_no_callback(step.matter, @steps)
+        and any promise in step.matter.promises { quiet_end_of(promise, step.matter) == end }
+    }
+  }
+  claim any step in @steps {
+    is_sure(step) and step.matter.contact.at + step.matter.topic.quiet == @sure_contacts_end
+  }
+  claim if @sure_promises_end is some(end) {
+    any step in @steps {
+      is_sure(step)
+        and has_no_callback(step.matter, @steps)
         and any promise in step.matter.promises { quiet_end_of(promise, step.matter) == end }
     }
   }
@@ -225,12 +238,13 @@ pub spec fn is_in_quiet_period(at: Moment, earlier: [Step], placed_elsewhere: [M
     }
 }
 
+spec fn is_sure(step: Step) -> Bool { step.link is not :guess and not step.is_tied }
+
 // Says that a time is in the quiet period of a step that's neither a guess nor a tie, or of such a
 // step's promise that still awaits its callback.
 pub spec fn is_surely_open(at: Moment, earlier: [Step]) -> Bool {
   any step in earlier {
-    step.link is not :guess
-      and not step.is_tied
+    is_sure(step)
       and (at <= step.matter.contact.at + step.matter.topic.quiet
         or (has_no_callback(step.matter, earlier)
           and any promise in step.matter.promises { at <= quiet_end_of(promise, step.matter) }))
@@ -366,10 +380,14 @@ fn with_promises(quiet_end: Moment?, matter: Matter) -> Moment? {
 }
 
 pub fn Problem.new(take matter: Matter) -> Problem {
+  contacts_quiet_end = matter.contact.at + matter.topic.quiet
+  promises_quiet_end = with_promises(none, matter)
   Problem {
     reference: matter.reference,
-    contacts_quiet_end: matter.contact.at + matter.topic.quiet,
-    promises_quiet_end: with_promises(none, matter),
+    contacts_quiet_end,
+    promises_quiet_end,
+    sure_contacts_end: contacts_quiet_end,
+    sure_promises_end: promises_quiet_end,
     mentions: [Mention { topic: matter.topic, contact: matter.contact, is_guess: false }],
     has_chase: matter.topic.is_chase(),
     steps: [Step { matter, link: :first }],
@@ -488,7 +506,9 @@ fn Problem.link_for(self, matter: Matter, fits_others: Bool) -> Link {
   if @has_guessed_call(matter) { return :guess }
   if matter.contact == @latest().contact { return :same_call }
   if @shares_case(matter) { return :same_case }
-  if fits_others or @is_in_doubt { :guess } else { :related_topic }
+
+  sure_end = max(@sure_contacts_end, @sure_promises_end else @sure_contacts_end)
+  if fits_others or @is_in_doubt or matter.contact.at > sure_end { :guess } else { :related_topic }
 }
 
 pub fn Problem.add(edit self, take matter: Matter, fits_others: Bool) {
@@ -527,7 +547,15 @@ pub fn Problem.add(edit self, take matter: Matter, fits_others: Bool) {
   }
 
   if link is not :same_call { @is_in_doubt = is_guess }
-  if is_callback { @promises_quiet_end = none }
+  if is_callback {
+    @promises_quiet_end = none
+    @sure_promises_end = none
+  }
+
+  if not is_guess and not fits_others {
+    @sure_promises_end = with_promises(@sure_promises_end, matter)
+    @sure_contacts_end = max(@sure_contacts_end, matter.contact.at + matter.topic.quiet)
+  }
 
   @mentions.retain(each => each.topic != matter.topic or each.is_guess != is_guess)
   @mentions.push(Mention { topic: matter.topic, contact: matter.contact, is_guess })

@@ -72,6 +72,8 @@ pub fn mark_all(problem: Problem, as_of: Moment) -> List<Marked> {
         == steps[..at].sum(each => times_made(each.matter, promise))
     }
 
+    invariant every marked in marks { is_marked_rightly(marked, steps, as_of) }
+
     // The search hasn't passed this step's callback.
     invariant if at < steps.size {
       every passed in 0..next { not is_callback(steps[passed], steps[at].matter.contact.at) }
@@ -84,6 +86,7 @@ pub fn mark_all(problem: Problem, as_of: Moment) -> List<Marked> {
     }
 
     callback = steps.get(next)?.matter.contact.at
+    prove is_first_callback(callback, steps, step.matter)
     made = step.matter.promises.sorted_by(promise => (promise.due, promise.id[..]))
     marks.append(made.map(promise => Marked {
       promise,

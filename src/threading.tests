@@ -88,9 +88,24 @@ test "a guess that went to another problem holds this one open, and no longer th
     call(91, :mortgage, "A"),
   ]
   expect courses(earlier + [call(190, :mortgage)])
-    == "0 first, 91 same_case, 190 related_topic | 1 first, 90 guess"
+    == "0 first, 91 same_case, 190 guess | 1 first, 90 guess"
   expect courses(earlier + [call(191, :mortgage)])
     == "0 first, 91 same_case | 1 first, 90 guess | 191 first"
+}
+
+test "a promise that's no guess surely holds its problem open, until it has had a callback" {
+  earlier = [
+    call(0, :lost_card, "A"),
+    call(1, :lost_card, "B"),
+    call(90, :lost_card),
+    promising(call(91, :mortgage, "A"), due: 120),
+  ]
+  start = "0 first, 91 same_case"
+  expect courses(earlier + [call(144, :mortgage)])
+    == "{start}, 144 related_topic | 1 first, 90 guess"
+  expect courses(earlier + [call(145, :mortgage)]) == "{start}, 145 guess | 1 first, 90 guess"
+  expect courses(earlier + [call(92, :mortgage, "A", :outbound), call(144, :mortgage)])
+    == "{start}, 92 same_case, 144 guess | 1 first, 90 guess"
 }
 
 test "a topic with 0 quiet days doesn't break a tie for another of the customer's calls" {
