@@ -1845,3 +1845,45 @@ test "a call is a guess if only guesses and ties held its problem open" with sce
     codes: mortgage_topics,
   )
 }
+
+// ## Input that could be misread
+
+test "a second month's file is refused, and never replaces the first" with scenarios {
+  header = "contact,time,customer,agent,kind,topic,case"
+  with_sample(() => {
+    write_file("topics", mortgage_topics)
+    write_file("promises", "promise,contact,topic,case,due")
+    write_file("contacts", "{header}\nK01,2026-03-30 10:00,C1,amy,inbound,LOST,")
+    write_file("april", "{header}\nK02,2026-04-02 10:00,C1,ben,inbound,LOST,")
+    result = again("--contacts april --as-of '2026-06-01 00:00'")
+    expect result.exit_code == 2 and result.stdout == ""
+    expect result.stderr.contains("--contacts was given twice")
+  })
+}
+
+test "any option that takes a value is refused if it's given twice" with scenarios {
+  options = "--as-of 2026-04-30T18:00 --from 2026-03-01 --to 2026-03-31 --zone UTC --grace 1h"
+  (name, value) = each(
+    ("--contacts", "contacts"),
+    ("--topics", "topics"),
+    ("--promises", "promises"),
+    ("--as-of", "2026-04-29T18:00"),
+    ("--from", "2026-03-02"),
+    ("--to", "2026-03-31"),
+    ("--zone", "Europe/London"),
+    ("--grace", "24h"),
+  )
+  separator = each(" ", "=")
+  with_sample(() => {
+    result = again("{options} {name}{separator}{value}")
+    expect result.exit_code == 2 and result.stdout == ""
+    expect result.stderr.contains("{name} was given twice")
+  })
+}
+
+test "--brief may be given twice, since it takes no value" with scenarios {
+  with_sample(() => {
+    once = again("--as-of 2026-04-30T18:00 --brief")
+    expect once.exit_code == 0 and again("--as-of 2026-04-30T18:00 --brief --brief") == once
+  })
+}
