@@ -14,6 +14,8 @@ That prints [sample/report.txt](sample/report.txt).
 - `--from` and `--to` give a period to report on, and add a scorecard of the agents.
 - `--brief` leaves out the courses.
 
+An option that takes a value can only be given once, so put several months' rows in one file, under one header.
+
 It exits with 1 for a wrong record (naming the file and line), 2 for a wrong option or an unreadable file, and 3 if the report couldn't be written. A closed pipe, as with `| head`, ends it quietly with 141.
 
 ## Scoring a month
