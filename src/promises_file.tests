@@ -40,3 +40,34 @@ test "a promise that can't be placed is refused, and never left out" {
   expect log_with(rows) fails Invalid { line: 3, .. }
   _ = log_with(rows) catch e { expect e.message == message }
 }
+
+type MinuteOfDay = Int where 0 <= it < 1440
+
+fn on_clock(minute: MinuteOfDay, colon: Str = ":") -> Text {
+  "{(minute / 60).zero_pad(2)}{colon}{(minute % 60).zero_pad(2)}"
+}
+
+fn due_of(text: Str) -> Moment { log_with("p1,{text},one,,").matters[0].promises[0].due }
+
+test "a due time keeps its offset unless it could be a window" (
+  start: MinuteOfDay,
+  other: MinuteOfDay,
+) {
+  time = "1970-01-03{each(" ", "T")}{on_clock(start)}"
+  space = each("", " ")
+  (offset, minutes) = each<(Text, Int)>(
+    (on_clock(other), other),
+    (on_clock(other, colon: ""), other),
+    ((other / 60).zero_pad(2), other - other % 60),
+    (on_clock(start), start),
+  )
+
+  written = hour(48) + start * 1m
+  expect due_of("{time}{space}+{offset}") == written - minutes * 1m
+  expect due_of("{time}:00{space}-{offset}") == written + minutes * 1m
+  if minutes > start {
+    expect due_of("{time}{space}-{offset}") fails Invalid { line: 2, .. }
+  } else {
+    expect due_of("{time}{space}-{offset}") == written + minutes * 1m
+  }
+}
