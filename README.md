@@ -57,6 +57,8 @@ They're UTF-8 CSV with a header. Columns and rows can be in any order, and other
 | contacts | `contact`, `time`, `customer`, `agent`, `kind`, `topic`, `case` | A call has a row for each matter that it covered, all with one `contact` id. `kind` is `inbound`, `outbound`, or `unanswered` if the bank called and got nobody. `case` may be blank. |
 | promises | `promise`, `contact`, `due`, and optionally `topic` and `case` | `contact` is the call in which it was made. If that covered several matters, `topic` and `case` say which. |
 
+For a callback window, give its end as `due`. A `due` with no seconds is refused if its negative offset, read as a time of day, is later than its time. So `09:00-11:00` is refused, while `14:00-05:00` and `09:00:00-11:00` keep their offsets. A window that ends earlier on the clock, such as `23:00-01:00`, is still read as an offset.
+
 Leave out calls whose customer wasn't identified. A `customer` that's blank, or is `-`, `--`, `?`, `0`, `n/a`, `na`, `none`, `null`, `tbc` or `unknown` in any capitals, is refused. Any other shared id counts as one customer.
 
 ## How it decides

@@ -3,6 +3,7 @@ import zone { Zone }
 import ./contacts_file { ContactLog }
 import ./matters { Promise }
 import ./sheet { Row }
+import ./times
 
 // The row needs only as much of the topic and the case as it takes to pick out one matter.
 fn find_matter(row: Row, log: ContactLog) -> Size {
@@ -31,6 +32,17 @@ fn find_matter(row: Row, log: ContactLog) -> Size {
     )
 }
 
+fn read_due(row: Row, local: Zone) -> Moment {
+  text = row.required("due")
+  if times.looks_like_window(text) {
+    fail row.invalid(
+      "due \"{text}\" looks like a window, so give only its end, or add seconds if that's an offset"
+    )
+  }
+
+  row.time("due", local)
+}
+
 pub fn attach(text: Str, edit log: ContactLog, local: Zone, grace: Duration) {
   require grace >= 0s
 
@@ -40,7 +52,7 @@ pub fn attach(text: Str, edit log: ContactLog, local: Zone, grace: Duration) {
     if ids.has(id) { fail row.invalid("promise {id} is listed twice") }
     ids.add(id)
 
-    due = row.time("due", local)
+    due = read_due(row, local)
     at = find_matter(row, log)
     edit matter = log.matters[at]
     if due < matter.contact.at { fail row.invalid("promise {id} is due before it was made") }

@@ -20,4 +20,14 @@ pub fn parse(text: Str, local: Zone) -> Moment {
   }
 }
 
+// Returns true for a time with no seconds whose negative offset, read as a time of day, is later
+// than it, as in 14:00-16:00.
+pub fn looks_like_window(text: Str) -> Bool {
+  has_seconds = text.get("YYYY-MM-DD HH:MM".size) == ':'
+  not has_seconds
+    and zone.parse_iso8601(text) is some(parsed)
+    and parsed.offset is some(seconds)
+    and -seconds * 1000 > parsed.local_time().time.ms_since_midnight()
+}
+
 pub fn show(at: Moment, local: Zone) -> Text { local.format("%F %H:%M", at) }
