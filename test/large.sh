@@ -84,6 +84,10 @@ report_on $n 'call("x" i, i, "c", i % 2 ? "LOST" : "LOAN", "R" i)
   call("y" i, count + i, "c", "CHASE", "")'
 expect_text "$n (0 held, 0 came back, 0 dropped, $n unclear, 0 too early)"
 
+# One long problem, whose case only a chase links to its first answer.
+report_on "$rows" 'call("x" i, i, "c", i > 1 ? "LOAN" : i ? "CHASE" : "LOST", i ? "R" : "")'
+expect_text "1 (0 held, 0 came back, 0 dropped, 1 unclear, 0 too early)"
+
 # The rest are scored for January.
 period='--from 2026-01-01 --to 2026-01-31'
 
