@@ -59,6 +59,8 @@ They're UTF-8 CSV with a header. Columns and rows can be in any order, and other
 
 For a callback window, give its end as `due`. A `due` with no seconds is refused if its negative offset, read as a time of day, is later than its time. So `09:00-11:00` is refused, while `14:00-05:00` and `09:00:00-11:00` keep their offsets. A window that ends earlier on the clock, such as `23:00-01:00`, is still read as an offset.
 
+Log a transferred call as one contact, under one agent. As a second contact, even seconds later, it counts as the customer coming back.
+
 Leave out calls whose customer wasn't identified. A `customer` that's blank, or is `-`, `--`, `?`, `0`, `n/a`, `na`, `none`, `null`, `tbc` or `unknown` in any capitals, is refused. Any other shared id counts as one customer.
 
 ## How it decides
@@ -105,11 +107,17 @@ The log can't show what a chase was about, so if it fits only one problem, it's 
 
 From the call that brought an unsure case onward, the customer's calls aren't repeat calls, and new promises don't drop the answer. Where either would have failed it, it's unclear. An earlier return still counts, and an earlier promise can still drop it, unless the answer's own topic is only in the problem because of that case.
 
-An unsure case still keeps out a callback that opens another case. That call starts a new problem, so an earlier promise can break and drop the answer although its agent rang in time.
+An unsure case still keeps out a callback that opens another case. That call starts a new problem, so an earlier promise can break and drop the answer although its agent rang in time. And a callback that quotes an unsure case keeps the problem's promises, whatever its topic.
 
 An unclear answer's line names the latest call that left it in doubt. For an unsure case, that's the call that brought it.
 
 `% back` is the share of all first answers that have come back so far, so it can still rise while some are too early.
+
+## Known limits
+Each of these can give a wrong verdict with no warning. [REVIEWS.md](REVIEWS.md) has a log for each.
+- **A guess about one callback can decide a third problem's verdict** (bug 3). It changes which problems still await a callback, and so where the next one goes.
+- **A call that opens two cases can miss an open problem** (bug 5). If both cases' matters point to one problem, the case that doesn't get it can start a new problem, although another of its matters fits an open one. That one's answer can hold though the customer rang about it, or be dropped though the bank rang in time.
+- **The agent who takes a tied call that opens a case can be dropped for another's promise** (bug 6). If the guess goes to a problem in which only the bank has called, it's the first answer there, but doesn't follow up a promise that had already broken.
 
 ## What's proved and what's tested
 The proofs hold for any records. They start once the files have been read, and stop before the report is turned into text. They cover the runs that finish.
@@ -140,7 +148,7 @@ A call that fits two problems equally well must neither fail nor credit their ea
 - Neither a guess nor a chase ever counts as the very same topic.
 - A chase fits each of its customer's problems that's in its quiet period, as long as the chase or the problem has no case. A customer's chase with no case ties between all the open problems that were found for it. Finding them is only tested.
 
-The rule doesn't always hold for the bank's calls. A guess can change where the next callback goes, and so decide a third problem's verdict ([bug 3](REVIEWS.md)).
+The rule doesn't always hold, as "Known limits" says.
 
 **Cases**
 - A customer's matters with one case are all in one problem, and a problem never has two customers or two cases.
@@ -168,8 +176,9 @@ The rule doesn't always hold for the bank's calls. A guess can change where the 
 - Every agent with a first answer or a promise in the period has one line, and nobody else has. Its counts, and the sum of its benchmarks, add up exactly that agent's scored answers and promises. Working out `vs others` from them is only tested, as is which times a period's dates cover.
 
 The rest is only tested:
-- **Against a slow model, on generated logs:** which of the problems that it fits a matter joins, including by the calling agent and by what's due next, that ties are noticed, which call is the first answer, that it's only unclear for a reason and which call is named for it, the exact number of repeat calls, and that a settlement, or a return with no case, is never missed. So is the text of the summary and the three tables, with the counts of problems and promises, the percentages, the order of ties, and the count of answers that a second call would have failed. The same goes for a period's report, with its scorecard and which problems it counts.
-- **On generated logs:** that shuffling the rows and columns of all three files leaves the whole report the same, that a later report changes only pending marks, and that in a log with no chases, an unrelated call or a general enquiry with no case changes no other problem. Also that a customer's chase credits no problem that it fits, and fails none if it fits several. Also that respelling the codes and cases doesn't change which earlier problems a call with several matters counts for, if it opens at most one case, and that logging more matters under its case never makes an earlier answer hold. Also that when several agents each promise a callback on a dispute and ring in time, every promise is kept, and that a new case doesn't go to a general enquiry when it fits another problem.
+- **Against a slow model, on generated logs:** which of the problems that it fits a matter joins, including by the calling agent and by what's due next, that ties are noticed, which call is the first answer, that a matter is only a guess for a reason, that an answer is only unclear for a reason and which call is named for it, the exact number of repeat calls, and that a settlement, or a return with no case, is never missed. So is the text of the summary and the three tables, with the counts of problems and promises, the percentages, the order of ties, and the count of answers that a second call would have failed. The same goes for a period's report, with its scorecard and which problems it counts.
+- **On generated logs:** that shuffling the rows and columns of all three files leaves the whole report the same, that a later report changes only pending marks, and that in a log with no chases, an unrelated call or a general enquiry with no case changes no other problem. Also that a customer's chase credits no problem that it fits, and fails none if it fits several. Also that calls about a new matter change nothing in a problem that has a real topic, unless they quote its case. Also that a tied call's promise leaves every tied answer unclear, and that a tie makes no return of a later call. Also that respelling the codes and cases doesn't change which earlier problems a call with several matters counts for, if it opens at most one case, and that logging more matters under its case never makes an earlier answer hold. Also that when several agents each promise a callback on a dispute and ring in time, every promise is kept, and that a new case doesn't go to a general enquiry when it fits another problem.
+- **On generated times:** that a `due` keeps its offset unless it could be a window.
 - **By examples:** what the files may hold and which records are refused, the options, time zones, and the text of the courses.
 
 A million rows from 200 agents take 2 to 5 seconds and up to 1.1 GB of memory, and a period adds about a second. The time grows with the square of the problems that one customer has open at once, and 10,000 take 2 to 4 seconds. So it does with the matters in one call, where 20,000 take 2 to 5.

@@ -1,4 +1,5 @@
 # Reviews
+Bugs 1, 2, 4 and 7, and gaps 1, 4 and 16, have been fixed since these reviews.
 
 ## 8 January 2027, at cdefdb5
 Three bugs. Each gives a wrong verdict with no warning.

@@ -342,6 +342,11 @@ test "an unsure case keeps out a callback that opens another" {
   expect judged(enquiry_with_case(:unanswered) + [callback], 500) == "dropped amy dropped | settled"
 }
 
+test "an unrelated callback that quotes a chase's unsure case still keeps a promise" {
+  later = [call(1, :update, "A", :unanswered), call(2, :mortgage, "A", :outbound)]
+  expect judged([promising(call(0, :lost_card), due: 10)] + later, 500) == "settled amy held"
+}
+
 // ## Chases
 
 // Amy answers a call about a card, and then Ben rings with an update and promises another.
