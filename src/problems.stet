@@ -329,12 +329,6 @@ proof fn keeps_one_subject(steps: [Step], step: Step) {
   require has_one_subject(steps) and is_on_subject(step.matter, steps)
 
   claim has_one_subject(steps + [step])
-
-  prove every family: Text {
-    is_under_case(steps + [step], family)
-      == (is_under_case(steps, family)
-        or (step.matter.reference is not none and step.matter.topic.family == family))
-  }
 }
 
 spec fn is_on_subject(matter: Matter, steps: [Step]) -> Bool {

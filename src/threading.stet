@@ -324,6 +324,7 @@ fn Lookup.place_batch(edit self, batch: [Matter], edit problems: List<Problem>) 
   in_turn = @surest_first(batch, problems)
   var ties = Map<Text, Tie>()
   for done, matter in in_turn {
+    // The lookup knows each case as soon as it's placed, so the batch's next matter can't split it.
     invariant @covers(problems) and splits_no_case(problems)
     invariant has_added(problems, old problems, in_turn[..done])
 
@@ -421,6 +422,11 @@ fn thread_sorted(matters: [Matter]) -> List<Problem> {
     invariant every promise: Promise {
       problems.sum(problem => times_promised(problem, promise))
         == matters[..done].sum(each => times_made(each, promise))
+    }
+
+    // Every tie that a problem has noted is one of the log's matters.
+    invariant every problem in problems {
+      every matter in problem.placed_elsewhere { matters.has(matter) }
     }
 
     // Only a batch is reordered, so every matter after it can still be added.
