@@ -114,10 +114,21 @@ An unclear answer's line names the latest call that left it in doubt. For an uns
 `% back` is the share of all first answers that have come back so far, so it can still rise while some are too early.
 
 ## Known limits
-Each of these can give a wrong verdict with no warning. [REVIEWS.md](REVIEWS.md) has a log for each.
-- **A guess about one callback can decide a third problem's verdict** (bug 3). It changes which problems still await a callback, and so where the next one goes.
-- **A call that opens two cases can miss an open problem** (bug 5). If both cases' matters point to one problem, the case that doesn't get it can start a new problem, although another of its matters fits an open one. That one's answer can hold though the customer rang about it, or be dropped though the bank rang in time.
-- **The agent who takes a tied call that opens a case can be dropped for another's promise** (bug 6). If the guess goes to a problem in which only the bank has called, it's the first answer there, but doesn't follow up a promise that had already broken.
+Each of these can give a wrong or puzzling result, with no warning.
+
+**In the files**
+- **`#N/A` and `\N` are read as real cases and customers, and `NULL` as a real family.** Spreadsheets and databases write these for a missing value, and they then join calls that have nothing to do with each other. Blank such a case, leave out such a customer's call, and give every topic a real family.
+- **Lone ditto marks (`"`) can swallow rows,** even in a column that's ignored. CSV reads everything from one such mark to the next as a single cell, so the calls after the first mark, up to and including the second's, are lost.
+- **A misspelt optional column is ignored,** like any other column that the program doesn't know. If that's `case` in the promises file, a promise can go to the wrong matter of its call.
+
+**In the verdicts**
+- **A promise in a general enquiry can break although the bank rang in time.** That happens if the callback is logged under the real topic, and no case links the two calls.
+- **A call that opens two cases can miss an open problem.** If both cases' matters point to one problem, the case that doesn't get it can start a new problem, although another of its matters fits an open one. That one's answer can hold though the customer rang about it, or be dropped though the bank rang in time.
+- **A guess about one callback can decide a third problem's verdict.** The guess changes which problems still await a callback, and so where the next callback goes. An agent whose problem wasn't in the tie can have an answer held or dropped because of it.
+- **The agent who takes a tied call that opens a case can be dropped for another's promise.** If the guess goes to a problem in which only the bank has called, that call is its first answer. But it's a guess, so it doesn't follow up a promise that had already broken there.
+
+**In the report**
+- **Times are shown without seconds,** but are compared with them. So "due 17:00: late, called back 17:00" can be right.
 
 ## What's proved and what's tested
 The proofs hold for any records. They start once the files have been read, and stop before the report is turned into text. They cover the runs that finish.
