@@ -1,7 +1,7 @@
 // These tests run the real main on a simulated machine.
 import random
-import tasks
 import server/scenarios { CommandResult, read_file, run_command, write_file }
+import ./command { again, expect_courses, expect_report, refusal, with_files, with_log }
 import ./logs { busy_rows, end_of, log_of }
 import ./matters { Matter }
 import ./samples { Subject }
@@ -11,26 +11,11 @@ const topics: [u8] = embed "../sample/topics.csv"
 const promised: [u8] = embed "../sample/promises.csv"
 const sample_report: [u8] = embed "../sample/report.txt"
 
-fn with_sample(scene: fn()) {
-  files = [("contacts", contacts), ("topics", topics), ("promises", promised)]
-  scenarios.run(main, autostart: false, files: files, () => {
-    // The sample has to be in the simulated machine's past.
-    _ = tasks.sleep(times.parse("2026-06-01 00:00", Zone.new_utc()) - Clock.now())
-    scene()
-  })
-}
-
-fn again(options: Str = "--as-of '2026-03-31 18:00' --zone Europe/London") -> CommandResult {
-  run_command("--contacts contacts --topics topics --promises promises {options}")
-}
+fn with_sample(scene: fn()) { with_files(contacts, topics, promised, scene) }
 
 fn add_row(path: Str, row: Str) {
   text = read_file(path) else panic("the sample has that file")
   write_file(path, "{text}{row}\n")
-}
-
-fn refusal(exit_code: u8, message: Str) -> CommandResult {
-  CommandResult { exit_code, stderr: "again: {message}\n" }
 }
 
 test "the sample's report" with scenarios {
@@ -158,18 +143,18 @@ test "a matter's promises are listed by when they're due, and then by id" with s
   })
 }
 
-// Writes a CSV file with its rows and its columns in a random order.
-fn write_shuffled(path: Str, header: [Str], take rows: List<List<Text>>, edit rng: random.Rng) {
+// Returns a CSV file with its rows and its columns in a random order.
+fn shuffled(header: [Str], take rows: List<List<Text>>, edit rng: random.Rng) -> Text {
   var columns = List.filled_by(header.size, at => at)
   rng.shuffle(edit columns)
   rng.shuffle(edit rows)
 
   var text = columns.map(at => header[at]).join(",")
   for row in rows { text.add("\n{columns.map(at => row[at]).join(",")}") }
-  write_file(path, text)
+  text
 }
 
-fn write_log(log: [Matter], edit rng: random.Rng) {
+fn with_shuffled_files(log: [Matter], edit rng: random.Rng, scene: fn()) {
   var subjects = List<List<Text>>(), calls = List<List<Text>>(), callbacks = List<List<Text>>()
   for matter in log {
     (contact, topic, case) = (matter.contact, matter.topic, matter.reference else "")
@@ -189,9 +174,10 @@ fn write_log(log: [Matter], edit rng: random.Rng) {
   }
 
   columns = ["contact", "time", "customer", "agent", "kind", "topic", "case"]
-  write_shuffled("topics", ["code", "family", "quiet_days"], subjects, edit rng)
-  write_shuffled("contacts", columns, calls, edit rng)
-  write_shuffled("promises", ["promise", "contact", "due", "topic", "case"], callbacks, edit rng)
+  topic_file = shuffled(["code", "family", "quiet_days"], subjects, edit rng)
+  contact_file = shuffled(columns, calls, edit rng)
+  promise_file = shuffled(["promise", "contact", "due", "topic", "case"], callbacks, edit rng)
+  with_files(contact_file, topic_file, promise_file, scene)
 }
 
 // Returns the matter as the files give it, with whole quiet days and its case in capitals.
@@ -206,37 +192,14 @@ test "files with their rows and columns in any order give their log's report" wi
   log = log_of(busy_rows(edit rng, Subject.all)).map(matter => as_filed(matter))
   as_of = end_of(log, wait: rng.below(12))
   expected = report.write(Review(log, as_of), Zone.new_utc(), is_brief: false)
-  with_sample(() => {
-    for _ in 0..2 {
-      write_log(log, edit rng)
+  for _ in 0..2 {
+    with_shuffled_files(log, edit rng, () => {
       expect again("--as-of {as_of}") == CommandResult { stdout: expected }
-    }
-  })
+    })
+  }
 }
 
 // ## Topics with 0 quiet days
-
-const catch_all_topics = """
-  code,name,family,quiet_days
-  DISPUTE,Disputed payment,disputes,14
-  CARD_LOST,Lost card,cards,10
-  LOST,Lost card,cards,10
-  CARD_LIMIT,Card limit,cards,0
-  GENERAL,General enquiry,general,0
-  OTHER,Other,general,0
-  """
-
-// Runs the command on these rows, and checks the last part of its report.
-fn expect_courses(calls: Str, courses: Str, promise: Str = "") {
-  with_sample(() => {
-    write_file("topics", catch_all_topics)
-    write_file("contacts", "contact,time,customer,agent,kind,topic,case\n{calls}")
-    write_file("promises", "promise,contact,topic,case,due\n{promise}")
-    result = again("--as-of '2026-04-30 18:00'")
-    expect result.exit_code == 0
-    expect result.stdout.cut_text("course\n---------------------\n").1 == "{courses}\n"
-  })
-}
 
 test "a general enquiry doesn't count against the agent who logged a dispute's call as general"
     with scenarios {
@@ -314,6 +277,7 @@ test "a general enquiry stays out of a problem that awaits a callback, and the c
       K2,2026-03-03 09:00,C1,ben,inbound,GENERAL,
       K3,2026-03-04 16:00,C1,amy,outbound,GENERAL,
       """,
+    promises: "P1,K1,GENERAL,,2026-03-04 17:00",
     courses: """
       1. C1, General enquiry: settled on 2026-03-04 16:00
          2026-03-02 09:00  K1  amy  customer called  GENERAL  first contact
@@ -325,7 +289,6 @@ test "a general enquiry stays out of a problem that awaits a callback, and the c
          2026-03-03 09:00  K2  ben  customer called  GENERAL  first contact
          First answer by ben: held
       """,
-    promise: "P1,K1,GENERAL,,2026-03-04 17:00",
   )
 }
 
@@ -336,6 +299,7 @@ test "the bank's general call keeps a promise that was made under the catch-all"
       K2,2026-03-03 09:00,C1,amy,outbound,GENERAL,CS-1
       K3,2026-03-06 10:00,C1,amy,outbound,GENERAL,
       """,
+    promises: "P1,K2,GENERAL,CS-1,2026-03-06 17:00",
     courses: """
       1. C1, Disputed payment, case CS-1: settled on 2026-03-16 09:00
          2026-03-02 09:00  K1  amy  customer called  DISPUTE  first contact
@@ -344,7 +308,6 @@ test "the bank's general call keeps a promise that was made under the catch-all"
          Promise P1 in K2, due 2026-03-06 17:00: kept, called back 2026-03-06 10:00
          First answer by amy: held
       """,
-    promise: "P1,K2,GENERAL,CS-1,2026-03-06 17:00",
   )
 }
 
@@ -352,15 +315,15 @@ test "a 0-day topic joins a related topic that has quiet days, or a related matt
     with scenarios {
   expect_courses(
     calls: """
-      K1,2026-03-02 09:00,C1,amy,inbound,CARD_LOST,
-      K2,2026-03-05 09:00,C1,ben,inbound,CARD_LIMIT,
+      K1,2026-03-02 09:00,C1,amy,inbound,LOST,
+      K2,2026-03-05 09:00,C1,ben,inbound,LIMIT,
       K3,2026-03-06 09:00,C1,ben,inbound,GENERAL,
       K3,2026-03-06 09:00,C1,ben,inbound,OTHER,
       """,
     courses: """
-      1. C1, Lost card: settled on 2026-03-12 09:00
-         2026-03-02 09:00  K1  amy  customer called  CARD_LOST   first contact
-         2026-03-05 09:00  K2  ben  customer called  CARD_LIMIT  related topic
+      1. C1, Lost card: settled on 2026-03-09 09:00
+         2026-03-02 09:00  K1  amy  customer called  LOST   first contact
+         2026-03-05 09:00  K2  ben  customer called  LIMIT  related topic
          First answer by amy: came back once
 
       2. C1, General enquiry: settled on 2026-03-06 09:00
@@ -384,6 +347,12 @@ test "an agent's callback goes to the problem in which they promised it" with sc
       K6,2026-03-02 11:00,C2,ben,inbound,GENERAL,
       K7,2026-03-03 09:00,C2,amy,unanswered,GENERAL,
       K8,2026-03-03 10:00,C2,amy,outbound,GENERAL,
+      """,
+    promises: """
+      P1,K1,DISPUTE,CS-1,2026-03-03 17:00
+      P2,K2,DISPUTE,CS-2,2026-03-10 17:00
+      P3,K5,GENERAL,,2026-03-05 17:00
+      P4,K6,GENERAL,,2026-03-04 17:00
       """,
     courses: """
       1. C1, Disputed payment, case CS-1: settled on 2026-03-17 10:00
@@ -410,12 +379,6 @@ test "an agent's callback goes to the problem in which they promised it" with sc
          Promise P4 in K6, due 2026-03-04 17:00: broken
          First answer by ben: dropped
       """,
-    promise: """
-      P1,K1,DISPUTE,CS-1,2026-03-03 17:00
-      P2,K2,DISPUTE,CS-2,2026-03-10 17:00
-      P3,K5,GENERAL,,2026-03-05 17:00
-      P4,K6,GENERAL,,2026-03-04 17:00
-      """,
   )
 }
 
@@ -426,6 +389,10 @@ test "callbacks that are guesses keep promises, but credit nobody" with scenario
       K2,2026-03-02 11:00,C1,ben,inbound,DISPUTE,CS-2
       K3,2026-03-03 17:00,C1,chen,outbound,DISPUTE,
       K4,2026-03-09 10:00,C1,chen,outbound,DISPUTE,
+      """,
+    promises: """
+      P1,K1,DISPUTE,CS-1,2026-03-03 17:00
+      P2,K2,DISPUTE,CS-2,2026-03-10 17:00
       """,
     courses: """
       1. C1, Disputed payment, case CS-1: settled on 2026-03-17 17:00
@@ -440,10 +407,6 @@ test "callbacks that are guesses keep promises, but credit nobody" with scenario
          Promise P2 in K2, due 2026-03-10 17:00: kept, called back 2026-03-09 10:00
          First answer by ben: unclear, as the call at 2026-03-09 10:00 may have been about another problem
       """,
-    promise: """
-      P1,K1,DISPUTE,CS-1,2026-03-03 17:00
-      P2,K2,DISPUTE,CS-2,2026-03-10 17:00
-      """,
   )
 }
 
@@ -456,6 +419,12 @@ test "a tied call leaves first answers unclear only if it was answered" with sce
       K4,2026-03-02 09:00,C2,amy,inbound,DISPUTE,CS-3
       K5,2026-03-02 11:00,C2,ben,inbound,DISPUTE,CS-4
       K6,2026-03-03 10:00,C2,chen,unanswered,DISPUTE,
+      """,
+    promises: """
+      P1,K1,DISPUTE,CS-1,2026-03-10 17:00
+      P2,K2,DISPUTE,CS-2,2026-03-03 17:00
+      P3,K4,DISPUTE,CS-3,2026-03-03 17:00
+      P4,K5,DISPUTE,CS-4,2026-03-10 17:00
       """,
     courses: """
       1. C1, Disputed payment, case CS-1: settled on 2026-03-23 10:00
@@ -480,12 +449,6 @@ test "a tied call leaves first answers unclear only if it was answered" with sce
          Promise P4 in K5, due 2026-03-10 17:00: broken
          First answer by ben: dropped
       """,
-    promise: """
-      P1,K1,DISPUTE,CS-1,2026-03-10 17:00
-      P2,K2,DISPUTE,CS-2,2026-03-03 17:00
-      P3,K4,DISPUTE,CS-3,2026-03-03 17:00
-      P4,K5,DISPUTE,CS-4,2026-03-10 17:00
-      """,
   )
 }
 
@@ -501,7 +464,7 @@ test "the bank's call that opens a case by a guess leaves both answers unclear" 
       K4,2026-03-23 10:00,C1,chen,inbound,DISPUTE,CS-1
       """,
     courses: """
-      1. C1, Lost card: settled on 2026-03-14 10:00
+      1. C1, Lost card: settled on 2026-03-11 10:00
          2026-03-02 09:00  K1  amy  customer called  LOST  first contact
          First answer by amy: unclear, as the call at 2026-03-04 10:00 may have been about another problem
 
@@ -528,6 +491,11 @@ test "a case from the bank's call doesn't bring a general enquiry back" with sce
       K7,2026-03-03 10:00,C3,chen,outbound,DISPUTE,CS-3
       K8,2026-03-25 10:00,C3,amy,inbound,GENERAL,CS-3
       """,
+    promises: """
+      P1,K1,GENERAL,,2026-03-04 17:00
+      P2,K4,GENERAL,,2026-03-04 17:00
+      P3,K6,DISPUTE,,2026-03-04 17:00
+      """,
     courses: """
       1. C1, General enquiry, case CS-1: settled on 2026-03-24 10:00
          2026-03-02 09:00  K1  amy   customer called  GENERAL  first contact
@@ -550,11 +518,6 @@ test "a case from the bank's call doesn't bring a general enquiry back" with sce
          Promise P3 in K6, due 2026-03-04 17:00: kept, called back 2026-03-03 10:00
          First answer by ben: came back once
       """,
-    promise: """
-      P1,K1,GENERAL,,2026-03-04 17:00
-      P2,K4,GENERAL,,2026-03-04 17:00
-      P3,K6,DISPUTE,,2026-03-04 17:00
-      """,
   )
 }
 
@@ -566,6 +529,11 @@ test "only a promise from before an unsure case drops a first answer" with scena
       K2,2026-03-03 10:00,C1,chen,outbound,GENERAL,CS-1
       K3,2026-03-02 09:00,C2,ben,inbound,GENERAL,
       K4,2026-03-03 10:00,C2,chen,unanswered,GENERAL,CS-2
+      """,
+    promises: """
+      P1,K1,GENERAL,,2026-03-04 17:00
+      P2,K2,DISPUTE,CS-1,2026-03-06 17:00
+      P3,K3,GENERAL,,2026-03-04 17:00
       """,
     courses: """
       1. C1, General enquiry, case CS-1: dropped after a broken promise
@@ -582,11 +550,6 @@ test "only a promise from before an unsure case drops a first answer" with scena
          Promise P3 in K3, due 2026-03-04 17:00: broken
          First answer by ben: dropped
       """,
-    promise: """
-      P1,K1,GENERAL,,2026-03-04 17:00
-      P2,K2,DISPUTE,CS-1,2026-03-06 17:00
-      P3,K3,GENERAL,,2026-03-04 17:00
-      """,
   )
 }
 
@@ -601,7 +564,7 @@ test "a sure return before an unsure case still counts, and one after it doesn't
       K5,2026-03-12 10:00,C1,chen,inbound,DISPUTE,CS-1
       """,
     courses: """
-      1. C1, Lost card: settled on 2026-03-15 10:00
+      1. C1, Lost card: settled on 2026-03-12 10:00
          2026-03-02 09:00  K1  amy  customer called  LOST  first contact
          First answer by amy: unclear, as the call at 2026-03-05 10:00 may have been about another problem
 
@@ -620,20 +583,14 @@ test "an unclear answer names its unsure case's call, unless a later one is in d
     with scenarios {
   (later, expected) =
     each(("", "03-03 10:00"), ("K24,2026-03-06 10:00,C9,ben,inbound,DISPUTE,", "03-06 10:00"))
-  with_sample(() => {
-    write_file("topics", catch_all_topics)
-    write_file("promises", "promise,contact,due\nP1,K20,2026-03-04 17:00")
-    write_file(
-      "contacts",
-      """
-        contact,time,customer,agent,kind,topic,case
-        K20,2026-03-02 09:00,C9,amy,inbound,GENERAL,
-        K21,2026-03-03 10:00,C9,chen,outbound,GENERAL,CS-1
-        K22,2026-03-04 10:00,C9,ben,inbound,DISPUTE,CS-1
-        K23,2026-03-05 10:00,C9,ben,inbound,DISPUTE,CS-2
-        {later}
-        """,
-    )
+  calls = """
+    K20,2026-03-02 09:00,C9,amy,inbound,GENERAL,
+    K21,2026-03-03 10:00,C9,chen,outbound,GENERAL,CS-1
+    K22,2026-03-04 10:00,C9,ben,inbound,DISPUTE,CS-1
+    K23,2026-03-05 10:00,C9,ben,inbound,DISPUTE,CS-2
+    {later}
+    """
+  with_log(calls, promises: "P1,K20,,,2026-03-04 17:00", () => {
     expect again().stdout.contains("by amy: unclear, as the call at 2026-{expected} may have been")
   })
 }
@@ -641,18 +598,12 @@ test "an unclear answer names its unsure case's call, unless a later one is in d
 // ## Callers who weren't identified
 
 test "strangers who are logged as unknown are refused, even after --as-of" with scenarios {
-  with_sample(() => {
-    write_file("topics", catch_all_topics)
-    write_file("promises", "promise,contact,topic,case,due")
-    write_file(
-      "contacts",
-      """
-        contact,time,customer,agent,kind,topic,case
-        K1,2026-03-02 09:00,C1,amy,inbound,LOST,
-        K2,2026-03-03 09:00,Unknown,amy,inbound,LOST,
-        K3,2026-03-04 09:00,Unknown,ben,inbound,LOST,
-        """,
-    )
+  calls = """
+    K1,2026-03-02 09:00,C1,amy,inbound,LOST,
+    K2,2026-03-03 09:00,Unknown,amy,inbound,LOST,
+    K3,2026-03-04 09:00,Unknown,ben,inbound,LOST,
+    """
+  with_log(calls, () => {
     for as_of in ["2026-04-30 18:00", "2026-03-02 18:00"] {
       expect again("--as-of '{as_of}'") == refusal(
         1,
@@ -705,31 +656,6 @@ test "a period's problems keep their numbers and their whole courses" with scena
   })
 }
 
-const period_topics = """
-  code,name,family,quiet_days
-  LOST,Lost card,cards,7
-  POST,Card hasn't arrived,cards,10
-  DISPUTE,Disputed payment,disputes,14
-  APP,Can't sign in,access,3
-  GENERAL,General enquiry,general,0
-  """
-
-// Runs the command on these rows, and checks its whole report.
-fn expect_report(
-  options: Str,
-  calls: Str,
-  output: Str,
-  promise: Str = "",
-  codes: Str = period_topics,
-) {
-  with_sample(() => {
-    write_file("topics", codes)
-    write_file("contacts", "contact,time,customer,agent,kind,topic,case\n{calls}")
-    write_file("promises", "promise,contact,topic,case,due\n{promise}")
-    expect again(options) == CommandResult { stdout: "{output}\n" }
-  })
-}
-
 test "a month's report sees the returns on either side of it" with scenarios {
   expect_report(
     options: "--as-of '2026-04-30 18:00' --from 2026-03-01 --to 2026-03-31",
@@ -744,6 +670,11 @@ test "a month's report sees the returns on either side of it" with scenarios {
       K08,2026-03-27 10:00,C5,amy,outbound,DISPUTE,CS-3
       K09,2026-04-02 09:00,C5,dev,inbound,APP,
       K10,2026-03-12 14:00,C6,dev,outbound,APP,
+      """,
+    promises: """
+      P1,K04,DISPUTE,CS-1,2026-03-03 17:00
+      P2,K05,DISPUTE,CS-2,2026-04-01 17:00
+      P3,K07,DISPUTE,CS-3,2026-03-27 17:00
       """,
     output: """
       Calling about it again, as of 2026-04-30 18:00 UTC
@@ -800,11 +731,6 @@ test "a month's report sees the returns on either side of it" with scenarios {
       7. C6, Can't sign in: settled on 2026-03-15 14:00
          2026-03-12 14:00  K10  dev  bank called  APP  first contact
          No first answer to judge
-      """,
-    promise: """
-      P1,K04,DISPUTE,CS-1,2026-03-03 17:00
-      P2,K05,DISPUTE,CS-2,2026-04-01 17:00
-      P3,K07,DISPUTE,CS-3,2026-03-27 17:00
       """,
   )
 }
@@ -894,6 +820,10 @@ test "the morning after a month, some answers and promises aren't scored yet" wi
       K10,2026-03-30 11:00,C6,ben,inbound,APP,
       K11,2026-03-31 13:00,C6,ben,outbound,APP,
       """,
+    promises: """
+      P1,K08,APP,,2026-03-31 09:00
+      P2,K10,APP,,2026-03-31 17:00
+      """,
     output: """
       Calling about it again, as of 2026-04-01 09:00 UTC
       Period: 2026-03-01 to 2026-03-31, provisional
@@ -929,10 +859,6 @@ test "the morning after a month, some answers and promises aren't scored yet" wi
       Broken promises
       ---------------
       None.
-      """,
-    promise: """
-      P1,K08,APP,,2026-03-31 09:00
-      P2,K10,APP,,2026-03-31 17:00
       """,
   )
 }
@@ -1083,15 +1009,6 @@ test "a period with nothing in it" with scenarios {
 
 // ## Chases
 
-const chase_topics = """
-  code,name,family,quiet_days
-  LOST,Lost card,cards,10
-  DISP,Disputed payment,disputes,14
-  GEN,General enquiry,general,0
-  CHASE,Chasing an update,*,7
-  UPDATE,Giving an update,*,3
-  """
-
 test "a chase topic with 0 quiet days is refused, even if no call uses it" with scenarios {
   with_sample(() => {
     add_row("topics", "CHASE,Chasing an update,*,0")
@@ -1105,14 +1022,14 @@ test "a chase is a return up to the end of the quiet period, and then starts a p
     options: "--as-of '2026-04-30 18:00'",
     calls: """
       K1,2026-03-02 09:00,C1,amy,inbound,LOST,
-      K2,2026-03-12 09:00,C1,ben,inbound,CHASE,
+      K2,2026-03-09 09:00,C1,ben,inbound,CHASE,
       K3,2026-03-02 09:00,C2,amy,inbound,LOST,
-      K4,2026-03-12 09:01,C2,ben,inbound,CHASE,
+      K4,2026-03-09 09:01,C2,ben,inbound,CHASE,
       """,
     output: """
       Calling about it again, as of 2026-04-30 18:00 UTC
 
-      Last contact:   2026-03-12 09:01
+      Last contact:   2026-03-09 09:01
       Problems:       3 (3 settled, 0 open, 0 dropped)
       Promises:       0 (0 kept, 0 late, 0 broken, 0 pending)
       First answers:  3 (2 held, 1 came back, 0 dropped, 0 unclear, 0 too early)
@@ -1136,20 +1053,19 @@ test "a chase is a return up to the end of the quiet period, and then starts a p
 
       Each problem's course
       ---------------------
-      1. C1, Lost card: settled on 2026-03-19 09:00
+      1. C1, Lost card: settled on 2026-03-12 09:00
          2026-03-02 09:00  K1  amy  customer called  LOST   first contact
-         2026-03-12 09:00  K2  ben  customer called  CHASE  related topic
+         2026-03-09 09:00  K2  ben  customer called  CHASE  related topic
          First answer by amy: came back once
 
-      2. C2, Lost card: settled on 2026-03-12 09:00
+      2. C2, Lost card: settled on 2026-03-09 09:00
          2026-03-02 09:00  K3  amy  customer called  LOST  first contact
          First answer by amy: held
 
-      3. C2, Chasing an update: settled on 2026-03-19 09:01
-         2026-03-12 09:01  K4  ben  customer called  CHASE  first contact
+      3. C2, Chasing an update: settled on 2026-03-12 09:01
+         2026-03-09 09:01  K4  ben  customer called  CHASE  first contact
          First answer by ben: held
       """,
-    codes: chase_topics,
   )
 }
 
@@ -1158,15 +1074,15 @@ test "a chase ties between two problems, and stays out of one with another case"
     options: "--as-of '2026-04-30 18:00'",
     calls: """
       K1,2026-03-02 09:00,C1,amy,inbound,LOST,
-      K2,2026-03-03 10:00,C1,ben,inbound,DISP,D1
-      K3,2026-03-05 11:00,C1,chen,inbound,CHASE,
-      K4,2026-03-02 09:30,C2,amy,inbound,DISP,D2
+      K2,2026-03-03 10:00,C1,ben,inbound,DISPUTE,D1
+      K3,2026-03-06 11:00,C1,chen,inbound,CHASE,
+      K4,2026-03-02 09:30,C2,amy,inbound,DISPUTE,D2
       K5,2026-03-04 11:00,C2,chen,inbound,CHASE,D3
       """,
     output: """
       Calling about it again, as of 2026-04-30 18:00 UTC
 
-      Last contact:   2026-03-05 11:00
+      Last contact:   2026-03-06 11:00
       Problems:       4 (4 settled, 0 open, 0 dropped)
       Promises:       0 (0 kept, 0 late, 0 broken, 0 pending)
       First answers:  4 (2 held, 0 came back, 0 dropped, 2 unclear, 0 too early)
@@ -1174,10 +1090,10 @@ test "a chase ties between two problems, and stays out of one with another case"
 
       Topics that bring people back
       -----------------------------
-      topic                      first answers  held  came back  dropped  unclear  too early  % back  repeat calls
-      Chasing an update (CHASE)              1     1          0        0        0          0      0%             0
-      Lost card (LOST)                       1     0          0        0        1          0      0%             0
-      Disputed payment (DISP)                2     1          0        0        1          0      0%             0
+      topic                       first answers  held  came back  dropped  unclear  too early  % back  repeat calls
+      Chasing an update (CHASE)               1     1          0        0        0          0      0%             0
+      Lost card (LOST)                        1     0          0        0        1          0      0%             0
+      Disputed payment (DISPUTE)              2     1          0        0        1          0      0%             0
 
       First answers by agent
       ----------------------
@@ -1192,24 +1108,23 @@ test "a chase ties between two problems, and stays out of one with another case"
 
       Each problem's course
       ---------------------
-      1. C1, Lost card: settled on 2026-03-12 11:00
+      1. C1, Lost card: settled on 2026-03-09 11:00
          2026-03-02 09:00  K1  amy  customer called  LOST  first contact
-         First answer by amy: unclear, as the call at 2026-03-05 11:00 may have been about another problem
+         First answer by amy: unclear, as the call at 2026-03-06 11:00 may have been about another problem
 
       2. C1, Disputed payment, case D1: settled on 2026-03-17 10:00
-         2026-03-03 10:00  K2  ben   customer called  DISP   first contact
-         2026-03-05 11:00  K3  chen  customer called  CHASE  best guess
-         First answer by ben: unclear, as the call at 2026-03-05 11:00 may have been about another problem
+         2026-03-03 10:00  K2  ben   customer called  DISPUTE  first contact
+         2026-03-06 11:00  K3  chen  customer called  CHASE    best guess
+         First answer by ben: unclear, as the call at 2026-03-06 11:00 may have been about another problem
 
       3. C2, Disputed payment, case D2: settled on 2026-03-16 09:30
-         2026-03-02 09:30  K4  amy  customer called  DISP  first contact
+         2026-03-02 09:30  K4  amy  customer called  DISPUTE  first contact
          First answer by amy: held
 
-      4. C2, Chasing an update, case D3: settled on 2026-03-11 11:00
+      4. C2, Chasing an update, case D3: settled on 2026-03-07 11:00
          2026-03-04 11:00  K5  chen  customer called  CHASE  first contact
          First answer by chen: held
       """,
-    codes: chase_topics,
   )
 }
 
@@ -1218,7 +1133,7 @@ test "a chase isn't the very same topic as an earlier chase" with scenarios {
     options: "--as-of '2026-04-30 18:00'",
     calls: """
       K1,2026-03-02 09:00,C1,amy,inbound,LOST,
-      K2,2026-03-03 10:00,C1,ben,inbound,DISP,D1
+      K2,2026-03-03 10:00,C1,ben,inbound,DISPUTE,D1
       K3,2026-03-05 11:00,C1,chen,inbound,CHASE,D1
       K4,2026-03-06 11:00,C1,chen,inbound,CHASE,
       """,
@@ -1233,9 +1148,9 @@ test "a chase isn't the very same topic as an earlier chase" with scenarios {
 
       Topics that bring people back
       -----------------------------
-      topic                    first answers  held  came back  dropped  unclear  too early  % back  repeat calls
-      Disputed payment (DISP)              1     0          1        0        0          0    100%             1
-      Lost card (LOST)                     1     0          0        0        1          0      0%             0
+      topic                       first answers  held  came back  dropped  unclear  too early  % back  repeat calls
+      Disputed payment (DISPUTE)              1     0          1        0        0          0    100%             1
+      Lost card (LOST)                        1     0          0        0        1          0      0%             0
 
       First answers by agent
       ----------------------
@@ -1249,17 +1164,16 @@ test "a chase isn't the very same topic as an earlier chase" with scenarios {
 
       Each problem's course
       ---------------------
-      1. C1, Lost card: settled on 2026-03-13 11:00
+      1. C1, Lost card: settled on 2026-03-09 11:00
          2026-03-02 09:00  K1  amy  customer called  LOST  first contact
          First answer by amy: unclear, as the call at 2026-03-06 11:00 may have been about another problem
 
       2. C1, Disputed payment, case D1: settled on 2026-03-17 10:00
-         2026-03-03 10:00  K2  ben   customer called  DISP   first contact
-         2026-03-05 11:00  K3  chen  customer called  CHASE  same case
-         2026-03-06 11:00  K4  chen  customer called  CHASE  best guess
+         2026-03-03 10:00  K2  ben   customer called  DISPUTE  first contact
+         2026-03-05 11:00  K3  chen  customer called  CHASE    same case
+         2026-03-06 11:00  K4  chen  customer called  CHASE    best guess
          First answer by ben: came back once
       """,
-    codes: chase_topics,
   )
 }
 
@@ -1267,10 +1181,11 @@ test "the bank's update goes to the problem that awaits a callback" with scenari
   expect_report(
     options: "--as-of '2026-04-30 18:00'",
     calls: """
-      K1,2026-03-02 09:00,C1,amy,inbound,DISP,D1
+      K1,2026-03-02 09:00,C1,amy,inbound,DISPUTE,D1
       K2,2026-03-03 10:00,C1,ben,inbound,LOST,
       K3,2026-03-04 15:00,C1,chen,outbound,UPDATE,
       """,
+    promises: "P1,K1,DISPUTE,D1,2026-03-04 17:00",
     output: """
       Calling about it again, as of 2026-04-30 18:00 UTC
 
@@ -1282,9 +1197,9 @@ test "the bank's update goes to the problem that awaits a callback" with scenari
 
       Topics that bring people back
       -----------------------------
-      topic                    first answers  held  came back  dropped  unclear  too early  % back  repeat calls
-      Disputed payment (DISP)              1     1          0        0        0          0      0%             0
-      Lost card (LOST)                     1     1          0        0        0          0      0%             0
+      topic                       first answers  held  came back  dropped  unclear  too early  % back  repeat calls
+      Disputed payment (DISPUTE)              1     1          0        0        0          0      0%             0
+      Lost card (LOST)                        1     1          0        0        0          0      0%             0
 
       First answers by agent
       ----------------------
@@ -1299,17 +1214,15 @@ test "the bank's update goes to the problem that awaits a callback" with scenari
       Each problem's course
       ---------------------
       1. C1, Disputed payment, case D1: settled on 2026-03-16 09:00
-         2026-03-02 09:00  K1  amy   customer called  DISP    first contact
-         2026-03-04 15:00  K3  chen  bank called      UPDATE  related topic
+         2026-03-02 09:00  K1  amy   customer called  DISPUTE  first contact
+         2026-03-04 15:00  K3  chen  bank called      UPDATE   related topic
          Promise P1 in K1, due 2026-03-04 17:00: kept, called back 2026-03-04 15:00
          First answer by amy: held
 
-      2. C1, Lost card: settled on 2026-03-13 10:00
+      2. C1, Lost card: settled on 2026-03-10 10:00
          2026-03-03 10:00  K2  ben  customer called  LOST  first contact
          First answer by ben: held
       """,
-    promise: "P1,K1,DISP,D1,2026-03-04 17:00",
-    codes: chase_topics,
   )
 }
 
@@ -1317,11 +1230,12 @@ test "a chase joins a general enquiry only while a promise holds it open" with s
   expect_report(
     options: "--as-of '2026-04-30 18:00'",
     calls: """
-      K1,2026-03-02 09:00,C1,amy,inbound,GEN,
+      K1,2026-03-02 09:00,C1,amy,inbound,GENERAL,
       K2,2026-03-04 10:00,C1,ben,inbound,CHASE,
-      K3,2026-03-02 09:30,C2,amy,inbound,GEN,
+      K3,2026-03-02 09:30,C2,amy,inbound,GENERAL,
       K4,2026-03-04 10:30,C2,ben,inbound,CHASE,
       """,
+    promises: "P1,K1,GENERAL,,2026-03-03 17:00",
     output: """
       Calling about it again, as of 2026-04-30 18:00 UTC
 
@@ -1334,7 +1248,7 @@ test "a chase joins a general enquiry only while a promise holds it open" with s
       Topics that bring people back
       -----------------------------
       topic                      first answers  held  came back  dropped  unclear  too early  % back  repeat calls
-      General enquiry (GEN)                  2     1          1        0        0          0     50%             1
+      General enquiry (GENERAL)              2     1          1        0        0          0     50%             1
       Chasing an update (CHASE)              1     1          0        0        0          0      0%             0
 
       First answers by agent
@@ -1345,27 +1259,25 @@ test "a chase joins a general enquiry only while a promise holds it open" with s
 
       Broken promises
       ---------------
-      promise  due               made by  customer  topic  problem  called back
-      P1       2026-03-03 17:00  amy      C1        GEN    1        not yet
+      promise  due               made by  customer  topic    problem  called back
+      P1       2026-03-03 17:00  amy      C1        GENERAL  1        not yet
 
       Each problem's course
       ---------------------
-      1. C1, General enquiry: settled on 2026-03-11 10:00
-         2026-03-02 09:00  K1  amy  customer called  GEN    first contact
-         2026-03-04 10:00  K2  ben  customer called  CHASE  related topic
+      1. C1, General enquiry: settled on 2026-03-07 10:00
+         2026-03-02 09:00  K1  amy  customer called  GENERAL  first contact
+         2026-03-04 10:00  K2  ben  customer called  CHASE    related topic
          Promise P1 in K1, due 2026-03-03 17:00: broken
          First answer by amy: came back once
 
       2. C2, General enquiry: settled on 2026-03-02 09:30
-         2026-03-02 09:30  K3  amy  customer called  GEN  first contact
+         2026-03-02 09:30  K3  amy  customer called  GENERAL  first contact
          First answer by amy: held
 
-      3. C2, Chasing an update: settled on 2026-03-11 10:30
+      3. C2, Chasing an update: settled on 2026-03-07 10:30
          2026-03-04 10:30  K4  ben  customer called  CHASE  first contact
          First answer by ben: held
       """,
-    promise: "P1,K1,GEN,,2026-03-03 17:00",
-    codes: chase_topics,
   )
 }
 
@@ -1374,8 +1286,9 @@ test "a callback under its real topic keeps a promise that was made in a chase" 
     options: "--as-of '2026-04-30 18:00'",
     calls: """
       K1,2026-03-02 09:00,C1,amy,inbound,CHASE,
-      K2,2026-03-03 14:00,C1,amy,outbound,DISP,
+      K2,2026-03-03 14:00,C1,amy,outbound,DISPUTE,
       """,
+    promises: "P1,K1,CHASE,,2026-03-03 17:00",
     output: """
       Calling about it again, as of 2026-04-30 18:00 UTC
 
@@ -1402,13 +1315,11 @@ test "a callback under its real topic keeps a promise that was made in a chase" 
       Each problem's course
       ---------------------
       1. C1, Chasing an update: settled on 2026-03-17 14:00
-         2026-03-02 09:00  K1  amy  customer called  CHASE  first contact
-         2026-03-03 14:00  K2  amy  bank called      DISP   related topic
+         2026-03-02 09:00  K1  amy  customer called  CHASE    first contact
+         2026-03-03 14:00  K2  amy  bank called      DISPUTE  related topic
          Promise P1 in K1, due 2026-03-03 17:00: kept, called back 2026-03-03 14:00
          First answer by amy: held
       """,
-    promise: "P1,K1,CHASE,,2026-03-03 17:00",
-    codes: chase_topics,
   )
 }
 
@@ -1452,20 +1363,10 @@ test "chases after a period count against its first answers" with scenarios {
       ---------------
       None.
       """,
-    codes: chase_topics,
   )
 }
 
 // ## Unrelated calls and ties
-
-const mortgage_topics = """
-  code,name,family,quiet_days
-  LOST,Lost card,cards,7
-  DISPUTE,Disputed payment,disputes,14
-  MORTGAGE,Mortgage,mortgages,30
-  GENERAL,General enquiry,general,0
-  CHASE,Chasing an update,*,3
-  """
 
 test "a chase's promise lets no call about a mortgage into a lost card's problem" with scenarios {
   expect_report(
@@ -1484,6 +1385,13 @@ test "a chase's promise lets no call about a mortgage into a lost card's problem
       K11,2026-03-28 10:00,C3,ben,inbound,LOST,
       K12,2026-03-01 10:00,C4,amy,inbound,CHASE,
       K13,2026-03-02 10:00,C4,amy,outbound,MORTGAGE,
+      """,
+    promises: """
+      P1,K01,LOST,,2026-03-04 17:00
+      P2,K02,CHASE,,2026-03-05 17:00
+      P3,K05,CHASE,,2026-03-05 17:00
+      P4,K08,CHASE,,2026-03-05 17:00
+      P5,K12,CHASE,,2026-03-03 17:00
       """,
     output: """
       Calling about it again, as of 2026-06-01 00:00 UTC
@@ -1557,14 +1465,6 @@ test "a chase's promise lets no call about a mortgage into a lost card's problem
          Promise P5 in K12, due 2026-03-03 17:00: kept, called back 2026-03-02 10:00
          First answer by amy: held
       """,
-    promise: """
-      P1,K01,LOST,,2026-03-04 17:00
-      P2,K02,CHASE,,2026-03-05 17:00
-      P3,K05,CHASE,,2026-03-05 17:00
-      P4,K08,CHASE,,2026-03-05 17:00
-      P5,K12,CHASE,,2026-03-03 17:00
-      """,
-    codes: mortgage_topics,
   )
 }
 
@@ -1652,7 +1552,6 @@ test "a case is unsure if only a chase links it to the rest of its problem" with
          2026-03-04 10:00  K17  ben   customer called  MORTGAGE  same case
          First answer by amy: came back once
       """,
-    codes: mortgage_topics,
   )
 }
 
@@ -1674,6 +1573,11 @@ test "a tied call that makes a promise leaves the earlier first answers unclear"
       K12,2026-03-01 10:00,C4,amy,inbound,LOST,
       K13,2026-03-02 10:00,C4,ben,inbound,DISPUTE,
       K14,2026-03-03 10:00,C4,chen,outbound,CHASE,
+      """,
+    promises: """
+      P1,K03,CHASE,,2026-03-05 17:00
+      P2,K06,LOST,,2026-03-05 17:00
+      P3,K10,CHASE,,2026-03-05 17:00
       """,
     output: """
       Calling about it again, as of 2026-06-01 00:00 UTC
@@ -1745,12 +1649,6 @@ test "a tied call that makes a promise leaves the earlier first answers unclear"
          2026-03-03 10:00  K14  chen  bank called      CHASE    best guess
          First answer by ben: held
       """,
-    promise: """
-      P1,K03,CHASE,,2026-03-05 17:00
-      P2,K06,LOST,,2026-03-05 17:00
-      P3,K10,CHASE,,2026-03-05 17:00
-      """,
-    codes: mortgage_topics,
   )
 }
 
@@ -1773,6 +1671,10 @@ test "a call is a guess if only guesses and ties held its problem open" with sce
       K13,2026-03-03 10:00,C3,chen,inbound,CHASE,
       K14,2026-03-04 10:00,C3,amy,unanswered,LOST,A
       K15,2026-03-11 10:00,C3,dee,inbound,LOST,
+      """,
+    promises: """
+      P1,K03,CHASE,,2026-03-13 17:00
+      P2,K13,CHASE,,2026-03-13 17:00
       """,
     output: """
       Calling about it again, as of 2026-06-01 00:00 UTC
@@ -1838,11 +1740,6 @@ test "a call is a guess if only guesses and ties held its problem open" with sce
          Promise P2 in K13, due 2026-03-13 17:00: broken
          First answer by amy: came back once
       """,
-    promise: """
-      P1,K03,CHASE,,2026-03-13 17:00
-      P2,K13,CHASE,,2026-03-13 17:00
-      """,
-    codes: mortgage_topics,
   )
 }
 
@@ -1850,10 +1747,7 @@ test "a call is a guess if only guesses and ties held its problem open" with sce
 
 test "a second month's file is refused, and never replaces the first" with scenarios {
   header = "contact,time,customer,agent,kind,topic,case"
-  with_sample(() => {
-    write_file("topics", mortgage_topics)
-    write_file("promises", "promise,contact,topic,case,due")
-    write_file("contacts", "{header}\nK01,2026-03-30 10:00,C1,amy,inbound,LOST,")
+  with_log("K01,2026-03-30 10:00,C1,amy,inbound,LOST,", () => {
     write_file("april", "{header}\nK02,2026-04-02 10:00,C1,ben,inbound,LOST,")
     result = again("--contacts april --as-of '2026-06-01 00:00'")
     expect result.exit_code == 2 and result.stdout == ""
@@ -1890,12 +1784,11 @@ test "--brief may be given twice, since it takes no value" with scenarios {
 
 test "a callback window is refused, and never read as an offset" with scenarios {
   due = each("2026-03-02 14:00-16:00", "2026-03-02 09:00-11:00")
-  with_sample(() => {
-    write_file("topics", mortgage_topics)
-    write_file("contacts", "contact,time,customer,agent,kind,topic,case\n")
-    add_row("contacts", "K01,2026-03-01 10:00,C1,amy,inbound,LOST,")
-    add_row("contacts", "K02,2026-03-02 19:30,C1,amy,outbound,LOST,")
-    write_file("promises", "promise,contact,topic,case,due\nP1,K01,LOST,,{due}")
+  calls = """
+    K01,2026-03-01 10:00,C1,amy,inbound,LOST,
+    K02,2026-03-02 19:30,C1,amy,outbound,LOST,
+    """
+  with_log(calls, promises: "P1,K01,LOST,,{due}", () => {
     advice = "looks like a window, so give only its end, or add seconds if that's an offset"
     expect again() == refusal(1, "promises, line 2: due \"{due}\" {advice}")
   })
@@ -1911,6 +1804,11 @@ test "a negative offset that isn't a callback window is kept" with scenarios {
       K04,2026-03-02 19:45,C2,amy,outbound,LOST,
       K05,2026-03-01 11:00,C3,amy,inbound,LOST,
       K06,2026-03-02 15:00,C3,amy,outbound,LOST,
+      """,
+    promises: """
+      P1,K01,LOST,,2026-03-02 14:00-05:00
+      P2,K03,LOST,,2026-03-02 09:00:00-11:00
+      P3,K05,LOST,,2026-03-02 08:00-08:00
       """,
     output: """
       Calling about it again, as of 2026-06-01 00:00 UTC
@@ -1955,11 +1853,5 @@ test "a negative offset that isn't a callback window is kept" with scenarios {
          Promise P3 in K05, due 2026-03-02 16:00: kept, called back 2026-03-02 15:00
          First answer by amy: held
       """,
-    promise: """
-      P1,K01,LOST,,2026-03-02 14:00-05:00
-      P2,K03,LOST,,2026-03-02 09:00:00-11:00
-      P3,K05,LOST,,2026-03-02 08:00-08:00
-      """,
-    codes: mortgage_topics,
   )
 }
