@@ -2,7 +2,7 @@
 import tasks
 import time
 import server/scenarios { CommandResult, run_command }
-import ./main
+import ../main
 
 // The topics of every log that a test writes out.
 const topic_table = """
