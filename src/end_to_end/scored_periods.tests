@@ -352,3 +352,50 @@ test "a period with nothing in it" with scenarios {
       """,
   )
 }
+
+test "an answer counts under its own call's topics in its problem, each once" with scenarios {
+  expect_report(
+    options: "--as-of '2026-06-01 00:00' --from 2026-03-01 --to 2026-03-31 --brief",
+    calls: """
+      K01,2026-02-27 10:00,C1,chen,unanswered,POST,
+      K02,2026-03-02 10:00,C1,amy,inbound,LOST,
+      K03,2026-03-03 10:00,C2,ben,inbound,LOST,A
+      K03,2026-03-03 10:00,C2,ben,inbound,LOST,
+      K04,2026-03-04 10:00,C3,ben,inbound,LOST,
+      K04,2026-03-04 10:00,C3,ben,inbound,DISPUTE,
+      K05,2026-03-05 10:00,C3,chen,inbound,POST,
+      """,
+    output: """
+      Calling about it again, as of 2026-06-01 00:00 UTC
+      Period: 2026-03-01 to 2026-03-31
+
+      Last contact:   2026-03-05 10:00
+      Problems:       4 (4 settled, 0 open, 0 dropped)
+      Promises:       0 (0 kept, 0 late, 0 broken, 0 pending)
+      First answers:  4 (3 held, 1 came back, 0 dropped, 0 unclear, 0 too early)
+      Counting any second call as a failure would have failed 1 of those that held.
+
+      Topics that bring people back
+      -----------------------------
+      topic                       first answers  held  came back  dropped  unclear  too early  % back  repeat calls
+      Lost card (LOST)                        3     2          1        0        0          0     33%             1
+      Disputed payment (DISPUTE)              1     1          0        0        0          0      0%             0
+
+      First answers by agent
+      ----------------------
+      agent  first answers  held  came back  dropped  unclear  too early  % back  repeat calls
+      amy                1     1          0        0        0          0      0%             0
+      ben                3     2          1        0        0          0     33%             1
+
+      Scorecard
+      ---------
+      agent  answers scored  % held  compared  vs others  promises scored  % kept
+      amy                 1    100%         1        +50                0       -
+      ben                 3     67%         2        -50                0       -
+
+      Broken promises
+      ---------------
+      None.
+      """,
+  )
+}

@@ -309,3 +309,93 @@ test "a call is a guess if only guesses and ties held its problem open" with sce
       """,
   )
 }
+
+test "a tie is judged by its own matter, and not by the rest of its call" with scenarios {
+  expect_report(
+    options: "--as-of '2026-06-01 00:00'",
+    calls: """
+      K01,2026-03-01 10:00,C1,ben,inbound,DISPUTE,
+      K02,2026-03-02 10:00,C1,amy,inbound,LOST,A
+      K03,2026-03-03 10:00,C1,chen,outbound,LOST,A
+      K03,2026-03-03 10:00,C1,chen,outbound,CHASE,
+      K04,2026-03-01 10:00,C2,amy,inbound,LOST,A
+      K05,2026-03-02 10:00,C2,ben,inbound,LOST,B
+      K06,2026-03-03 10:00,C2,chen,outbound,LOST,
+      K06,2026-03-03 10:00,C2,chen,outbound,MORTGAGE,
+      K07,2026-03-01 10:00,C3,ben,inbound,DISPUTE,
+      K08,2026-03-02 10:00,C3,amy,inbound,LOST,A
+      K09,2026-03-08 10:00,C3,chen,outbound,GENERAL,A
+      K09,2026-03-08 10:00,C3,chen,outbound,CHASE,
+      K10,2026-03-10 10:00,C3,dee,inbound,LOST,
+      """,
+    promises: """
+      P1,K03,CHASE,,2026-03-05 17:00
+      P2,K06,MORTGAGE,,2026-03-05 17:00
+      """,
+    output: """
+      Calling about it again, as of 2026-06-01 00:00 UTC
+
+      Last contact:   2026-03-10 10:00
+      Problems:       7 (5 settled, 0 open, 2 dropped)
+      Promises:       2 (0 kept, 0 late, 2 broken, 0 pending)
+      First answers:  6 (3 held, 0 came back, 0 dropped, 3 unclear, 0 too early)
+      Counting any second call as a failure would have failed 2 of those that held.
+
+      Topics that bring people back
+      -----------------------------
+      topic                       first answers  held  came back  dropped  unclear  too early  % back  repeat calls
+      Disputed payment (DISPUTE)              2     1          0        0        1          0      0%             0
+      Lost card (LOST)                        4     2          0        0        2          0      0%             0
+
+      First answers by agent
+      ----------------------
+      agent  first answers  held  came back  dropped  unclear  too early  % back  repeat calls
+      amy                3     1          0        0        2          0      0%             0
+      ben                3     2          0        0        1          0      0%             0
+
+      Broken promises
+      ---------------
+      promise  due               made by  customer  topic     problem  called back
+      P1       2026-03-05 17:00  chen     C1        CHASE     2        not yet
+      P2       2026-03-05 17:00  chen     C2        MORTGAGE  5        not yet
+
+      Each problem's course
+      ---------------------
+      1. C1, Disputed payment: settled on 2026-03-15 10:00
+         2026-03-01 10:00  K01  ben  customer called  DISPUTE  first contact
+         First answer by ben: unclear, as the call at 2026-03-03 10:00 may have been about another problem
+
+      2. C1, Lost card, case A: dropped after a broken promise
+         2026-03-02 10:00  K02  amy   customer called  LOST   first contact
+         2026-03-03 10:00  K03  chen  bank called      LOST   same case
+         2026-03-03 10:00  K03  chen  bank called      CHASE  same call
+         Promise P1 in K03, due 2026-03-05 17:00: broken
+         First answer by amy: unclear, as the call at 2026-03-03 10:00 may have been about another problem
+
+      3. C2, Lost card, case A: settled on 2026-03-10 10:00
+         2026-03-01 10:00  K04  amy  customer called  LOST  first contact
+         First answer by amy: held
+
+      4. C2, Lost card, case B: settled on 2026-03-10 10:00
+         2026-03-02 10:00  K05  ben   customer called  LOST  first contact
+         2026-03-03 10:00  K06  chen  bank called      LOST  best guess
+         First answer by ben: held
+
+      5. C2, Mortgage: dropped after a broken promise
+         2026-03-03 10:00  K06  chen  bank called  MORTGAGE  first contact
+         Promise P2 in K06, due 2026-03-05 17:00: broken
+         No first answer to judge
+
+      6. C3, Disputed payment: settled on 2026-03-15 10:00
+         2026-03-01 10:00  K07  ben  customer called  DISPUTE  first contact
+         First answer by ben: held
+
+      7. C3, Lost card, case A: settled on 2026-03-17 10:00
+         2026-03-02 10:00  K08  amy   customer called  LOST     first contact
+         2026-03-08 10:00  K09  chen  bank called      GENERAL  same case
+         2026-03-08 10:00  K09  chen  bank called      CHASE    same call
+         2026-03-10 10:00  K10  dee   customer called  LOST     best guess
+         First answer by amy: unclear, as the call at 2026-03-10 10:00 may have been about another problem
+      """,
+  )
+}

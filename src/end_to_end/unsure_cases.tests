@@ -229,3 +229,85 @@ test "a case is unsure if only a chase links it to the rest of its problem" with
       """,
   )
 }
+
+test "a chase's unsure case lets a promise drop no unrelated answer, and a catch-all is a family"
+    with scenarios {
+  expect_report(
+    options: "--as-of '2026-06-01 00:00'",
+    calls: """
+      K01,2026-03-01 10:00,C1,amy,outbound,LOST,
+      K02,2026-03-02 10:00,C1,chen,unanswered,CHASE,M1
+      K03,2026-03-03 10:00,C1,ben,inbound,MORTGAGE,M1
+      K04,2026-03-01 10:00,C2,amy,inbound,LOST,
+      K05,2026-03-02 10:00,C2,chen,unanswered,CHASE,M2
+      K06,2026-03-03 10:00,C2,chen,unanswered,MORTGAGE,M2
+      K07,2026-03-01 10:00,C3,amy,inbound,LOST,
+      K08,2026-03-02 10:00,C3,ben,inbound,CHASE,L3
+      K09,2026-03-03 10:00,C3,chen,outbound,GENERAL,L3
+      K10,2026-03-01 10:00,C4,amy,inbound,LOST,
+      K11,2026-03-02 10:00,C4,ben,inbound,CHASE,L4
+      K12,2026-03-03 10:00,C4,chen,outbound,GENERAL,L4
+      K13,2026-03-04 10:00,C4,chen,outbound,POST,L4
+      """,
+    promises: """
+      P1,K01,LOST,,2026-03-05 17:00
+      P2,K04,LOST,,2026-03-05 17:00
+      """,
+    output: """
+      Calling about it again, as of 2026-06-01 00:00 UTC
+
+      Last contact:   2026-03-04 10:00
+      Problems:       4 (2 settled, 0 open, 2 dropped)
+      Promises:       2 (0 kept, 0 late, 2 broken, 0 pending)
+      First answers:  4 (0 held, 1 came back, 1 dropped, 2 unclear, 0 too early)
+      Counting any second call as a failure would have failed 0 of those that held.
+
+      Topics that bring people back
+      -----------------------------
+      topic                first answers  held  came back  dropped  unclear  too early  % back  repeat calls
+      Lost card (LOST)                 3     0          1        1        1          0     33%             1
+      Mortgage (MORTGAGE)              1     0          0        0        1          0      0%             0
+
+      First answers by agent
+      ----------------------
+      agent  first answers  held  came back  dropped  unclear  too early  % back  repeat calls
+      amy                3     0          1        1        1          0     33%             1
+      ben                1     0          0        0        1          0      0%             0
+
+      Broken promises
+      ---------------
+      promise  due               made by  customer  topic  problem  called back
+      P1       2026-03-05 17:00  amy      C1        LOST   1        not yet
+      P2       2026-03-05 17:00  amy      C2        LOST   2        not yet
+
+      Each problem's course
+      ---------------------
+      1. C1, Lost card, case M1: dropped after a broken promise
+         2026-03-01 10:00  K01  amy   bank called             LOST      first contact
+         2026-03-02 10:00  K02  chen  bank called, no answer  CHASE     related topic
+         2026-03-03 10:00  K03  ben   customer called         MORTGAGE  same case
+         Promise P1 in K01, due 2026-03-05 17:00: broken
+         First answer by ben: unclear, as the call at 2026-03-02 10:00 may have been about another problem
+
+      2. C2, Lost card, case M2: dropped after a broken promise
+         2026-03-01 10:00  K04  amy   customer called         LOST      first contact
+         2026-03-02 10:00  K05  chen  bank called, no answer  CHASE     related topic
+         2026-03-03 10:00  K06  chen  bank called, no answer  MORTGAGE  same case
+         Promise P2 in K04, due 2026-03-05 17:00: broken
+         First answer by amy: dropped
+
+      3. C3, Lost card, case L3: settled on 2026-03-08 10:00
+         2026-03-01 10:00  K07  amy   customer called  LOST     first contact
+         2026-03-02 10:00  K08  ben   customer called  CHASE    related topic
+         2026-03-03 10:00  K09  chen  bank called      GENERAL  same case
+         First answer by amy: unclear, as the call at 2026-03-02 10:00 may have been about another problem
+
+      4. C4, Lost card, case L4: settled on 2026-03-14 10:00
+         2026-03-01 10:00  K10  amy   customer called  LOST     first contact
+         2026-03-02 10:00  K11  ben   customer called  CHASE    related topic
+         2026-03-03 10:00  K12  chen  bank called      GENERAL  same case
+         2026-03-04 10:00  K13  chen  bank called      POST     same case
+         First answer by amy: came back once
+      """,
+  )
+}
