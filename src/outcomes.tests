@@ -82,7 +82,7 @@ test "silence after a broken promise isn't a settlement" {
   expect judged([promised, call(50, :dispute, kind: :outbound)], as_of: 500) == "settled amy held"
 }
 
-test "a callback that fits two waiting problems answers only one, and is held against neither agent" {
+test "a third agent's callback for two waiting problems answers only one, and fails neither answer" {
   matters = [
     promising(call(0, :dispute, "A"), due: 10),
     promising(call(1, :dispute, "B", agent: "ben"), due: 10),
@@ -206,7 +206,7 @@ test "a catch-all doesn't take a new case that two other problems tie for" {
 
 // ## Guesses about the bank's calls
 
-test "a callback that's a guess leaves unclear only the problems that awaited one" {
+test "a guessed callback with no case or promise leaves unclear only problems that awaited one" {
   ring = call(5, :dispute, kind: :outbound, agent: "chen")
   (amys, bens) = (call(0, :dispute, "A"), call(1, :dispute, "B", agent: "ben"))
   expect judged([amys, bens, ring], as_of: 500) == "settled amy held | settled ben held"
@@ -241,7 +241,7 @@ test "a callback that's a guess doesn't touch a later first answer" {
   expect judged(matters, as_of: 500) == "settled amy held | dropped"
 }
 
-test "a call that surely answers a problem leaves it clear, though its other matter is a tie" {
+test "a call that surely answers a problem leaves it clear, if its tied matter makes no promise" {
   matters = [
     promising(call(0, :dispute, "A"), due: 10),
     promising(call(1, :dispute, "B", agent: "ben"), due: 20),
@@ -277,12 +277,12 @@ test "a promise after an unsure case leaves the answer unclear only where it wou
   expect judged(promised + [call(50, :dispute, "A", :outbound)], 500) == "settled amy held"
 }
 
-test "a promise from before an unsure case drops the answer, whatever later promises do" {
+test "an answer's own promise from before an unsure case drops it, whatever later promises do" {
   later = promising(call(6, :dispute, "A", :unanswered), due: 20)
   expect judged(enquiry_with_case(:unanswered) + [later], as_of: 500) == "dropped amy dropped"
 }
 
-test "a case that came before the first answer, or with it, is sure" {
+test "a case from the bank's catch-all call is sure if it came before the first answer" {
   opening = [
     promising(call(0, :general, kind: :outbound), due: 10),
     call(1, :general, "A", :outbound),
@@ -291,7 +291,7 @@ test "a case that came before the first answer, or with it, is sure" {
     == "settled amy came_back"
 }
 
-test "the bank's case is sure if any of the problem's topics has quiet days" {
+test "a case from the bank's 0-day call is sure if the problem has a related topic with quiet days" {
   first = [promising(call(0, :card_limit), due: 10), call(0, :lost_card)]
   expect judged(first + [call(5, :card_limit, "A", :outbound), call(6, :general, "A")], 500)
     == "settled amy came_back"
@@ -360,7 +360,7 @@ test "a callback under a related topic can keep a promise that was made in a cha
   expect judged(card_with_promised_update() + calls, as_of: 500) == "settled amy held"
 }
 
-test "a callback under any other topic keeps it only if its problem has only chases" {
+test "a callback under a new family keeps a chase's promise if the problem has only chases" {
   (subject, others) = each((Subject.dispute, "settled"), (Subject.general, "settled | settled"))
   calls = [call(2, subject, kind: :unanswered), call(3, subject, kind: :outbound)]
   expect judged(card_with_promised_update() + calls, as_of: 500) == "dropped amy dropped | {others}"
@@ -375,7 +375,7 @@ test "an unrelated call after a chase's promise starts a problem, which draws la
     == "dropped amy dropped | settled"
 }
 
-test "a callback with a case or a promise answers a chase only if its topic is related" {
+test "a callback's new case or promise doesn't change whether it keeps a chase's promise" {
   callback =
     each(call(2, :dispute, "A", :outbound), promising(call(2, :dispute, kind: :outbound), 9))
   later = [callback, call(3, :dispute, "A", :outbound)]
@@ -383,7 +383,7 @@ test "a callback with a case or a promise answers a chase only if its topic is r
   expect judged([promising(call(0, :chase), due: 10)] + later, as_of: 500) == "settled amy held"
 }
 
-test "a chase doesn't let an unrelated call keep a promise that was made under a real topic" {
+test "a chase doesn't let an unrelated call with no case keep a promise made under a real topic" {
   matters = [
     promising(call(0, :lost_card), due: 10),
     call(1, :chase),

@@ -79,7 +79,7 @@ test "the order of the rows doesn't change the report" (rows: List<Row>, wait: G
 }
 
 // A chase is related to every topic, so it could be about the added call.
-test "adding a call about something else changes no other problem" (rows: List<Row>, at: u8) {
+test "with no chases, an unrelated call changes no other problem" (rows: List<Row>, at: u8) {
   log = log_of(rows.filter(row => row.subject is not :mortgage and row.subject.family != "*"))
   as_of = end_of(log, wait: 11)
   others = Review(log + [call(at, :mortgage)], as_of).outcomes
@@ -88,7 +88,7 @@ test "adding a call about something else changes no other problem" (rows: List<R
 }
 
 // An enquiry can join a problem that has only chases, so these logs have none.
-test "adding a general enquiry with no case changes no other problem" {
+test "with no chases, a general enquiry with no case changes no other problem" {
   var rng = random.new(each(0..200))
   log = log_of(busy_rows(edit rng, Subject.all.filter(subject => subject.family != "*")))
   as_of = end_of(log, wait: 11)

@@ -93,7 +93,7 @@ test "a guess that went to another problem holds this one open, and no longer th
     == "0 first, 91 same_case | 1 first, 90 guess | 191 first"
 }
 
-test "a promise that's no guess surely holds its problem open, until it has had a callback" {
+test "a promise that's in no guess or tie surely holds its problem open, until it's had a callback" {
   earlier = [
     call(0, :lost_card, "A"),
     call(1, :lost_card, "B"),
@@ -115,7 +115,7 @@ test "a topic with 0 quiet days doesn't break a tie for another of the customer'
     == "0 first, 1 same_case, 3 related_topic | 2 first"
 }
 
-test "a topic with 0 quiet days draws the related matters of its own call, and no others" {
+test "a topic with 0 quiet days draws its own call's related matters, but not another enquiry" {
   earlier = [call(0, :dispute, "A"), call(1, :general, "A")]
   expect courses(earlier + [call(2, :general, "A"), call(2, :other)])
     == "0 first, 1 same_case, 2 same_case, 2 same_call"
@@ -125,7 +125,7 @@ test "a topic with 0 quiet days draws the related matters of its own call, and n
     == "0 first, 1 same_case | transfer first"
 }
 
-test "a topic with 0 quiet days doesn't draw a related one that has some" {
+test "with no chase, a topic with 0 quiet days doesn't draw a customer's call on one that has some" {
   expect courses([call(0, :dispute, "A"), call(1, :card_limit, "A"), call(2, :lost_card)])
     == "0 first, 1 same_case | 2 first"
 }
@@ -155,7 +155,7 @@ test "a chase starts a quiet period of its own length, for all of its problem's 
   expect courses(earlier + [call(41, :mortgage)]) == "0 first, 10 related_topic | 41 first"
 }
 
-test "a chase doesn't let an unrelated matter into its problem" {
+test "a chase doesn't let an unrelated matter with no case into its problem" {
   chase = call(1, :chase, each(none, some("A")), kind: each(:inbound, :outbound))
   other = call(2, each(:dispute, :general), kind: each(:inbound, :outbound))
   expect courses([call(0, :lost_card), chase, other]) == "0 first, 1 related_topic | 2 first"

@@ -50,7 +50,7 @@ test "a general enquiry doesn't make two disputes unclear" with scenarios {
   )
 }
 
-test "a general enquiry counts only if it quotes the case" with scenarios {
+test "a general enquiry counts against a dispute only if it quotes the case" with scenarios {
   expect_courses(
     calls: """
       K1,2026-03-02 09:00,C1,amy,inbound,DISPUTE,CS-1
@@ -70,7 +70,7 @@ test "a general enquiry counts only if it quotes the case" with scenarios {
   )
 }
 
-test "a general enquiry stays out of a problem that awaits a callback, and the callback joins it"
+test "a general enquiry that awaits a callback draws the bank's call, but not a second enquiry"
     with scenarios {
   expect_courses(
     calls: """

@@ -267,7 +267,8 @@ test "a chase joins a general enquiry only while a promise holds it open" with s
   )
 }
 
-test "a callback under its real topic keeps a promise that was made in a chase" with scenarios {
+test "a callback under any topic keeps the promise of a problem that has only chases"
+    with scenarios {
   expect_report(
     options: "--as-of '2026-04-30 18:00'",
     calls: """

@@ -78,7 +78,8 @@ test "callbacks that are guesses keep promises, but credit nobody" with scenario
   )
 }
 
-test "a tied call leaves first answers unclear only if it was answered" with scenarios {
+test "a tied callback with no case or promise leaves answers unclear only if it was answered"
+    with scenarios {
   expect_courses(
     calls: """
       K1,2026-03-02 09:00,C1,amy,inbound,DISPUTE,CS-1
