@@ -31,25 +31,26 @@ pub data Outcome {
   first_answer: FirstAnswer?,
 }
 
-// Returns true for a conversation that's known to be about its problem. A call that covered several
-// of the problem's matters is counted by its first.
-fn is_sure_conversation(step: Step) -> Bool {
+// Returns true for the first matter of a conversation that's known to be about its problem, so that
+// a call that covered several of the problem's matters counts once.
+fn leads_sure_conversation(step: Step) -> Bool {
   step.matter.contact.kind is not :unanswered and step.link is :first | :same_case | :related_topic
 }
 
-fn is_sure_call(step: Step) -> Bool {
-  step.matter.contact.kind is :inbound and is_sure_conversation(step)
+fn leads_sure_inbound_call(step: Step) -> Bool {
+  step.matter.contact.kind is :inbound and leads_sure_conversation(step)
 }
 
 // A guess that opened the problem's case is surely about that case. If it couldn't be the first
 // answer, the customer's next call that quotes the case would be taken for their first.
 fn can_be_first_answer(step: Step) -> Bool {
-  is_sure_call(step) or (step.matter.contact.kind is :inbound and step.matter.reference is not none)
+  leads_sure_inbound_call(step)
+    or (step.matter.contact.kind is :inbound and step.matter.reference is not none)
 }
 
 // Returns true if the customer had to call again at this step, after a first answer at this time.
 pub fn is_return(step: Step, answered_at: Moment) -> Bool {
-  is_sure_call(step) and step.matter.contact.at > answered_at
+  leads_sure_inbound_call(step) and step.matter.contact.at > answered_at
 }
 
 // Returns true if a promise that was made before this step was broken, and never followed up.
@@ -60,7 +61,7 @@ fn is_dropped(problem: Problem, marks: [Marked], before: Size) -> Bool {
       and not has_spoken_since(problem.steps, marked.promise.due)
   }
 
-  last = problem.steps.last_where(is_sure_conversation)
+  last = problem.steps.last_where(leads_sure_conversation)
   marks.any(marked => {
     was_followed = last is some(step) and step.matter.contact.at > marked.promise.due
     marked.step < before and marked.mark is :broken and not was_followed
@@ -74,7 +75,7 @@ fn status_of(problem: Problem, marks: [Marked], as_of: Moment) -> Status {
 
 // Returns true if, leaving out chases, the case is quoted under some of the course's families and
 // not under others.
-fn is_linked_by_chase(steps: [Step]) -> Bool {
+fn is_linked_only_by_chase(steps: [Step]) -> Bool {
   claim result == only_chase_links_case(steps)
 
   quoted = Set.of(steps.filter_map(step => {
@@ -98,7 +99,7 @@ fn find_unsure_case(steps: [Step], first: Size) -> Size? {
   is_by_catch_all = steps[at].matter.contact.kind is not :inbound
     and steps[..at].all(step => step.matter.topic.quiet == 0s)
   came_unsurely = at > first and (steps[at].link is :guess or is_by_catch_all)
-  if came_unsurely or is_linked_by_chase(steps) { at } else { none }
+  if came_unsurely or is_linked_only_by_chase(steps) { at } else { none }
 }
 
 // Returns true if this step isn't about its problem's first real topic, so that it took a case to
@@ -119,7 +120,7 @@ fn first_answer_of(problem: Problem, marks: [Marked], status: Status) -> FirstAn
   claim if result is some(answer) {
     answer.step < problem.steps.size
       and answer.returns <= problem.steps.count(step => {
-        is_later_call(step.matter, problem.steps[answer.step].matter) and is_certain(step.link)
+        is_later_call(step.matter, problem.steps[answer.step].matter) and leads_sure_call(step.link)
       })
   }
 
@@ -140,7 +141,7 @@ fn first_answer_of(problem: Problem, marks: [Marked], status: Status) -> FirstAn
   prove steps[..unsure else steps.size].count(step => is_return(step, answered_at))
     <= steps.count(step => is_return(step, answered_at))
   prove steps.count(step => is_return(step, answered_at)) == steps.count(
-    step => is_later_call(step.matter, steps[first].matter) and is_certain(step.link)
+    step => is_later_call(step.matter, steps[first].matter) and leads_sure_call(step.link)
   )
 
   var doubted_at: Moment? = none
@@ -181,26 +182,28 @@ fn first_answer_of(problem: Problem, marks: [Marked], status: Status) -> FirstAn
 
 // Says that this step is about the same thing as the first answer, by its topic or by the
 // problem's one case. It also has to be the same customer's, and to quote the case or come before
-// the problem had gone quiet. To be certain, it can't need a guess or a tie for that.
-spec fn follows_up(problem: Problem, later: Int, first: Matter) -> Bool {
+// the problem had gone quiet. To be sure, it can't need a guess or a tie for that.
+spec fn continues_problem(problem: Problem, later: Int, first: Matter) -> Bool {
   steps = problem.steps
   matter = steps.get(later)?.matter else return false
   matter.contact.customer == first.contact.customer
     and belong_together(steps, first.topic.family, matter.topic.family)
     and (quotes_case(matter, steps[..later])
-      or (is_in_quiet_period(matter.contact.at, steps[..later], problem.placed_elsewhere)
-        and if is_certain(steps[later].link) { is_surely_open(matter.contact.at, steps[..later]) }))
+      or (is_in_quiet_period(matter.contact.at, steps[..later], problem.tied_elsewhere)
+        and if leads_sure_call(steps[later].link) {
+          is_surely_open(matter.contact.at, steps[..later])
+        }))
 }
 
-// A call's further matters are left out, so that the call counts once.
-spec fn is_certain(link: Link) -> Bool { link is not :guess and link is not :same_call }
+// Says that a step is its call's first in the problem, and isn't a guess.
+spec fn leads_sure_call(link: Link) -> Bool { link is not :guess and link is not :same_call }
 
 spec fn is_later_call(matter: Matter, first: Matter) -> Bool {
   matter.contact.kind is :inbound and matter.contact.at > first.contact.at
 }
 
 // Says that only the customer's later calls are held against a first answer, that none of those is
-// a guess, and that they all follow it up. Nothing else in its course is unrelated either.
+// a guess, and that they all continue its problem. Nothing else in its course is unrelated either.
 pub spec fn blames_fairly(outcome: Outcome) -> Bool {
   answer = outcome.first_answer else return true
   steps = outcome.problem.steps
@@ -208,9 +211,9 @@ pub spec fn blames_fairly(outcome: Outcome) -> Bool {
   first.contact.kind is :inbound
     and (answer.verdict is :came_back) == (answer.returns > 0)
     and answer.returns
-      <= steps.count(step => is_later_call(step.matter, first) and is_certain(step.link))
+      <= steps.count(step => is_later_call(step.matter, first) and leads_sure_call(step.link))
     and every later, step in steps {
-      if is_later_call(step.matter, first) { follows_up(outcome.problem, later, first) }
+      if is_later_call(step.matter, first) { continues_problem(outcome.problem, later, first) }
     }
     and every step in steps {
       belong_together(steps, first.topic.family, step.matter.topic.family)
@@ -233,7 +236,7 @@ pub spec fn fails_only_on_topic(outcome: Outcome) -> Bool {
   match answer.verdict {
     :came_back => any step in steps {
       is_later_call(step.matter, first)
-        and is_certain(step.link)
+        and leads_sure_call(step.link)
         and are_linked(steps, first, step.matter)
     }
     :dropped => any marked in outcome.marks {
@@ -268,7 +271,7 @@ proof fn chase_fails_nothing_unrelated(outcome: Outcome) {
     prove brings_unsure_case(steps, at, answer.step)
     prove if answer.verdict is :came_back {
       any later in 0..at {
-        is_later_call(steps[later].matter, first) and is_certain(steps[later].link)
+        is_later_call(steps[later].matter, first) and leads_sure_call(steps[later].link)
       }
     }
 
@@ -291,7 +294,7 @@ pub spec fn credits_fairly(outcome: Outcome) -> Bool {
   if answer.verdict is :held {
     outcome.status is :settled
       and every step in problem.steps { not is_later_call(step.matter, first) }
-      and every matter in problem.placed_elsewhere { not is_later_call(matter, first) }
+      and every matter in problem.tied_elsewhere { not is_later_call(matter, first) }
   }
 }
 
@@ -308,7 +311,7 @@ pub spec fn rests_on_no_guess(outcome: Outcome) -> Bool {
         step.matter.contact.at <= answered_at
       }
     }
-      and every matter in outcome.problem.placed_elsewhere {
+      and every matter in outcome.problem.tied_elsewhere {
         if could_decide(matter, steps) { matter.contact.at <= answered_at }
       }
   }
@@ -345,8 +348,9 @@ pub spec fn ignores_unsure_case(outcome: Outcome) -> Bool {
   first = steps.get(answer.step)?.matter else return false
   every at in 0..steps.size {
     if brings_unsure_case(steps, at, answer.step) {
-      answer.returns
-          == steps[..at].count(step => is_later_call(step.matter, first) and is_certain(step.link))
+      answer.returns == steps[..at].count(
+        step => is_later_call(step.matter, first) and leads_sure_call(step.link)
+      )
         and if answer.verdict is :dropped {
           any marked in outcome.marks {
             marked.step < at
@@ -388,7 +392,7 @@ pub spec fn waits_out_quiet(outcome: Outcome, as_of: Moment) -> Bool {
           every promise in step.matter.promises { quiet_end_of(promise, step.matter) <= as_of }
         }
     }
-      and every matter in outcome.problem.placed_elsewhere {
+      and every matter in outcome.problem.tied_elsewhere {
         matter.contact.at + matter.topic.quiet <= as_of
       }
   }
@@ -397,7 +401,7 @@ pub spec fn waits_out_quiet(outcome: Outcome, as_of: Moment) -> Bool {
 spec fn has_spoken_since(steps: [Step], since: Moment) -> Bool {
   any step in steps {
     step.matter.contact.kind is not :unanswered
-      and is_certain(step.link)
+      and leads_sure_call(step.link)
       and step.matter.contact.at > since
   }
 }

@@ -25,7 +25,7 @@ pub type Problem {
   // The last call that may or may not have been about this problem, and could decide a verdict.
   pub readonly last_possible_call: Moment? = none,
   // The matters that fitted this problem as well as the one that they went to.
-  pub readonly placed_elsewhere: ProofOnly<List<Matter>> = proof_only([]),
+  pub readonly tied_elsewhere: ProofOnly<List<Matter>> = proof_only([]),
   mentions: List<Mention>,
   has_chase: Bool,
   // When the last of the contacts' quiet periods ends.
@@ -78,7 +78,7 @@ pub type Problem {
       }
     }
   }
-  claim every matter in @placed_elsewhere {
+  claim every matter in @tied_elsewhere {
     matter.contact.customer == @steps[0].matter.contact.customer
       and matter.contact.at + matter.topic.quiet <= @contacts_quiet_end
   }
@@ -86,7 +86,7 @@ pub type Problem {
   claim any step in @steps {
     step.matter.contact.at + step.matter.topic.quiet == @contacts_quiet_end
   }
-    or any matter in @placed_elsewhere {
+    or any matter in @tied_elsewhere {
       matter.contact.at + matter.topic.quiet == @contacts_quiet_end
     }
   claim if @promises_quiet_end is some(end) {
@@ -96,11 +96,11 @@ pub type Problem {
     }
   }
   claim any step in @steps {
-    is_sure(step) and step.matter.contact.at + step.matter.topic.quiet == @sure_contacts_end
+    is_sure_matter(step) and step.matter.contact.at + step.matter.topic.quiet == @sure_contacts_end
   }
   claim if @sure_promises_end is some(end) {
     any step in @steps {
-      is_sure(step)
+      is_sure_matter(step)
         and has_no_callback(step.matter, @steps)
         and any promise in step.matter.promises { quiet_end_of(promise, step.matter) == end }
     }
@@ -108,7 +108,7 @@ pub type Problem {
   // Only quoting the case can put a matter in a problem that has gone quiet.
   claim every later in 1..@steps.size {
     quotes_case(@steps[later].matter, @steps[..later])
-      or is_in_quiet_period(@steps[later].matter.contact.at, @steps[..later], @placed_elsewhere)
+      or is_in_quiet_period(@steps[later].matter.contact.at, @steps[..later], @tied_elsewhere)
   }
   // A matter only joins surely by topic if more than guesses and ties were holding the problem
   // open.
@@ -136,7 +136,7 @@ pub type Problem {
       @last_possible_call is some(at) and step.matter.contact.at <= at
     }
   }
-  claim every matter in @placed_elsewhere { is_noted(matter, @steps, @last_possible_call) }
+  claim every matter in @tied_elsewhere { is_noted(matter, @steps, @last_possible_call) }
   // Whatever follows a guess is a guess too, until another call quotes the case.
   claim if @steps[@steps.size - 1].link is :guess { @is_in_doubt }
   claim every later in 1..@steps.size {
@@ -176,8 +176,7 @@ pub spec fn may_follow(matter: Matter, earlier: Matter) -> Bool {
 }
 
 pub spec fn Problem.is_ready_for(self, matter: Matter) -> Bool {
-  may_follow(matter, @latest())
-    and every earlier in @placed_elsewhere { may_follow(matter, earlier) }
+  may_follow(matter, @latest()) and every earlier in @tied_elsewhere { may_follow(matter, earlier) }
 }
 
 // Says that a matter is part of the same call as an earlier one, or quotes its case, or chases it,
@@ -227,24 +226,25 @@ pub spec fn quotes_case(matter: Matter, earlier: [Step]) -> Bool {
 
 // Says that a time is in the quiet period of an earlier step, of a promise that still awaits its
 // callback, or of a matter that could as well have been one of those steps.
-pub spec fn is_in_quiet_period(at: Moment, earlier: [Step], placed_elsewhere: [Matter]) -> Bool {
+pub spec fn is_in_quiet_period(at: Moment, earlier: [Step], tied_elsewhere: [Matter]) -> Bool {
   any step in earlier { at <= step.matter.contact.at + step.matter.topic.quiet }
     or any step in earlier {
       has_no_callback(step.matter, earlier)
         and any promise in step.matter.promises { at <= quiet_end_of(promise, step.matter) }
     }
-    or any matter in placed_elsewhere {
+    or any matter in tied_elsewhere {
       matter.contact.at <= at <= matter.contact.at + matter.topic.quiet
     }
 }
 
-spec fn is_sure(step: Step) -> Bool { step.link is not :guess and not step.is_tied }
+// This holds for each of a call's matters that's neither a guess nor a tie, and not just its first.
+spec fn is_sure_matter(step: Step) -> Bool { step.link is not :guess and not step.is_tied }
 
 // Says that a time is in the quiet period of a step that's neither a guess nor a tie, or of such a
 // step's promise that still awaits its callback.
 pub spec fn is_surely_open(at: Moment, earlier: [Step]) -> Bool {
   any step in earlier {
-    is_sure(step)
+    is_sure_matter(step)
       and (at <= step.matter.contact.at + step.matter.topic.quiet
         or (has_no_callback(step.matter, earlier)
           and any promise in step.matter.promises { at <= quiet_end_of(promise, step.matter) }))
@@ -477,16 +477,16 @@ fn Problem.is_decisive(self, matter: Matter) -> Bool {
 
 // Records a matter that fits this problem as well as the one that it goes to. It isn't safe to call
 // either of them settled, so both start a new quiet period.
-pub fn Problem.note_possible(edit self, matter: Matter) {
+pub fn Problem.note_tie(edit self, matter: Matter) {
   proved require @fits_by_topic(matter)
   proved require @is_ready_for(matter)
 
   claim @steps == old @steps and @reference == old @reference
-  claim @placed_elsewhere == old @placed_elsewhere + [matter]
+  claim @tied_elsewhere == old @tied_elsewhere + [matter]
   claim @fits_by_topic(matter)
 
   if @is_decisive(matter) { @last_possible_call = matter.contact.at }
-  @placed_elsewhere = proof_only(@placed_elsewhere + [matter])
+  @tied_elsewhere = proof_only(@tied_elsewhere + [matter])
   @is_in_doubt = true
   @contacts_quiet_end = max(@contacts_quiet_end, matter.contact.at + matter.topic.quiet)
 }
@@ -496,22 +496,22 @@ pub fn Problem.has_guessed_call(self, matter: Matter) -> Bool {
   @steps[@steps.size - 1].link is :guess and matter.contact == @latest().contact
 }
 
-fn Problem.link_for(self, matter: Matter, fits_others: Bool) -> Link {
+fn Problem.link_for(self, matter: Matter, is_tied: Bool) -> Link {
   if @has_guessed_call(matter) { return :guess }
   if matter.contact == @latest().contact { return :same_call }
   if @shares_case(matter) { return :same_case }
 
   sure_end = max(@sure_contacts_end, @sure_promises_end else @sure_contacts_end)
-  if fits_others or @is_in_doubt or matter.contact.at > sure_end { :guess } else { :related_topic }
+  if is_tied or @is_in_doubt or matter.contact.at > sure_end { :guess } else { :related_topic }
 }
 
-pub fn Problem.add(edit self, take matter: Matter, fits_others: Bool) {
+pub fn Problem.add(edit self, take matter: Matter, is_tied: Bool) {
   proved require @shares_case(matter) or @fits_by_topic(matter)
   proved require @is_ready_for(matter)
 
   claim @steps.size == old @steps.size + 1 and @steps[..old @steps.size] == old @steps
   claim @reference == ((old matter).reference else old @reference)
-  claim @latest() == old matter and @placed_elsewhere == old @placed_elsewhere
+  claim @latest() == old matter and @tied_elsewhere == old @tied_elsewhere
   claim every wanted: Matter {
     times_covered(self, wanted)
       == times_covered(old self, wanted) + if wanted == old matter { 1 } else { 0 }
@@ -522,13 +522,13 @@ pub fn Problem.add(edit self, take matter: Matter, fits_others: Bool) {
       == times_promised(old self, promise) + times_made(old matter, promise)
   }
 
-  link = @link_for(matter, fits_others)
+  link = @link_for(matter, is_tied)
   is_guess = link is :guess
   is_callback = @is_answered_by(matter)
-  proof keeps_one_subject(@steps, Step { matter, link, is_tied: fits_others })
+  proof keeps_one_subject(@steps, Step { matter, link, is_tied })
 
   // A later step can't make an earlier guess matter more.
-  spec after = @steps + [Step { matter, link, is_tied: fits_others }]
+  spec after = @steps + [Step { matter, link, is_tied }]
   prove every step in @steps {
     if could_decide(step.matter, after) { could_decide(step.matter, @steps) }
   }
@@ -536,7 +536,7 @@ pub fn Problem.add(edit self, take matter: Matter, fits_others: Bool) {
   prove if could_decide(matter, after) { could_decide(matter, @steps) }
   prove if not @is_decisive(matter) { is_noted(matter, @steps, @last_possible_call) }
 
-  if (is_guess and @is_decisive(matter)) or (fits_others and matter.promises.size > 0) {
+  if (is_guess and @is_decisive(matter)) or (is_tied and matter.promises.size > 0) {
     @last_possible_call = matter.contact.at
   }
 
@@ -546,7 +546,7 @@ pub fn Problem.add(edit self, take matter: Matter, fits_others: Bool) {
     @sure_promises_end = none
   }
 
-  if not is_guess and not fits_others {
+  if not is_guess and not is_tied {
     @sure_promises_end = with_promises(@sure_promises_end, matter)
     @sure_contacts_end = max(@sure_contacts_end, matter.contact.at + matter.topic.quiet)
   }
@@ -557,7 +557,7 @@ pub fn Problem.add(edit self, take matter: Matter, fits_others: Bool) {
   if matter.reference is not none { @reference = matter.reference }
   @promises_quiet_end = with_promises(@promises_quiet_end, matter)
   @contacts_quiet_end = max(@contacts_quiet_end, matter.contact.at + matter.topic.quiet)
-  @steps.push(Step { matter, link, is_tied: fits_others })
+  @steps.push(Step { matter, link, is_tied })
 }
 
 // These count how often a matter or a promise appears, for the claims that none is lost or

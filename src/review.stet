@@ -30,7 +30,7 @@ pub fn Review.new(take matters: List<Matter>, as_of: Moment) -> Review {
 
   // Those claims count the quiet periods of ties that went to another problem, which are real.
   claim every outcome in result.outcomes {
-    every matter in outcome.problem.placed_elsewhere { (old matters).has(matter) }
+    every matter in outcome.problem.tied_elsewhere { (old matters).has(matter) }
   }
 
   // Every promise that had been made is marked exactly once, and rightly.

@@ -124,7 +124,7 @@ fn Lookup.is_preferred(self, at: Size, tie: Tie, call: Contact) -> Bool {
 
 // How a matter would be placed, in the order that a batch is taken. One that's giving way leaves it
 // to another of its case's matters to say where the case goes.
-type Placing = by_case | by_topic | by_guess | giving_way | as_new
+type Placing = by_case | by_topic | tied | giving_way | as_new
 
 // `at` is the problem that a matter would join, and `rivals` are the others that it fits as well.
 data Choice { at: Size, rivals: List<Size>, placing: Placing }
@@ -151,7 +151,7 @@ fn Lookup.choose(
     every at in @open {
       if at < problems.size and problems[at].fits_by_topic(matter) {
         result is some(choice)
-          and (choice.at == at or (choice.placing is :by_guess and choice.rivals.has(at)))
+          and (choice.at == at or (choice.placing is :tied and choice.rivals.has(at)))
       }
     }
   }
@@ -183,7 +183,7 @@ fn Lookup.choose(
   } else if tie.among.all(other => other == at or @is_passed_over(other, tie, call)) {
     :by_topic
   } else {
-    :by_guess
+    :tied
   }
 
   rivals = fits.filter(other => other != at and not @is_passed_over(other, tie, call))
@@ -221,17 +221,17 @@ fn Lookup.record(edit self, at: Size, problem: Problem) {
   }
 }
 
-// Says that a problem is as it was, except that it may have noted the matter as possibly its own.
+// Says that a problem is as it was, except that it may have noted the matter as a tie.
 spec fn has_only_noted(problem: Problem, before: Problem, matter: Matter) -> Bool {
   problem.steps == before.steps
     and problem.reference == before.reference
     and if before.fits_by_topic(matter) { problem.fits_by_topic(matter) }
-    and every other in problem.placed_elsewhere {
-      other == matter or before.placed_elsewhere.has(other)
+    and every other in problem.tied_elsewhere {
+      other == matter or before.tied_elsewhere.has(other)
     }
 }
 
-fn note_rivals(edit problems: List<Problem>, rivals: [Size], matter: Matter) {
+fn note_ties(edit problems: List<Problem>, rivals: [Size], matter: Matter) {
   proved require every at in rivals { at < problems.size and problems[at].fits_by_topic(matter) }
   proved require every problem in problems { problem.is_ready_for(matter) }
 
@@ -241,7 +241,7 @@ fn note_rivals(edit problems: List<Problem>, rivals: [Size], matter: Matter) {
   for rival in rivals {
     invariant every at, problem in problems { has_only_noted(problem, (old problems)[at], matter) }
 
-    problems[rival].note_possible(matter)
+    problems[rival].note_tie(matter)
   }
 }
 
@@ -258,8 +258,8 @@ spec fn has_added(problems: [Problem], before: [Problem], added: [Matter]) -> Bo
           + added.sum(matter => times_made(matter, promise))
     }
     and every problem in problems {
-      every matter in problem.placed_elsewhere {
-        added.has(matter) or any earlier in before { earlier.placed_elsewhere.has(matter) }
+      every matter in problem.tied_elsewhere {
+        added.has(matter) or any earlier in before { earlier.tied_elsewhere.has(matter) }
       }
     }
     and every next: Matter {
@@ -289,8 +289,8 @@ fn Lookup.place(
   @advance_to(matter, problems)
   if @choose(matter, batch, edit ties, problems) is some(Choice { at, rivals, placing }) {
     if problems[at].is_answered_by(matter) { _ = @waiting.swap_remove(at) }
-    note_rivals(edit problems, rivals, matter)
-    problems[at].add(matter, fits_others: placing is :by_guess | :giving_way)
+    note_ties(edit problems, rivals, matter)
+    problems[at].add(matter, is_tied: placing is :tied | :giving_way)
     @record(at, problems[at])
 
     // The other problems keep their courses and cases, since a rival only notes the matter.
@@ -395,7 +395,7 @@ pub fn thread(take matters: List<Matter>) -> List<Problem> {
   }
 
   claim every problem in result {
-    every matter in problem.placed_elsewhere { (old matters).has(matter) }
+    every matter in problem.tied_elsewhere { (old matters).has(matter) }
   }
 
   claim splits_no_case(result)
@@ -426,7 +426,7 @@ fn thread_sorted(matters: [Matter]) -> List<Problem> {
 
     // Every tie that a problem has noted is one of the log's matters.
     invariant every problem in problems {
-      every matter in problem.placed_elsewhere { matters.has(matter) }
+      every matter in problem.tied_elsewhere { matters.has(matter) }
     }
 
     // Only a batch is reordered, so every matter after it can still be added.
