@@ -1,11 +1,11 @@
 // Decides where each problem stands, and whether its first answer settled it.
+import ./courses { Link, Step, has_no_callback, quotes_again, quotes_case }
 import ./matters { Matter, Promise }
 import ./problems {
-  Link, Problem, Step, are_related, belong_together, could_decide, has_no_callback,
-  is_in_quiet_period, is_surely_open, is_under_case, quiet_end_of, quotes_again, quotes_case,
-  times_promised,
+  Problem, could_decide, is_in_quiet_period, is_surely_open, quiet_end_of, times_promised,
 }
 import ./promises { Marked }
+import ./subjects { are_related, belong_together, is_under_case }
 
 // A dropped problem has gone quiet, but nobody has spoken with the customer since a broken promise
 // was due.

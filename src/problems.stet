@@ -1,12 +1,13 @@
 // A problem, and the rules for which matters may be part of it.
+import ./courses {
+  Link, Step, explains_each_call, guesses_until_quoted, has_no_callback, has_only_case,
+  has_true_links, is_in_time_order, is_sure_matter, quotes_case, trusts_quoted_case,
+}
 import ./matters { Contact, Matter, Promise, Topic }
-
-// Why a matter is in its problem. A guess could as well have been about another problem.
-pub type Link = first | same_call | same_case | related_topic | guess
-
-// A tied matter fitted another problem as well as this one. It's a guess, unless its call is surely
-// about this one.
-pub data Step { matter: Matter, link: Link, is_tied: Bool = false }
+import ./subjects {
+  belong_together, follows_chase, follows_from, has_one_subject, is_related, is_related_before_case,
+  keeps_one_subject, shares_more_than_catch_alls,
+}
 
 // A topic in a problem, and the last contact to be logged under it. Guesses are listed separately.
 data Mention { topic: Frozen<Topic>, contact: Frozen<Contact>, is_guess: Bool }
@@ -39,23 +40,27 @@ pub type Problem {
   // is a guess too.
   is_in_doubt: Bool = false,
 } where steps.size > 0
-  claim every later in 0..@steps.size {
-    every earlier in 0..later {
-      @steps[earlier].matter.contact.at <= @steps[later].matter.contact.at
-    }
-  }
   // A problem has one customer, and at most one case.
   claim every step in @steps {
     step.matter.contact.customer == @steps[0].matter.contact.customer
   }
-  claim every step in @steps {
-    step.matter.reference is none or step.matter.reference == @reference
+  claim every matter in @tied_elsewhere {
+    matter.contact.customer == @steps[0].matter.contact.customer
   }
-  claim if @reference is not none {
-    any step in @steps { step.matter.reference == @reference }
-  }
-  // Only a case can bring different families of topics together.
+  claim has_only_case(@steps, @reference)
+
+  // Its course is in order, and its links say truly why each matter is there.
+  claim is_in_time_order(@steps)
+  claim has_true_links(@steps)
+  claim explains_each_call(@steps)
+  claim trusts_quoted_case(@steps)
+  claim guesses_until_quoted(@steps)
+
+  // Only a case brings different families of topics together, and a catch-all brings nobody back.
   claim has_one_subject(@steps)
+  claim shares_more_than_catch_alls(@steps)
+
+  // The mentions have just the course's topics.
   claim @has_chase == any step in @steps { step.matter.topic.family == "*" }
   claim every mention in @mentions {
     any step in @steps {
@@ -79,8 +84,7 @@ pub type Problem {
     }
   }
   claim every matter in @tied_elsewhere {
-    matter.contact.customer == @steps[0].matter.contact.customer
-      and matter.contact.at + matter.topic.quiet <= @contacts_quiet_end
+    matter.contact.at + matter.topic.quiet <= @contacts_quiet_end
   }
   // Nothing else holds a problem open.
   claim any step in @steps {
@@ -113,21 +117,11 @@ pub type Problem {
   // A matter only joins surely by topic if more than guesses and ties were holding the problem
   // open.
   claim every later in 1..@steps.size {
-    @steps[later].link is not :first
-      and if @steps[later].link is :related_topic {
-        is_surely_open(@steps[later].matter.contact.at, @steps[..later])
-      }
-  }
-  claim every later in 1..@steps.size {
-    if @steps[later].link is :same_case { quotes_case(@steps[later].matter, @steps[..later]) }
-  }
-  // Each call has a step that says why it's here, and no guess that could decide a verdict is
-  // forgotten.
-  claim every step in @steps {
-    any lead in @steps {
-      lead.matter.contact == step.matter.contact and lead.link is not :same_call
+    if @steps[later].link is :related_topic {
+      is_surely_open(@steps[later].matter.contact.at, @steps[..later])
     }
   }
+  // No guess or tie that could decide a verdict is forgotten.
   claim every step in @steps {
     if step.link is :guess { is_noted(step.matter, @steps, @last_possible_call) }
   }
@@ -137,29 +131,7 @@ pub type Problem {
     }
   }
   claim every matter in @tied_elsewhere { is_noted(matter, @steps, @last_possible_call) }
-  // Whatever follows a guess is a guess too, until another call quotes the case.
   claim if @steps[@steps.size - 1].link is :guess { @is_in_doubt }
-  claim every later in 1..@steps.size {
-    if @steps[later - 1].link is :guess and @steps[later].link is not :guess {
-      @steps[later].matter.contact != @steps[later - 1].matter.contact
-        and quotes_case(@steps[later].matter, @steps[..later])
-    }
-  }
-  // A call that quotes a case that the problem already had is never a guess.
-  claim every step in @steps {
-    if any earlier in @steps { quotes_again(step.matter, earlier.matter) } {
-      any lead in @steps {
-        lead.matter.contact == step.matter.contact and lead.link is :same_case
-      }
-    }
-  }
-  // Sharing a catch-all topic is never enough to put a customer's call in an earlier problem.
-  claim every later in 1..@steps.size {
-    if @steps[later].matter.contact.kind is :inbound {
-      any earlier in 0..later { follows_from(@steps[later].matter, @steps[earlier].matter) }
-        or follows_chase(@steps[later].matter, @steps[..later])
-    }
-  }
 
 // Says that two matters are in the order that threading needs: by customer and then by time, with
 // the bank's calls first in an instant, and the matters that have a case first in a call.
@@ -179,49 +151,8 @@ pub spec fn Problem.is_ready_for(self, matter: Matter) -> Bool {
   may_follow(matter, @latest()) and every earlier in @tied_elsewhere { may_follow(matter, earlier) }
 }
 
-// Says that a matter is part of the same call as an earlier one, or quotes its case, or chases it,
-// or is related to it by a topic that has quiet days.
-spec fn follows_from(matter: Matter, earlier: Matter) -> Bool {
-  matter.contact.id == earlier.contact.id
-    or (matter.reference is not none and matter.reference == earlier.reference)
-    or matter.topic.family == "*"
-    or (matter.topic.family == earlier.topic.family and earlier.topic.quiet > 0s)
-}
-
-spec fn are_all_chases(steps: [Step]) -> Bool {
-  every step in steps { step.matter.topic.family == "*" }
-}
-
-// Says that the earlier steps are all chases, or that the matter has quiet days and its own family
-// has been chased.
-spec fn follows_chase(matter: Matter, earlier: [Step]) -> Bool {
-  are_all_chases(earlier)
-    or (matter.topic.quiet > 0s
-      and any step in earlier { step.matter.topic.family == "*" }
-      and any step in earlier { step.matter.topic.family == matter.topic.family })
-}
-
-// Says that the bank hasn't reached the customer in these steps since the matter.
-pub spec fn has_no_callback(matter: Matter, steps: [Step]) -> Bool {
-  every step in steps {
-    step.matter.contact.kind is not :outbound or step.matter.contact.at <= matter.contact.at
-  }
-}
-
 pub spec fn quiet_end_of(promise: Promise, made_in: Matter) -> Moment {
   max(promise.due + made_in.topic.quiet, promise.grace_ends)
-}
-
-// Says that the same customer quoted the same case at a later time.
-pub spec fn quotes_again(matter: Matter, earlier: Matter) -> Bool {
-  matter.contact.customer == earlier.contact.customer
-    and matter.contact.at > earlier.contact.at
-    and matter.reference is not none
-    and matter.reference == earlier.reference
-}
-
-pub spec fn quotes_case(matter: Matter, earlier: [Step]) -> Bool {
-  matter.reference is not none and any step in earlier { step.matter.reference == matter.reference }
 }
 
 // Says that a time is in the quiet period of an earlier step, of a promise that still awaits its
@@ -236,9 +167,6 @@ pub spec fn is_in_quiet_period(at: Moment, earlier: [Step], tied_elsewhere: [Mat
       matter.contact.at <= at <= matter.contact.at + matter.topic.quiet
     }
 }
-
-// This holds for each of a call's matters that's neither a guess nor a tie, and not just its first.
-spec fn is_sure_matter(step: Step) -> Bool { step.link is not :guess and not step.is_tied }
 
 // Says that a time is in the quiet period of a step that's neither a guess nor a tie, or of such a
 // step's promise that still awaits its callback.
@@ -277,70 +205,6 @@ pub spec fn could_decide(matter: Matter, steps: [Step]) -> Bool {
 
 spec fn is_noted(matter: Matter, steps: [Step], last_possible_call: Moment?) -> Bool {
   if could_decide(matter, steps) { last_possible_call is some(at) and matter.contact.at <= at }
-}
-
-// Says that an agent has logged a topic of this family with a case reference.
-pub spec fn is_under_case(steps: [Step], family: Str) -> Bool {
-  any step in steps {
-    step.matter.reference is not none and step.matter.topic.family == family
-  }
-}
-
-pub spec fn are_related(one: Str, other: Str) -> Bool { one == other or one == "*" or other == "*" }
-
-// Says that two families are related, or were both logged under the case. A chase that was logged
-// under it can stand in for one of them, but never for both.
-pub spec fn belong_together(steps: [Step], one: Str, other: Str) -> Bool {
-  are_related(one, other)
-    or (is_under_case(steps, one) and is_under_case(steps, other))
-    or (is_under_case(steps, "*") and (is_under_case(steps, one) or is_under_case(steps, other)))
-}
-
-// Says that the steps' topics belong together. Only a chase can bring a case that leaves one of
-// their families out, and those before the case are all related.
-spec fn has_one_subject(steps: [Step]) -> Bool {
-  opaque
-  every one in steps {
-    every other in steps {
-      belong_together(steps, one.matter.topic.family, other.matter.topic.family)
-    }
-  }
-    and is_related_before_case(steps)
-    and every step in steps {
-      if step.matter.reference is not none and not is_under_case(steps, "*") {
-        every each in steps {
-          each.matter.topic.family == "*" or is_under_case(steps, each.matter.topic.family)
-        }
-      }
-    }
-}
-
-pub spec fn is_related_before_case(steps: [Step]) -> Bool {
-  every later in 0..steps.size {
-    every earlier in 0..later {
-      are_related(steps[earlier].matter.topic.family, steps[later].matter.topic.family)
-        or any at in 0..later { steps[at].matter.reference is not none }
-    }
-  }
-}
-
-// A step keeps a problem to one subject if it quotes the case or is related to the earlier steps.
-proof fn keeps_one_subject(steps: [Step], step: Step) {
-  require has_one_subject(steps) and is_on_subject(step.matter, steps)
-
-  claim has_one_subject(steps + [step])
-}
-
-spec fn is_on_subject(matter: Matter, steps: [Step]) -> Bool {
-  quotes_case(matter, steps)
-    or ((matter.reference is none or every step in steps { step.matter.reference is none })
-      and is_related(matter, steps))
-}
-
-spec fn is_related(matter: Matter, steps: [Step]) -> Bool {
-  matter.topic.family == "*"
-    or are_all_chases(steps)
-    or any step in steps { step.matter.topic.family == matter.topic.family }
 }
 
 // A problem has no unrelated matters, whoever rang, and however many chases come between them.

@@ -1,6 +1,7 @@
 // Marks each callback promise.
+import ./courses { Step, has_no_callback }
 import ./matters { Matter, Promise }
-import ./problems { Problem, Step, has_no_callback, times_made, times_promised }
+import ./problems { Problem, times_made, times_promised }
 
 pub type Mark = kept | late | broken | pending
 

@@ -4,9 +4,10 @@ import unicode
 import zone { Zone }
 import ./benchmarks { Share }
 import ./broken
+import ./courses { Link }
+import ./matters { Promise }
 import ./outcomes { Outcome, Status, Verdict }
-import ./periods { Scope }
-import ./problems { Link }
+import ./periods { Period, Scope }
 import ./promises { Mark, Marked }
 import ./review { Review }
 import ./scorecard

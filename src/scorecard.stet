@@ -5,6 +5,7 @@ import ./periods { Scope }
 import ./promises { Marked }
 import ./review { Review }
 import ./scoring
+import ./tallies { by_agent }
 
 // `compared` has the scored answers that have a benchmark, and `benchmarks` is the sum of those.
 pub data Answers { scored: Share = Share {}, compared: Share = Share {}, benchmarks: Int = 0 }

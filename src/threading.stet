@@ -1,6 +1,7 @@
 // Sorts matters into problems.
 import ./matters { Contact, Matter, Promise }
 import ./problems { Problem, may_follow, times_covered, times_made, times_promised }
+import ./tallies { by_topic }
 import ./waiting { Waiting }
 
 // Where to look for the current customer's problems, as positions in the list of all problems.

@@ -1,6 +1,7 @@
 // The promises in one problem that have had no callback.
 import sorted { SortedMap }
 import ./matters { Contact, Matter }
+import ./tallies { by_agent }
 
 // Each value is when the first such promise was made, since a contact can't be the callback for a
 // promise that's made at the same instant.
