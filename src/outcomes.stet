@@ -1,10 +1,9 @@
 // Decides where each problem stands, and whether its first answer settled it.
 import ./courses { Link, Step, has_no_callback, quotes_again, quotes_case }
 import ./matters { Matter, Promise }
-import ./problems {
-  Problem, could_decide, is_in_quiet_period, is_surely_open, quiet_end_of, times_promised,
-}
+import ./problems { Problem, could_decide, times_promised }
 import ./promises { Marked }
+import ./quiet_periods { is_in_quiet_period, is_surely_open, quiet_end_of }
 import ./subjects { are_related, belong_together, is_under_case }
 
 // A dropped problem has gone quiet, but nobody has spoken with the customer since a broken promise

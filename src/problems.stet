@@ -1,9 +1,10 @@
 // A problem, and the rules for which matters may be part of it.
 import ./courses {
-  Link, Step, explains_each_call, guesses_until_quoted, has_no_callback, has_only_case,
-  has_true_links, is_in_time_order, is_sure_matter, quotes_case, trusts_quoted_case,
+  Link, Step, explains_each_call, guesses_until_quoted, has_only_case, has_true_links,
+  is_in_time_order, quotes_case, trusts_quoted_case,
 }
 import ./matters { Contact, Matter, Promise, Topic }
+import ./quiet_periods { QuietPeriod, is_in_quiet_period, is_surely_open }
 import ./subjects {
   belong_together, follows_chase, follows_from, has_one_subject, is_related, is_related_before_case,
   keeps_one_subject, shares_more_than_catch_alls,
@@ -29,13 +30,9 @@ pub type Problem {
   pub readonly tied_elsewhere: ProofOnly<List<Matter>> = proof_only([]),
   mentions: List<Mention>,
   has_chase: Bool,
-  // When the last of the contacts' quiet periods ends.
-  contacts_quiet_end: Moment,
-  // The same for the promises that have had no callback, if there are any.
-  promises_quiet_end: Moment?,
-  // Those two again, leaving out guesses and ties.
-  sure_contacts_end: Moment,
-  sure_promises_end: Moment?,
+  quiet: QuietPeriod,
+  // The quiet period that there would be without the guesses and the ties.
+  sure_quiet: QuietPeriod,
   // There's been a guess or a tie since the case was last quoted, so a matter that joins by topic
   // is a guess too.
   is_in_doubt: Bool = false,
@@ -72,43 +69,12 @@ pub type Problem {
   claim every step in @steps {
     any mention in @mentions { mention.topic == step.matter.topic }
   }
-  // Each contact holds the problem open, as does each unanswered promise and each tie.
-  claim every step in @steps {
-    step.matter.contact.at + step.matter.topic.quiet <= @contacts_quiet_end
-  }
-  claim every step in @steps {
-    if has_no_callback(step.matter, @steps) {
-      every promise in step.matter.promises {
-        @promises_quiet_end is some(end) and quiet_end_of(promise, step.matter) <= end
-      }
-    }
-  }
-  claim every matter in @tied_elsewhere {
-    matter.contact.at + matter.topic.quiet <= @contacts_quiet_end
-  }
-  // Nothing else holds a problem open.
-  claim any step in @steps {
-    step.matter.contact.at + step.matter.topic.quiet == @contacts_quiet_end
-  }
-    or any matter in @tied_elsewhere {
-      matter.contact.at + matter.topic.quiet == @contacts_quiet_end
-    }
-  claim if @promises_quiet_end is some(end) {
-    any step in @steps {
-      has_no_callback(step.matter, @steps)
-        and any promise in step.matter.promises { quiet_end_of(promise, step.matter) == end }
-    }
-  }
-  claim any step in @steps {
-    is_sure_matter(step) and step.matter.contact.at + step.matter.topic.quiet == @sure_contacts_end
-  }
-  claim if @sure_promises_end is some(end) {
-    any step in @steps {
-      is_sure_matter(step)
-        and has_no_callback(step.matter, @steps)
-        and any promise in step.matter.promises { quiet_end_of(promise, step.matter) == end }
-    }
-  }
+
+  // Its contacts, waiting promises and ties hold it open, and nothing else does.
+  claim @quiet.covers(@steps, @tied_elsewhere)
+  claim @quiet.comes_from(@steps, @tied_elsewhere)
+  claim @sure_quiet.comes_from_sure_matters(@steps)
+
   // Only quoting the case can put a matter in a problem that has gone quiet.
   claim every later in 1..@steps.size {
     quotes_case(@steps[later].matter, @steps[..later])
@@ -151,34 +117,6 @@ pub spec fn Problem.is_ready_for(self, matter: Matter) -> Bool {
   may_follow(matter, @latest()) and every earlier in @tied_elsewhere { may_follow(matter, earlier) }
 }
 
-pub spec fn quiet_end_of(promise: Promise, made_in: Matter) -> Moment {
-  max(promise.due + made_in.topic.quiet, promise.grace_ends)
-}
-
-// Says that a time is in the quiet period of an earlier step, of a promise that still awaits its
-// callback, or of a matter that could as well have been one of those steps.
-pub spec fn is_in_quiet_period(at: Moment, earlier: [Step], tied_elsewhere: [Matter]) -> Bool {
-  any step in earlier { at <= step.matter.contact.at + step.matter.topic.quiet }
-    or any step in earlier {
-      has_no_callback(step.matter, earlier)
-        and any promise in step.matter.promises { at <= quiet_end_of(promise, step.matter) }
-    }
-    or any matter in tied_elsewhere {
-      matter.contact.at <= at <= matter.contact.at + matter.topic.quiet
-    }
-}
-
-// Says that a time is in the quiet period of a step that's neither a guess nor a tie, or of such a
-// step's promise that still awaits its callback.
-pub spec fn is_surely_open(at: Moment, earlier: [Step]) -> Bool {
-  any step in earlier {
-    is_sure_matter(step)
-      and (at <= step.matter.contact.at + step.matter.topic.quiet
-        or (has_no_callback(step.matter, earlier)
-          and any promise in step.matter.promises { at <= quiet_end_of(promise, step.matter) }))
-  }
-}
-
 // Says that the bank reached the customer while a promise in these steps awaited its callback, and
 // that no call surely answered it at that instant.
 spec fn may_be_callback(matter: Matter, steps: [Step]) -> Bool {
@@ -218,34 +156,12 @@ pub proof fn keeps_unrelated_apart(problem: Problem) {
   claim is_related_before_case(problem.steps)
 }
 
-// A promise's quiet period starts when it's due, and lasts at least as long as its grace.
-fn with_promises(quiet_end: Moment?, matter: Matter) -> Moment? {
-  claim if quiet_end is some(before) { result is some(end) and before <= end }
-  claim every promise in matter.promises {
-    result is some(end) and quiet_end_of(promise, matter) <= end
-  }
-
-  claim result == quiet_end
-    or any promise in matter.promises { result == quiet_end_of(promise, matter) }
-
-  var latest = quiet_end
-  for promise in matter.promises {
-    end = max(promise.due + matter.topic.quiet, promise.grace_ends)
-    latest = max(latest else end, end)
-  }
-
-  latest
-}
-
 pub fn Problem.new(take matter: Matter) -> Problem {
-  contacts_quiet_end = matter.contact.at + matter.topic.quiet
-  promises_quiet_end = with_promises(none, matter)
+  quiet = QuietPeriod(matter)
   Problem {
     reference: matter.reference,
-    contacts_quiet_end,
-    promises_quiet_end,
-    sure_contacts_end: contacts_quiet_end,
-    sure_promises_end: promises_quiet_end,
+    quiet,
+    sure_quiet: quiet,
     mentions: [Mention { topic: matter.topic, contact: matter.contact, is_guess: false }],
     has_chase: matter.topic.is_chase(),
     steps: [Step { matter, link: :first }],
@@ -256,11 +172,9 @@ pub fn Problem.first(self) -> read Matter { @steps[0].matter }
 
 pub fn Problem.latest(self) -> read Matter { @steps[@steps.size - 1].matter }
 
-pub fn Problem.quiet_ends(self) -> Moment {
-  max(@contacts_quiet_end, @promises_quiet_end else @contacts_quiet_end)
-}
+pub fn Problem.quiet_ends(self) -> Moment { @quiet.end() }
 
-pub fn Problem.awaits_callback(self) -> Bool { @promises_quiet_end is not none }
+pub fn Problem.awaits_callback(self) -> Bool { @quiet.has_promises() }
 
 // Returns true if the matter would be the callback that this problem awaits.
 pub fn Problem.is_answered_by(self, matter: Matter) -> Bool {
@@ -352,7 +266,7 @@ pub fn Problem.note_tie(edit self, matter: Matter) {
   if @is_decisive(matter) { @last_possible_call = matter.contact.at }
   @tied_elsewhere = proof_only(@tied_elsewhere + [matter])
   @is_in_doubt = true
-  @contacts_quiet_end = max(@contacts_quiet_end, matter.contact.at + matter.topic.quiet)
+  @quiet.add_contact(matter)
 }
 
 // Returns true if the matter's call has just been put in this problem by a guess.
@@ -365,8 +279,8 @@ fn Problem.link_for(self, matter: Matter, is_tied: Bool) -> Link {
   if matter.contact == @latest().contact { return :same_call }
   if @shares_case(matter) { return :same_case }
 
-  sure_end = max(@sure_contacts_end, @sure_promises_end else @sure_contacts_end)
-  if is_tied or @is_in_doubt or matter.contact.at > sure_end { :guess } else { :related_topic }
+  is_guess = is_tied or @is_in_doubt or matter.contact.at > @sure_quiet.end()
+  if is_guess { :guess } else { :related_topic }
 }
 
 pub fn Problem.add(edit self, take matter: Matter, is_tied: Bool) {
@@ -406,21 +320,17 @@ pub fn Problem.add(edit self, take matter: Matter, is_tied: Bool) {
 
   if link is not :same_call { @is_in_doubt = is_guess }
   if is_callback {
-    @promises_quiet_end = none
-    @sure_promises_end = none
+    @quiet.release_promises()
+    @sure_quiet.release_promises()
   }
 
-  if not is_guess and not is_tied {
-    @sure_promises_end = with_promises(@sure_promises_end, matter)
-    @sure_contacts_end = max(@sure_contacts_end, matter.contact.at + matter.topic.quiet)
-  }
+  @quiet.add(matter)
+  if not is_guess and not is_tied { @sure_quiet.add(matter) }
 
   @mentions.retain(each => each.topic != matter.topic or each.is_guess != is_guess)
   @mentions.push(Mention { topic: matter.topic, contact: matter.contact, is_guess })
   if matter.topic.is_chase() { @has_chase = true }
   if matter.reference is not none { @reference = matter.reference }
-  @promises_quiet_end = with_promises(@promises_quiet_end, matter)
-  @contacts_quiet_end = max(@contacts_quiet_end, matter.contact.at + matter.topic.quiet)
   @steps.push(Step { matter, link, is_tied })
 }
 
