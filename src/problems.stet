@@ -3,20 +3,12 @@ import ./courses {
   Link, Step, explains_each_call, guesses_until_quoted, has_only_case, has_true_links,
   is_in_time_order, quotes_case, trusts_quoted_case,
 }
-import ./matters { Contact, Matter, Promise, Topic }
+import ./matters { Matter, Promise }
+import ./mentions { Mentions }
 import ./quiet_periods { QuietPeriod, is_in_quiet_period, is_surely_open }
 import ./subjects {
   belong_together, follows_chase, follows_from, has_one_subject, is_related, is_related_before_case,
   keeps_one_subject, shares_more_than_catch_alls,
-}
-
-// A topic in a problem, and the last contact to be logged under it. Guesses are listed separately.
-data Mention { topic: Frozen<Topic>, contact: Frozen<Contact>, is_guess: Bool }
-
-// Returns true if this mention says anything about the matter. A topic with 0 quiet days says
-// nothing about another of the customer's calls.
-fn Mention.bears_on(self, matter: Matter) -> Bool {
-  @topic.quiet > 0s or matter.contact.kind is not :inbound or matter.contact.id == @contact.id
 }
 
 // `steps` is the problem's course, in the order of time. The other fields sum it up, so that a long
@@ -28,8 +20,7 @@ pub type Problem {
   pub readonly last_possible_call: Moment? = none,
   // The matters that fitted this problem as well as the one that they went to.
   pub readonly tied_elsewhere: ProofOnly<List<Matter>> = proof_only([]),
-  mentions: List<Mention>,
-  has_chase: Bool,
+  mentions: Mentions,
   quiet: QuietPeriod,
   // The quiet period that there would be without the guesses and the ties.
   sure_quiet: QuietPeriod,
@@ -58,17 +49,7 @@ pub type Problem {
   claim shares_more_than_catch_alls(@steps)
 
   // The mentions have just the course's topics.
-  claim @has_chase == any step in @steps { step.matter.topic.family == "*" }
-  claim every mention in @mentions {
-    any step in @steps {
-      step.matter.topic == mention.topic
-        and step.matter.contact == mention.contact
-        and (step.link is :guess) == mention.is_guess
-    }
-  }
-  claim every step in @steps {
-    any mention in @mentions { mention.topic == step.matter.topic }
-  }
+  claim @mentions.sums_up(@steps)
 
   // Its contacts, waiting promises and ties hold it open, and nothing else does.
   claim @quiet.covers(@steps, @tied_elsewhere)
@@ -162,8 +143,7 @@ pub fn Problem.new(take matter: Matter) -> Problem {
     reference: matter.reference,
     quiet,
     sure_quiet: quiet,
-    mentions: [Mention { topic: matter.topic, contact: matter.contact, is_guess: false }],
-    has_chase: matter.topic.is_chase(),
+    mentions: Mentions(matter),
     steps: [Step { matter, link: :first }],
   }
 }
@@ -190,22 +170,13 @@ pub fn Problem.shares_case(self, matter: Matter) -> Bool {
     and matter.reference == @reference
 }
 
-// A chase is taken to be about its problem's other topics, if there are any, so that it can't bring
-// in an unrelated matter, or one that shares only a catch-all.
-fn Problem.is_chase_about(self, topic: Topic) -> Bool {
-  @mentions.all(each => each.topic.is_chase())
-    or (topic.quiet > 0s and @mentions.any(each => each.topic.family == topic.family))
-}
-
 inline fn Problem.is_related_to(self, matter: Matter) -> Bool {
   claim if result { is_related(matter, @steps) }
   claim if result and matter.contact.kind is :inbound {
     any step in @steps { follows_from(matter, step.matter) } or follows_chase(matter, @steps)
   }
 
-  @mentions.any(each => each.topic.family == matter.topic.family and each.bears_on(matter))
-    or matter.topic.is_chase()
-    or (@has_chase and @is_chase_about(matter.topic.value))
+  @mentions.is_related_to(matter)
 }
 
 // Returns true if the matter may join this problem without quoting its case. It's inline, with its
@@ -224,8 +195,7 @@ pub inline fn Problem.fits_by_topic(self, matter: Matter) -> Bool {
     and matter.contact.customer == @first().contact.customer
 }
 
-// Returns true if none of this problem's topics has quiet days.
-pub fn Problem.has_only_catch_alls(self) -> Bool { @mentions.all(each => each.topic.quiet == 0s) }
+pub fn Problem.has_only_catch_alls(self) -> Bool { @mentions.has_only_catch_alls() }
 
 // Returns true if the matter's very own topic points to this problem.
 pub fn Problem.shares_topic(self, matter: Matter) -> Bool {
@@ -239,9 +209,7 @@ pub fn Problem.shares_topic(self, matter: Matter) -> Bool {
   // Nor can a chase, even after an earlier one.
   claim if matter.topic.family == "*" { not result }
 
-  not matter.topic.is_chase() and @mentions.any(each => {
-    each.topic.code == matter.topic.code and not each.is_guess and each.bears_on(matter)
-  })
+  @mentions.shares_topic(matter)
 }
 
 // Returns true if a guess or a tie about the matter leaves an earlier first answer unclear. A
@@ -301,21 +269,22 @@ pub fn Problem.add(edit self, take matter: Matter, is_tied: Bool) {
   }
 
   link = @link_for(matter, is_tied)
+  step = Step { matter, link, is_tied }
   is_guess = link is :guess
-  is_callback = @is_answered_by(matter)
-  proof keeps_one_subject(@steps, Step { matter, link, is_tied })
+  is_callback = @is_answered_by(step.matter)
+  proof keeps_one_subject(@steps, step)
 
   // A later step can't make an earlier guess matter more.
-  spec after = @steps + [Step { matter, link, is_tied }]
-  prove every step in @steps {
-    if could_decide(step.matter, after) { could_decide(step.matter, @steps) }
+  spec after = @steps + [step]
+  prove every earlier in @steps {
+    if could_decide(earlier.matter, after) { could_decide(earlier.matter, @steps) }
   }
 
-  prove if could_decide(matter, after) { could_decide(matter, @steps) }
-  prove if not @is_decisive(matter) { is_noted(matter, @steps, @last_possible_call) }
+  prove if could_decide(step.matter, after) { could_decide(step.matter, @steps) }
+  prove if not @is_decisive(step.matter) { is_noted(step.matter, @steps, @last_possible_call) }
 
-  if (is_guess and @is_decisive(matter)) or (is_tied and matter.promises.size > 0) {
-    @last_possible_call = matter.contact.at
+  if (is_guess and @is_decisive(step.matter)) or (is_tied and step.matter.promises.size > 0) {
+    @last_possible_call = step.matter.contact.at
   }
 
   if link is not :same_call { @is_in_doubt = is_guess }
@@ -324,14 +293,12 @@ pub fn Problem.add(edit self, take matter: Matter, is_tied: Bool) {
     @sure_quiet.release_promises()
   }
 
-  @quiet.add(matter)
-  if not is_guess and not is_tied { @sure_quiet.add(matter) }
+  @quiet.add(step.matter)
+  if not is_guess and not is_tied { @sure_quiet.add(step.matter) }
 
-  @mentions.retain(each => each.topic != matter.topic or each.is_guess != is_guess)
-  @mentions.push(Mention { topic: matter.topic, contact: matter.contact, is_guess })
-  if matter.topic.is_chase() { @has_chase = true }
-  if matter.reference is not none { @reference = matter.reference }
-  @steps.push(Step { matter, link, is_tied })
+  @mentions.add(step)
+  if step.matter.reference is not none { @reference = step.matter.reference }
+  @steps.push(step)
 }
 
 // These count how often a matter or a promise appears, for the claims that none is lost or
