@@ -1,7 +1,8 @@
 // Decides where each problem stands, and whether its first answer settled it.
 import ./courses { Link, Step, has_no_callback, quotes_again, quotes_case }
+import ./doubts { could_decide }
 import ./matters { Matter, Promise }
-import ./problems { Problem, could_decide, times_promised }
+import ./problems { Problem, times_promised }
 import ./promises { Marked }
 import ./quiet_periods { is_in_quiet_period, is_surely_open, quiet_end_of }
 import ./subjects { are_related, belong_together, is_under_case }
@@ -144,7 +145,7 @@ fn first_answer_of(problem: Problem, marks: [Marked], status: Status) -> FirstAn
   )
 
   var doubted_at: Moment? = none
-  if problem.last_possible_call is some(at) and at > answered_at { doubted_at = at }
+  if problem.doubt.last_decisive_at is some(at) and at > answered_at { doubted_at = at }
 
   // An unsure case only leaves doubt where it would have failed the answer. An earlier promise can
   // still drop it, unless only that case brought the two together.

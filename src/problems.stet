@@ -3,6 +3,7 @@ import ./courses {
   Link, Step, explains_each_call, guesses_until_quoted, has_only_case, has_true_links,
   is_in_time_order, quotes_case, trusts_quoted_case,
 }
+import ./doubts { Doubt, decides_nothing_earlier }
 import ./matters { Matter, Promise }
 import ./mentions { Mentions }
 import ./quiet_periods { QuietPeriod, is_in_quiet_period, is_surely_open }
@@ -16,17 +17,13 @@ import ./subjects {
 pub type Problem {
   pub readonly steps: List<Step>,
   pub readonly reference: Text?,
-  // The last call that may or may not have been about this problem, and could decide a verdict.
-  pub readonly last_possible_call: Moment? = none,
   // The matters that fitted this problem as well as the one that they went to.
   pub readonly tied_elsewhere: ProofOnly<List<Matter>> = proof_only([]),
+  pub readonly doubt: Doubt = Doubt(),
   mentions: Mentions,
   quiet: QuietPeriod,
   // The quiet period that there would be without the guesses and the ties.
   sure_quiet: QuietPeriod,
-  // There's been a guess or a tie since the case was last quoted, so a matter that joins by topic
-  // is a guess too.
-  is_in_doubt: Bool = false,
 } where steps.size > 0
   // A problem has one customer, and at most one case.
   claim every step in @steps {
@@ -61,6 +58,7 @@ pub type Problem {
     quotes_case(@steps[later].matter, @steps[..later])
       or is_in_quiet_period(@steps[later].matter.contact.at, @steps[..later], @tied_elsewhere)
   }
+
   // A matter only joins surely by topic if more than guesses and ties were holding the problem
   // open.
   claim every later in 1..@steps.size {
@@ -68,17 +66,10 @@ pub type Problem {
       is_surely_open(@steps[later].matter.contact.at, @steps[..later])
     }
   }
-  // No guess or tie that could decide a verdict is forgotten.
-  claim every step in @steps {
-    if step.link is :guess { is_noted(step.matter, @steps, @last_possible_call) }
-  }
-  claim every step in @steps {
-    if step.is_tied and step.matter.promises.size > 0 {
-      @last_possible_call is some(at) and step.matter.contact.at <= at
-    }
-  }
-  claim every matter in @tied_elsewhere { is_noted(matter, @steps, @last_possible_call) }
-  claim if @steps[@steps.size - 1].link is :guess { @is_in_doubt }
+
+  // Its guesses and ties are remembered.
+  claim @doubt.covers(@steps, @tied_elsewhere)
+  claim if @steps[@steps.size - 1].link is :guess { @doubt.is_unresolved }
 
 // Says that two matters are in the order that threading needs: by customer and then by time, with
 // the bank's calls first in an instant, and the matters that have a case first in a call.
@@ -96,34 +87,6 @@ pub spec fn may_follow(matter: Matter, earlier: Matter) -> Bool {
 
 pub spec fn Problem.is_ready_for(self, matter: Matter) -> Bool {
   may_follow(matter, @latest()) and every earlier in @tied_elsewhere { may_follow(matter, earlier) }
-}
-
-// Says that the bank reached the customer while a promise in these steps awaited its callback, and
-// that no call surely answered it at that instant.
-spec fn may_be_callback(matter: Matter, steps: [Step]) -> Bool {
-  matter.contact.kind is :outbound and any made in steps {
-    made.matter.promises.size > 0
-      and made.matter.contact.at < matter.contact.at
-      and every step in steps {
-        if step.matter.contact.kind is :outbound
-            and made.matter.contact.at < step.matter.contact.at <= matter.contact.at {
-          step.matter.contact.at == matter.contact.at and step.link is :guess
-        }
-      }
-  }
-}
-
-// Says that an earlier first answer's verdict could turn on whether the matter was about this
-// problem.
-pub spec fn could_decide(matter: Matter, steps: [Step]) -> Bool {
-  matter.contact.kind is :inbound
-    or matter.reference is not none
-    or matter.promises.size > 0
-    or may_be_callback(matter, steps)
-}
-
-spec fn is_noted(matter: Matter, steps: [Step], last_possible_call: Moment?) -> Bool {
-  if could_decide(matter, steps) { last_possible_call is some(at) and matter.contact.at <= at }
 }
 
 // A problem has no unrelated matters, whoever rang, and however many chases come between them.
@@ -212,15 +175,6 @@ pub fn Problem.shares_topic(self, matter: Matter) -> Bool {
   @mentions.shares_topic(matter)
 }
 
-// Returns true if a guess or a tie about the matter leaves an earlier first answer unclear. A
-// matter with a case is only either of those if its call opens that case.
-fn Problem.is_decisive(self, matter: Matter) -> Bool {
-  matter.contact.kind is :inbound
-    or matter.reference is not none
-    or matter.promises.size > 0
-    or @is_answered_by(matter)
-}
-
 // Records a matter that fits this problem as well as the one that it goes to. It isn't safe to call
 // either of them settled, so both start a new quiet period.
 pub fn Problem.note_tie(edit self, matter: Matter) {
@@ -231,9 +185,8 @@ pub fn Problem.note_tie(edit self, matter: Matter) {
   claim @tied_elsewhere == old @tied_elsewhere + [matter]
   claim @fits_by_topic(matter)
 
-  if @is_decisive(matter) { @last_possible_call = matter.contact.at }
   @tied_elsewhere = proof_only(@tied_elsewhere + [matter])
-  @is_in_doubt = true
+  @doubt.note_tie(matter, is_callback: @is_answered_by(matter))
   @quiet.add_contact(matter)
 }
 
@@ -247,7 +200,7 @@ fn Problem.link_for(self, matter: Matter, is_tied: Bool) -> Link {
   if matter.contact == @latest().contact { return :same_call }
   if @shares_case(matter) { return :same_case }
 
-  is_guess = is_tied or @is_in_doubt or matter.contact.at > @sure_quiet.end()
+  is_guess = is_tied or @doubt.is_unresolved or matter.contact.at > @sure_quiet.end()
   if is_guess { :guess } else { :related_topic }
 }
 
@@ -270,32 +223,18 @@ pub fn Problem.add(edit self, take matter: Matter, is_tied: Bool) {
 
   link = @link_for(matter, is_tied)
   step = Step { matter, link, is_tied }
-  is_guess = link is :guess
-  is_callback = @is_answered_by(step.matter)
   proof keeps_one_subject(@steps, step)
+  proof decides_nothing_earlier(@steps, step)
 
-  // A later step can't make an earlier guess matter more.
-  spec after = @steps + [step]
-  prove every earlier in @steps {
-    if could_decide(earlier.matter, after) { could_decide(earlier.matter, @steps) }
-  }
-
-  prove if could_decide(step.matter, after) { could_decide(step.matter, @steps) }
-  prove if not @is_decisive(step.matter) { is_noted(step.matter, @steps, @last_possible_call) }
-
-  if (is_guess and @is_decisive(step.matter)) or (is_tied and step.matter.promises.size > 0) {
-    @last_possible_call = step.matter.contact.at
-  }
-
-  if link is not :same_call { @is_in_doubt = is_guess }
+  is_callback = @is_answered_by(step.matter)
   if is_callback {
     @quiet.release_promises()
     @sure_quiet.release_promises()
   }
 
   @quiet.add(step.matter)
-  if not is_guess and not is_tied { @sure_quiet.add(step.matter) }
-
+  if link is not :guess and not is_tied { @sure_quiet.add(step.matter) }
+  @doubt.note_step(step, is_callback)
   @mentions.add(step)
   if step.matter.reference is not none { @reference = step.matter.reference }
   @steps.push(step)

@@ -127,7 +127,7 @@ test "an agent with promises in two problems ties between just those" {
     call(5, :dispute, kind: :outbound),
   ])
   expect problems[0].steps[1].link is :guess
-  expect problems[2].last_possible_call is none and problems[2].quiet_ends() == hour(110)
+  expect problems[2].doubt.last_decisive_at is none and problems[2].quiet_ends() == hour(110)
 }
 
 test "a promise that was answered, or is made in this very call, doesn't draw it" {

@@ -64,7 +64,7 @@ test "a call that fits two problems is a guess, and starts a quiet period for bo
   matters = [call(0, :dispute, "A"), call(1, :dispute, "B"), call(90, :dispute)]
   expect courses(matters) == "0 first | 1 first, 90 guess"
   for problem in thread(matters) {
-    expect problem.quiet_ends() == hour(190) and problem.last_possible_call == hour(90)
+    expect problem.quiet_ends() == hour(190) and problem.doubt.last_decisive_at == hour(90)
   }
 }
 
