@@ -11,6 +11,7 @@ import ./subjects {
   belong_together, follows_chase, follows_from, has_one_subject, is_related, is_related_before_case,
   keeps_one_subject, shares_more_than_catch_alls,
 }
+import ./waiting { Waiting }
 
 // `steps` is the problem's course, in the order of time. The other fields sum it up, so that a long
 // course isn't read again for each new matter.
@@ -20,6 +21,7 @@ pub type Problem {
   // The matters that fitted this problem as well as the one that they went to.
   pub readonly tied_elsewhere: ProofOnly<List<Matter>> = proof_only([]),
   pub readonly doubt: Doubt = Doubt(),
+  pub readonly waiting: Waiting,
   mentions: Mentions,
   quiet: QuietPeriod,
   // The quiet period that there would be without the guesses and the ties.
@@ -51,6 +53,7 @@ pub type Problem {
   // Its contacts, waiting promises and ties hold it open, and nothing else does.
   claim @quiet.covers(@steps, @tied_elsewhere)
   claim @quiet.comes_from(@steps, @tied_elsewhere)
+  claim @quiet.has_promises() == (@waiting is not :nothing)
   claim @sure_quiet.comes_from_sure_matters(@steps)
 
   // Only quoting the case can put a matter in a problem that has gone quiet.
@@ -106,6 +109,7 @@ pub fn Problem.new(take matter: Matter) -> Problem {
     reference: matter.reference,
     quiet,
     sure_quiet: quiet,
+    waiting: Waiting(matter),
     mentions: Mentions(matter),
     steps: [Step { matter, link: :first }],
   }
@@ -117,7 +121,7 @@ pub fn Problem.latest(self) -> read Matter { @steps[@steps.size - 1].matter }
 
 pub fn Problem.quiet_ends(self) -> Moment { @quiet.end() }
 
-pub fn Problem.awaits_callback(self) -> Bool { @quiet.has_promises() }
+pub fn Problem.awaits_callback(self) -> Bool { @waiting is not :nothing }
 
 // Returns true if the matter would be the callback that this problem awaits.
 pub fn Problem.is_answered_by(self, matter: Matter) -> Bool {
@@ -228,10 +232,12 @@ pub fn Problem.add(edit self, take matter: Matter, is_tied: Bool) {
 
   is_callback = @is_answered_by(step.matter)
   if is_callback {
+    @waiting = :nothing
     @quiet.release_promises()
     @sure_quiet.release_promises()
   }
 
+  @waiting.add(step.matter)
   @quiet.add(step.matter)
   if link is not :guess and not is_tied { @sure_quiet.add(step.matter) }
   @doubt.note_step(step, is_callback)

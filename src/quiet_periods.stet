@@ -15,8 +15,6 @@ pub fn QuietPeriod.new(matter: Matter) -> QuietPeriod {
 
 pub fn QuietPeriod.end(self) -> Moment { max(@contacts_end, @promises_end else @contacts_end) }
 
-pub fn QuietPeriod.has_promises(self) -> Bool { @promises_end is not none }
-
 // Extends the period for the matter's contact, but not for its promises.
 pub fn QuietPeriod.add_contact(edit self, matter: Matter) {
   @contacts_end = max(@contacts_end, matter.contact.at + matter.topic.quiet)
@@ -50,6 +48,8 @@ fn with_promises(quiet_end: Moment?, matter: Matter) -> Moment? {
 }
 
 // ## For claims
+
+pub spec fn QuietPeriod.has_promises(self) -> Bool { @promises_end is not none }
 
 pub spec fn quiet_end_of(promise: Promise, made_in: Matter) -> Moment {
   max(promise.due + made_in.topic.quiet, promise.grace_ends)

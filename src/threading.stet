@@ -1,18 +1,12 @@
 // Sorts matters into problems.
-import ./matters { Contact, Matter, Promise }
+import ./matters { Matter, Promise }
 import ./problems { Problem, may_follow, times_covered, times_made, times_promised }
 import ./tallies { by_topic }
-import ./waiting { Waiting }
+import ./ties { Tie }
 
 // Where to look for the current customer's problems, as positions in the list of all problems.
 // `open` has those whose quiet period may still be running, with the latest to be added to last.
-// `waiting` has those that await a callback.
-type Lookup {
-  customer: Text = "",
-  by_case: Map<Text, Size> = Map(),
-  open: List<Size> = [],
-  waiting: Map<Size, Waiting> = Map(),
-}
+type Lookup { customer: Text = "", by_case: Map<Text, Size> = Map(), open: List<Size> = [] }
 
 // Says that the lookup has reached every problem's customer, and has all the current one's cases.
 spec fn Lookup.covers(self, problems: [Problem]) -> Bool {
@@ -90,39 +84,6 @@ fn Lookup.closest_to_case(
   closest.keys()
 }
 
-// The problems that a call has to choose between. Of those that await a callback, the bank's call
-// prefers any in which its own agent promised one, and then those whose promise is due next.
-type Tie { among: List<Size>, is_owed: Bool = false, due: Moment? = none }
-
-fn Lookup.tie_between(self, take among: List<Size>, call: Contact) -> Tie {
-  claim if call.kind is :inbound {
-    result.among == old among and not result.is_owed and result.due is none
-  }
-
-  if call.kind is :inbound { return Tie { among } }
-
-  is_owed = among.any(at => @waiting.get(at) is some(promised) and promised.is_owed_by(call))
-  dues = among.filter_map(at => {
-    promised = try @waiting.get(at)
-    if is_owed and not promised.is_owed_by(call) { none } else { promised.next_due(call) }
-  })
-
-  Tie { among, is_owed, due: dues.min() }
-}
-
-// Returns true if the problem awaits only other agents, in a tie with one that awaits the caller.
-fn Lookup.is_passed_over(self, at: Size, tie: Tie, call: Contact) -> Bool {
-  tie.is_owed and @waiting.get(at) is some(promised) and not promised.is_owed_by(call)
-}
-
-// Returns true if the problem is in the tie, and no other waiting problem goes before it.
-fn Lookup.is_preferred(self, at: Size, tie: Tie, call: Contact) -> Bool {
-  is_due_later = tie.due is not none
-    and @waiting.get(at) is some(promised)
-    and promised.next_due(call) != tie.due
-  not is_due_later and not @is_passed_over(at, tie, call) and tie.among.has(at)
-}
-
 // How a matter would be placed, in the order that a batch is taken. One that's giving way leaves it
 // to another of its case's matters to say where the case goes.
 type Placing = by_case | by_topic | tied | giving_way | as_new
@@ -169,25 +130,26 @@ fn Lookup.choose(
   tie = if matter.reference is some(case) {
     copy ties.get_or_insert_by(
       case,
-      () => @tie_between(@closest_to_case(matter, batch, problems), call),
+      () => Tie(@closest_to_case(matter, batch, problems), call, problems),
     )
   } else {
-    @tie_between(fits, call)
+    Tie(fits, call, problems)
   }
 
-  preferred = quoted else fits.last_where(at => @is_preferred(at, tie, call))
+  preferred =
+    quoted else fits.last_where(at => tie.prefers(problems[at], call) and tie.among.has(at))
   at = preferred else last
   placing: Placing = if quoted is not none {
     :by_case
   } else if preferred is none {
     :giving_way
-  } else if tie.among.all(other => other == at or @is_passed_over(other, tie, call)) {
+  } else if tie.among.all(other => other == at or tie.passes_over(problems[other], call)) {
     :by_topic
   } else {
     :tied
   }
 
-  rivals = fits.filter(other => other != at and not @is_passed_over(other, tie, call))
+  rivals = fits.filter(other => other != at and not tie.passes_over(problems[other], call))
   Choice { at, rivals, placing }
 }
 
@@ -217,9 +179,6 @@ fn Lookup.record(edit self, at: Size, problem: Problem) {
   if problem.reference is some(reference) { @by_case[reference] = at }
   @open.retain(other => other != at)
   @open.push(at)
-  if problem.latest().promises.size > 0 {
-    @waiting.get_or_insert(at, Waiting()).add(problem.latest())
-  }
 }
 
 // Says that a problem is as it was, except that it may have noted the matter as a tie.
@@ -289,7 +248,6 @@ fn Lookup.place(
 
   @advance_to(matter, problems)
   if @choose(matter, batch, edit ties, problems) is some(Choice { at, rivals, placing }) {
-    if problems[at].is_answered_by(matter) { _ = @waiting.swap_remove(at) }
     note_ties(edit problems, rivals, matter)
     problems[at].add(matter, is_tied: placing is :tied | :giving_way)
     @record(at, problems[at])
