@@ -48,6 +48,21 @@ pub spec fn quotes_case(matter: Matter, earlier: [Step]) -> Bool {
 // This holds for each of a call's matters that's neither a guess nor a tie, and not just its first.
 pub spec fn is_sure_matter(step: Step) -> Bool { step.link is not :guess and not step.is_tied }
 
+// Says that a step is its call's first in the problem, and isn't a guess.
+pub spec fn leads_sure_call(link: Link) -> Bool { link is not :guess and link is not :same_call }
+
+pub spec fn is_later_call(matter: Matter, first: Matter) -> Bool {
+  matter.contact.kind is :inbound and matter.contact.at > first.contact.at
+}
+
+pub spec fn has_spoken_since(steps: [Step], since: Moment) -> Bool {
+  any step in steps {
+    step.matter.contact.kind is not :unanswered
+      and leads_sure_call(step.link)
+      and step.matter.contact.at > since
+  }
+}
+
 // Says that no later step is linked as the first, and that one that's linked by its case quotes it.
 pub spec fn has_true_links(steps: [Step]) -> Bool {
   every later in 1..steps.size {

@@ -1,4 +1,4 @@
-import ./matters { Kind }
+import ./matters { Kind, Matter }
 import ./samples { Subject, call, hour, promising, recoded }
 import ./threading
 

@@ -1,4 +1,5 @@
 // Applies all of the rules to a log, as it stood at one time.
+import ./fairness
 import ./matters { Matter, Promise }
 import ./outcomes { Outcome }
 import ./problems { times_covered, times_made }
@@ -10,23 +11,23 @@ pub data Review { as_of: Moment, outcomes: List<Outcome>, later_matters: Int, la
 
 pub fn Review.new(take matters: List<Matter>, as_of: Moment) -> Review {
   // A call about an unrelated matter never counts against the earlier agent.
-  claim every outcome in result.outcomes { outcomes.blames_fairly(outcome) }
+  claim every outcome in result.outcomes { fairness.blames_fairly(outcome) }
 
   // Nor does a chase's case or promise let an unrelated topic fail a first answer.
-  claim every outcome in result.outcomes { outcomes.fails_only_on_topic(outcome) }
+  claim every outcome in result.outcomes { fairness.fails_only_on_topic(outcome) }
 
   // No agent is credited if the customer may have called about it again.
-  claim every outcome in result.outcomes { outcomes.credits_fairly(outcome) }
+  claim every outcome in result.outcomes { fairness.credits_fairly(outcome) }
 
   // A guess about which problem a callback answered never credits or fails an earlier first answer.
   // Nor does a guess about which one a promise was made in.
-  claim every outcome in result.outcomes { outcomes.rests_on_no_guess(outcome) }
+  claim every outcome in result.outcomes { fairness.rests_on_no_guess(outcome) }
 
   // A first answer is never "came back" or "dropped" only because of an unsure case.
-  claim every outcome in result.outcomes { outcomes.ignores_unsure_case(outcome) }
+  claim every outcome in result.outcomes { fairness.ignores_unsure_case(outcome) }
 
   // A problem isn't called settled until its whole quiet period has been observed.
-  claim every outcome in result.outcomes { outcomes.waits_out_quiet(outcome, as_of) }
+  claim every outcome in result.outcomes { fairness.waits_out_quiet(outcome, as_of) }
 
   // Those claims count the quiet periods of ties that went to another problem, which are real.
   claim every outcome in result.outcomes {
@@ -54,15 +55,15 @@ pub fn Review.new(take matters: List<Matter>, as_of: Moment) -> Review {
   }
 
   // A customer who was left waiting for a callback is never counted as settled.
-  claim every outcome in result.outcomes { outcomes.leaves_nobody_waiting(outcome) }
+  claim every outcome in result.outcomes { fairness.leaves_nobody_waiting(outcome) }
 
   // A first answer that merely needed a callback isn't a failure.
-  claim every outcome in result.outcomes { outcomes.drops_fairly(outcome) }
+  claim every outcome in result.outcomes { fairness.drops_fairly(outcome) }
 
   // A customer who calls again and quotes the case counts as coming back, unless the case is
   // unsure. Both calls are in one problem, since no case is split.
   claim every outcome in result.outcomes {
-    outcomes.counts_quoted_case(outcome.problem.steps, outcome.first_answer)
+    fairness.counts_quoted_case(outcome.problem.steps, outcome.first_answer)
   }
 
   claim threading.splits_no_case(result.outcomes.map(outcome => outcome.problem))
