@@ -8,6 +8,23 @@ pub type Link = first | same_call | same_case | related_topic | guess
 // about this one.
 pub data Step { matter: Matter, link: Link, is_tied: Bool = false }
 
+// Returns true for the first matter of a conversation that's known to be about its problem, so that
+// a call that covered several of the problem's matters counts once.
+pub fn Step.leads_sure_conversation(self) -> Bool {
+  @matter.contact.kind is not :unanswered and @link is :first | :same_case | :related_topic
+}
+
+pub fn Step.leads_sure_inbound_call(self) -> Bool {
+  @matter.contact.kind is :inbound and @leads_sure_conversation()
+}
+
+// Returns true if the customer had to call again at this step, after a first answer at this time.
+pub fn Step.is_return(self, answered_at: Moment) -> Bool {
+  @leads_sure_inbound_call() and @matter.contact.at > answered_at
+}
+
+// ## For claims
+
 pub spec fn is_in_time_order(steps: [Step]) -> Bool {
   every later in 0..steps.size {
     every earlier in 0..later {

@@ -12,6 +12,12 @@ pub type Doubt {
 
 pub fn Doubt.new() -> Doubt { Doubt {} }
 
+// Returns when the last guess or tie came that could decide a first answer that was given at this
+// time.
+pub fn Doubt.last_after(self, answered_at: Moment) -> Moment? {
+  if @last_decisive_at is some(at) and at > answered_at { at } else { none }
+}
+
 // Returns true if a guess or a tie about the matter leaves an earlier first answer unclear. A
 // matter with a case is only either of those if its call opens that case.
 fn is_decisive(matter: Matter, is_callback: Bool) -> Bool {

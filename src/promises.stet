@@ -1,5 +1,5 @@
 // Marks each callback promise.
-import ./courses { Step, has_no_callback }
+import ./courses { Step, has_no_callback, has_spoken_since }
 import ./matters { Matter, Promise }
 import ./problems { Problem, times_made, times_promised }
 
@@ -98,4 +98,19 @@ pub fn mark_all(problem: Problem, as_of: Moment) -> List<Marked> {
   }
 
   marks
+}
+
+// Returns true if a promise that was made before this step was broken, and never followed up.
+pub fn is_any_dropped(problem: Problem, marks: [Marked], before: Size) -> Bool {
+  claim result == any marked in marks {
+    marked.step < before
+      and marked.mark is :broken
+      and not has_spoken_since(problem.steps, marked.promise.due)
+  }
+
+  last = problem.steps.last_where(step => step.leads_sure_conversation())
+  marks.any(marked => {
+    was_followed = last is some(step) and step.matter.contact.at > marked.promise.due
+    marked.step < before and marked.mark is :broken and not was_followed
+  })
 }
