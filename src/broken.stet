@@ -59,7 +59,7 @@ pub fn list(judged: [Outcome], scope: Scope) -> List<Broken> {
       }
 
       if marked.mark is not :broken or not scope.has_promise(marked) { continue }
-      matter = outcome.problem.steps[marked.step].matter
+      matter = outcome.matter_of(marked)
       entries.push(Broken { problem, marked, made_in: matter.contact, topic: matter.topic })
     }
   }

@@ -1,7 +1,7 @@
 // Decides where each problem stands, and whether its first answer settled it.
 import ./courses { Step, is_later_call, leads_sure_call }
 import ./fairness
-import ./matters { Matter, Promise }
+import ./matters { Contact, Matter, Promise, Topic }
 import ./problems { Problem, times_promised }
 import ./promises { Marked, is_any_dropped }
 import ./unsure_cases { find_unsure_case }
@@ -29,6 +29,23 @@ pub data Outcome {
   status: Status,
   first_answer: FirstAnswer?,
 }
+
+// Returns the call in which the first answer was given.
+pub fn Outcome.call_of(self, answer: FirstAnswer) -> read Contact {
+  @problem.steps[answer.step].matter.contact.value
+}
+
+// Returns the topics that the first answer's call covered in this problem. One that it logged both
+// with and without the case is listed twice.
+pub fn Outcome.topics_of(self, answer: FirstAnswer) -> List<Frozen<Topic>> {
+  call = @call_of(answer)
+  @problem.steps.filter_map(step => {
+    if step.matter.contact.id == call.id { step.matter.topic } else { none }
+  })
+}
+
+// Returns the matter on which the promise was made.
+pub fn Outcome.matter_of(self, marked: Marked) -> read Matter { @problem.steps[marked.step].matter }
 
 // `as_of` is the time up to which every contact is known.
 pub fn judge(take problem: Problem, as_of: Moment) -> Outcome {

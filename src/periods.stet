@@ -30,7 +30,7 @@ pub fn Scope.answer_of(self, outcome: Outcome) -> FirstAnswer? {
   claim result == if has_answer(self, outcome) { outcome.first_answer } else { none }
 
   answer = try outcome.first_answer
-  if @has(outcome.problem.steps[answer.step].matter.contact.at) { answer } else { none }
+  if @has(outcome.call_of(answer).at) { answer } else { none }
 }
 
 pub fn Scope.has_promise(self, marked: Marked) -> Bool { @has(marked.promise.due) }

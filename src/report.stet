@@ -65,12 +65,12 @@ fn Page.describe_first_answer(self, outcome: Outcome) -> Text {
     :held | :dropped | :too_early => ""
   }
 
-  agent = outcome.problem.steps[answer.step].matter.contact.agent
+  agent = outcome.call_of(answer).agent
   "First answer by {agent}: {answer.verdict.description}{detail}"
 }
 
 fn Page.describe_promise(self, marked: Marked, outcome: Outcome) -> Text {
-  contact = outcome.problem.steps[marked.step].matter.contact.id
+  contact = outcome.matter_of(marked).contact.id
   callback = if marked.callback is some(at) { ", called back {@time(at)}" } else { "" }
   due = @time(marked.promise.due)
   "Promise {marked.promise.id} in {contact}, due {due}: {marked.mark}{callback}"

@@ -22,10 +22,6 @@ pub fn Answers.versus_others(self) -> Int? {
   )
 }
 
-fn agent_at(outcome: Outcome, step: Size) -> Str {
-  outcome.problem.steps[step].matter.contact.agent
-}
-
 spec fn is_by(agent: Text, outcome: Outcome, step: Int) -> Bool {
   outcome.problem.steps.get(step)?.matter.contact.agent == agent
 }
@@ -55,7 +51,7 @@ fn agents_in(judged: [Outcome], scope: Scope) -> Set<Text> {
       agents.has(agent) == judged[..done].any(each => took_part(agent, each, scope))
     }
 
-    if scope.answer_of(outcome) is some(answer) { agents.add(agent_at(outcome, answer.step)) }
+    if scope.answer_of(outcome) is some(answer) { agents.add(outcome.call_of(answer).agent) }
     spec before = agents
     for at, marked in outcome.marks {
       invariant every agent: Text {
@@ -64,7 +60,7 @@ fn agents_in(judged: [Outcome], scope: Scope) -> Set<Text> {
             or any each in outcome.marks[..at] { owes(agent, each, outcome, scope) })
       }
 
-      if scope.has_promise(marked) { agents.add(agent_at(outcome, marked.step)) }
+      if scope.has_promise(marked) { agents.add(outcome.matter_of(marked).contact.agent) }
     }
   }
 
@@ -91,8 +87,8 @@ fn scored_answer(outcome: Outcome, scope: Scope, as_of: Moment) -> Scored? {
   answer = try scope.answer_of(outcome)
   if not scoring.is_answer_scored(outcome, answer, as_of) { return none }
 
-  codes = Set.of(scoring.topics_of(outcome, answer).map(topic => topic.code))
-  Scored { agent: agent_at(outcome, answer.step), codes, is_held: answer.verdict is :held }
+  codes = Set.of(outcome.topics_of(answer).map(topic => topic.code))
+  Scored { agent: outcome.call_of(answer).agent, codes, is_held: answer.verdict is :held }
 }
 
 // Says that these figures add up the agent's answers in `counted`, each compared with `scored`.
@@ -186,7 +182,8 @@ fn promises_by_agent(judged: [Outcome], scope: Scope, as_of: Moment) -> Map<Text
       }
 
       if scope.has_promise(marked) and scoring.is_promise_scored(marked, as_of) {
-        by_agent.get_or_insert(agent_at(outcome, marked.step), Share {}).add(marked.mark is :kept)
+        by_agent.get_or_insert(outcome.matter_of(marked).contact.agent, Share {})
+          .add(marked.mark is :kept)
       }
     }
   }

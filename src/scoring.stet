@@ -1,17 +1,9 @@
 // Decides which first answers and promises can be scored yet. Failures show sooner than successes,
 // so each waits until it has had the time to succeed.
-import ./matters { Topic }
 import ./outcomes { FirstAnswer, Outcome }
 import ./periods { Scope }
 import ./promises { Marked }
 import ./review { Review }
-
-// Returns the topics that the answer's call covered in this problem.
-pub fn topics_of(outcome: Outcome, answer: FirstAnswer) -> List<Frozen<Topic>> {
-  steps = outcome.problem.steps
-  call = steps[answer.step].matter.contact
-  steps.filter_map(step => if step.matter.contact.id == call.id { step.matter.topic } else { none })
-}
 
 // Says that the answer has been decided, and that its own call's quiet periods have all ended.
 pub spec fn has_had_its_time(outcome: Outcome, answer: FirstAnswer, as_of: Moment) -> Bool {
@@ -26,9 +18,9 @@ pub spec fn has_had_its_time(outcome: Outcome, answer: FirstAnswer, as_of: Momen
 pub fn is_answer_scored(outcome: Outcome, answer: FirstAnswer, as_of: Moment) -> Bool {
   claim result == has_had_its_time(outcome, answer, as_of)
 
-  answered_at = outcome.problem.steps[answer.step].matter.contact.at
+  answered_at = outcome.call_of(answer).at
   answer.verdict is :held | :came_back | :dropped
-    and topics_of(outcome, answer).all(topic => answered_at + topic.quiet <= as_of)
+    and outcome.topics_of(answer).all(topic => answered_at + topic.quiet <= as_of)
 }
 
 pub fn is_promise_scored(marked: Marked, as_of: Moment) -> Bool {

@@ -101,14 +101,9 @@ fn labels_of(outcome: Outcome, answer: FirstAnswer, grouping: Grouping) -> Set<T
 
   claim every label: Text { result.has(label) == has_label(outcome, grouping, label) }
 
-  steps = outcome.problem.steps
-  first = steps[answer.step].matter.contact
   match grouping {
-    :agent => Set.of([first.agent])
-    :topic => {
-      first_call = steps.filter(step => step.matter.contact.id == first.id)
-      Set.of(first_call.map(step => label_of(step.matter.topic.value)))
-    }
+    :agent => Set.of([outcome.call_of(answer).agent])
+    :topic => Set.of(outcome.topics_of(answer).map(topic => label_of(topic.value)))
   }
 }
 
@@ -209,7 +204,7 @@ pub fn held_despite_other_calls(judged: [Outcome], scope: Scope) -> Int {
 
   judged.count(outcome => {
     answer = scope.answer_of(outcome) else return false
-    first = outcome.problem.steps[answer.step].matter.contact
+    first = outcome.call_of(answer)
     moments = calls.get(first.customer) else panic("a first answer is a call")
     next = moments.get(moments.partition_point(at => at <= first.at))
     answer.verdict is :held and next is some(at) and at <= outcome.problem.quiet_ends()
