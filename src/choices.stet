@@ -119,8 +119,15 @@ fn closest_by_topic(matter: Matter, lookup: Lookup, problems: [Problem]) -> List
   }
 
   fits = lookup.find_by_topic(matter, problems)
-  best = fits.map(at => closeness_of(problems[at], matter)).min_by(closeness => Int(closeness))
-  fits.filter(at => closeness_of(problems[at], matter) == best)
+  closeness = fits.map(at => closeness_of(problems[at], matter))
+  best = closeness.min_by(each => Int(each)) else return []
+
+  var closest = List<Size>()
+  for nth, at in fits {
+    if closeness[nth] == best { closest.push(at) }
+  }
+
+  closest
 }
 
 // Returns the problems that a new case's matters fit best. If one points only to problems that
