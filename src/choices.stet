@@ -122,8 +122,16 @@ fn closest_by_topic(matter: Matter, lookup: Lookup, problems: [Problem]) -> List
   closeness = fits.map(at => closeness_of(problems[at], matter))
   best = closeness.min_by(each => Int(each)) else return []
 
+  // A customer's chase is no closer to one problem than to another.
+  prove if matter.contact.kind is :inbound and matter.topic.family == "*" {
+    every each in closeness { each == best }
+  }
+
   var closest = List<Size>()
   for nth, at in fits {
+    // If they're all as close, none is left out.
+    invariant if every each in closeness { each == best } { closest == fits[..nth] }
+
     if closeness[nth] == best { closest.push(at) }
   }
 

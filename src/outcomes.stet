@@ -49,7 +49,7 @@ pub fn Outcome.matter_of(self, marked: Marked) -> read Matter { @problem.steps[m
 
 // `as_of` is the time up to which every contact is known.
 pub fn judge(take problem: Problem, as_of: Moment) -> Outcome {
-  claim result.problem == old problem
+  claim identical(result.problem, old problem)
   claim fairness.blames_fairly(result)
   claim fairness.fails_only_on_topic(result)
   claim fairness.credits_fairly(result)
@@ -137,6 +137,7 @@ fn count_returns(steps: [Step], first: Matter, before: Size) -> Size {
   )
   claim result
     <= steps.count(step => is_later_call(step.matter, first) and leads_sure_call(step.link))
+  claim (result == 0) == every at in 0..before { not steps[at].is_return(first.contact.at) }
 
   steps[..before].count(step => step.is_return(first.contact.at))
 }

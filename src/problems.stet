@@ -189,9 +189,9 @@ pub fn Problem.note_tie(edit self, matter: Matter) {
   claim @tied_elsewhere == old @tied_elsewhere + [matter]
   claim @fits_by_topic(matter)
 
-  @tied_elsewhere = proof_only(@tied_elsewhere + [matter])
   @doubt.note_tie(matter, is_callback: @is_answered_by(matter))
   @quiet.add_contact(matter)
+  @tied_elsewhere = proof_only(@tied_elsewhere + [matter])
 }
 
 // Returns true if the matter's call has just been put in this problem by a guess.

@@ -14,6 +14,7 @@ pub fn find_unsure_case(steps: [Step], first: Size) -> UnsureCase? {
   claim every at in 0..steps.size { brings_unsure_case(steps, at, first) == (result?.step == at) }
   claim if result is some(case) {
     brings_unsure_case(steps, case.step, first)
+      and case.answered_at == steps[first].matter.contact.at
       and case.is_answers_only_link == not has_first_subject(steps, first)
   }
 
@@ -60,6 +61,10 @@ fn needed_case_to_join(steps: [Step], at: Size) -> Bool {
 // Returns when the case came, if the first answer would have failed through it. Otherwise it leaves
 // no doubt. `is_dropped` says that the problem was dropped.
 pub fn UnsureCase.doubted_at(self, problem: Problem, marks: [Marked], is_dropped: Bool) -> Moment? {
+  claim if result is none {
+    every at in @step..problem.steps.size { not problem.steps[at].is_return(@answered_at) }
+  }
+
   brought_return = problem.steps[@step..].any(step => step.is_return(@answered_at))
 
   // An earlier promise drops the answer by itself, unless only the case links the two.
