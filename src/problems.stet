@@ -53,8 +53,11 @@ pub type Problem {
   // Its contacts, waiting promises and ties hold it open, and nothing else does.
   claim @quiet.covers(@steps, @tied_elsewhere)
   claim @quiet.comes_from(@steps, @tied_elsewhere)
-  claim @quiet.has_promises() == (@waiting is not :nothing)
   claim @sure_quiet.comes_from_sure_matters(@steps)
+
+  // Promises only hold it open while it awaits a callback.
+  claim @quiet.has_promises() == (@waiting is not :nothing)
+  claim if @sure_quiet.has_promises() { @quiet.has_promises() }
 
   // Only quoting the case can put a matter in a problem that has gone quiet.
   claim every later in 1..@steps.size {

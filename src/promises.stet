@@ -80,11 +80,7 @@ pub fn mark_all(problem: Problem, as_of: Moment) -> List<Marked> {
       every passed in 0..next { not is_callback(steps[passed], steps[at].matter.contact.at) }
     }
 
-    while next < steps.size and not is_callback(steps[next], step.matter.contact.at) {
-      invariant every passed in 0..next { not is_callback(steps[passed], step.matter.contact.at) }
-
-      next += 1
-    }
+    while next < steps.size and not is_callback(steps[next], step.matter.contact.at) { next += 1 }
 
     callback = steps.get(next)?.matter.contact.at
     prove is_first_callback(callback, steps, step.matter)
