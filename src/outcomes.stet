@@ -47,6 +47,8 @@ pub fn Outcome.topics_of(self, answer: FirstAnswer) -> List<Frozen<Topic>> {
 // Returns the matter on which the promise was made.
 pub fn Outcome.matter_of(self, marked: Marked) -> read Matter { @problem.steps[marked.step].matter }
 
+// ## Judging a problem
+
 // `as_of` is the time up to which every contact is known.
 pub fn judge(take problem: Problem, as_of: Moment) -> Outcome {
   claim identical(result.problem, old problem)
@@ -81,6 +83,8 @@ fn status_of(problem: Problem, marks: [Marked], as_of: Moment) -> Status {
   if as_of < problem.quiet_ends() or marks.any(marked => marked.mark is :pending) { return :open }
   if is_any_dropped(problem, marks, before: problem.steps.size) { :dropped } else { :settled }
 }
+
+// ## Judging its first answer
 
 // This is README.md's table of verdicts.
 table verdict_for(has_returned: Bool, is_in_doubt: Bool, status: Status) -> Verdict {

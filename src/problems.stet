@@ -77,35 +77,6 @@ pub type Problem {
   claim @doubt.covers(@steps, @tied_elsewhere)
   claim if @steps[@steps.size - 1].link is :guess { @doubt.is_unresolved }
 
-// Says that two matters are in the order that threading needs: by customer and then by time, with
-// the bank's calls first in an instant, and the matters that have a case first in a call.
-pub spec fn may_follow(matter: Matter, earlier: Matter) -> Bool {
-  if earlier.contact.customer != matter.contact.customer {
-    return earlier.contact.customer < matter.contact.customer
-  }
-
-  if earlier.contact.at != matter.contact.at { return earlier.contact.at < matter.contact.at }
-  (matter.contact.kind is not :outbound or earlier.contact.kind is :outbound)
-    and (earlier.contact != matter.contact
-      or matter.reference is none
-      or earlier.reference is not none)
-}
-
-pub spec fn Problem.is_ready_for(self, matter: Matter) -> Bool {
-  may_follow(matter, @latest()) and every earlier in @tied_elsewhere { may_follow(matter, earlier) }
-}
-
-// A problem has no unrelated matters, whoever rang, and however many chases come between them.
-pub proof fn keeps_unrelated_apart(problem: Problem) {
-  claim every one in problem.steps {
-    every other in problem.steps {
-      belong_together(problem.steps, one.matter.topic.family, other.matter.topic.family)
-    }
-  }
-
-  claim is_related_before_case(problem.steps)
-}
-
 pub fn Problem.new(take matter: Matter) -> Problem {
   quiet = QuietPeriod(matter)
   Problem {
@@ -132,6 +103,8 @@ pub fn Problem.is_answered_by(self, matter: Matter) -> Bool {
     and matter.contact.kind is :outbound
     and matter.contact.at > @latest().contact.at
 }
+
+// ## Which matters may join
 
 // Returns true if the matter quotes this problem's case, however long ago that was last heard of.
 pub fn Problem.shares_case(self, matter: Matter) -> Bool {
@@ -182,6 +155,8 @@ pub fn Problem.shares_topic(self, matter: Matter) -> Bool {
   @mentions.shares_topic(matter)
 }
 
+// ## Adding a matter or a tie
+
 // Records a matter that fits this problem as well as the one that it goes to. It isn't safe to call
 // either of them settled, so both start a new quiet period.
 pub fn Problem.note_tie(edit self, matter: Matter) {
@@ -211,6 +186,7 @@ fn Problem.link_for(self, matter: Matter, is_tied: Bool) -> Link {
   if is_guess { :guess } else { :related_topic }
 }
 
+// `is_tied` says that the matter fits another problem as well as this one.
 pub fn Problem.add(edit self, take matter: Matter, is_tied: Bool) {
   proved require @shares_case(matter) or @fits_by_topic(matter)
   proved require @is_ready_for(matter)
@@ -247,6 +223,37 @@ pub fn Problem.add(edit self, take matter: Matter, is_tied: Bool) {
   @mentions.add(step)
   if step.matter.reference is not none { @reference = step.matter.reference }
   @steps.push(step)
+}
+
+// ## For claims
+
+// Says that two matters are in the order that threading needs: by customer and then by time, with
+// the bank's calls first in an instant, and the matters that have a case first in a call.
+pub spec fn may_follow(matter: Matter, earlier: Matter) -> Bool {
+  if earlier.contact.customer != matter.contact.customer {
+    return earlier.contact.customer < matter.contact.customer
+  }
+
+  if earlier.contact.at != matter.contact.at { return earlier.contact.at < matter.contact.at }
+  (matter.contact.kind is not :outbound or earlier.contact.kind is :outbound)
+    and (earlier.contact != matter.contact
+      or matter.reference is none
+      or earlier.reference is not none)
+}
+
+pub spec fn Problem.is_ready_for(self, matter: Matter) -> Bool {
+  may_follow(matter, @latest()) and every earlier in @tied_elsewhere { may_follow(matter, earlier) }
+}
+
+// A problem has no unrelated matters, whoever rang, and however many chases come between them.
+pub proof fn keeps_unrelated_apart(problem: Problem) {
+  claim every one in problem.steps {
+    every other in problem.steps {
+      belong_together(problem.steps, one.matter.topic.family, other.matter.topic.family)
+    }
+  }
+
+  claim is_related_before_case(problem.steps)
 }
 
 // These count how often a matter or a promise appears, for the claims that none is lost or

@@ -132,8 +132,8 @@ fn first_batch(matters: [Matter]) -> [Matter] {
   matters[..end]
 }
 
-// The key leaves no ties, so the order of the input can't matter. Within a call, matters with a
-// reference go first, since they're the ones that can be placed for sure.
+// No two matters have the same key, so the order of the input can't matter. Within a call, matters
+// with a reference go first, since they're the ones that can be placed for sure.
 fn in_order(take matters: List<Matter>) -> List<Matter> {
   claim is_permutation(result, old matters)
   claim every later in 0..result.size {

@@ -19,7 +19,8 @@ pub fn find_unsure_case(steps: [Step], first: Size) -> UnsureCase? {
   }
 
   at = try steps.find_where(step => step.matter.reference is not none)
-  came_unsurely = at > first and (steps[at].link is :guess or is_catch_all_callback(steps, at))
+  came_unsurely =
+    at > first and (steps[at].link is :guess or is_bank_call_after_catch_alls(steps, at))
   if not came_unsurely and not is_linked_only_by_chase(steps) { return none }
 
   UnsureCase {
@@ -30,7 +31,7 @@ pub fn find_unsure_case(steps: [Step], first: Size) -> UnsureCase? {
 }
 
 // Returns true if this step is the bank's call, in a problem whose topics all had 0 quiet days.
-fn is_catch_all_callback(steps: [Step], at: Size) -> Bool {
+fn is_bank_call_after_catch_alls(steps: [Step], at: Size) -> Bool {
   steps[at].matter.contact.kind is not :inbound
     and steps[..at].all(step => step.matter.topic.quiet == 0s)
 }
