@@ -52,7 +52,7 @@ pub fn Doubt.note_step(edit self, step: Step, is_callback: Bool) {
 
 // Says that the bank reached the customer while a promise in these steps awaited its callback, and
 // that no call surely answered it at that instant.
-spec fn may_be_callback(matter: Matter, steps: [Step]) -> Bool {
+pub spec fn may_be_callback(matter: Matter, steps: [Step]) -> Bool {
   matter.contact.kind is :outbound and any made in steps {
     made.matter.promises.size > 0
       and made.matter.contact.at < matter.contact.at
@@ -74,7 +74,7 @@ pub spec fn could_decide(matter: Matter, steps: [Step]) -> Bool {
     or may_be_callback(matter, steps)
 }
 
-spec fn Doubt.reaches(self, matter: Matter) -> Bool {
+pub spec fn Doubt.reaches(self, matter: Matter) -> Bool {
   @last_decisive_at is some(at) and matter.contact.at <= at
 }
 

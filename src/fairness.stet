@@ -157,6 +157,7 @@ pub spec fn only_chase_links_case(steps: [Step]) -> Bool {
 // else it came after the first answer, from a guess or from the bank's call while none of the
 // problem's topics had quiet days.
 pub spec fn brings_unsure_case(steps: [Step], at: Int, first: Int) -> Bool {
+  opaque
   step = steps.get(at) else return false
   is_by_catch_all = step.matter.contact.kind is not :inbound
     and every earlier in steps[..at] { earlier.matter.topic.quiet == 0s }

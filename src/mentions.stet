@@ -21,6 +21,10 @@ pub fn Mentions.new(first: Matter) -> Mentions {
 }
 
 pub fn Mentions.add(edit self, step: Step) {
+  claim every steps: List<Step> {
+    if (old self).sums_up(steps) { @sums_up(steps + [step]) }
+  }
+
   matter = step.matter
   is_guess = step.link is :guess
   @latest.retain(each => each.topic != matter.topic or each.is_guess != is_guess)
@@ -54,6 +58,7 @@ pub fn Mentions.has_only_catch_alls(self) -> Bool { @latest.all(each => each.top
 
 // Says that these are the topics of just these steps.
 pub spec fn Mentions.sums_up(self, steps: [Step]) -> Bool {
+  opaque
   (@has_chase == any step in steps { step.matter.topic.family == "*" })
     and every mention in @latest {
       any step in steps {

@@ -3,10 +3,10 @@ import ./courses {
   Link, Step, explains_each_call, guesses_until_quoted, has_only_case, has_true_links,
   is_in_time_order, quotes_case, trusts_quoted_case,
 }
-import ./doubts { Doubt, decides_nothing_earlier }
+import ./doubts { Doubt, decides_nothing_earlier, may_be_callback }
 import ./matters { Matter, Promise }
 import ./mentions { Mentions }
-import ./quiet_periods { QuietPeriod, is_in_quiet_period, is_surely_open }
+import ./quiet_periods { QuietPeriod, is_in_quiet_period, is_surely_open, stays_sure }
 import ./subjects {
   belong_together, follows_chase, follows_from, has_one_subject, is_related, is_related_before_case,
   keeps_one_subject, shares_more_than_catch_alls,
@@ -99,6 +99,11 @@ pub fn Problem.awaits_callback(self) -> Bool { @waiting is not :nothing }
 
 // Returns true if the matter would be the callback that this problem awaits.
 pub fn Problem.is_answered_by(self, matter: Matter) -> Bool {
+  // It only misses one if a guess answered the problem at that instant, and has left it in doubt.
+  claim if matter.contact.customer == @first().contact.customer and @is_ready_for(matter) {
+    if may_be_callback(matter, @steps) { result or @doubt.reaches(matter) }
+  }
+
   @awaits_callback()
     and matter.contact.kind is :outbound
     and matter.contact.at > @latest().contact.at
@@ -215,6 +220,8 @@ pub fn Problem.add(edit self, take matter: Matter, is_tied: Bool) {
     @quiet.release_promises()
     @sure_quiet.release_promises()
   }
+
+  proof stays_sure(@sure_quiet, @steps, step)
 
   @waiting.add(step.matter)
   @quiet.add(step.matter)

@@ -97,6 +97,18 @@ pub spec fn QuietPeriod.comes_from_sure_matters(self, steps: [Step]) -> Bool {
     }
 }
 
+// That still holds after a step that's no new callback for the period's promises.
+pub proof fn stays_sure(period: QuietPeriod, steps: [Step], step: Step) {
+  require period.comes_from_sure_matters(steps)
+  require if period.has_promises() and step.matter.contact.kind is :outbound {
+    any other in steps {
+      other.matter.contact.kind is :outbound and other.matter.contact.at == step.matter.contact.at
+    }
+  }
+
+  claim period.comes_from_sure_matters(steps + [step])
+}
+
 // Says that a time is in the quiet period of an earlier step, of a promise that still awaits its
 // callback, or of a matter that could as well have been one of those steps.
 pub spec fn is_in_quiet_period(at: Moment, earlier: [Step], tied_elsewhere: [Matter]) -> Bool {

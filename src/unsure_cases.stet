@@ -13,7 +13,8 @@ pub type UnsureCase { pub readonly step: Size, answered_at: Moment, is_answers_o
 pub fn find_unsure_case(steps: [Step], first: Size) -> UnsureCase? {
   claim every at in 0..steps.size { brings_unsure_case(steps, at, first) == (result?.step == at) }
   claim if result is some(case) {
-    brings_unsure_case(steps, case.step, first)
+    case.step < steps.size
+      and brings_unsure_case(steps, case.step, first)
       and case.answered_at == steps[first].matter.contact.at
       and case.is_answers_only_link == not has_first_subject(steps, first)
   }
@@ -64,6 +65,10 @@ fn needed_case_to_join(steps: [Step], at: Size) -> Bool {
 pub fn UnsureCase.doubted_at(self, problem: Problem, marks: [Marked], is_dropped: Bool) -> Moment? {
   claim if result is none {
     every at in @step..problem.steps.size { not problem.steps[at].is_return(@answered_at) }
+  }
+
+  claim if result is none and is_dropped {
+    not @is_answers_only_link and is_any_dropped(problem, marks, before: @step)
   }
 
   brought_return = problem.steps[@step..].any(step => step.is_return(@answered_at))
