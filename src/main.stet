@@ -6,6 +6,7 @@ import time { Date }
 import tzdata
 import zone { Zone }
 import ./contacts_file
+import ./matters { Matter }
 import ./periods { Period, Scope }
 import ./promises_file
 import ./report
@@ -68,17 +69,22 @@ fn read_scope(options: Options, local: Zone, as_of: Moment) -> Scope {
   :period(Period { from, to, local })
 }
 
+// The log's index of contacts is freed on return, which leaves its memory for the problems.
+fn read_matters(options: Options, local: Zone) -> List<Matter> {
+  topics = load(options.topics, topics_file.parse)
+  var log = load(options.contacts, text => contacts_file.parse(text, topics, local))
+  load(options.promises, text => promises_file.attach(text, edit log, local, options.grace))
+  take log.matters
+}
+
 fn run(options: Options) {
   local = tzdata.load(options.zone)
     else fail Failure.bad_option("--zone isn't a name such as Europe/London")
   as_of = read_as_of(options.as_of, local)
   scope = read_scope(options, local, as_of)
 
-  topics = load(options.topics, topics_file.parse)
-  var log = load(options.contacts, text => contacts_file.parse(text, topics, local))
-  load(options.promises, text => promises_file.attach(text, edit log, local, options.grace))
-
-  output = report.write(Review(take log.matters, as_of), local, options.brief, scope)
+  review = Review(read_matters(options, local), as_of)
+  output = report.write(review, local, options.brief, scope)
   io.with_stdout(add => add(output)) catch e {
     fail Failure.write_failed("the report is incomplete: {e}")
   }
