@@ -14,7 +14,7 @@ README.md explains the words that these rules use.
    - The agent who takes a tied call that opens a case can be dropped for another's promise.
 9. A first answer that needed a callback isn't a failure. It fails only if the customer has to call again, or is left with a broken promise.
 10. An unanswered callback doesn't keep a promise. If the customer rings back, that counts as calling again.
-11. Each matter of a callback answers one problem, so one that quotes a problem's case keeps no promise in a related problem. If the two are really the same, adding the case to the promising call's row joins them.
+11. Each matter of a callback answers one problem. So a callback with two matters may answer two, but one that only quotes a problem's case keeps no promise in a related problem. If the two are really the same, adding the case to the promising call's row joins them.
 12. A period changes no verdict, status or mark, and periods laid end to end count each first answer and promise exactly once.
 13. An agent's own answers are never part of their benchmarks.
 
@@ -29,8 +29,16 @@ README.md explains the words that these rules use.
 - A promise waits until it's had a callback, even once it's broken. One callback answers all of its problem's earlier promises, even if it's a guess, and they then stop holding the problem open.
 - A waiting promise holds its problem open, for all of the problem's topics, for at least its grace. Under a topic with 0 quiet days that's all, so a later callback with no case starts a new problem.
 
+### Calls with several matters
+- A call's matters with a case are placed before those with none. Within each of the two, a matter that points to one problem goes before a tie, a closer fit before a looser one, and one that fits nothing goes last. So a new case joins an open problem if any of its matters fits it. If they fit different problems, that's a tie.
+
+### Topics with 0 quiet days
+- A matter under such a topic draws none of the customer's other calls, even while its problem awaits a callback. It does draw chases, the bank's calls and the related matters of its own call. It can itself join a problem through a related topic that has quiet days.
+
 ### Ties and guesses
-- A guess goes to the tied problem that was last added to, unless a waiting promise decides, and starts a quiet period for all of them. Later matters that join those by topic are guesses too, until another call quotes the case.
+- A guess goes to the tied problem that was last added to, and starts a quiet period for all of them. But the bank's call, answered or not, first prefers the one whose waiting promise is due next, at or after the call.
+- Later matters that join those problems by topic are guesses too, until another call quotes the case. After that, they still are if only guesses, ties or their promises were holding the problem open.
+- A guess follows up no broken promise, and is only a first answer if it opened its problem's case.
 - A problem that the bank's call passes over for its own agent's promise isn't tied, so it gets no new quiet period and isn't left in doubt.
 - A call's matters in one problem are all guesses, or none is. So a tied matter isn't a guess in a problem that its call is surely about, though it still leaves the other tied problems in doubt. If it makes a promise, it leaves that problem's earlier first answer in doubt too.
 - A guess or a tie only makes a promise if the promise is on that very matter, and not on another of its call's.
@@ -39,16 +47,18 @@ README.md explains the words that these rules use.
 ### Cases
 - A problem with no case takes the first one that's quoted on a related matter in its quiet period. If one call opens several, it takes one that points nowhere else, and then one with its very own topic.
 - If a new case's matters point to different problems, one that shares only a topic with 0 quiet days gives way to those that share more. Among the rest, waiting promises decide first, and then the guess goes to the closest fit. Promises only choose among the problems that have them, so it's still a guess if one of the problems awaits nothing.
-- Whether only a chase links a case is judged on the whole course up to `--as-of`, guesses included, so a later call can make the case unsure, or sure again. A catch-all is a family like any other here, so quoting a chase's case only under a general enquiry makes it unsure.
+- Only a chase links a case if, leaving out chases, some matter quotes the case, and the course has some family under which it's never quoted. It's then unsure even if it came before the first answer. That's judged on the whole course up to `--as-of`, guesses included, so a later call can make the case unsure, or sure again. A catch-all is a family like any other here, so quoting a chase's case only under a general enquiry makes it unsure.
 - An unsure case that would have failed nothing leaves no doubt. A promise from before it drops the answer even if a later one is broken too, unless the customer has called since the case came.
 
 ### Chases
+- A chase never counts as the very same topic, even as an earlier chase, so a customer's chase that fits two problems and quotes neither's case is a tie.
 - A problem that has only chases is about the first other topic to join it, even a catch-all or a guess. If a call has several that fit it equally well, that's the first by topic code.
 - A chase lets a topic with 0 quiet days draw the customer's calls about topics of its family that have some.
 - A chase can fit a problem that its own call starts. Matters that fit no earlier problem are placed by topic code, so spelling can decide whether it ties between two of them.
 - A chase has quiet days, so once one has joined a general enquiry, a case from the bank's call is only unsure if it's a guess, or only a chase links it.
 
 ### The report
+- An unclear answer's line names the latest call that left it in doubt. For an unsure case, that's the call that brought it.
 - A first call that covered several topics of one problem counts under each in the table of topics, and once for its agent.
 - Topics are ranked by how many first answers came back, and then by the share.
 - A course lists its promises in the order that they were made, and those on one matter by when they're due and then by id.

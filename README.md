@@ -1,24 +1,87 @@
 # Calling About It Again
 
-Threads a bank's service calls into customer problems. It reports which first answers failed to settle the matter, which callback promises were broken, which topics bring people back, and each problem's course.
+A bank's phone agents are judged on solving problems in one call. Counting every second call as a failure is unfair to them, since the customer may be ringing about something else.
+
+This command reads the bank's call log and works out which calls were about the same problem. It then reports which first answers really failed, which promised callbacks were missed, and which topics bring people back.
+
+## Try it
+Build the program, and run it on the sample log:
 
     stet build
     tmp/main --contacts sample/contacts.csv --topics sample/topics.csv \
       --promises sample/promises.csv --as-of '2026-03-31 18:00' --zone Europe/London
 
-That prints [sample/report.txt](sample/report.txt).
+That prints [sample/report.txt](sample/report.txt), which begins with a summary:
 
-- `--as-of` is the time up to which the log is complete. The program takes your word for it, unless it's in the future. Later contacts and their promises are left out.
-- `--zone` is for the report, for a period's dates, and for times that have no offset. It's UTC by default.
-- `--grace 48h` sets how long a callback may be overdue before its promise is broken. It's 24 hours by default.
-- `--from` and `--to` give a period to report on, and add a scorecard of the agents.
-- `--brief` leaves out the courses.
+    Calling about it again, as of 2026-03-31 18:00 BST
+
+    Last contact:   2026-03-30 17:35
+    Problems:       7 (4 settled, 2 open, 1 dropped)
+    Promises:       5 (1 kept, 1 late, 2 broken, 1 pending)
+    First answers:  7 (3 held, 2 came back, 1 dropped, 0 unclear, 1 too early)
+    Counting any second call as a failure would have failed 2 of those that held.
+
+Tables of topics, agents and broken promises follow. Last comes each problem's *course*, which lists its calls. In this one, a customer told Amy about a lost card, and had to ring again when the new one didn't arrive:
+
+    2. C100, Lost or stolen card: settled on 2026-03-16 12:00
+       2026-03-02 09:10  K01  amy  customer called  CARD_LOST  first contact
+       2026-03-09 12:00  K08  ben  customer called  CARD_POST  related topic
+       First answer by amy: came back once
+
+## Reading the report
+Each call starts a *quiet period*, which is how long the customer has to stay away before the problem counts as over. A promise that has had no callback starts one too, from when it's due.
+
+**A problem** is *open* until all of its quiet periods have passed. It's then *settled*, or *dropped* if a promise was broken and nobody has followed it up by speaking with the customer since it was due.
+
+**A promise** is *kept* if the bank reached the customer about that problem by the due time. It's *late* if the bank did so within the *grace*, which is 24 hours unless you change it. Otherwise it's *pending* until the grace ends, and then *broken*.
+
+**A first answer** is the customer's first call in a problem. It gets the first of these verdicts that applies:
+
+| Verdict | When |
+|-|-|
+| came back | The customer surely called about the problem again. The bank's own calls never count. |
+| unclear | The log can't show whether a call that matters was about this problem, so the agent is neither blamed nor credited. |
+| too early | The problem is open. |
+| dropped | The problem was dropped. |
+| held | The problem is settled. |
+
+In the tables, `% back` is the share of first answers that have come back so far. It can still rise while some are too early.
+
+## Running it on your own log
+The command needs three UTF-8 CSV files, each with a header, like those in [sample/](sample). Columns and rows can be in any order, and other columns are ignored. A time is written as `2026-03-02 09:30`, and may have seconds and an offset.
+
+**The contacts file** has a row for each *matter*, which is one thing that a call was about. Its columns are `contact`, `time`, `customer`, `agent`, `kind`, `topic` and `case`.
+- The rows of one call share a `contact` id. Log a transferred call as one contact, under one agent, since a second contact counts as coming back, even seconds later.
+- `kind` is `inbound`, `outbound`, or `unanswered` if the bank called and got nobody.
+- `case` is the bank's case reference, and may be blank.
+- Leave out calls whose customer wasn't identified. A `customer` that's blank, or is `-`, `--`, `?`, `0`, `n/a`, `na`, `none`, `null`, `tbc` or `unknown` in any capitals, is refused. Any other shared id counts as one customer.
+
+**The topics file** has the columns `code`, `family` and `quiet_days`, and optionally `name`.
+- Topics in one family are related, as a lost card and a late card are. `quiet_days` is the length of the topic's quiet period.
+- A *catch-all* is a topic such as "General enquiry", which could mean anything. Give it its own family and 0 days.
+- A *chase* is a matter under a topic such as "Chasing an update", whoever rang. It's about some other problem, but doesn't say which. Give each such topic the family `*`, and at least 1 day.
+
+**The promises file** has the columns `promise`, `contact` and `due`, and optionally `topic` and `case`.
+- `contact` is the call in which the callback was promised. If that call covered several matters, `topic` and `case` say which.
+- For a callback window, give only its end. A `due` with no seconds is refused if its negative offset, read as a time of day, is later than its time. So `09:00-11:00` is refused, while `14:00-05:00`, `23:00-01:00` and `09:00:00-11:00` are read as times with offsets.
+
+| Option | What it does |
+|-|-|
+| `--as-of` | Gives the time up to which the log is complete, and is required. The program takes your word for it, unless it's in the future. Later contacts and their promises are left out. |
+| `--zone` | Sets the zone of the report, of a period's dates and of times that have no offset. It's UTC by default. |
+| `--grace` | Sets the grace, as in `--grace 48h`. |
+| `--from`, `--to` | Give a period to report on, and add a scorecard of the agents. |
+| `--brief` | Leaves out the courses. |
 
 An option that takes a value can only be given once, so put several months' rows in one file, under one header.
 
-It exits with 1 for a wrong record (naming the file and line), 2 for a wrong option or an unreadable file, and 3 if the report couldn't be written. A closed pipe, as with `| head`, ends it quietly with 141.
+The command exits with 1 for a wrong record (naming the file and line), 2 for a wrong option or an unreadable file, and 3 if the report couldn't be written. A closed pipe, as with `| head`, ends it quietly with 141.
+
+A million rows from 200 agents take 2 to 5 seconds and about 1.1 GB of memory, and a period adds about a second. The time grows with the square of the problems that one customer has open at once, and 10,000 take 2 to 4 seconds. So it does with the matters in one call, where 20,000 take 2 to 5.
 
 ## Scoring a month
+To score the agents on March, give its first and last days:
+
     tmp/main --contacts sample/contacts.csv --topics sample/topics.csv \
       --promises sample/promises.csv --as-of '2026-04-30 18:00' --zone Europe/London \
       --from 2026-03-01 --to 2026-03-31 --brief
@@ -48,70 +111,26 @@ An answer's *benchmark* is the share that held among the other agents' scored an
 
 **A few answers say little about an agent.** With five compared, one more return moves `vs others` by 20 points. A benchmark can rest on a single answer too: the sample's `+100` and `-100` come from four calls in all. Read the counts first, and use a longer period where they're small.
 
-## The files
-They're UTF-8 CSV with a header. Columns and rows can be in any order, and other columns are ignored. A time is written as `2026-03-02 09:30`, and may have seconds and an offset.
-
-| File | Columns | |
-|-|-|-|
-| topics | `code`, `family`, `quiet_days`, and optionally `name` | Topics in one family are related. `quiet_days` is how long a customer has to stay away. Give a catch-all topic its own family and 0 days. Give one such as "Chasing an update" the family `*`, and at least 1 day. |
-| contacts | `contact`, `time`, `customer`, `agent`, `kind`, `topic`, `case` | A call has a row for each matter that it covered, all with one `contact` id. `kind` is `inbound`, `outbound`, or `unanswered` if the bank called and got nobody. `case` may be blank. |
-| promises | `promise`, `contact`, `due`, and optionally `topic` and `case` | `contact` is the call in which it was made. If that covered several matters, `topic` and `case` say which. |
-
-For a callback window, give its end as `due`. A `due` with no seconds is refused if its negative offset, read as a time of day, is later than its time. So `09:00-11:00` is refused, while `14:00-05:00` and `09:00:00-11:00` keep their offsets. A window that ends earlier on the clock, such as `23:00-01:00`, is still read as an offset.
-
-Log a transferred call as one contact, under one agent. As a second contact, even seconds later, it counts as the customer coming back.
-
-Leave out calls whose customer wasn't identified. A `customer` that's blank, or is `-`, `--`, `?`, `0`, `n/a`, `na`, `none`, `null`, `tbc` or `unknown` in any capitals, is refused. Any other shared id counts as one customer.
-
-## How it decides
-**Threading.** Each customer's matters are taken in the order of time.
+## How calls are sorted into problems
+Each customer's matters are taken in the order of time.
 1. A matter that quotes a problem's case joins that problem, however old it is.
-2. Otherwise it joins a problem that has a related topic and is still in its quiet period, unless they have different cases. Among several, it prefers the very same topic, and then, for the bank's calls, one that awaits a callback. If there's still a tie, it's shown as a *best guess*. So it is if only guesses, ties or their promises were holding the problem open, even once its case has been quoted again.
+2. Otherwise it joins a problem that it *fits*. That's one that has a related topic, is still in its quiet period, and doesn't have a different case.
 3. Otherwise it starts a problem.
 
-**The bank's call**, answered or not, may tie between problems that await a callback. It then prefers those in which the calling agent made a promise that's still waiting, and if that leaves one, there's no tie. Otherwise the guess goes to the one whose waiting promise is due next, at or after the call. Each matter of a callback answers one problem, and promises are marked by where it went, so a guess can leave the wrong promise broken.
+A chase is related to every topic, and any topic fits a problem that has only chases. But a chase never builds a bridge, so after a lost card and a chase, a dispute is still a new problem. A catch-all says nothing about the customer's other calls. So a general enquiry counts as coming back only if it quotes the case, or its problem had only chases.
 
-A callback with two matters may answer two problems. So if Amy rings about two card topics and quotes no case, one can keep her promise and the other Ben's.
+If a matter fits several problems, it prefers one with the very same topic. The bank's call then prefers one that awaits a callback, and then one in which its own agent promised that. If several are still left, the matter is in a *tie*. It goes to one of them, where the course shows it as a *best guess*.
 
-**A call with several matters** is placed by those that say most. Its matters with a case go before those with none. Within each of the two, a matter that points to one problem goes before a tie, a closer fit before a looser one, and one that fits nothing goes last. So a new case joins an open problem if any of its matters fits it. If they fit different problems, that's a tie.
+A guess never counts as coming back. But a guess or a tie leaves an earlier first answer unclear if it's the customer's call, opens a case, makes a promise, or reaches the customer while that problem awaits a callback.
 
-If one call opens two cases that fit a problem equally well, the first by topic code and then by case is the problem's. That isn't shown as a guess, so spelling then decides which case's calls count against the first answer.
+A problem's case is *unsure* when it may really be about something else. That's so if:
+- it came after the first answer, from a best guess, or
+- it came after the first answer, from the bank's call, while all the problem's topics had 0 quiet days, or
+- only a chase links it to the rest of the problem, as when a lost card's chase brings a case that's then quoted under a mortgage.
 
-**A topic with 0 quiet days**, such as a catch-all, says nothing about what another call is about. So in step 2, a matter that was logged under one is ignored for the customer's other calls, even while its problem awaits a callback. It still draws chases, the bank's calls, and the related matters of its own call. A call under such a topic can still join a problem through a related topic that has quiet days.
+From the call that brought an unsure case onward, the customer's calls aren't repeat calls, and new promises don't drop the first answer. Where either would have failed the answer, it's unclear.
 
-The log can't show whether a general enquiry was chasing something, so it counts as coming back only if it quotes the case, or its problem had only chases.
-
-**A chase** is a matter under a topic whose family is `*`, whoever rang. Several topics may have that family, which is related to every topic.
-- A chase fits any of its customer's problems that's still in its quiet period, unless they have different cases. That includes a general enquiry that a promise holds open. If nothing fits, it starts a problem. Either way, it starts a quiet period from its own `quiet_days`.
-- It never counts as the very same topic, even as an earlier chase. So a customer's chase that fits two problems and quotes neither's case is a tie, which neither fails nor credits their first answers.
-- Any topic fits a problem that has only chases. Once a problem has another topic, its chases are taken to be about its own topics. So after a lost card and a chase, a dispute is still a new problem.
-- A promise that's made in a chase changes none of that, so a call on an unrelated topic goes where it would without the promise. If the chase was really about something else, its promise can break although the bank rang in time.
-
-The log can't show what a chase was about, so if it fits only one problem, it's taken to be about that one. It then counts against that first answer even if the customer was chasing something else, and a case that it brings becomes that problem's, though it may be unsure.
-
-**A problem** is *open* until every contact's quiet period has passed. A promise that has had no callback has a quiet period too, from when it's due. After that the problem is *settled*, or *dropped* if nobody has spoken with the customer since a broken promise was due.
-
-**A promise** is *kept* if the bank reached the customer about that problem by the due time, and *late* if it did within the grace. Otherwise it's *pending* until the grace ends, and then *broken*.
-
-**A first answer** is the customer's first call in a problem, leaving out any guess that didn't open its case. Its verdict is the first of these that applies:
-
-| Verdict | When |
-|-|-|
-| came back | The customer called about the problem again, before any unsure case. The bank's own calls never count. |
-| unclear | A later call may have been about this problem or another. It was the customer's, or the bank reached them while the problem awaited a callback, or it opened a case by a guess, or it made a promise, whatever became of that. Or the answer would have failed only through an unsure case. |
-| too early | The problem is open. |
-| dropped | The problem was dropped. |
-| held | The problem is settled. |
-
-**A case is unsure** if the problem got it after its first answer, either from a best guess, or from the bank's call while all the problem's topics had 0 quiet days. It's also unsure, even if it came before the first answer, when only a chase links it to the rest of its problem. That is, leaving out chases, the course has some matter that quotes the case, and some family under which it's never quoted.
-
-From the call that brought an unsure case onward, the customer's calls aren't repeat calls, and new promises don't drop the answer. Where either would have failed it, it's unclear. An earlier return still counts, and an earlier promise can still drop it, unless the answer's own topic is only in the problem because of that case.
-
-An unsure case still keeps out a callback that opens another case. That call starts a new problem, so an earlier promise can break and drop the answer although its agent rang in time. And a callback that quotes an unsure case keeps the problem's promises, whatever its topic.
-
-An unclear answer's line names the latest call that left it in doubt. For an unsure case, that's the call that brought it.
-
-`% back` is the share of all first answers that have come back so far, so it can still rise while some are too early.
+[NOTES.md](NOTES.md) has the finer rules.
 
 ## Known limits
 Each of these can give a wrong or puzzling result, with no warning.
@@ -123,6 +142,9 @@ Each of these can give a wrong or puzzling result, with no warning.
 
 **In the verdicts**
 - **A promise in a general enquiry can break although the bank rang in time.** That happens if the callback is logged under the real topic, and no case links the two calls.
+- **A chase that fits only one problem counts against it,** even if the customer was chasing something else. And if the chase was about something else, its promise can break although the bank rang in time.
+- **An unsure case still decides where calls go.** A callback that opens another case starts a new problem, so an earlier promise can break and drop the answer although its agent rang in time. A callback that quotes the unsure case keeps the problem's promises, whatever its topic.
+- **Spelling can choose between two new cases.** If one call opens two that fit a problem equally well, the problem gets the first by topic code and then by case, and no guess is shown.
 - **A call that opens two cases can miss an open problem.** If both cases' matters point to one problem, the case that doesn't get it can start a new problem, although another of its matters fits an open one. That one's answer can hold though the customer rang about it, or be dropped though the bank rang in time.
 - **A guess about one callback can decide a third problem's verdict.** The guess changes which problems still await a callback, and so where the next callback goes. An agent whose problem wasn't in the tie can have an answer held or dropped because of it.
 - **The agent who takes a tied call that opens a case can be dropped for another's promise.** If the guess goes to a problem in which only the bank has called, that call is its first answer. But it's a guess, so it doesn't follow up a promise that had already broken there.
@@ -131,65 +153,32 @@ Each of these can give a wrong or puzzling result, with no warning.
 - **Times are shown without seconds,** but are compared with them. So "due 17:00: late, called back 17:00" can be right.
 
 ## What's proved and what's tested
-The proofs hold for any records. They start once the files have been read, and stop before the report is turned into text. They cover the runs that finish.
+The proofs hold for any log, in every run that finishes. They start once the files have been read, and stop before the report is turned into text. They rely on three jobs that are only tested: choosing among the problems that a matter fits, noticing a tie and recording it in each tied problem, and picking which call is the first answer.
 
-Three jobs that the rules below rely on are only tested: choosing among the problems that a matter fits, noticing a tie and recording it in each tied problem, and picking which call is the first answer.
-
-**Unrelated calls**
-
-A call about an unrelated matter must never count against the earlier agent. This much of that is proved:
-- A first answer only "came back" if its problem has a later call from the same customer that isn't a best guess. That call has to quote the case, or fall in one of the problem's quiet periods that doesn't come from a guess, a tie or their promises.
-- Every matter in a problem is connected to the first answer, whoever rang. That means that their topics are in one family, or one of them is a chase, or both families were logged under the problem's case. If a chase was logged under the case, only one of the families has to be.
-- A chase's case or promise never lets an unrelated topic fail a first answer. "Came back" takes a return, and "dropped" a broken promise, whose topic is related to the first answer's, unless both families were themselves logged under the case. A chase is itself related to every topic.
-- Sharing a catch-all topic is never enough to make a return. A customer's call only joins an earlier problem if:
-  - it quotes the case, or is a chase, or
-  - the problem has only chases, or
-  - the problem has a topic of the call's family, and that topic has quiet days. Once the problem has a chase, it's enough that the call's own topic has some.
-
-**Guesses and ties**
-
-A call that fits two problems equally well must neither fail nor credit their earlier first answers. This much of that is proved:
-- A first answer is only held if its problem is settled, and has no later call from the customer, even as a guess or as a tie that went to another problem.
-- Unless the customer surely came back, a first answer is "unclear" if its problem has a later guess or tie that:
-  - is the customer's call, or
-  - opens a case, or
-  - makes a promise, answered or not, or
-  - is an answered call from the bank while the problem awaited a callback, unless it was surely called back at that same instant.
-- Whatever follows a best guess in a course is one too, until another call quotes the case.
-- Neither a guess nor a chase ever counts as the very same topic.
-- A chase fits each of its customer's problems that's in its quiet period, as long as the chase or the problem has no case. A customer's chase with no case ties between all the open problems that were found for it. Finding them is only tested.
-
-The rule doesn't always hold, as "Known limits" says.
-
-**Cases**
-- A customer's matters with one case are all in one problem, and a problem never has two customers or two cases.
-- A first answer "came back" if the customer rings at two different times and quotes the case in both, or rings after that answer and quotes a case that the problem already had. Only with an unsure case may it be "unclear" instead.
-- With an unsure case, the repeat calls are exactly the customer's calls after the first answer and before that case, leaving out guesses. The answer only "came back" if there's one. It's only "dropped" if a promise from before the case was broken and never followed up.
-
-**Settling**
-- A problem is only settled or dropped, and a first answer only held, once all of the problem's quiet periods have ended by `--as-of`. Each contact and each tie starts one. So does each promise that has had no callback, and that one lasts at least as long as its grace.
-- Nothing is settled or held while one of its promises is pending, or was broken and never followed up. Following up is any answered call in the problem's course after the promise was due, whoever rang, unless it's a guess.
-- Nothing is dropped unless one of its promises was broken and never followed up.
-
-**Nothing is lost**
-- Every promise made by `--as-of` is marked exactly once. Its mark, and the time of its callback, agree with the calls in its problem.
-- Every matter up to `--as-of` is in exactly one problem, and each course is in the order of time.
-- The matters are threaded into the same problems whatever the order of their rows, given that no row is repeated.
-
-**The tables**
-- The summary's counts of first answers, and each line's counts in the tables of agents and of topics, add up exactly the first answers that belong there. Every agent or topic that has one gets one line. Topics are ranked by how many came back.
-- Every broken promise is listed once and no other is, oldest first, with the call that made it. With a period, that's those that are due in it.
-
-**Periods and the scorecard**
-- Two periods laid end to end have just the first answers and promises of their whole span, and none is in both. The tables above count them with the verdicts and marks that the whole log gave them.
-- Exactly the answers and promises that the scorecard's table describes are scored, and a period is provisional exactly when "Scoring a month" says.
-- A benchmark is the lowest of the other agents' rounded shares under the answer's topics. It would be the same if its own agent had given no answers.
-- Every agent with a first answer or a promise in the period has one line, and nobody else has. Its counts, and the sum of its benchmarks, add up exactly that agent's scored answers and promises. Working out `vs others` from them is only tested, as is which times a period's dates cover.
+These are proved:
+- **An unrelated call doesn't fail a first answer.** It takes a return or a broken promise on a related topic, unless both topics' families were logged under the problem's case. A return is the same customer's later call, isn't a guess, and either quotes the case or comes in a quiet period that owes nothing to guesses and ties. Sharing a catch-all is never enough.
+- **A guess or a tie leaves its own problems' earlier answers unclear,** in the ways given above, unless the customer surely came back. A tied callback is let off if the problem was surely called back at that instant. An answer only holds if its problem is settled, and has no later call from the customer, even as a guess or a tie.
+- **Quoting the case counts as coming back.** A customer's matters with one case are all in one problem, and no problem has two customers or two cases. If the customer rings after the first answer and quotes a case that the problem already had, the answer came back, or may be unclear if the case is unsure.
+- **An unsure case fails nobody.** Only calls and promises from before it count against the first answer.
+- **Nothing is settled too soon.** A problem is only settled or dropped once all of its quiet periods have ended. It isn't settled while a promise is pending, or was broken and never followed up, and it isn't dropped without such a broken promise.
+- **Nothing is lost.** Every matter up to `--as-of` is in exactly one problem, whatever the order of the rows, and each course is in the order of time. Every promise is marked exactly once, and its mark agrees with the calls in its problem.
+- **The counts of first answers add up,** in the summary and for each agent and topic, and topics are ranked by how many came back. Every broken promise is listed once, oldest first, with the call that made it.
+- **A period counts what "Scoring a month" says.** That covers what's scored, when the period is provisional, each benchmark, and the counts on each agent's line. Two periods laid end to end count each first answer and promise once.
 
 The rest is only tested:
-- **Against a slow model, on generated logs:** which of the problems that it fits a matter joins, including by the calling agent and by what's due next, that ties are noticed, which call is the first answer, that a matter is only a guess for a reason, that an answer is only unclear for a reason and which call is named for it, the exact number of repeat calls, and that a settlement, or a return with no case, is never missed. So is the text of the summary and the three tables, with the counts of problems and promises, the percentages, the order of ties, and the count of answers that a second call would have failed. The same goes for a period's report, with its scorecard and which problems it counts.
-- **On generated logs:** that shuffling the rows and columns of all three files leaves the whole report the same, that a later report changes only pending marks, and that in a log with no chases, an unrelated call or a general enquiry with no case changes no other problem. Also that a customer's chase credits no problem that it fits, and fails none if it fits several. Also that calls about a new matter change nothing in a problem that has a real topic, unless they quote its case. Also that a tied call's promise leaves every tied answer unclear, and that a tie makes no return of a later call. Also that respelling the codes and cases doesn't change which earlier problems a call with several matters counts for, if it opens at most one case, and that logging more matters under its case never makes an earlier answer hold. Also that when several agents each promise a callback on a dispute and ring in time, every promise is kept, and that a new case doesn't go to a general enquiry when it fits another problem.
-- **On generated times:** that a `due` keeps its offset unless it could be a window.
-- **By examples:** what the files may hold and which records are refused, the options, time zones, and the text of the courses.
+- **A slow, separate model** of the rules has to agree with the program on generated logs. That checks the three jobs above, the exact number of repeat calls, that nothing is a guess or unclear without a reason, and that no return or settlement is missed. It also checks the text of the summary, the tables and the scorecard, including the percentages and `vs others`.
+- **Generated logs are searched for unfair results.** The tests shuffle rows and columns, respell codes, and add unrelated calls, chases and ties, and then check that only the right verdicts changed.
+- **Examples** cover reading and refusing records, the options, time zones, the times that a period's dates cover, and the text of the courses. Callback windows are also tried on generated times.
 
-A million rows from 200 agents take 2 to 5 seconds and up to 1.1 GB of memory, and a period adds about a second. The time grows with the square of the problems that one customer has open at once, and 10,000 take 2 to 4 seconds. So it does with the matters in one call, where 20,000 take 2 to 5.
+## Working on the code
+A change has to pass `stet prove --thorough`, and then `stet test --thorough --scripts`. A run goes through the modules in src/ in this order:
+
+| Job | Starts in | Helped by |
+|-|-|-|
+| Read the options and the files | main | topics_file, contacts_file, promises_file, sheet, times |
+| Sort the matters into problems | review, threading | lookups, choices, ties |
+| Keep one problem up to date | problems | courses, mentions, quiet_periods, waiting, doubts |
+| Judge each problem | outcomes | promises, unsure_cases |
+| Write the report | report | periods, tallies, broken, scoring, scorecard, benchmarks |
+
+The main claims are in review.stet, and fairness.stet and subjects.stet define their terms. The slow model is model.tests. Keep the model and the spec functions apart from the code that they check, however alike they look. The tests of the whole command are in main.tests and end_to_end/.
