@@ -29,7 +29,7 @@ Tables of topics, agents and broken promises follow. Last comes each problem's *
        First answer by amy: came back once
 
 ## Reading the report
-Each call starts a *quiet period*, which is how long the customer has to stay away before the problem counts as over. A promise that has had no callback starts one too, from when it's due.
+Each call, answered or not, starts a *quiet period*, which is how long the customer has to stay away before the problem counts as over. A promise that has had no callback starts one too, from when it's due.
 
 **A problem** is *open* until all of its quiet periods have passed. It's then *settled*, or *dropped* if a promise was broken and nobody has followed it up by speaking with the customer since it was due.
 
@@ -39,7 +39,7 @@ Each call starts a *quiet period*, which is how long the customer has to stay aw
 
 | Verdict | When |
 |-|-|
-| came back | The customer surely called about the problem again. The bank's own calls never count. |
+| came back | The customer surely called about the problem again. Such a call is a *return*, or *repeat call*. The bank's own calls never count. |
 | unclear | The log can't show whether a call that matters was about this problem, so the agent is neither blamed nor credited. |
 | too early | The problem is open. |
 | dropped | The problem was dropped. |
@@ -57,7 +57,7 @@ The command needs three UTF-8 CSV files, each with a header, like those in [samp
 - Leave out calls whose customer wasn't identified. A `customer` that's blank, or is `-`, `--`, `?`, `0`, `n/a`, `na`, `none`, `null`, `tbc` or `unknown` in any capitals, is refused. Any other shared id counts as one customer.
 
 **The topics file** has the columns `code`, `family` and `quiet_days`, and optionally `name`.
-- Topics in one family are related, as a lost card and a late card are. `quiet_days` is the length of the topic's quiet period.
+- Topics in one family are related, as a lost card and a card that hasn't arrived are. `quiet_days` is the length of the topic's quiet period.
 - A *catch-all* is a topic such as "General enquiry", which could mean anything. Give it its own family and 0 days.
 - A *chase* is a matter under a topic such as "Chasing an update", whoever rang. It's about some other problem, but doesn't say which. Give each such topic the family `*`, and at least 1 day.
 
@@ -88,7 +88,7 @@ To score the agents on March, give its first and last days:
 
 That prints [sample/march.txt](sample/march.txt). Both dates are included, and `--from` can't be after `--to` or after `--as-of`'s date.
 
-The whole log is still threaded and judged. The report then covers the first answers whose call is in the period, the promises that are due in it, and the problems that have either or began in it. A problem keeps its number and its whole course. "Left out", "Last contact" and the search for second calls use the whole log.
+The whole log is still sorted into problems and judged. The report then covers the first answers whose call is in the period, the promises that are due in it, and the problems that have either or began in it. A problem keeps its number and its whole course. "Left out", "Last contact" and the search for second calls use the whole log.
 
 **Don't cut the log to the month.**
 - **Before it,** go back at least the longest `quiet_days`, plus the longest time from a promise to the end of its grace. Further is better, since each call extends a problem and a case can be quoted however old it is. If a problem's first call is missing, a return is taken for a first answer.
@@ -117,7 +117,7 @@ Each customer's matters are taken in the order of time.
 2. Otherwise it joins a problem that it *fits*. That's one that has a related topic, is still in its quiet period, and doesn't have a different case.
 3. Otherwise it starts a problem.
 
-A chase is related to every topic, and any topic fits a problem that has only chases. But a chase never builds a bridge, so after a lost card and a chase, a dispute is still a new problem. A catch-all says nothing about the customer's other calls. So a general enquiry counts as coming back only if it quotes the case, or its problem had only chases.
+A chase is related to every topic, and any topic fits a problem that has only chases. But once a problem has other topics, its chases are taken to be about those. So after a lost card and a chase, a dispute is still a new problem. A catch-all says nothing about the customer's other calls. So a general enquiry counts as coming back only if it quotes the case, or its problem had only chases.
 
 If a matter fits several problems, it prefers one with the very same topic. The bank's call then prefers one that awaits a callback, and then one in which its own agent promised that. If several are still left, the matter is in a *tie*. It goes to one of them, where the course shows it as a *best guess*.
 
@@ -128,7 +128,7 @@ A problem's case is *unsure* when it may really be about something else. That's 
 - it came after the first answer, from the bank's call, while all the problem's topics had 0 quiet days, or
 - only a chase links it to the rest of the problem, as when a lost card's chase brings a case that's then quoted under a mortgage.
 
-From the call that brought an unsure case onward, the customer's calls aren't repeat calls, and new promises don't drop the first answer. Where either would have failed the answer, it's unclear.
+From the call that brought an unsure case onward, the customer's calls aren't repeat calls, and new promises don't drop the first answer. Where either would have failed the answer, it's unclear. The problem's status and its promises' marks aren't affected.
 
 [NOTES.md](NOTES.md) has the finer rules.
 
@@ -159,7 +159,7 @@ These are proved:
 - **An unrelated call doesn't fail a first answer.** It takes a return or a broken promise on a related topic, unless both topics' families were logged under the problem's case. A return is the same customer's later call, isn't a guess, and either quotes the case or comes in a quiet period that owes nothing to guesses and ties. Sharing a catch-all is never enough.
 - **A guess or a tie leaves its own problems' earlier answers unclear,** in the ways given above, unless the customer surely came back. A tied callback is let off if the problem was surely called back at that instant. An answer only holds if its problem is settled, and has no later call from the customer, even as a guess or a tie.
 - **Quoting the case counts as coming back.** A customer's matters with one case are all in one problem, and no problem has two customers or two cases. If the customer rings after the first answer and quotes a case that the problem already had, the answer came back, or may be unclear if the case is unsure.
-- **An unsure case fails nobody.** Only calls and promises from before it count against the first answer.
+- **With an unsure case, only the calls and promises from before it count** against the first answer.
 - **Nothing is settled too soon.** A problem is only settled or dropped once all of its quiet periods have ended. It isn't settled while a promise is pending, or was broken and never followed up, and it isn't dropped without such a broken promise.
 - **Nothing is lost.** Every matter up to `--as-of` is in exactly one problem, whatever the order of the rows, and each course is in the order of time. Every promise is marked exactly once, and its mark agrees with the calls in its problem.
 - **The counts of first answers add up,** in the summary and for each agent and topic, and topics are ranked by how many came back. Every broken promise is listed once, oldest first, with the call that made it.
